@@ -1,0 +1,108 @@
+// A traced neuron that has been checked, and divided into branches.
+import vectors { Vec3 }
+
+pub type Position = Vec3<F64>
+
+// One node of a tracing. A root has no parent.
+pub data Node { id: Int, position: Position, parent: Int? = none }
+
+// Each case holds the identifier of the node at fault.
+pub type TreeError = duplicate_id(Int) | missing_parent(Int) | not_finite(Int) | no_root(Int)
+
+TreeError is Shown {
+  fn text(self) -> Text {
+    match self {
+      :duplicate_id(id) => "there's more than one node {id}"
+      :missing_parent(id) => "the parent of node {id} isn't in the tracing"
+      :not_finite(id) => "node {id} has a coordinate that isn't finite"
+      :no_root(id) => "the parents of node {id} go round in a loop"
+    }
+  }
+}
+
+// A tracing may have several roots, as when it's in pieces that haven't been joined yet.
+pub type Tree {
+  // The nodes as they were given. The other fields hold indexes into this list.
+  pub readonly nodes: List<Node>,
+  pub readonly parents: List<Size?>,
+  // Each branch runs from a root or a fork to the next fork or tip, and includes both ends.
+  pub readonly branches: List<List<Size>>,
+}
+
+// Checks a tracing, whose nodes may come in any order.
+pub fn Tree.new(take nodes: List<Node>) -> Tree fails TreeError {
+  if nodes.first_where(node => not node.position.is_finite()) is some(node) {
+    fail :not_finite(node.id)
+  }
+
+  parents = find_parents(nodes)
+  if find_rootless(parents) is some(at) { fail :no_root(nodes[at].id) }
+  branches = find_branches(parents)
+  Tree { nodes, parents, branches }
+}
+
+fn find_parents(nodes: [Node]) -> List<Size?> fails TreeError {
+  var index_of = Map<Int, Size>()
+  for at, node in nodes {
+    if index_of.has(node.id) { fail :duplicate_id(node.id) }
+    index_of[node.id] = at
+  }
+
+  var parents = List<Size?>()
+  for node in nodes {
+    if node.parent is some(id) {
+      parent = index_of.get(id) else fail :missing_parent(node.id)
+      parents.push(parent)
+    } else {
+      parents.push(none)
+    }
+  }
+
+  parents
+}
+
+// Returns a node that's its own ancestor, if there is one.
+fn find_rootless(parents: [Size?]) -> Size? {
+  // A walk toward the root stops at any node that an earlier walk has passed.
+  var walked_from = List<Size?>.filled(parents.size, none)
+  for start in 0..parents.size {
+    var at: Size = start
+    while walked_from[at] is none {
+      walked_from[at] = start
+      at = parents[at] else break
+      if walked_from[at] == start { return at }
+    }
+  }
+
+  none
+}
+
+fn find_branches(parents: [Size?]) -> List<List<Size>> {
+  var child_counts = List.filled(parents.size, 0)
+  for parent in parents {
+    if parent is some(at) { child_counts[at] += 1 }
+  }
+
+  var branches = List<List<Size>>()
+  for end in 0..parents.size {
+    if child_counts[end] == 1 or parents[end] is none { continue }
+
+    var path: List<Size> = [end], at: Size = end
+    while parents[at] is some(parent) {
+      path.push(parent)
+      if child_counts[parent] > 1 { break }
+      at = parent
+    }
+
+    branches.push(path.reversed())
+  }
+
+  branches
+}
+
+// Returns the identifiers of a branch's nodes, starting at the end that's nearer the root.
+pub fn Tree.branch_ids(self, branch: Size) -> List<Int> {
+  require branch < @branches.size
+
+  @branches[branch].map(at => @nodes[at].id)
+}

@@ -1,0 +1,59 @@
+import vectors { vec3 }
+
+fn node(id: Int, parent: Int?) -> Node { Node { id, position: vec3(F64(id), 0.0, 0.0), parent } }
+
+fn all_branch_ids(tree: Tree) -> List<List<Int>> {
+  List.filled_by(tree.branches.size, branch => tree.branch_ids(branch))
+}
+
+test "branches run between roots, forks and tips, whatever order the nodes come in" {
+  tree = Tree([node(50, 7), node(7, 30), node(900, none), node(30, 900), node(4, 30)])
+  expect all_branch_ids(tree) == [[30, 7, 50], [900, 30], [30, 4]]
+}
+
+test "a tracing may be in several pieces, and a lone node has no branch" {
+  tree = Tree([node(1, none), node(2, 1), node(3, none), node(4, none), node(5, 4), node(6, 4)])
+  expect all_branch_ids(tree) == [[1, 2], [4, 5], [4, 6]]
+}
+
+test "a broken tracing is refused, with the node at fault" {
+  expect Tree([node(1, none), node(1, none)]) fails :duplicate_id(1)
+  expect Tree([node(1, none), node(2, 9)]) fails :missing_parent(2)
+  expect Tree([node(1, 1)]) fails :no_root(1)
+  expect Tree([node(1, none), node(5, 2), node(2, 3), node(3, 2)]) fails :no_root(2)
+
+  bad = each(F64.nan(), F64.infinity())
+  expect Tree([Node { id: 8, position: vec3(0.0, bad, 0.0) }]) fails :not_finite(8)
+}
+
+type SmallId = Int where 0 <= it < 6
+
+fn reaches_root(parents: [SmallId?], start: Int) -> Bool {
+  var at = start
+  for _ in 0..parents.size {
+    parent = parents[at] else return true
+    if parent >= parents.size { return false }
+    at = parent
+  }
+
+  false
+}
+
+test "a tracing is accepted just when every node reaches a root" (parents: List<SmallId?>) {
+  nodes = List.filled_by(parents.size, id => node(id, parents[id]))
+  is_sound = nodes.all(given => reaches_root(parents, given.id))
+  tree = Tree(nodes) catch _ {
+    expect not is_sound
+    return
+  }
+
+  expect is_sound
+
+  // Each edge is in exactly one branch.
+  var edges = List<(Int, Int)>()
+  for ids in all_branch_ids(tree) {
+    for k in 1..ids.size { edges.push((ids[k], ids[k - 1])) }
+  }
+
+  expect edges.sorted() == nodes.filter_map(given => given.parent.map(id => (given.id, id)))
+}
