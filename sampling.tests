@@ -1,0 +1,65 @@
+import vectors { vec3 }
+import ./support/synthetic { cut_out, grow, twig }
+import ./tree { Node }
+
+const origin = vec3(0.0, 0.0, 0.0)
+
+fn points_of(nodes: [Node]) -> List<Point> {
+  resample(Tree(nodes), 1.0, 10_000) else panic("the tests' neurons are small")
+}
+
+fn chain(positions: [Position]) -> List<Node> {
+  List.filled_by(positions.size, id => Node {
+    id,
+    position: positions[id],
+    parent: Size.of(id - 1),
+  })
+}
+
+test "a long edge gets a point in the middle of each spacing" {
+  points = points_of(twig(origin, vec3(0.0, 4.0, 0.0)))
+  expect points.map(point => point.position.y) == [0.5, 1.5, 2.5, 3.5]
+  expect points.all(point => point.direction == vec3(0.0, 1.0, 0.0) and point.cable == 1.0)
+}
+
+test "a fine, jagged tracing is thinned out, and its directions are smoothed" {
+  // These are stairs along the diagonal, as from a grid of voxels.
+  stairs = List.filled_by(1_001, i => vec3(F64((i + 1) / 2) * 0.04, F64(i / 2) * 0.04 + 0.3, 0.0))
+  points = points_of(chain(stairs))
+  expect 35 <= points.size <= 41
+  expect points.all(point => point.direction.dot(vec3(1.0, 1.0, 0.0)) > 1.41)
+  expect points.sum(point => point.cable).is_near(40.0, 1e-9)
+}
+
+test "repeated nodes and cable that doubles back give no bad direction" {
+  out = vec3(3.0, 0.0, 0.0)
+  points = points_of(chain([origin, origin, out, out, vec3(2.5, 0.0, 0.0), vec3(2.5, 2.0, 0.0)]))
+  expect points.size == 5
+  expect points.all(point => point.direction.length().is_near(1.0, 1e-12))
+  expect points.sum(point => point.cable).is_near(5.5, 1e-12)
+}
+
+test "no cable is made up between the pieces of a tracing" {
+  points = points_of(
+    twig(origin, vec3(2.0, 0.0, 0.0)) + twig(vec3(9.0, 0.0, 0.0), vec3(11.0, 0.0, 0.0), 5)
+  )
+  expect points.map(point => point.position.x) == [0.5, 1.5, 9.5, 10.5]
+  expect points.map(point => (point.branch, point.node)) == [(0, 1), (0, 1), (1, 3), (1, 3)]
+}
+
+test "the limit on points is exact, and a huge edge is refused at once" {
+  tree = Tree(twig(origin, vec3(4.0, 0.0, 0.0)))
+  expect resample(tree, 1.0, 4) is not none and resample(tree, 1.0, 3) is none
+  expect resample(tree, 1e-300, 1 << 40) is none
+}
+
+test "a fragment's points are all points of the whole neuron" (seed: u16, start: u8) {
+  whole = grow(seed, origin, 256, step: step_for(seed))
+  whole_points = points_of(whole).map(point => (point.position, point.direction))
+  for point in points_of(cut_out(whole, seed, start % 40, 0.02)) {
+    expect whole_points.has((point.position, point.direction))
+  }
+}
+
+// Tracings that are finer than the spacing, close to it and coarser take different paths.
+fn step_for(seed: u16) -> F64 { [0.2, 0.6, 2.5][seed % 3] }

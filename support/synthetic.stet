@@ -1,0 +1,49 @@
+// Made-up neurons for the tests and the benchmark. Lengths are in micrometers, and every node comes
+// after its parent.
+import random { Rng }
+import vectors { vec3 }
+import ../tree { Node, Position }
+
+// Grows a trunk from the soma, and then twigs from nodes chosen at random. Nodes are `step` apart.
+pub fn grow(seed: Int, soma: Position, node_count: Size, step: F64 = 0.6) -> List<Node> {
+  var rng = random.new(seed)
+  var nodes: List<Node> = [Node { id: scrambled_id(0), position: soma }]
+  while nodes.size < node_count {
+    var from = nodes[rng.below(nodes.size)], heading = any_direction(edit rng)
+    twig_length = if nodes.size == 1 { min(node_count / 8, 250) } else { rng.between(3, 30) }
+    for _ in 0..min(max(twig_length, 1), node_count - nodes.size) {
+      heading = (heading + any_direction(edit rng) * 0.25).normalize_or_zero()
+      id = scrambled_id(nodes.size)
+      from = Node { id, position: from.position + heading * step, parent: from.id }
+      nodes.push(from)
+    }
+  }
+
+  nodes
+}
+
+// No identifier is its node's index, so code that confused the two wouldn't pass.
+fn scrambled_id(index: Int) -> Int { 10_000_000 + (index * 7_919 + 13) % 9_999_991 }
+
+fn any_direction(edit rng: Rng) -> Position {
+  vec3(rng.normal(), rng.normal(), rng.normal()).normalize_or_zero()
+}
+
+// Returns a straight twig of one edge, with the identifiers `id` and `id + 1`.
+pub fn twig(start: Position, end: Position, id: Int = 1) -> List<Node> {
+  [Node { id, position: start }, Node { id: id + 1, position: end, parent: id }]
+}
+
+// Returns a fragment: the node at an index and what grows from it, less some subtrees.
+pub fn cut_out(nodes: [Node], seed: Int, start: Size, loss_per_node: F64) -> List<Node> {
+  var rng = random.new(seed), kept = Set.of([nodes[start].id])
+  var piece: List<Node> = [Node { ..nodes[start], parent: none }]
+  for node in nodes[start + 1..] {
+    if node.parent is some(parent) and kept.has(parent) and not rng.chance(loss_per_node) {
+      kept.add(node.id)
+      piece.push(node)
+    }
+  }
+
+  piece
+}
