@@ -2,6 +2,8 @@
 
 pub module
 
+import ./cloud { Cloud }
+import ./sampling
 import ./swc
 import ./tree
 
@@ -10,6 +12,70 @@ pub type Node = tree.Node
 pub type Tree = tree.Tree
 pub type TreeError = tree.TreeError
 pub type SwcError = swc.SwcError
+pub type Length = sampling.Length
+pub type Point = sampling.Point
+
+// 1 means that every twig has a parallel one in the same place, and 0 that none has one in reach.
+pub type Score = F64 where 0.0 <= it <= 1.0
+
+// A score is within this of what comparing every pair of points in F64s would give.
+pub const tolerance = 0.001
+
+// The lengths are in the tracing's own unit, and their defaults suit micrometers.
+pub data Settings {
+  spacing: Length = 1.0,         // the usual distance between points
+  reach: Length = 10.0,          // twigs that are this far apart score nothing
+  max_points: Size = 1_000_000,  // stops a tracing in the wrong unit from filling the memory
+}
+
+pub type ShapeError = too_short | too_many_points | too_wide
+
+ShapeError is Shown {
+  fn text(self) -> Text {
+    match self {
+      :too_short => "the tracing is too short to give a point at this spacing"
+      :too_many_points => "the tracing needs more than max_points points: is it in another unit?"
+      :too_wide =>
+        "the tracing is over {cloud.max_width_in_reaches} reaches wide: is it in another unit?"
+    }
+  }
+}
+
+// Two shapes can only be compared if they were made with the same spacing and reach.
+pub data MixedSettings {}
+
+MixedSettings is Shown {
+  fn text(self) -> Text { "the shapes were made with different spacings or reaches" }
+}
+
+// A neuron that's ready to be compared. Make it once, and compare it as often as you like.
+pub type Shape { pub readonly tree: Tree, pub readonly settings: Settings, cloud: Cloud }
 
 // Reads and checks the text of an SWC file.
 pub fn read_swc(text: Str) -> Tree fails SwcError | TreeError { Tree(swc.parse(text)) }
+
+pub fn Shape.new(take traced: Tree, settings: Settings = Settings {}) -> Shape fails ShapeError {
+  points =
+    sampling.resample(traced, settings.spacing, settings.max_points) else fail :too_many_points
+
+  if points.is_empty() { fail :too_short }
+  packed = Cloud.of(points, settings.reach) else fail :too_wide
+  Shape { tree: traced, settings, cloud: packed }
+}
+
+// Returns the resampled points, branch by branch. To save memory, they're worked out on each call.
+pub fn Shape.points(self) -> List<Point> {
+  sampling.resample(@tree, @settings.spacing, @settings.max_points)
+    else panic("this tree was resampled when its shape was made")
+}
+
+// Says how well the target accounts for the query's twigs. This only goes one way: parts of the
+// target that the query lacks cost nothing.
+pub fn score(query: Shape, target: Shape) -> Score fails MixedSettings {
+  if not query.is_comparable(target) { fail MixedSettings {} }
+  cloud.mean_similarity(query.cloud, target.cloud)
+}
+
+fn Shape.is_comparable(self, other: Shape) -> Bool {
+  @settings.spacing == other.settings.spacing and @settings.reach == other.settings.reach
+}

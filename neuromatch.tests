@@ -1,5 +1,94 @@
+import vectors { vec3 }
+import ./support/plain
+import ./support/synthetic { cut_out, grow, moved, twig, vary }
+
+const origin = vec3(0.0, 0.0, 0.0)
+
+fn shape(take nodes: List<Node>) -> Shape { Shape(Tree(nodes)) }
+
+fn plain_score(query: Shape, target: Shape) -> F64 {
+  plain.score(query.points(), target.points(), query.settings.reach)
+}
+
 test "an SWC file is checked as a tree" {
   expect read_swc("20 0 5 0 0 1 10\n10 1 0 0 0 1 -1\n").branch_ids(0) == [10, 20]
   expect read_swc("20 0 5 0 0 1 10\n") fails TreeError.missing_parent(20)
   expect read_swc("20 0 5\n") fails SwcError { line: 1 }
+}
+
+test "a parallel twig scores less as it gets farther away, and nothing beyond the reach" {
+  (gap, expected) = each((0.0, 1.0), (1.0, 0.9801), (5.0, 0.5625), (10.0, 0.0), (1e300, 0.0))
+  near = shape(twig(origin, vec3(20.0, 0.0, 0.0)))
+  far = shape(twig(vec3(20.0, gap, 0.0), vec3(0.0, gap, 0.0)))  // traced from the other end
+  expect score(near, far).is_near(expected, 1e-5)
+}
+
+test "a crossing twig scores less as it turns, and nothing at a right angle" {
+  (degrees, expected) = each((30.0, 0.5625), (45.0, 0.25), (90.0, 0.0))
+  half = vec3(degrees.to_radians().cos(), degrees.to_radians().sin(), 0.0) * 0.5
+  query = shape(twig(vec3(-0.5, 0.0, 0.0), vec3(0.5, 0.0, 0.0)))
+  expect score(query, shape(twig(-half, half * 3.0))).is_near(expected, 0.02)
+}
+
+test "a score is the share of the query's cable, however finely it's traced" {
+  fine = List.filled_by(301, id => {
+    Node { id, position: vec3(F64(id) / 10.0, 0.0, 0.0), parent: Size.of(id - 1) }
+  })
+
+  elsewhere = twig(vec3(0.0, 50.0, 0.0), vec3(10.0, 50.0, 0.0), 1_000)
+  expect score(shape(fine + elsewhere), shape(fine)).is_near(0.75, 1e-6)
+}
+
+test "scores match the plain version" (seed: u16, size: u8, other_size: u8, bend: u8) {
+  query = shape(grow(seed, origin, 10 + Int(size)))
+  target = shape(vary(grow(seed + Int(bend % 2), origin, 10 + Int(other_size)), 1, F64(bend % 9)))
+  expect score(query, target).is_near(plain_score(query, target), 1e-5)
+}
+
+test "scores match the plain version far from the origin, and at the greatest width" (seed: u16) {
+  far = vec3(1e9, -3e8, 7e7)
+  nodes = grow(seed, far, 40)
+  query = shape(nodes + twig(far + 19_900.0, far + 19_902.0))
+  target = shape(vary(nodes, seed, 4.0) + twig(far - 19_900.0, far - 19_902.0))
+  expect score(query, target).is_near(plain_score(query, target), tolerance)
+}
+
+test "a piece that's cut from a neuron scores 1 against it" (seed: u16, start: u8, step: u8) {
+  whole = grow(seed, vec3(300.0, 100.0, 50.0), 300, step: 0.2 + F64(step % 12) / 5.0)
+  piece = shape(cut_out(whole, seed, start % 30, 0.02)) catch ShapeError.too_short { return }
+  expect score(piece, shape(whole)) == 1.0
+}
+
+test "a home never scores lower for having more twigs" (seed: u16, start: u8) {
+  whole = grow(seed, origin, 300)
+  fewer = shape(cut_out(whole, seed, start % 30, 0.02)) catch ShapeError.too_short { return }
+  fragment = shape(vary(whole[..100], seed, 3.0))
+  expect score(fragment, shape(whole)) >= score(fragment, fewer) - 1e-5
+}
+
+test "a nearer twig that crosses a fragment doesn't hide the parallel one" {
+  fragment = shape(twig(origin, vec3(4.0, 0.0, 0.0)))
+  parallel = twig(vec3(0.0, 3.0, 0.0), vec3(4.0, 3.0, 0.0))
+  crossing = twig(vec3(2.0, 0.0, -5.0), vec3(2.0, 0.0, 5.0), 3)
+  expect score(fragment, shape(parallel + crossing)).is_near(score(fragment, shape(parallel)), 1e-6)
+}
+
+test "the unit doesn't matter, if the settings are in it too" {
+  nodes = grow(1, origin, 150)
+  other = vary(nodes, 2, 3.0)
+  settings = Settings { spacing: 1_024.0, reach: 10_240.0 }
+  query = Shape(Tree(moved(nodes, at => at * 1_024.0)), settings)
+  target = Shape(Tree(moved(other, at => at * 1_024.0)), settings)
+  expect score(query, target) == score(shape(nodes), shape(other))
+  expect score(query, shape(other)) fails MixedSettings {}
+}
+
+test "a tracing that can't be scored is refused" {
+  expect shape([]) fails ShapeError.too_short
+  expect shape(twig(origin, vec3(0.9, 0.0, 0.0))) fails ShapeError.too_short
+  expect shape(twig(origin, vec3(2e6, 0.0, 0.0))) fails ShapeError.too_many_points
+  expect shape(twig(vec3(-1e308, 0.0, 0.0), vec3(1e308, 0.0, 0.0))) fails ShapeError.too_many_points
+
+  far = vec3(0.0, 0.0, 20_010.0)
+  expect shape(twig(origin, origin + 1.0) + twig(far, far + 1.0, 3)) fails ShapeError.too_wide
 }

@@ -47,3 +47,17 @@ pub fn cut_out(nodes: [Node], seed: Int, start: Size, loss_per_node: F64) -> Lis
 
   piece
 }
+
+// Returns another neuron of the same type: one that's bent smoothly by up to `amount` on each axis.
+pub fn vary(nodes: [Node], seed: Int, amount: F64) -> List<Node> {
+  var rng = random.new(seed)
+  phase = vec3(rng.float(), rng.float(), rng.float()) * 6.0
+  moved(
+    nodes,
+    at => at + (vec3(at.y, at.z, at.x) / 15.0 + phase).map(angle => angle.sin()) * amount,
+  )
+}
+
+pub fn moved(nodes: [Node], place: fn(Position) -> Position) -> List<Node> {
+  nodes.map(node => Node { ..node, position: place(node.position) })
+}
