@@ -1,0 +1,49 @@
+// Times the package on made-up neurons, and checks its scores against the plain version's.
+import neuromatch { Shape, Tree, score }
+import random
+import vectors { vec3 }
+import ../support/plain
+import ../support/synthetic { grow, vary }
+
+// Neurons that lie along each other are the slow case, since none of their points can be skipped.
+fn time_pair(node_count: Size) {
+  nodes = grow(1, vec3(0.0, 0.0, 0.0), node_count)
+  query = Shape(Tree(nodes))
+  targets = List.filled_by(20, seed => Shape(Tree(vary(nodes, seed, 2.0))))
+
+  var start = Clock.monotonic()
+  scores = targets.map(target => score(query, target))
+  fast_time = (Clock.monotonic() - start) / targets.size
+
+  (points, target_points) = (query.points(), targets[0].points())
+  start = Clock.monotonic()
+  expected = plain.score(points, target_points, query.settings.reach)
+  plain_time = Clock.monotonic() - start
+
+  Console.print(
+    "{points.size} points: {fast_time} a score, plain {plain_time}, off by {(scores[0] - expected).abs().to_fixed(9)}"
+  )
+}
+
+fn time_crowd(count: Size) {
+  var rng = random.new(2), shapes = List<Shape>()
+  for seed in 0..count {
+    soma = vec3(rng.float() * 250.0, rng.float() * 250.0, rng.float() * 150.0)
+    shapes.push(Shape(Tree(grow(seed, soma, 4_000))))
+  }
+
+  start = Clock.monotonic()
+  var total = 0.0
+  for query in shapes {
+    for target in shapes { total += score(query, target) }
+  }
+
+  Console.print(
+    "{count} by {count} in one brain: {Clock.monotonic() - start}, total {total.to_fixed(3)}"
+  )
+}
+
+fn main() {
+  for node_count in [400, 4_000, 40_000] { time_pair(node_count) }
+  time_crowd(50)
+}
