@@ -4,6 +4,11 @@
 // of the other neuron with the best fit, and its similarity is the square of that fit, or 0 if no
 // fit is positive. As this is a maximum, more points in the other neuron can only raise it, and a
 // near tie between two counterparts can't turn a rounding error into a jump.
+//
+// The points are packed into blocks of 16 neighbors, under a tree of bounding boxes with 16 boxes
+// in each row. A block of the query searches as one, with a point in each lane, and skips any box
+// that's too far away to improve the fit in some lane.
+import masks
 import vectors { Vec3, vec3 }
 import ./sampling { Length, Point }
 import ./tree { Position }
@@ -19,10 +24,26 @@ const rounding_allowance = F32(1.000_002)
 
 type Row = [F32; lanes]
 
-// A lane holds one point. The last block is filled up with copies of a point, which weigh nothing.
-type Block { x: Row, y: Row, z: Row, dx: Row, dy: Row, dz: Row, weight: Row }
+// A vector in each lane.
+type Vectors { x: Row, y: Row, z: Row }
 
-pub type Cloud { reach: Length, middle: Position, blocks: List<Block> }
+// The last block is filled up with copies of a point, which weigh nothing.
+type Block { positions: Vectors, directions: Vectors, weights: Row }
+
+type Bounds { low: Vec3<F32>, high: Vec3<F32> }
+
+// A box in each lane. A lane that isn't used has an inside-out box, which is far from everything.
+type BoxRow { low: Vectors, high: Vectors }
+
+pub type Cloud {
+  reach: Length,
+  middle: Position,
+  bounds: Bounds,
+  blocks: List<Block>,
+  // Lane k of row r bounds item 16 * r + k of the level below, or in level 0, of the blocks. The
+  // last level has just one row.
+  levels: List<List<BoxRow>>,
+}
 
 // Returns none if the points span more than max_width_in_reaches along some axis.
 pub fn Cloud.of(points: [Point], reach: Length) -> Cloud? {
@@ -37,40 +58,137 @@ pub fn Cloud.of(points: [Point], reach: Length) -> Cloud? {
 
   middle = low.mix(high, 0.5)
   cable = points.sum(point => point.cable)
-  var blocks = List<Block>()
-  for chunk in points.chunks(lanes) { blocks.push(Block.of(chunk, middle, reach, cable)) }
-  Cloud { reach, middle, blocks }
-}
+  var entries = points.map(point => Entry {
+    position: ((point.position - middle) / reach).to_f32(),
+    direction: point.direction.to_f32(),
+    weight: F32(point.cable / cable),
+  })
 
-fn Block.of(points: [Point], middle: Position, reach: Length, total_cable: F64) -> Block {
-  require 0 < points.size <= lanes
+  group_neighbors(edit entries)
 
-  zeros = [F32(0); lanes]
-  var block = Block { x: zeros, y: zeros, z: zeros, dx: zeros, dy: zeros, dz: zeros, weight: zeros }
-  for lane in 0..lanes {
-    point = points[min(lane, points.size - 1)]
-    at = ((point.position - middle) / reach).to_f32()
-    along = point.direction.to_f32()
-    (block.x[lane], block.y[lane], block.z[lane]) = (at.x, at.y, at.z)
-    (block.dx[lane], block.dy[lane], block.dz[lane]) = (along.x, along.y, along.z)
-    if lane < points.size { block.weight[lane] = F32(point.cable / total_cable) }
+  var blocks = List<Block>(), boxes = List<Bounds>(), levels = List<List<BoxRow>>()
+  for chunk in entries.chunks(lanes) {
+    blocks.push(Block.of(chunk))
+    boxes.push(Bounds.of_entries(chunk))
   }
 
-  block
+  while boxes.size > 1 or levels.is_empty() {
+    levels.push(boxes.chunks(lanes).map(BoxRow.of))
+    boxes = boxes.chunks(lanes).map(Bounds.of_boxes)
+  }
+
+  Cloud { reach, middle, bounds: boxes[0], blocks, levels }
 }
+
+// A point on its way into a block.
+type Entry { position: Vec3<F32>, direction: Vec3<F32>, weight: F32 }
+
+// Orders the entries as the leaves of a k-d tree. Each split falls between two whole blocks, or
+// between two whole rows of boxes if there are several, so that no box straddles it.
+fn group_neighbors(edit entries: [Entry]) {
+  decreases entries.size
+
+  if entries.size <= lanes { return }
+
+  bounds = Bounds.of_entries(entries)
+  axis = (bounds.high - bounds.low).dominant_axis()
+  entries.sort_by_int(entry => Int(entry.position.component(axis).ordered_bits()))
+
+  var unit = lanes
+  while unit * lanes < entries.size { unit *= lanes }
+  split = entries.size.ceil_div(unit) / 2 * unit
+  group_neighbors(edit entries[..split])
+  group_neighbors(edit entries[split..])
+}
+
+fn Block.of(entries: [Entry]) -> Block {
+  require 0 < entries.size <= lanes
+
+  var weights = [F32(0); lanes]
+  for lane, entry in entries { weights[lane] = entry.weight }
+  Block {
+    positions: Vectors.filled_by(lane => entries[min(lane, entries.size - 1)].position),
+    directions: Vectors.filled_by(lane => entries[min(lane, entries.size - 1)].direction),
+    weights,
+  }
+}
+
+fn BoxRow.of(boxes: [Bounds]) -> BoxRow {
+  BoxRow {
+    low: Vectors.filled_by(lane => (boxes.get(lane) else Bounds.empty()).low),
+    high: Vectors.filled_by(lane => (boxes.get(lane) else Bounds.empty()).high),
+  }
+}
+
+inline fn BoxRow.at(self, lane: Int) -> Bounds {
+  Bounds { low: @low.at(lane), high: @high.at(lane) }
+}
+
+fn Bounds.empty() -> Bounds {
+  far = vec3(F32.infinity(), F32.infinity(), F32.infinity())
+  Bounds { low: far, high: -far }
+}
+
+fn Bounds.of_entries(entries: [Entry]) -> Bounds {
+  var all = Bounds.empty()
+  for entry in entries {
+    all = Bounds { low: all.low.min(entry.position), high: all.high.max(entry.position) }
+  }
+
+  all
+}
+
+fn Bounds.of_boxes(boxes: [Bounds]) -> Bounds {
+  var all = Bounds.empty()
+  for box in boxes {
+    all = Bounds { low: all.low.min(box.low), high: all.high.max(box.high) }
+  }
+
+  all
+}
+
+inline fn Bounds.shifted(self, shift: Vec3<F32>) -> Bounds {
+  Bounds { low: @low + shift, high: @high + shift }
+}
+
+// The least squared distance between a point in one box and a point in the other.
+inline fn Bounds.squared_gap(self, other: Bounds) -> F32 {
+  (before, after) = (other.low - @high, @low - other.high)
+  squared_length(
+    vec3(
+      greater(greater(before.x, after.x), 0.0),
+      greater(greater(before.y, after.y), 0.0),
+      greater(greater(before.z, after.z), 0.0),
+    )
+  )
+}
+
+inline fn Vectors.filled_by(make: fn(Int) -> Vec3<F32>) -> Vectors {
+  var all = Vectors { x: [0.0; lanes], y: [0.0; lanes], z: [0.0; lanes] }
+  for lane in 0..lanes {
+    made = make(lane)
+    (all.x[lane], all.y[lane], all.z[lane]) = (made.x, made.y, made.z)
+  }
+
+  all
+}
+
+inline fn Vectors.at(self, lane: Int) -> Vec3<F32> { vec3(@x[lane], @y[lane], @z[lane]) }
 
 // Returns the mean similarity of the query's points, weighted by their cable.
 pub simd fn mean_similarity(query: Cloud, target: Cloud) -> F64 {
   require query.reach == target.reach
 
-  // Adding up both sides keeps the mean within 0 to 1, and exact at each end.
-  var matched = [0.0; lanes], missed = [0.0; lanes]
   shift = query.shift_to(target)
-  for block in query.blocks {
-    similarity = block_similarities(block, shift, target)
+  if query.bounds.shifted(shift).squared_gap(target.bounds) >= 1.0 { return 0.0 }
+
+  // Adding up both sides keeps the mean within 0 to 1, and exact at each end.
+  var matched = [0.0; lanes], missed = [0.0; lanes], pending = List<Visit>()
+  for index, block in query.blocks {
+    similarity = block_similarities(query, index, shift, target, edit pending)
     for k in 0..lanes {
-      matched[k] += F64(block.weight[k] * similarity[k])
-      missed[k] += F64(block.weight[k] * (1.0 - similarity[k]))
+      matched[k] += F64(block.weights[k] * similarity[k])
+      missed[k] += F64(block.weights[k] * (1.0 - similarity[k]))
     }
   }
 
@@ -82,16 +200,44 @@ fn Cloud.shift_to(self, target: Cloud) -> Vec3<F32> {
   ((@middle - target.middle) / @reach).to_f32()
 }
 
-// Each lane searches for one of the query's points, so no step has to compare lanes.
-inline fn block_similarities(block: Block, shift: Vec3<F32>, target: Cloud) -> Row {
-  var query = block, best = [F32(0); lanes]
-  for k in 0..lanes {
-    query.x[k] += shift.x
-    query.y[k] += shift.y
-    query.z[k] += shift.z
-  }
+// A row of the target's boxes that has yet to be searched.
+type Visit { level: Int, row: Int }
 
-  for candidates in target.blocks { improve(edit best, query, candidates) }
+inline fn block_similarities(
+  query: Cloud,
+  index: Size,
+  shift: Vec3<F32>,
+  target: Cloud,
+  edit pending: List<Visit>,
+) -> Row {
+  var best = [F32(0); lanes]
+  bounds = query.levels[0][index / lanes].at(index % lanes).shifted(shift)
+  if bounds.squared_gap(target.bounds) >= 1.0 { return best }
+
+  block = query.blocks[index]
+  positions = Vectors.filled_by(k => block.positions.at(k) + shift)
+
+  // A good first guess lets the search skip most of the other boxes.
+  first = target.block_near((bounds.low + bounds.high) * 0.5)
+  improve(edit best, positions, block.directions, target.blocks[first])
+
+  pending.push(Visit { level: target.levels.size - 1, row: 0 })
+  while pending.pop() is some(visit) {
+    boxes = target.levels[visit.level][visit.row]
+    var near = u64(masks.bitmask_x16(k => boxes.at(k).squared_gap(bounds) < 1.0))
+    while near != 0 {
+      lane = masks.first_set_bit(near)
+      near = masks.clear_first_set_bit(near)
+      if not could_improve(best, positions, boxes.at(lane)) { continue }
+
+      below = visit.row * lanes + lane
+      if visit.level > 0 {
+        pending.push(Visit { level: visit.level - 1, row: below })
+      } else if below != first {
+        improve(edit best, positions, block.directions, target.blocks[below])
+      }
+    }
+  }
 
   for k in 0..lanes {
     fit = lesser(best[k] * rounding_allowance, 1.0)
@@ -101,21 +247,43 @@ inline fn block_similarities(block: Block, shift: Vec3<F32>, target: Cloud) -> R
   best
 }
 
-// Raises each lane's best fit to that of any better candidate.
-inline fn improve(edit best: Row, query: Block, candidates: Block) {
-  for j in 0..lanes {
-    at = vec3(candidates.x[j], candidates.y[j], candidates.z[j])
-    along = vec3(candidates.dx[j], candidates.dy[j], candidates.dz[j])
+inline fn Cloud.block_near(self, place: Vec3<F32>) -> Int {
+  var row = 0
+  for level in reverse @levels {
+    boxes = level[row]
+    var least = u32.max_value()
     for k in 0..lanes {
-      cosine = query.dx[k].mul_add(along.x, query.dy[k].mul_add(along.y, query.dz[k] * along.z))
-      (x, y, z) = (query.x[k] - at.x, query.y[k] - at.y, query.z[k] - at.z)
-      fit = cosine.mul_add(cosine, -squared_length(x, y, z))
+      gap = boxes.at(k).squared_gap(Bounds { low: place, high: place })
+      least = min(least, (gap.bits() & ~15) | u32(k))
+    }
+
+    row = row * lanes + Int(least & 15)
+  }
+
+  row
+}
+
+// No point in a box fits better than a parallel one at the box's nearest place would.
+inline fn could_improve(best: Row, positions: Vectors, box: Bounds) -> Bool {
+  masks.bitmask_x16(k => {
+    1.0 - box.squared_gap(Bounds { low: positions.at(k), high: positions.at(k) }) > best[k]
+  }) != 0
+}
+
+// Raises each lane's best fit to that of any better candidate.
+inline fn improve(edit best: Row, positions: Vectors, directions: Vectors, candidates: Block) {
+  for j in 0..lanes {
+    (position, direction) = (candidates.positions.at(j), candidates.directions.at(j))
+    for k in 0..lanes {
+      cosine = dot(directions.at(k), direction)
+      fit = cosine.mul_add(cosine, -squared_length(positions.at(k) - position))
       best[k] = greater(fit, best[k])
     }
   }
 }
 
-inline fn squared_length(x: F32, y: F32, z: F32) -> F32 { x.mul_add(x, y.mul_add(y, z * z)) }
+inline fn dot(a: Vec3<F32>, b: Vec3<F32>) -> F32 { a.x.mul_add(b.x, a.y.mul_add(b.y, a.z * b.z)) }
+inline fn squared_length(a: Vec3<F32>) -> F32 { dot(a, a) }
 
 // Each of these is one instruction, where min and max take several to pass on a NaN.
 inline fn greater(a: F32, b: F32) -> F32 {
