@@ -11,6 +11,7 @@ pub type Position = tree.Position
 pub type Node = tree.Node
 pub type Tree = tree.Tree
 pub type TreeError = tree.TreeError
+pub type Plane = tree.Plane
 pub type SwcError = swc.SwcError
 pub type Length = sampling.Length
 pub type Point = sampling.Point
@@ -67,6 +68,11 @@ pub fn Shape.new(take traced: Tree, settings: Settings = Settings {}) -> Shape f
 pub fn Shape.points(self) -> List<Point> {
   sampling.resample(@tree, @settings.spacing, @settings.max_points)
     else panic("this tree was resampled when its shape was made")
+}
+
+// Returns the shape of the neuron's mirror image, whose nodes have the same identifiers.
+pub fn Shape.mirrored(self, plane: Plane) -> Shape fails TreeError | ShapeError {
+  Shape(@tree.mirrored(plane), @settings)
 }
 
 // Says how well the target accounts for the query's twigs. This only goes one way: parts of the

@@ -92,3 +92,10 @@ test "a tracing that can't be scored is refused" {
   far = vec3(0.0, 0.0, 20_010.0)
   expect shape(twig(origin, origin + 1.0) + twig(far, far + 1.0, 3)) fails ShapeError.too_wide
 }
+
+test "a neuron's mirror image matches its twin on the other side" {
+  nodes = grow(5, vec3(40.0, 0.0, 0.0), 200)
+  twin = shape(moved(nodes, at => vec3(500.0 - at.x, at.y, at.z)))
+  expect score(shape(nodes), twin) == 0.0
+  expect score(shape(nodes).mirrored(Plane { point: vec3(250.0, 0.0, 0.0) }), twin) == 1.0
+}

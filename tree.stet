@@ -1,5 +1,5 @@
 // A traced neuron that has been checked, and divided into branches.
-import vectors { Vec3 }
+import vectors { Vec3, vec3 }
 
 pub type Position = Vec3<F64>
 
@@ -105,4 +105,17 @@ pub fn Tree.branch_ids(self, branch: Size) -> List<Int> {
   require branch < @branches.size
 
   @branches[branch].map(at => @nodes[at].id)
+}
+
+// A plane, such as a brain's midline. The normal may have any length but 0.
+pub data Plane { point: Position, normal: Vec3<F64> = vec3(1.0, 0.0, 0.0) }
+  where point.is_finite() and normal.normalize() is not none
+
+// Returns the tree's mirror image, whose nodes have the same identifiers.
+pub fn Tree.mirrored(self, plane: Plane) -> Tree fails TreeError {
+  normal = plane.normal.normalize() else panic("a Plane's normal has a direction")
+  Tree(@nodes.map(node => {
+    height = (node.position - plane.point).dot(normal)
+    Node { ..node, position: node.position - normal * (2.0 * height) }
+  }))
 }

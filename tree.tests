@@ -1,5 +1,3 @@
-import vectors { vec3 }
-
 fn node(id: Int, parent: Int?) -> Node { Node { id, position: vec3(F64(id), 0.0, 0.0), parent } }
 
 fn all_branch_ids(tree: Tree) -> List<List<Int>> {
@@ -56,4 +54,18 @@ test "a tracing is accepted just when every node reaches a root" (parents: List<
   }
 
   expect edges.sorted() == nodes.filter_map(given => given.parent.map(id => (given.id, id)))
+}
+
+test "a mirror image keeps its identifiers, in a plane at any angle" {
+  tree = Tree([Node { id: 9, position: vec3(1.0, 2.0, 3.0) }, node(4, 9)])
+  image = tree.mirrored(Plane { point: vec3(10.0, 7.0, 7.0) })
+  expect image.nodes[0] == Node { id: 9, position: vec3(19.0, 2.0, 3.0) }
+  expect image.branch_ids(0) == [9, 4]
+
+  slanted = tree.mirrored(Plane { point: vec3(0.0, 0.0, 0.0), normal: vec3(5.0, -5.0, 0.0) })
+  expect (slanted.nodes[0].position - vec3(2.0, 1.0, 3.0)).length() < 1e-12
+}
+
+test "a mirror image that overflows is refused" {
+  expect Tree([node(1, none)]).mirrored(Plane { point: vec3(1e308, 0.0, 0.0) }) fails :not_finite(1)
 }
