@@ -2,6 +2,8 @@
 
 pub module
 
+part partners
+
 import ./cloud { Cloud }
 import ./sampling
 import ./swc
@@ -79,6 +81,11 @@ pub fn Shape.mirrored(self, plane: Plane) -> Shape fails TreeError | ShapeError 
 // target that the query lacks cost nothing.
 pub fn score(query: Shape, target: Shape) -> Score fails MixedSettings {
   if not query.is_comparable(target) { fail MixedSettings {} }
+  comparable_score(query, target)
+}
+
+// The caller has checked that the shapes are comparable.
+fn comparable_score(query: Shape, target: Shape) -> Score {
   cloud.mean_similarity(query.cloud, target.cloud)
 }
 

@@ -1,0 +1,101 @@
+import vectors { vec3 }
+import ./support/synthetic { grow, moved, twig, vary }
+
+const midline = Plane { point: vec3(200.0, 0.0, 0.0) }
+
+fn across(nodes: [Node]) -> Shape {
+  Shape(Tree(moved(nodes, at => vec3(400.0 - at.x, at.y, at.z))))
+}
+
+// Two of these that are 1, 2, 3 or 5 apart score 0.98, 0.92, 0.83 or 0.56.
+fn rail(height: F64, length: F64 = 4.0) -> Shape {
+  Shape(Tree(twig(vec3(0.0, height, 0.0), vec3(length, height, 0.0))))
+}
+
+fn indexes(found: [Partners]) -> List<(Int, Int)> {
+  found.map(pair => (Int(pair.left), Int(pair.right)))
+}
+
+test clear_favorite {
+  [], 0.0                 => none
+  [0.25, 0.75, 0.5], 0.25 => 1
+  [0.25, 0.75, 0.5], 0.26 => none
+  [0.5, 0.5], 0.0         => none
+  [0.0], 0.0              => none
+  [0.125], 0.25           => none
+  [0.25], 0.25            => 0
+}
+
+test "mirror partners are found among neurons that overlap, and an odd one is left out" {
+  types = List.filled_by(5, seed => grow(seed, vec3(100.0, F64(seed) * 4.0, 0.0), 200))
+  left = types[..4].map(nodes => Shape(Tree(nodes)))
+  right = [3, 4, 0, 1].map(at => across(vary(types[at], at, 1.5)))
+  expect indexes(find_mirror_partners(left, right, midline)) == [(0, 2), (1, 3), (3, 0)]
+}
+
+test "a close rival on either side prevents a pair, unless the margin is smaller" {
+  (one, two) = ([rail(0.0)], [rail(2.0), rail(-1.0)])
+  expect find_partners(one, two).is_empty() and find_partners(two, one).is_empty()
+  expect indexes(find_partners(one, two, PartnerRule { margin: 0.05 })) == [(0, 1)]
+  expect indexes(find_partners(two, one, PartnerRule { margin: 0.05 })) == [(1, 0)]
+}
+
+test "a preference that isn't returned makes no pair" {
+  expect indexes(find_partners([rail(5.0), rail(1.0)], [rail(0.0)])) == [(1, 0)]
+}
+
+test "identical rivals are never told apart" {
+  expect find_partners([rail(0.0)], [rail(0.0), rail(0.0)], PartnerRule { margin: 0.0 }).is_empty()
+}
+
+test "neurons that are barely alike aren't partners just for lack of rivals" {
+  expect find_partners([rail(0.0)], [rail(7.0)]).is_empty()
+  expect find_partners([rail(0.0)], [rail(7.0)], PartnerRule { min_score: 0.25 }).size == 1
+}
+
+test "an incomplete neuron isn't held to the score of the parts it lacks" {
+  (stub, whole) = (rail(0.0, 10.0), rail(0.0, 100.0))
+  [pair] = find_partners([stub], [whole]) else panic("expected one pair")
+  expect pair.left_score == 1.0 and pair.right_score < 0.2
+  expect find_partners([whole], [stub]).size == 1
+}
+
+test "an empty side has no partners, and mixed settings are refused" {
+  expect find_partners([], [rail(0.0)]).is_empty() and find_partners([rail(0.0)], []).is_empty()
+
+  other = Shape(rail(0.0).tree, Settings { reach: 5.0 })
+  expect find_partners([rail(0.0)], [rail(0.0), other]) fails MixedSettings {}
+}
+
+type Heights = List<u8> where it.size <= 5
+
+test "partners are just the pairs that the rule describes" (
+  lefts: Heights,
+  rights: Heights,
+  gap: u8,
+) {
+  left = lefts.map(height => rail(F64(height % 16), 2.0 + F64(height / 32)))
+  right = rights.map(height => rail(F64(height % 16), 2.0 + F64(height / 32)))
+  rule = PartnerRule { margin: F64(gap % 6) / 10.0 }
+
+  var expected = List<Partners>()
+  for i, one in left {
+    for j, other in right {
+      (there, back) = (score(one, other), score(other, one))
+      var gaps: List<F64> = [there, back]
+      for k, rival in right {
+        if k != j { gaps.push(there - score(one, rival)) }
+      }
+
+      for k, rival in left {
+        if k != i { gaps.push(back - score(other, rival)) }
+      }
+
+      if gaps.all(lead => lead > 0.0 and lead >= rule.margin) and max(there, back) >= 0.3 {
+        expected.push(Partners { left: i, right: j, left_score: there, right_score: back })
+      }
+    }
+  }
+
+  expect find_partners(left, right, rule) == expected
+}
