@@ -2,7 +2,7 @@
 
 pub module
 
-part partners
+part homes, partners
 
 import ./cloud { Cloud }
 import ./sampling
