@@ -40,6 +40,7 @@ pub type Cloud {
   middle: Position,
   bounds: Bounds,
   blocks: List<Block>,
+  sources: List<Size>,  // for each lane of each block, the index of the point that it came from
   // Lane k of row r bounds item 16 * r + k of the level below, or in level 0, of the blocks. The
   // last level has just one row.
   levels: List<List<BoxRow>>,
@@ -58,10 +59,11 @@ pub fn Cloud.of(points: [Point], reach: Length) -> Cloud? {
 
   middle = low.mix(high, 0.5)
   cable = points.sum(point => point.cable)
-  var entries = points.map(point => Entry {
-    position: ((point.position - middle) / reach).to_f32(),
-    direction: point.direction.to_f32(),
-    weight: F32(point.cable / cable),
+  var entries = List.filled_by(points.size, source => Entry {
+    position: ((points[source].position - middle) / reach).to_f32(),
+    direction: points[source].direction.to_f32(),
+    weight: F32(points[source].cable / cable),
+    source,
   })
 
   group_neighbors(edit entries)
@@ -77,11 +79,12 @@ pub fn Cloud.of(points: [Point], reach: Length) -> Cloud? {
     boxes = boxes.chunks(lanes).map(Bounds.of_boxes)
   }
 
-  Cloud { reach, middle, bounds: boxes[0], blocks, levels }
+  sources = entries.map(entry => entry.source)
+  Cloud { reach, middle, bounds: boxes[0], blocks, sources, levels }
 }
 
 // A point on its way into a block.
-type Entry { position: Vec3<F32>, direction: Vec3<F32>, weight: F32 }
+type Entry { position: Vec3<F32>, direction: Vec3<F32>, weight: F32, source: Size }
 
 // Orders the entries as the leaves of a k-d tree. Each split falls between two whole blocks, or
 // between two whole rows of boxes if there are several, so that no box straddles it.
@@ -193,6 +196,22 @@ pub simd fn mean_similarity(query: Cloud, target: Cloud) -> F64 {
   }
 
   matched.sum() / (matched.sum() + missed.sum())
+}
+
+// Returns the similarity of each of the query's points, in the order in which they were given.
+pub simd fn similarities(query: Cloud, target: Cloud) -> List<F64> {
+  require query.reach == target.reach
+
+  shift = query.shift_to(target)
+  var found = List.filled(query.sources.size, 0.0), pending = List<Visit>()
+  for index in 0..query.blocks.size {
+    similarity = block_similarities(query, index, shift, target, edit pending)
+    for lane, source in query.sources[index * lanes..].first_items(lanes) {
+      found[source] = similarity[lane]
+    }
+  }
+
+  found
 }
 
 // Returns what to add to this cloud's positions to compare them with the target's.

@@ -16,7 +16,12 @@ fn scatter(seed: Int, count: Size, width: F64) -> List<Point> {
 fn packed(points: [Point]) -> Cloud { Cloud.of(points, 10.0) else panic("the cube is small") }
 
 fn agrees(query: [Point], target: [Point]) -> Bool {
-  mean_similarity(packed(query), packed(target)).is_near(plain.score(query, target, 10.0), 1e-5)
+  (from, to) = (packed(query), packed(target))
+  for at, found in similarities(from, to) {
+    if not found.is_near(plain.similarity(query[at], target, 10.0), 1e-5) { return false }
+  }
+
+  mean_similarity(from, to).is_near(plain.score(query, target, 10.0), 1e-5)
 }
 
 test "no counterpart is skipped when a block or a level is just full, or one over" {
@@ -37,4 +42,16 @@ test "clouds that barely touch agree with the plain version" (seed: u16, gap: u8
   query = scatter(seed, 1 + Int(size), 20.0)
     .map(point => Point { ..point, position: point.position + away })
   expect agrees(query, scatter(Int(seed) + 1, 300, 20.0))
+}
+
+test "each point is within the tolerance in clouds of the greatest width" (seed: u16) {
+  here = scatter(seed, 50, 15.0)
+  (above, below) = (
+    Point { ..here[0], position: vec3(19_999.0, 19_999.0, 19_999.0) },
+    Point { ..here[0], position: vec3(-19_984.0, -19_984.0, -19_984.0) },
+  )
+  (query, target) = (here + [above], scatter(Int(seed) + 1, 20, 15.0) + [below])
+  for at, found in similarities(packed(query), packed(target)) {
+    expect found.is_near(plain.similarity(query[at], target, 10.0), 0.001)
+  }
 }

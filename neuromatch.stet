@@ -2,7 +2,7 @@
 
 pub module
 
-part homes, partners
+part homes, partners, unmatched
 
 import ./cloud { Cloud }
 import ./sampling
