@@ -88,6 +88,7 @@ type Entry { position: Vec3<F32>, direction: Vec3<F32>, weight: F32, source: Siz
 
 // Orders the entries as the leaves of a k-d tree. Each split falls between two whole blocks, or
 // between two whole rows of boxes if there are several, so that no box straddles it.
+// allow(deep-input): a split keeps at most two thirds of the units, so the depth is logarithmic.
 fn group_neighbors(edit entries: [Entry]) {
   decreases entries.size
 

@@ -80,13 +80,24 @@ pub fn Shape.mirrored(self, plane: Plane) -> Shape fails TreeError | ShapeError 
 // Says how well the target accounts for the query's twigs. This only goes one way: parts of the
 // target that the query lacks cost nothing.
 pub fn score(query: Shape, target: Shape) -> Score fails MixedSettings {
-  if not query.is_comparable(target) { fail MixedSettings {} }
-  comparable_score(query, target)
+  claim if succeeds { identical(result, score_of(query, target)) }
+
+  try_score(query, target) else fail MixedSettings {}
 }
 
-// The caller has checked that the shapes are comparable.
-fn comparable_score(query: Shape, target: Shape) -> Score {
+fn try_score(query: Shape, target: Shape) -> Score? {
+  if not query.is_comparable(target) { return none }
   cloud.mean_similarity(query.cloud, target.cloud)
+}
+
+// What `score` returns, for claims to refer to.
+spec fn score_of(query: Shape, target: Shape) -> Score { try_score(query, target) else 0.0 }
+
+// For callers that have already refused mixed settings.
+fn comparable_score(query: Shape, target: Shape) -> Score {
+  claim identical(result, score_of(query, target))
+
+  try_score(query, target) else panic("the settings were checked")
 }
 
 fn Shape.is_comparable(self, other: Shape) -> Bool {

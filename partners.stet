@@ -37,6 +37,38 @@ pub fn find_partners(
   right: [Shape],
   rule: PartnerRule = PartnerRule {},
 ) -> List<Partners> fails MixedSettings {
+  claim if succeeds {
+    every pair in result {
+      are_partners(left, right, pair.left, pair.right, rule)
+        and identical(pair.left_score, score_of(left[pair.left], right[pair.right]))
+        and identical(pair.right_score, score_of(right[pair.right], left[pair.left]))
+    }
+  }
+
+  // No pair that meets the rule is left out.
+  claim if succeeds {
+    every i in 0..left.size {
+      every j in 0..right.size {
+        if are_partners(left, right, i, j, rule) {
+          any pair in result { pair.left == i and pair.right == j }
+        }
+      }
+    }
+  }
+
+  // Nobody has two partners.
+  claim if succeeds {
+    every a in result {
+      every b in result { (a.left == b.left) == (a.right == b.right) }
+    }
+  }
+
+  claim fails == any one in left {
+    any other in right {
+      one.settings.spacing != other.settings.spacing or one.settings.reach != other.settings.reach
+    }
+  }
+
   if left.any(shape => right.any(other => not shape.is_comparable(other))) { fail MixedSettings {} }
 
   // No table of scores is kept, so memory grows only with the number of neurons.
@@ -45,6 +77,19 @@ pub fn find_partners(
 }
 
 fn partner_of(left: [Shape], right: [Shape], at: Size, rule: PartnerRule) -> Partners? {
+  require at < left.size
+
+  claim if result is some(pair) {
+    pair.left == at
+      and are_partners(left, right, at, pair.right, rule)
+      and identical(pair.left_score, score_of(left[at], right[pair.right]))
+      and identical(pair.right_score, score_of(right[pair.right], left[at]))
+  }
+
+  claim every j in 0..right.size {
+    if are_partners(left, right, at, j, rule) { result is some(pair) and pair.right == j }
+  }
+
   left_scores = right.map(other => comparable_score(left[at], other))
   choice = try clear_favorite(left_scores, rule.margin)
 
@@ -58,10 +103,15 @@ fn partner_of(left: [Shape], right: [Shape], at: Size, rule: PartnerRule) -> Par
 
 // Returns the position of the score that leads all the others by the margin, if one does.
 fn clear_favorite(scores: [Score], margin: Score) -> Size? {
+  claim if result is some(best) { best < scores.size }
+  claim every choice in 0..scores.size { (result == choice) == stands_out(scores, choice, margin) }
+
   if scores.is_empty() { return none }
 
   var best: Size = 0
   for at, candidate in scores {
+    invariant best < scores.size and every k in 0..at { scores[k] <= scores[best] }
+
     if candidate > scores[best] { best = at }
   }
 
@@ -77,4 +127,27 @@ fn clear_favorite(scores: [Score], margin: Score) -> Size? {
 // A tie isn't a lead, even if the margin is 0.
 fn leads(favorite: Score, rival: Score, margin: Score) -> Bool {
   favorite > rival and favorite - rival >= margin
+}
+
+spec fn stands_out(scores: [Score], choice: Int, margin: Score) -> Bool {
+  0 <= choice < scores.size
+    and scores[choice] > 0.0
+    and scores[choice] - 0.0 >= margin
+    and every rival in 0..scores.size {
+      rival == choice
+        or (scores[choice] > scores[rival] and scores[choice] - scores[rival] >= margin)
+    }
+}
+
+spec fn prefers(chooser: Shape, candidates: [Shape], choice: Int, margin: Score) -> Bool {
+  stands_out(candidates.map(other => score_of(chooser, other)), choice, margin)
+}
+
+spec fn are_partners(left: [Shape], right: [Shape], i: Int, j: Int, rule: PartnerRule) -> Bool {
+  0 <= i < left.size
+    and 0 <= j < right.size
+    and prefers(left[i], right, j, rule.margin)
+    and prefers(right[j], left, i, rule.margin)
+    and (score_of(left[i], right[j]) >= rule.min_score
+      or score_of(right[j], left[i]) >= rule.min_score)
 }
