@@ -58,6 +58,8 @@ pub type Shape { pub readonly tree: Tree, pub readonly settings: Settings, cloud
 pub fn read_swc(text: Str) -> Tree fails SwcError | TreeError { Tree(swc.parse(text)) }
 
 pub fn Shape.new(take traced: Tree, settings: Settings = Settings {}) -> Shape fails ShapeError {
+  claim if succeeds { identical(result.tree, old traced) }
+
   points =
     sampling.resample(traced, settings.spacing, settings.max_points) else fail :too_many_points
 

@@ -28,9 +28,46 @@ pub type Tree {
   // Each branch runs from a root or a fork to the next fork or tip, and includes both ends.
   pub readonly branches: List<List<Size>>,
 }
+  claim has_unique_ids(@nodes) and are_parents(@nodes, @parents)
+  claim every node in @nodes { node.position.is_finite() }
+  claim every path in @branches { is_chain(@parents, path) }
+
+spec fn has_unique_ids(nodes: [Node]) -> Bool {
+  every i in 0..nodes.size {
+    every j in 0..i { nodes[i].id != nodes[j].id }
+  }
+}
+
+spec fn are_parents(nodes: [Node], parents: [Size?]) -> Bool {
+  parents.size == nodes.size and every at in 0..nodes.size { is_parent(nodes, at, parents[at]) }
+}
+
+spec fn is_parent(nodes: [Node], child: Int, parent: Size?) -> Bool {
+  0 <= child < nodes.size and match parent {
+    some(at) => at < nodes.size and nodes[child].parent == nodes[at].id
+    none => nodes[child].parent is none
+  }
+}
+
+spec fn is_chain(parents: [Size?], path: [Size]) -> Bool {
+  path.size >= 2
+    and (every at in path { at < parents.size })
+    and every k in 1..path.size { parents[path[k]] == path[k - 1] }
+}
+
+// The identifiers are those of at least two nodes, each of which is the next one's parent.
+pub spec fn is_traced_path(nodes: [Node], ids: [Int]) -> Bool {
+  ids.size >= 2 and every k in 1..ids.size { is_traced_edge(nodes, ids[k - 1], ids[k]) }
+}
+
+spec fn is_traced_edge(nodes: [Node], parent: Int, child: Int) -> Bool {
+  any node in nodes { node.id == child and node.parent == parent }
+}
 
 // Checks a tracing, whose nodes may come in any order.
 pub fn Tree.new(take nodes: List<Node>) -> Tree fails TreeError {
+  claim if succeeds { identical(result.nodes, old nodes) }
+
   if nodes.first_where(node => not node.position.is_finite()) is some(node) {
     fail :not_finite(node.id)
   }
@@ -42,14 +79,21 @@ pub fn Tree.new(take nodes: List<Node>) -> Tree fails TreeError {
 }
 
 fn find_parents(nodes: [Node]) -> List<Size?> fails TreeError {
+  claim if succeeds { has_unique_ids(nodes) and are_parents(nodes, result) }
+
   var index_of = Map<Int, Size>()
   for at, node in nodes {
+    invariant every k in 0..at { index_of.get(nodes[k].id) == k }
+    invariant every id, k in index_of { k < at and nodes[k].id == id }
+
     if index_of.has(node.id) { fail :duplicate_id(node.id) }
     index_of[node.id] = at
   }
 
   var parents = List<Size?>()
-  for node in nodes {
+  for at, node in nodes {
+    invariant parents.size == at and every k in 0..at { is_parent(nodes, k, parents[k]) }
+
     if node.parent is some(id) {
       parent = index_of.get(id) else fail :missing_parent(node.id)
       parents.push(parent)
@@ -78,6 +122,8 @@ fn find_rootless(parents: [Size?]) -> Size? {
 }
 
 fn find_branches(parents: [Size?]) -> List<List<Size>> {
+  claim every path in result { is_chain(parents, path) }
+
   var child_counts = List.filled(parents.size, 0)
   for parent in parents {
     if parent is some(at) { child_counts[at] += 1 }
@@ -85,10 +131,16 @@ fn find_branches(parents: [Size?]) -> List<List<Size>> {
 
   var branches = List<List<Size>>()
   for end in 0..parents.size {
+    invariant every path in branches { is_chain(parents, path) }
+
     if child_counts[end] == 1 or parents[end] is none { continue }
 
     var path: List<Size> = [end], at: Size = end
     while parents[at] is some(parent) {
+      invariant path.size >= 1 and path[path.size - 1] == at and (path.size >= 2 or at == end)
+      invariant every passed in path { passed < parents.size }
+      invariant every k in 1..path.size { parents[path[k - 1]] == path[k] }
+
       path.push(parent)
       if child_counts[parent] > 1 { break }
       at = parent
@@ -104,6 +156,8 @@ fn find_branches(parents: [Size?]) -> List<List<Size>> {
 pub fn Tree.branch_ids(self, branch: Size) -> List<Int> {
   require branch < @branches.size
 
+  claim is_traced_path(@nodes, result)
+
   @branches[branch].map(at => @nodes[at].id)
 }
 
@@ -113,6 +167,12 @@ pub data Plane { point: Position, normal: Vec3<F64> = vec3(1.0, 0.0, 0.0) }
 
 // Returns the tree's mirror image, whose nodes have the same identifiers.
 pub fn Tree.mirrored(self, plane: Plane) -> Tree fails TreeError {
+  claim if succeeds {
+    result.nodes.size == @nodes.size and every at, node in @nodes {
+      result.nodes[at].id == node.id and result.nodes[at].parent == node.parent
+    }
+  }
+
   normal = plane.normal.normalize() else panic("a Plane's normal has a direction")
   Tree(@nodes.map(node => {
     height = (node.position - plane.point).dot(normal)

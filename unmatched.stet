@@ -19,6 +19,10 @@ pub fn find_unmatched_branches(
   reference: Shape,
   min_score: Score = 0.3,
 ) -> List<UnmatchedBranch> fails MixedSettings {
+  claim if succeeds {
+    every branch in result { tree.is_traced_path(neuron.tree.nodes, branch.nodes) }
+  }
+
   if not neuron.is_comparable(reference) { fail MixedSettings {} }
 
   var tallies = List.filled(neuron.tree.branches.size, Tally {})
@@ -29,6 +33,8 @@ pub fn find_unmatched_branches(
 
   var found = List<UnmatchedBranch>()
   for branch, tally in tallies {
+    invariant every earlier in found { tree.is_traced_path(neuron.tree.nodes, earlier.nodes) }
+
     longest = tally.longest else continue
     if tally.unmatched_cable < tally.cable / 2.0 and longest.cable < neuron.settings.reach {
       continue
