@@ -18,24 +18,90 @@ pub data Home {
 // is as good as a small one.
 pub fn find_homes(fragment: Shape, examples: [Example], min_score: Score = 0.3) -> List<Home>
     fails MixedSettings {
+  claim if succeeds {
+    every home in result { is_home(fragment, examples, min_score, home) }
+  }
+
+  claim if succeeds { is_best_first(result) and has_no_type_twice(result) }
+
+  // No good example is overlooked.
+  claim if succeeds {
+    every example in examples {
+      if score_of(fragment, example.shape) >= min_score {
+        is_listed(result, example.cell_type, score_of(fragment, example.shape))
+      }
+    }
+  }
+
   if examples.any(example => not fragment.is_comparable(example.shape)) { fail MixedSettings {} }
 
   scores = parallel.map(examples, example => comparable_score(fragment, example.shape))
   var candidates = List<Home>()
   for at, example in examples {
+    invariant every home in candidates { is_home(fragment, examples, min_score, home) }
+    invariant every k in 0..at {
+      if scores[k] >= min_score { is_listed(candidates, examples[k].cell_type, scores[k]) }
+    }
+
     if scores[at] >= min_score {
       candidates.push(Home { cell_type: example.cell_type, example: at, score: scores[at] })
     }
   }
 
   candidates.sort_by(home => -home.score)
+  first_of_each_type(candidates)
+}
+
+fn first_of_each_type(ranked: [Home]) -> List<Home> {
+  proved require is_best_first(ranked)
+
+  claim is_best_first(result) and has_no_type_twice(result)
+  claim every home in result {
+    any given in ranked { identical(given, home) }
+  }
+
+  claim every home in ranked { is_listed(result, home.cell_type, home.score) }
 
   var seen = Set<Text>(), homes = List<Home>()
-  for home in candidates {
+  for at, home in ranked {
+    invariant is_best_first(homes) and has_no_type_twice(homes)
+    invariant every kept in homes {
+      seen.has(kept.cell_type) and any k in 0..at { identical(ranked[k], kept) }
+    }
+
+    invariant every name in seen {
+      any kept in homes { kept.cell_type == name }
+    }
+
+    invariant every k in 0..at { is_listed(homes, ranked[k].cell_type, ranked[k].score) }
+
     if seen.has(home.cell_type) { continue }
     seen.add(home.cell_type)
     homes.push(home)
   }
 
   homes
+}
+
+spec fn is_home(fragment: Shape, examples: [Example], min_score: Score, home: Home) -> Bool {
+  home.example < examples.size
+    and home.cell_type == examples[home.example].cell_type
+    and identical(home.score, score_of(fragment, examples[home.example].shape))
+    and home.score >= min_score
+}
+
+spec fn is_best_first(homes: [Home]) -> Bool {
+  every i in 0..homes.size {
+    every j in 0..i { homes[j].score >= homes[i].score }
+  }
+}
+
+spec fn has_no_type_twice(homes: [Home]) -> Bool {
+  every i in 0..homes.size {
+    every j in 0..i { homes[j].cell_type != homes[i].cell_type }
+  }
+}
+
+spec fn is_listed(homes: [Home], cell_type: Str, least: Score) -> Bool {
+  any home in homes { home.cell_type == cell_type and home.score >= least }
 }
