@@ -1,0 +1,51 @@
+// Runs the largest neurons that the default settings allow through each call.
+import neuromatch { Example, Node, Plane, Shape, Tree }
+import vectors { vec3 }
+import ../support/plain
+import ../support/synthetic { cut_out, grow, moved, vary }
+
+fn confirm(holds: Bool, what: Str) {
+  if not holds { panic("expected that {what}") }
+}
+
+fn main() {
+  start = Clock.monotonic()
+
+  // This is one branch of a million points, coiled so that it isn't too wide.
+  coil = List.filled_by(1_000_002, id => {
+    turn = F64(id) / 200.0
+    Node {
+      id,
+      position: vec3(300.0 + 180.0 * turn.cos(), 180.0 * turn.sin(), turn),
+      parent: Size.of(id - 1),
+    }
+  })
+
+  left = Shape(Tree(coil))
+  confirm(left.points().size == 1_000_000, "the coil has the most points allowed")
+
+  stray = [Node { id: 2_000_000, position: vec3(300.0, 0.0, 2_500.0), parent: 500_000 }]
+  right = Shape(Tree(moved(vary(coil[..999_000] + stray, 1, 1.0), at => vec3(-at.x, at.y, at.z))))
+  midline = Plane { point: vec3(0.0, 0.0, 0.0) }
+  confirm(neuromatch.find_mirror_partners([left], [right], midline).size == 1, "the coils pair up")
+
+  unmatched = neuromatch.find_unmatched_branches(right.mirrored(midline), left)
+  confirm(unmatched.map(branch => branch.nodes) == [[500_000, 2_000_000]], "the stray is found")
+
+  // A bush is far denser than a coil, so fewer of its points can be skipped.
+  nodes = grow(1, vec3(0.0, 0.0, 0.0), 100_000)
+  bush = Shape(Tree(nodes))
+  piece = Shape(Tree(cut_out(nodes, 1, 100, 0.03)))
+  examples = [
+    Example { cell_type: "coil", shape: left },
+    Example { cell_type: "bush", shape: bush },
+  ]
+  homes = neuromatch.find_homes(piece, examples)
+  confirm(homes[0].cell_type == "bush" and homes[0].score == 1.0, "a piece finds its own neuron")
+
+  other = Shape(Tree(vary(nodes[..500], 2, 5.0)))
+  expected = plain.score(other.points(), bush.points(), 10.0)
+  confirm(neuromatch.score(other, bush).is_near(expected, 1e-5), "the plain version agrees")
+
+  Console.print("passed in {Clock.monotonic() - start}")
+}
