@@ -59,6 +59,18 @@ test "a piece that's cut from a neuron scores 1 against it" (seed: u16, start: u
   expect score(piece, shape(whole)) == 1.0
 }
 
+test "a piece that's traced from its other end scores nearly 1" (seed: u16, step: u8) {
+  whole = grow(seed, origin, 400, step: 0.6 + F64(step % 10) / 5.0)
+  trunk = whole[5..50].reversed()
+  piece = List.filled_by(trunk.size, id => Node {
+    id,
+    position: trunk[id].position,
+    parent: Size.of(id - 1),
+  })
+
+  expect score(shape(piece), shape(whole)) > 0.95
+}
+
 test "a home never scores lower for having more twigs" (seed: u16, start: u8) {
   whole = grow(seed, origin, 300)
   fewer = shape(cut_out(whole, seed, start % 30, 0.02)) catch ShapeError.too_short { return }
