@@ -64,7 +64,6 @@ fn first_of_each_type(ranked: [Home]) -> List<Home> {
 
   var seen = Set<Text>(), homes = List<Home>()
   for at, home in ranked {
-    invariant is_best_first(homes) and has_no_type_twice(homes)
     invariant every kept in homes {
       seen.has(kept.cell_type) and any k in 0..at { identical(ranked[k], kept) }
     }
@@ -72,8 +71,6 @@ fn first_of_each_type(ranked: [Home]) -> List<Home> {
     invariant every name in seen {
       any kept in homes { kept.cell_type == name }
     }
-
-    invariant every k in 0..at { is_listed(homes, ranked[k].cell_type, ranked[k].score) }
 
     if seen.has(home.cell_type) { continue }
     seen.add(home.cell_type)

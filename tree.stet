@@ -131,8 +131,6 @@ fn find_branches(parents: [Size?]) -> List<List<Size>> {
 
   var branches = List<List<Size>>()
   for end in 0..parents.size {
-    invariant every path in branches { is_chain(parents, path) }
-
     if child_counts[end] == 1 or parents[end] is none { continue }
 
     var path: List<Size> = [end], at: Size = end

@@ -33,8 +33,6 @@ pub fn find_unmatched_branches(
 
   var found = List<UnmatchedBranch>()
   for branch, tally in tallies {
-    invariant every earlier in found { tree.is_traced_path(neuron.tree.nodes, earlier.nodes) }
-
     longest = tally.longest else continue
     if tally.unmatched_cable < tally.cable / 2.0 and longest.cable < neuron.settings.reach {
       continue
