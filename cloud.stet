@@ -16,7 +16,7 @@ import ./tree { Position }
 const lanes = 16
 
 // Positions are F32s, in reaches from the middle of their own neuron. In a neuron of this width,
-// rounding them changes a similarity by up to 0.0008, which is nearly all of the tolerance.
+// rounding them changes a similarity by less than 0.0008. Much wider, and it could pass 0.001.
 pub const max_width_in_reaches = 2_000.0
 
 // Rounding leaves the fit of a point with itself just short of 1. This makes up for that.

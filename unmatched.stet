@@ -5,7 +5,7 @@ part of neuromatch
 // A branch runs from a root or a fork to the next fork or tip.
 pub data UnmatchedBranch {
   nodes: List<Int>,      // the tracing's own identifiers, from the end that's nearer the root
-  look_at: Int,          // the node among those at which the longest unmatched stretch begins
+  look_at: Int,          // the first of those after the start of the longest unmatched stretch
   cable: F64,            // the branch's length
   unmatched_cable: F64,  // how much of that has no good counterpart
 }
