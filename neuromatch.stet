@@ -76,6 +76,8 @@ pub fn Shape.points(self) -> List<Point> {
 
 // Returns the shape of the neuron's mirror image, whose nodes have the same identifiers.
 pub fn Shape.mirrored(self, plane: Plane) -> Shape fails TreeError | ShapeError {
+  claim if succeeds { tree.have_same_ids(result.tree.nodes, @tree.nodes) }
+
   Shape(@tree.mirrored(plane), @settings)
 }
 

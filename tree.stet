@@ -165,15 +165,16 @@ pub data Plane { point: Position, normal: Vec3<F64> = vec3(1.0, 0.0, 0.0) }
 
 // Returns the tree's mirror image, whose nodes have the same identifiers.
 pub fn Tree.mirrored(self, plane: Plane) -> Tree fails TreeError {
-  claim if succeeds {
-    result.nodes.size == @nodes.size and every at, node in @nodes {
-      result.nodes[at].id == node.id and result.nodes[at].parent == node.parent
-    }
-  }
+  claim if succeeds { have_same_ids(result.nodes, @nodes) }
 
   normal = plane.normal.normalize() else panic("a Plane's normal has a direction")
   Tree(@nodes.map(node => {
     height = (node.position - plane.point).dot(normal)
     Node { ..node, position: node.position - normal * (2.0 * height) }
   }))
+}
+
+pub spec fn have_same_ids(a: [Node], b: [Node]) -> Bool {
+  a.size == b.size
+    and every at in 0..a.size { a[at].id == b[at].id and a[at].parent == b[at].parent }
 }
