@@ -9,5 +9,14 @@
 1. A score is within 0.001 of what the plain version gives, which compares every pair of points.
 2. A reported branch is a path in my tracing, named by my own node identifiers.
 3. Two neurons are partners only if each prefers the other to every rival by the margin, so nobody has two partners and a tie pairs nobody.
-4. A fragment is never penalized for the parts it lacks: a piece cut from a neuron scores 1 against it, and a home never scores lower for having more twigs.
+4. A fragment is never penalized for the parts it lacks: a piece cut from a neuron at its nodes scores 1 against it, and a home never scores lower for having more twigs.
 5. A broken tracing is refused, with the node or line at fault, and never scored.
+
+## Other rules
+- A tracing that gives no point is refused. That's one with no cable a spacing from its root, and possibly a finely traced one that's only a little longer.
+- A tracing that's over 2,000 reaches wide is refused, since the search's F32s couldn't keep rule 1.
+- A branch that's too short to get a point counts for nothing in a score, and is never reported.
+- A tracing may be in several pieces, and they're scored as one neuron.
+- In SWC, any negative parent marks a root, a negative identifier is refused, and the type, the radius and any further columns are ignored.
+- Partners come in the left side's order, homes that tie in their examples' order, and branches with the most unmatched cable first.
+- A `Plane` that isn't finite or whose normal has no direction, a length that isn't positive, and a margin or threshold outside 0 to 1 are a caller's mistakes, and panic where they're made.
