@@ -25,7 +25,7 @@ pub fn grow(seed: Int, soma: Position, node_count: Size, step: F64 = 0.6) -> Lis
 // No identifier is its node's index, so code that confused the two wouldn't pass.
 fn scrambled_id(index: Int) -> Int { 10_000_000 + (index * 7_919 + 13) % 9_999_991 }
 
-fn any_direction(edit rng: Rng) -> Position {
+pub fn any_direction(edit rng: Rng) -> Position {
   vec3(rng.normal(), rng.normal(), rng.normal()).normalize_or_zero()
 }
 
