@@ -47,3 +47,25 @@ test "a fragment may have no home, and mixed settings are refused" {
   other = Shape(rail(0.0).tree, Settings { spacing: 2.0 })
   expect find_homes(rail(0.0), [example("a", other)]) fails MixedSettings {}
 }
+
+type Rails = List<u8> where it.size <= 40
+
+test "homes are what scoring every example would give" (rails: Rails, least: u8) {
+  examples = rails.map(code => example("type{code / 64}", rail(F64(code % 12))))
+  min_score = F64(least % 11) / 10.0
+
+  var expected = List<Home>()
+  ranked = List.filled_by(examples.size, at => Home {
+    cell_type: examples[at].cell_type,
+    example: at,
+    score: score(rail(0.0), examples[at].shape),
+  })
+
+  for home in ranked.sorted_by(home => -home.score) {
+    if home.score >= min_score and expected.all(kept => kept.cell_type != home.cell_type) {
+      expected.push(home)
+    }
+  }
+
+  expect find_homes(rail(0.0), examples, min_score) == expected
+}

@@ -6,6 +6,7 @@ part homes, partners, unmatched
 
 import ./cloud { Cloud }
 import ./sampling
+import ./search
 import ./swc
 import ./tree
 
@@ -91,18 +92,11 @@ pub fn score(query: Shape, target: Shape) -> Score fails MixedSettings {
 
 fn try_score(query: Shape, target: Shape) -> Score? {
   if not query.is_comparable(target) { return none }
-  cloud.mean_similarity(query.cloud, target.cloud)
+  search.mean_similarity(query.cloud, target.cloud)
 }
 
 // What `score` returns, for claims to refer to.
 spec fn score_of(query: Shape, target: Shape) -> Score { try_score(query, target) else 0.0 }
-
-// For callers that have already refused mixed settings.
-fn comparable_score(query: Shape, target: Shape) -> Score {
-  claim identical(result, score_of(query, target))
-
-  try_score(query, target) else panic("the settings were checked")
-}
 
 fn Shape.is_comparable(self, other: Shape) -> Bool {
   @settings.spacing == other.settings.spacing and @settings.reach == other.settings.reach

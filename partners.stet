@@ -37,7 +37,7 @@ pub fn find_partners(
   right: [Shape],
   rule: PartnerRule = PartnerRule {},
 ) -> List<Partners> fails MixedSettings {
-  claim if succeeds {
+  tested claim if succeeds {
     every pair in result {
       are_partners(left, right, pair.left, pair.right, rule)
         and identical(pair.left_score, score_of(left[pair.left], right[pair.right]))
@@ -46,7 +46,7 @@ pub fn find_partners(
   }
 
   // No pair that meets the rule is left out.
-  claim if succeeds {
+  tested claim if succeeds {
     every i in 0..left.size {
       every j in 0..right.size {
         if are_partners(left, right, i, j, rule) {
@@ -57,7 +57,7 @@ pub fn find_partners(
   }
 
   // Nobody has two partners.
-  claim if succeeds {
+  tested claim if succeeds {
     every a in result {
       every b in result { (a.left == b.left) == (a.right == b.right) }
     }
@@ -79,27 +79,52 @@ pub fn find_partners(
 fn partner_of(left: [Shape], right: [Shape], at: Size, rule: PartnerRule) -> Partners? {
   require at < left.size
 
-  claim if result is some(pair) {
+  tested claim if result is some(pair) {
     pair.left == at
       and are_partners(left, right, at, pair.right, rule)
       and identical(pair.left_score, score_of(left[at], right[pair.right]))
       and identical(pair.right_score, score_of(right[pair.right], left[at]))
   }
 
-  claim every j in 0..right.size {
+  tested claim every j in 0..right.size {
     if are_partners(left, right, at, j, rule) { result is some(pair) and pair.right == j }
   }
 
-  left_scores = right.map(other => comparable_score(left[at], other))
+  left_scores = deciding_scores(left[at], right, rule.margin)
   choice = try clear_favorite(left_scores, rule.margin)
 
-  right_scores = left.map(other => comparable_score(right[choice], other))
+  right_scores = deciding_scores(right[choice], left, rule.margin)
   if clear_favorite(right_scores, rule.margin) != at { return none }
 
   (left_score, right_score) = (left_scores[choice], right_scores[at])
   if left_score < rule.min_score and right_score < rule.min_score { return none }
   Partners { left: at, right: choice, left_score, right_score }
 }
+
+// Returns the chooser's score for each candidate, or 0 where that leaves the clear favorite, or the
+// lack of one, as it is.
+fn deciding_scores(chooser: Shape, candidates: [Shape], margin: Score) -> List<Score> {
+  // The sooner the favorite is found, the less is needed of the other scores.
+  var order =
+    List.filled_by(candidates.size, at => (chooser.cloud.unlikeness(candidates[at].cloud), at))
+  order.sort_by_int(entry => entry.0)
+
+  var scores = List<Score>.filled(candidates.size, 0.0), searcher = search.Searcher()
+  var best: Score = 0.0, second: Score = 0.0
+  for (_, at) in order {
+    // Once the best has a close rival, only a higher score can change anything.
+    floor = if leads(best, second, margin) { lowest_close_rival(best, margin) } else { best }
+    if search.rough_ceiling(chooser.cloud, candidates[at].cloud) < floor { continue }
+    found: Score = searcher.score(chooser.cloud, candidates[at].cloud, floor) else continue
+    scores[at] = found
+    (best, second) = (max(best, found), max(second, min(best, found)))
+  }
+
+  scores
+}
+
+// The favorite leads any score that's below this, however the subtractions round.
+fn lowest_close_rival(favorite: Score, margin: Score) -> F64 { favorite - margin - 1e-9 }
 
 // Returns the position of the score that leads all the others by the margin, if one does.
 fn clear_favorite(scores: [Score], margin: Score) -> Size? {

@@ -26,7 +26,7 @@ pub fn find_unmatched_branches(
   if not neuron.is_comparable(reference) { fail MixedSettings {} }
 
   var tallies = List.filled(neuron.tree.branches.size, Tally {})
-  similarities = cloud.similarities(neuron.cloud, reference.cloud)
+  similarities = search.similarities(neuron.cloud, reference.cloud)
   for at, point in neuron.points() {
     tallies[point.branch].add(point, is_matched: similarities[at] >= min_score)
   }

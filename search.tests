@@ -1,4 +1,6 @@
 import random
+import vectors { vec3 }
+import ./sampling { Point }
 import ./support/plain
 
 // Returns points that are scattered through a cube, with directions of all kinds.
@@ -24,7 +26,7 @@ fn agrees(query: [Point], target: [Point]) -> Bool {
   mean_similarity(from, to).is_near(plain.score(query, target, 10.0), 1e-5)
 }
 
-test "no counterpart is skipped when a block or a level is just full, or one over" {
+test "no counterpart is skipped when a block, a group or a row of groups is just full, or one over" {
   count = each(1, 15, 16, 17, 255, 256, 257, 4_096, 4_097)
   width = each(0.0, 20.0, 90.0)
   (few, many) = (scatter(1, 40, width), scatter(2, count, width))
@@ -33,7 +35,7 @@ test "no counterpart is skipped when a block or a level is just full, or one ove
 
 test "every point of a large cloud finds itself" {
   cloud = packed(scatter(3, 4_200, 200.0))
-  expect cloud.levels.size == 3
+  expect cloud.group_boxes.size == 2
   expect mean_similarity(cloud, cloud) == 1.0
 }
 
@@ -54,4 +56,49 @@ test "each point is within the tolerance in clouds of the greatest width" (seed:
   for at, found in similarities(packed(query), packed(target)) {
     expect found.is_near(plain.similarity(query[at], target, 10.0), 0.001)
   }
+}
+
+test "a floor drops just the scores that are below it" (seed: u16, gap: u8, size: u8) {
+  away = vec3(F64(gap % 40), 0.0, 0.0)
+  points = scatter(seed, 1 + Int(size), 30.0)
+  query = packed(points.map(point => Point { ..point, position: point.position + away }))
+  target = packed(scatter(Int(seed) + 1, 150, 30.0))
+  exact = mean_similarity(query, target)
+
+  var searcher = Searcher()
+  expect rough_ceiling(query, target) >= exact
+  expect searcher.score(query, target, exact) == exact
+  expect searcher.score(query, target, exact.nextafter(2.0)) is none
+  expect searcher.score(query, target, exact / 2.0) == exact
+}
+
+test "a score that's exactly at the floor is kept, even if its ceilings have no slack" (gap: u16) {
+  here = scatter(gap, 1, 0.0)
+  there = [Point { ..here[0], position: vec3(F64(gap % 1_001) / 100.0, 0.0, 0.0) }]
+  (query, target) = (packed(here), packed(there))
+  exact = mean_similarity(query, target)
+
+  var searcher = Searcher()
+  expect agrees(here, there)
+  expect rough_ceiling(query, target) >= exact and searcher.score(query, target, exact) == exact
+}
+
+test "points that 16 bits can't tell apart aren't confused" (seed: u16) {
+  period = 10.0 * 65_536.0 / 4_080.0
+  var query = scatter(seed, 70, 12.0), target = scatter(Int(seed) + 1, 70, 12.0)
+  for at in 0..70 {
+    query[at].position.x += period * F64(at % 3)
+    target[at].position.x += period * F64(at % 5) / 2.0
+  }
+
+  expect agrees(query, target)
+}
+
+test "clouds that are too far apart for an F32 score nothing" {
+  far = each(1e300, -1e300)
+  here = scatter(1, 20, 5.0)
+  there = here.map(point => Point { ..point, position: vec3(far, far, far) })
+
+  var searcher = Searcher()
+  expect agrees(here, there) and searcher.score(packed(here), packed(there), 0.0) == 0.0
 }

@@ -1,0 +1,228 @@
+// The search for the counterparts of one patch of the query.
+//
+// The *fit* of two points is cos²(angle) - (distance / reach)². A point's counterpart is the point
+// of the other neuron with the best fit, and its similarity is the square of that fit, or 0 if no
+// fit is positive. As this is a maximum, more points in the other neuron can only raise it, and a
+// near tie between two counterparts can't turn a rounding error into a jump.
+//
+// A *probe* has, for each of the patch's points and each of the target's blocks nearby, a lower
+// bound on their *misfit*, which is how far their fit is below 1. That puts a ceiling on the score.
+// If the score itself is needed, each point is compared with just the blocks that could hold its
+// counterpart. No bound is ever too high, so the order of the search can't change an answer.
+import masks
+import vectors { Vec3, vec3 }
+import ./cloud { Block, Cloud, blocks_per_patch, patch_size }
+import ./coarse { Place, out_of_reach, squared_reach }
+import ./rows { Row, Vectors, dot, each_bit, greater, lanes, lesser, row_of, squared_length }
+
+// Rounding leaves the fit of a point with itself just short of 1. This makes up for that.
+const rounding_allowance = F32(1.000_002)
+
+// Rounding can also take a cos² just over 1, but not this far.
+pub const greatest_fit = F32(1.000_001)
+
+pub inline fn similarity(fit: F32) -> F32 {
+  capped = lesser(fit * rounding_allowance, 1.0)
+  capped * capped
+}
+
+pub inline fn greatest_similarity(misfit: u16) -> F32 {
+  similarity(greatest_fit - F32(misfit) * (1.0 / squared_reach))
+}
+
+// Two clouds that are being compared.
+pub data Pair { query: read Cloud, target: read Cloud, shift: Vec3<F32> }
+
+// Some of the blocks in one group of the target, with a bit for each.
+pub data NearBlocks { group: Size, blocks: u16 }
+
+// A number for each point of a patch.
+pub type Fits = [Row; blocks_per_patch]
+type Misfits = [u8; patch_size]
+
+pub type Probe {
+  pub readonly patch: Size,
+  pub readonly ceiling: F32,  // the most that the patch can add to the score
+  least_misfits: Misfits,
+  // The range of its candidates in the Prober's lists.
+  first: Size,
+  end: Size,
+}
+
+// A block of the target, and a bit for each point that's to be compared with it.
+type Visit { block: Size, points: u64 }
+
+// Holds the probes that have been started. Its lists are scratch space, and only ever grow.
+pub type Prober {
+  used: Size = 0,
+  candidates: List<Size> = [],
+  misfits: List<Misfits> = [],
+  visits: List<Visit> = [],
+}
+
+pub fn Prober.new() -> Prober { Prober {} }
+
+// Makes room for new probes. The earlier ones can't be finished after this.
+pub fn Prober.clear(edit self) { @used = 0 }
+
+pub simd fn Prober.start(edit self, pair: Pair, patch: Size, nearby: [NearBlocks]) -> Probe {
+  first = @used
+  room = first + nearby.size * lanes
+  if @candidates.size < room {
+    @candidates.grow_to(2 * room, 0)
+    @misfits.grow_to(2 * room, [0; patch_size])
+  }
+
+  own = pair.query.blocks.chunk_up_to(patch, blocks_per_patch)
+  var x = [i16(0); patch_size], y = [i16(0); patch_size], z = [i16(0); patch_size]
+  for block in 0..blocks_per_patch {
+    positions = own[min(block, own.size - 1)].positions
+    for k in 0..lanes {
+      (place, point) = (Place.of(positions.at(k) + pair.shift), block * lanes + k)
+      (x[point], y[point], z[point]) = (place.x, place.y, place.z)
+    }
+  }
+
+  edit candidates = @candidates[..room]
+  edit all_misfits = @misfits[..room]
+  var least_misfits = [out_of_reach; patch_size], end = first
+  for near in nearby {
+    boxes = pair.target.block_boxes[near.group]
+    each_bit(near.blocks, lane => {
+      box = boxes.at(lane)
+      var misfits = [u8(0); patch_size]
+      for k in 0..patch_size {
+        misfits[k] = u8(box.squared_gap_to(Place { x: x[k], y: y[k], z: z[k] }))
+      }
+
+      for k in 0..patch_size { least_misfits[k] = min(least_misfits[k], misfits[k]) }
+      all_misfits[end] = misfits
+      candidates[end] = near.group * lanes + lane
+      end += 1
+    })
+  }
+
+  var most = [F32(0); lanes]
+  for block, shares in pair.query.point_shares.chunk_up_to(patch, blocks_per_patch) {
+    for k in 0..lanes {
+      most[k] += shares[k] * greatest_similarity(least_misfits[block * lanes + k])
+    }
+  }
+
+  @used = end
+  Probe { patch, ceiling: rows.total(most), least_misfits, first, end }
+}
+
+// A first round tries each point's most promising blocks, which are those within this much of its
+// least misfit. What it finds lets the second round skip most of the others.
+const round_widths = [u8(30), out_of_reach]
+
+// A block is asked for this many visits before it's needed, as it's seldom in the cache.
+const prefetch_distance = 8
+
+// Returns the fit of each of the patch's points with its counterpart.
+pub simd fn Prober.finish(edit self, pair: Pair, probe: Probe) -> Fits {
+  candidates = @candidates[probe.first..probe.end]
+  all_misfits = @misfits[probe.first..probe.end]
+  if @visits.size < candidates.size {
+    @visits.grow_to(2 * candidates.size, Visit { block: 0, points: 0 })
+  }
+
+  edit visits = @visits[..candidates.size]
+
+  own = pair.query.blocks.chunk_up_to(probe.patch, blocks_per_patch)
+  points = Points.of(own, pair.shift)
+  present = u64.max_value() >> (patch_size - own.size * lanes)
+
+  var best = [[F32(0); lanes]; blocks_per_patch], by_lane = [[F32(0); lanes]; patch_size]
+  var tried = [u8(0); patch_size]  // each point has met every block with a lower misfit than this
+  for round_width in round_widths {
+    var widths = misfits_to_beat(best)
+    for k in 0..patch_size {
+      limit = min(widths[k], probe.least_misfits[k].saturating_add(round_width))
+      widths[k] = limit.saturating_sub(tried[k])
+    }
+
+    var count: Size = 0
+    for at, misfits in all_misfits {
+      // A misfit that has been tried wraps round, and so is beyond the width.
+      due = masks.bitmask_x64(k => misfits[k] -% tried[k] < widths[k]) & present
+      visits[count] = Visit { block: candidates[at], points: due }
+      count += Int(due != 0)
+    }
+
+    if count == 0 { break }
+    compare(points, pair.target.blocks, visits[..count], edit by_lane)
+    for block in 0..own.size {
+      best[block] = rows.greatest_of_each(k => by_lane[block * lanes + k])
+    }
+
+    tried = widths
+  }
+
+  best
+}
+
+// A block can only improve on a point's fit if its misfit is below what this returns.
+inline fn misfits_to_beat(fits: Fits) -> Misfits {
+  var misfits = [u8(0); patch_size]
+  for block in 0..blocks_per_patch {
+    for k in 0..lanes {
+      rounded_up = (greatest_fit - fits[block][k]).mul_add(squared_reach, 1.01)
+      misfits[block * lanes + k] = u8(rounded_up.to_int_clamped(0, out_of_reach))
+    }
+  }
+
+  misfits
+}
+
+// A patch's points in the target's frame, where each can be fetched by its number.
+type Points { positions: [[F32; patch_size]; 3], directions: [[F32; patch_size]; 3] }
+
+inline fn Points.of(blocks: [Block], shift: Vec3<F32>) -> Points {
+  var positions = [[F32(0); patch_size]; 3], directions = [[F32(0); patch_size]; 3]
+  for at in 0..blocks_per_patch {
+    block = blocks[min(at, blocks.size - 1)]
+    for k in 0..lanes {
+      (position, direction) = (block.positions.at(k) + shift, block.directions.at(k))
+      positions[0][at * lanes + k] = position.x
+      positions[1][at * lanes + k] = position.y
+      positions[2][at * lanes + k] = position.z
+      directions[0][at * lanes + k] = direction.x
+      directions[1][at * lanes + k] = direction.y
+      directions[2][at * lanes + k] = direction.z
+    }
+  }
+
+  Points { positions, directions }
+}
+
+// Compares a point with a whole block at a time. Each point has a row in `by_lane`, with the best
+// fit that it has had in each lane.
+inline fn compare(
+  points: Points,
+  blocks: [Block],
+  visits: [Visit],
+  edit by_lane: [Row; patch_size],
+) {
+  for visit in visits.first_items(prefetch_distance) { blocks[visit.block].prefetch() }
+  for at, visit in visits {
+    blocks[visits[min(at + prefetch_distance, visits.size - 1)].block].prefetch()
+
+    // These copies stay in registers.
+    block = blocks[visit.block]
+    positions = Vectors.filled_by(k => block.positions.at(k))
+    directions = Vectors.filled_by(k => block.directions.at(k))
+    each_bit(visit.points, point => {
+      position =
+        vec3(points.positions[0][point], points.positions[1][point], points.positions[2][point])
+      direction =
+        vec3(points.directions[0][point], points.directions[1][point], points.directions[2][point])
+      for k in 0..lanes {
+        cosine = dot(direction, directions.at(k))
+        fit = cosine.mul_add(cosine, -squared_length(positions.at(k) - position))
+        by_lane[point][k] = greater(fit, by_lane[point][k])
+      }
+    })
+  }
+}
