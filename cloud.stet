@@ -1,7 +1,8 @@
 // A neuron's points, laid out for SIMD. They're packed into *blocks* of 16 neighbors. Four blocks
 // make a *patch*, and four patches a *group*, and each of those has a bounding box.
-import vectors { Vec3 }
+import vectors { Vec3, vec3 }
 import ./coarse { Cuboids }
+import ./neighbors
 import ./rows { Bounds, Boxes, Row, Vectors, lanes, row_of }
 import ./sampling { Length, Point }
 import ./tree { Position }
@@ -12,7 +13,7 @@ pub const max_width_in_reaches = 2_000.0
 
 pub const blocks_per_patch = 4
 pub const patch_size = blocks_per_patch * lanes
-const group_size = lanes * lanes
+pub const group_size = lanes * lanes
 
 // A share of a neuron's cable. As these are integers, they add up to the same score in whatever
 // order a search takes the blocks.
@@ -38,60 +39,90 @@ pub type Cloud {
   pub readonly bounds: Bounds,
   pub readonly weight: Weight,
   pub readonly blocks: List<Block>,
+  pub readonly patches: List<Patch>,
   pub readonly block_boxes: List<Cuboids>,
   pub readonly group_boxes: List<Boxes>,
-  // Each point's, block's and group's share of the cable.
+  // Each point's and each group's share of the cable.
   pub readonly point_shares: List<Row>,
-  pub readonly patches: List<Patch>,
   pub readonly group_shares: List<Row>,
-  pub readonly sources: List<Size>,  // for each lane of each block, the index of its point
 }
 
 // Returns none if the points span more than max_width_in_reaches along some axis.
-pub fn Cloud.of(points: [Point], reach: Length) -> Cloud? {
+pub simd fn Cloud.of(points: [Point], reach: Length) -> Cloud? {
   require points.size > 0
 
-  var low = points[0].position, high = points[0].position
-  for point in points {
-    (low, high) = (low.min(point.position), high.max(point.position))
-  }
-
+  (low, high) = neighbors.extremes(points.size, at => points[at].position)
   if not (high - low).max_abs_component() / reach <= max_width_in_reaches { return none }
 
   middle = low.mix(high, 0.5)
   cable = points.sum(point => point.cable)
-  var entries = List.filled_by(points.size, source => Entry {
-    position: ((points[source].position - middle) / reach).to_f32(),
-    direction: points[source].direction.to_f32(),
-    share: F32(points[source].cable / cable),
-    source,
-  })
+  var blocks = List<Block>(), point_shares = List<Row>()
+  blocks.reserve_exact(points.size.ceil_div(lanes))
+  point_shares.reserve_exact(points.size.ceil_div(lanes))
+  for members in neighbors.packing_order(points).chunks(lanes) {
+    wide = WideBlock.of(points, members)
+    blocks.push(Block {
+      positions: Vectors.filled_by(
+        k => ((vec3(wide.x[k], wide.y[k], wide.z[k]) - middle) / reach).to_f32()
+      ),
+      directions: wide.directions,
+    })
 
-  group_neighbors(edit entries)
+    point_shares.push(row_of(k => F32(wide.cables[k] / cable)))
+  }
 
-  blocks =
-    List.filled_by(entries.size.ceil_div(lanes), at => Block.of(entries.chunk_up_to(at, lanes)))
   block_boxes = boxes_around(blocks, block => Boxes { low: block.positions, high: block.positions })
   group_boxes = boxes_around(block_boxes, boxes => boxes)
-  point_shares = rows_of(entries, entry => entry.share)
-  block_shares = rows_of(point_shares, rows.total)
-  group_shares = rows_of(block_shares, rows.total)
-  patches = entries.chunks(patch_size)
-    .map(chunk => Patch { bounds: bounds_of(chunk), share: chunk.sum(entry => entry.share) })
-  weight = point_shares.sum(total_weight)
+  block_shares = totals_of(point_shares)
+  patches = List.filled_by(blocks.size.ceil_div(blocks_per_patch), at => {
+    var patch = Patch { bounds: Bounds.empty(), share: 0.0 }
+    for block in at * blocks_per_patch..(at + 1) * blocks_per_patch {
+      patch.bounds = patch.bounds.joined(block_boxes[block / lanes].at(block % lanes))
+      patch.share += block_shares[block / lanes][block % lanes]
+    }
+
+    patch
+  })
+
+  var bounds = Bounds.empty()
+  for boxes in group_boxes { bounds = bounds.joined(boxes.bounds()) }
   Cloud {
     reach,
     middle,
-    bounds: bounds_of(entries),
-    weight,
+    bounds,
+    weight: point_shares.sum(total_weight),
     blocks,
     block_boxes: block_boxes.map(Cuboids.of),
     group_boxes,
     point_shares,
     patches,
-    group_shares,
-    sources: entries.map(entry => entry.source),
+    group_shares: totals_of(block_shares),
   }
+}
+
+// A block whose positions and cables have yet to be scaled.
+type WideBlock {
+  x: [F64; lanes],
+  y: [F64; lanes],
+  z: [F64; lanes],
+  cables: [F64; lanes],
+  directions: Vectors,
+}
+
+inline fn WideBlock.of(points: [Point], members: [u64]) -> WideBlock {
+  require 0 < members.size <= lanes
+
+  var x = [0.0; lanes], y = [0.0; lanes], z = [0.0; lanes], cables = [0.0; lanes]
+  var directions = Vectors { x: [0.0; lanes], y: [0.0; lanes], z: [0.0; lanes] }
+  for k in 0..lanes {
+    point = points[Int(members[min(k, members.size - 1)])]
+    direction = point.direction.to_f32()
+    (x[k], y[k], z[k]) = (point.position.x, point.position.y, point.position.z)
+    (directions.x[k], directions.y[k], directions.z[k]) = (direction.x, direction.y, direction.z)
+    cables[k] = if k < members.size { point.cable } else { 0.0 }
+  }
+
+  WideBlock { x, y, z, cables, directions }
 }
 
 // Returns a box around the contents of each item.
@@ -102,59 +133,13 @@ inline fn boxes_around<T: Plain>(items: [T], contents: fn(T) -> Boxes) -> List<B
   })
 }
 
-// Returns a number for each item, and zeros to fill the last row.
-inline fn rows_of<T: Plain>(items: [T], number: fn(T) -> F32) -> List<Row> {
-  List.filled_by(items.size.ceil_div(lanes), at => {
-    var row = [F32(0); lanes]
-    for lane, item in items.chunk_up_to(at, lanes) { row[lane] = number(item) }
-    row
+// Returns each row's total, and then zeros to fill the last row of those.
+inline fn totals_of(shares: [Row]) -> List<Row> {
+  List.filled_by(shares.size.ceil_div(lanes), at => {
+    var totals = [F32(0); lanes]
+    for lane, row in shares.chunk_up_to(at, lanes) { totals[lane] = rows.total(row) }
+    totals
   })
-}
-
-// A point on its way into a block.
-type Entry { position: Vec3<F32>, direction: Vec3<F32>, share: F32, source: Size }
-
-// Orders the entries as the leaves of a k-d tree. Each split falls between two whole groups if
-// there are several, or else patches or blocks, so that no box straddles it.
-// allow(deep-input): a split keeps at most two thirds of the units, so the depth is logarithmic.
-fn group_neighbors(edit entries: [Entry]) {
-  decreases entries.size
-
-  if entries.size <= lanes { return }
-
-  bounds = bounds_of(entries)
-  axis = (bounds.high - bounds.low).dominant_axis()
-  entries.sort_by_int(entry => Int(entry.position.component(axis).ordered_bits()))
-
-  unit = if entries.size > group_size {
-    group_size
-  } else if entries.size > patch_size {
-    patch_size
-  } else {
-    lanes
-  }
-
-  split = entries.size.ceil_div(unit) / 2 * unit
-  group_neighbors(edit entries[..split])
-  group_neighbors(edit entries[split..])
-}
-
-fn Block.of(entries: [Entry]) -> Block {
-  require 0 < entries.size <= lanes
-
-  Block {
-    positions: Vectors.filled_by(lane => entries[min(lane, entries.size - 1)].position),
-    directions: Vectors.filled_by(lane => entries[min(lane, entries.size - 1)].direction),
-  }
-}
-
-fn bounds_of(entries: [Entry]) -> Bounds {
-  var all = Bounds.empty()
-  for entry in entries {
-    all = Bounds { low: all.low.min(entry.position), high: all.high.max(entry.position) }
-  }
-
-  all
 }
 
 // Returns what to add to this cloud's positions to compare them with the target's.

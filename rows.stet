@@ -57,6 +57,21 @@ pub inline fn Bounds.shifted(self, shift: Vec3<F32>) -> Bounds {
   Bounds { low: @low + shift, high: @high + shift }
 }
 
+pub inline fn Bounds.joined(self, other: Bounds) -> Bounds {
+  Bounds {
+    low: vec3(
+      lesser(@low.x, other.low.x),
+      lesser(@low.y, other.low.y),
+      lesser(@low.z, other.low.z),
+    ),
+    high: vec3(
+      greater(@high.x, other.high.x),
+      greater(@high.y, other.high.y),
+      greater(@high.z, other.high.z),
+    ),
+  }
+}
+
 // The least squared distance between a point in one box and a point in the other. It rounds as
 // squared_length does, so it's never above what that gives for two such points.
 pub inline fn Bounds.squared_gap(self, other: Bounds) -> F32 {

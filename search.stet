@@ -120,17 +120,19 @@ pub simd fn Searcher.score(edit self, query: Cloud, target: Cloud, floor: F64) -
   if score >= floor { score } else { none }
 }
 
-// Returns the similarity of each of the query's points, in the order in which they were given.
-pub fn similarities(query: Cloud, target: Cloud) -> List<F64> {
+// Returns the similarity of each of the query's points, in the order in which they were packed.
+// Any that fill up the last block are included.
+pub simd fn similarities(query: Cloud, target: Cloud) -> List<F32> {
   pair = Pair { query, target, shift: query.shift_to(target) }
-  var all = List.filled(query.sources.size, 0.0), searcher = Searcher()
+  var all = List.filled(query.blocks.size * lanes, F32(0)), searcher = Searcher()
   _ = searcher.list_tasks(pair, F64.infinity())
   for task in searcher.listed {
     searcher.prober.clear()
     started = searcher.prober.start(pair, task.patch, searcher.nearby[task.first..task.end])
     fits = searcher.prober.finish(pair, started)
-    for k, source in query.sources.chunk_up_to(task.patch, patch_size) {
-      all[source] = similarity(fits[k / lanes][k % lanes])
+    edit found = all.chunk_up_to(task.patch, patch_size)
+    for block in 0..found.size / lanes {
+      found.chunk(block, lanes).copy_from(row_of(k => similarity(fits[block][k])))
     }
   }
 

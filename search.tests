@@ -1,5 +1,6 @@
 import random
 import vectors { vec3 }
+import ./neighbors
 import ./sampling { Point }
 import ./support/plain
 
@@ -17,9 +18,17 @@ fn scatter(seed: Int, count: Size, width: F64) -> List<Point> {
 
 fn packed(points: [Point]) -> Cloud { Cloud.of(points, 10.0) else panic("the cube is small") }
 
+// Returns each point's similarity, in the order in which the points were given.
+fn each_similarity(query: [Point], target: [Point]) -> List<F64> {
+  found = similarities(packed(query), packed(target))
+  var all = List.filled(query.size, -1.0)
+  for place, at in neighbors.packing_order(query) { all[Int(at)] = found[place] }
+  all
+}
+
 fn agrees(query: [Point], target: [Point]) -> Bool {
   (from, to) = (packed(query), packed(target))
-  for at, found in similarities(from, to) {
+  for at, found in each_similarity(query, target) {
     if not found.is_near(plain.similarity(query[at], target, 10.0), 1e-5) { return false }
   }
 
@@ -53,7 +62,7 @@ test "each point is within the tolerance in clouds of the greatest width" (seed:
     Point { ..here[0], position: vec3(-19_984.0, -19_984.0, -19_984.0) },
   )
   (query, target) = (here + [above], scatter(Int(seed) + 1, 20, 15.0) + [below])
-  for at, found in similarities(packed(query), packed(target)) {
+  for at, found in each_similarity(query, target) {
     expect found.is_near(plain.similarity(query[at], target, 10.0), 0.001)
   }
 }

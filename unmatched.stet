@@ -2,6 +2,8 @@
 
 part of neuromatch
 
+import ./neighbors
+
 // A branch runs from a root or a fork to the next fork or tip.
 pub data UnmatchedBranch {
   nodes: List<Int>,      // the tracing's own identifiers, from the end that's nearer the root
@@ -25,11 +27,18 @@ pub fn find_unmatched_branches(
 
   if not neuron.is_comparable(reference) { fail MixedSettings {} }
 
-  var tallies = List.filled(neuron.tree.branches.size, Tally {})
   similarities = search.similarities(neuron.cloud, reference.cloud)
-  for at, point in neuron.points() {
-    tallies[point.branch].add(point, is_matched: similarities[at] >= min_score)
+  if similarities.all(similarity => similarity >= min_score) { return [] }
+
+  // To save memory, a shape doesn't keep the order that its points were packed in.
+  points = neuron.points()
+  var is_matched = List.filled(points.size, false)
+  for place, at in neighbors.packing_order(points) {
+    is_matched[Int(at)] = similarities[place] >= min_score
   }
+
+  var tallies = List.filled(neuron.tree.branches.size, Tally {})
+  for at, point in points { tallies[point.branch].add(point, is_matched[at]) }
 
   var found = List<UnmatchedBranch>()
   for branch, tally in tallies {
