@@ -1,3 +1,6 @@
+import sim
+import ./support/plain_swc
+
 test "comments, blank lines, tabs, CR LF and further columns are accepted" {
   text = "\u{feff}# by hand\r\n\r\n 7 1 0 -1.5 2e1 0.5 -1 # soma\r\n3\t0\t1\t2\t3\tNA\t7\t99\r\n"
   expect parse(text) == [
@@ -24,4 +27,99 @@ test "a bad line is refused by its number" {
   )
 
   expect parse("# neuron\n1 0 0 0 0 1 -1\n{bad}\n") fails SwcError { line: 3 }
+}
+
+fn outcome(read: fn() -> List<Node> fails SwcError) -> Text {
+  nodes = read() catch e { return "{e}" }
+  described = nodes.map(node => {
+    at = node.position
+    "{node.id} {at.x.bits()} {at.y.bits()} {at.z.bits()} {node.parent else -1}"
+  })
+
+  described.join(", ")
+}
+
+// The last lines of a text are always read the slow way, so this adds some.
+fn agrees(lines: Str) -> Bool {
+  ["", "\n#" + " ".repeat(80)].all(ending => {
+    text = "{lines}{ending}"
+    outcome(() => parse(text)) == outcome(() => plain_swc.parse(text))
+  })
+}
+
+const odd_columns: List<Text> = [
+  "",
+  "-",
+  ".",
+  "-1",
+  "+7",
+  "-0",
+  "-0.0",
+  "5.",
+  ".5",
+  "-.5",
+  "1e3",
+  "1.5e-2",
+  "1.2.3",
+  "1-2",
+  "--1.0",
+  "12.000",
+  "1,5",
+  "0x1f",
+  "4#",
+  "#",
+  "1\u{b}2",
+  "1\u{c}2",
+  "é",
+  "9:",
+  "/9",
+  "9223372036854775807",
+  "9223372036854775808",
+]
+
+test "an odd column is read as the plain version reads it, wherever it is" {
+  var columns: List<Text> = ["12", "3", "-1.25", "20.5", "300.125", "0.5", "11", "99"]
+  columns[each(0..8)] = odd_columns[each(0..odd_columns.size)]
+  expect agrees("1 1 0.0 0.0 0.0 1 -1\n" + columns.join(" "))
+}
+
+test "a line of any width is read as the plain version reads it" {
+  expect agrees(" ".repeat(each(30..55)) + "2 3 1.5 2.5 3.5 0.5 1234")
+}
+
+test "byte order marks and blank lines are read as the plain version reads them" {
+  start = "\u{feff}".repeat(each(0..4)) + each("", "\n", "\u{a0}\r\n", "\r")
+  expect agrees(start) and agrees("{start}2 3 1.5 2.5 3.5 0.5 1\nbad")
+}
+
+fn any_digits(max_count: Int) -> Text {
+  List.filled_by(1 + Sim.below(max_count), _ => "{Sim.below(10)}").join("")
+}
+
+fn any_decimal() -> Text { "{sim.one_of(["", "-"])}{any_digits(9)}.{any_digits(10)}" }
+
+test "generated files are read as the plain version reads them, to the bit" (size: u8) {
+  var text = ""
+  for _ in 0..size % 8 {
+    var columns: List<Text> = [
+      any_digits(10),
+      "3",
+      any_decimal(),
+      any_decimal(),
+      any_decimal(),
+      "1",
+      any_digits(10),
+    ]
+    if Sim.below(8) == 7 { columns[Sim.below(7)] = sim.one_of(odd_columns) }
+    text.add(columns.join(sim.one_of([" ", "\t", "  "])) + sim.one_of(["\n", "\r\n", " \n\n"]))
+  }
+
+  expect agrees(text)
+}
+
+test "usual lines don't need the slow way" {
+  lines = "12 3 -130.335 40.161 120.411 0.25 11\r\n13\t3\t-130\t4e1\t120.5\t0.25\t12\n"
+  var nodes = List<Node>()
+  expect parse_usual_lines(lines + " ".repeat(80), 0, edit nodes) == lines.size
+  expect nodes == plain_swc.parse(lines)
 }
