@@ -81,7 +81,10 @@ pub fn Tree.new(take nodes: List<Node>) -> Tree fails TreeError {
 fn find_parents(nodes: [Node]) -> List<Size?> fails TreeError {
   claim if succeeds { has_unique_ids(nodes) and are_parents(nodes, result) }
 
+  if is_numbered_in_order(nodes) { return find_parents_by_number(nodes) }
+
   var index_of = Map<Int, Size>()
+  index_of.reserve(nodes.size)
   for at, node in nodes {
     invariant every k in 0..at { index_of.get(nodes[k].id) == k }
     invariant every id, k in index_of { k < at and nodes[k].id == id }
@@ -91,6 +94,7 @@ fn find_parents(nodes: [Node]) -> List<Size?> fails TreeError {
   }
 
   var parents = List<Size?>()
+  parents.reserve_exact(nodes.size)
   for at, node in nodes {
     invariant parents.size == at and every k in 0..at { is_parent(nodes, k, parents[k]) }
 
@@ -105,8 +109,46 @@ fn find_parents(nodes: [Node]) -> List<Size?> fails TreeError {
   parents
 }
 
+// Most files number their nodes 1, 2, 3 and so on, and then an identifier gives its node's index.
+fn is_numbered_in_order(nodes: [Node]) -> Bool {
+  claim if result { counts_up(nodes) }
+
+  for at, node in nodes {
+    if i128(node.id) - at != nodes[0].id { return false }
+  }
+
+  true
+}
+
+spec fn counts_up(nodes: [Node]) -> Bool {
+  every at in 0..nodes.size { nodes[at].id == nodes[0].id + at }
+}
+
+fn find_parents_by_number(nodes: [Node]) -> List<Size?> fails TreeError {
+  proved require counts_up(nodes)
+
+  claim if succeeds { are_parents(nodes, result) }
+
+  var parents = List<Size?>()
+  parents.reserve_exact(nodes.size)
+  for at, node in nodes {
+    invariant parents.size == at and every k in 0..at { is_parent(nodes, k, parents[k]) }
+
+    if node.parent is some(id) {
+      if not nodes[0].id <= id <= nodes[nodes.size - 1].id { fail :missing_parent(node.id) }
+      parents.push(id - nodes[0].id)
+    } else {
+      parents.push(none)
+    }
+  }
+
+  parents
+}
+
 // Returns a node that's its own ancestor, if there is one.
 fn find_rootless(parents: [Size?]) -> Size? {
+  if has_parents_first(parents) { return none }
+
   // A walk toward the root stops at any node that an earlier walk has passed.
   var walked_from = List<Size?>.filled(parents.size, none)
   for start in 0..parents.size {
@@ -121,19 +163,31 @@ fn find_rootless(parents: [Size?]) -> Size? {
   none
 }
 
+fn has_parents_first(parents: [Size?]) -> Bool {
+  for at, parent in parents {
+    if parent is some(above) and above >= at { return false }
+  }
+
+  true
+}
+
 fn find_branches(parents: [Size?]) -> List<List<Size>> {
   claim every path in result { is_chain(parents, path) }
 
-  var child_counts = List.filled(parents.size, 0)
+  // A count stops at 2, which marks a fork.
+  var child_counts = List.filled(parents.size, u8(0))
   for parent in parents {
-    if parent is some(at) { child_counts[at] += 1 }
+    if parent is some(at) { child_counts[at] = min(child_counts[at], 1) + 1 }
   }
 
-  var branches = List<List<Size>>()
+  var branches = List<List<Size>>(), path = List<Size>()
+  branches.reserve_exact(child_counts.count(count => count != 1))
   for end in 0..parents.size {
     if child_counts[end] == 1 or parents[end] is none { continue }
 
-    var path: List<Size> = [end], at: Size = end
+    var at: Size = end
+    path.clear()
+    path.push(end)
     while parents[at] is some(parent) {
       invariant path.size >= 1 and path[path.size - 1] == at and (path.size >= 2 or at == end)
       invariant every passed in path { passed < parents.size }
@@ -168,10 +222,14 @@ pub fn Tree.mirrored(self, plane: Plane) -> Tree fails TreeError {
   claim if succeeds { have_same_ids(result.nodes, @nodes) }
 
   normal = plane.normal.normalize() else panic("a Plane's normal has a direction")
-  Tree(@nodes.map(node => {
+  nodes = @nodes.map(node => {
     height = (node.position - plane.point).dot(normal)
-    Node { ..node, position: node.position - normal * (2.0 * height) }
-  }))
+    position = node.position - normal * (2.0 * height)
+    if not position.is_finite() { fail TreeError.not_finite(node.id) }
+    Node { ..node, position }
+  })
+
+  Tree { nodes, parents: @parents, branches: @branches }
 }
 
 pub spec fn have_same_ids(a: [Node], b: [Node]) -> Bool {

@@ -69,3 +69,28 @@ test "a mirror image keeps its identifiers, in a plane at any angle" {
 test "a mirror image that overflows is refused" {
   expect Tree([node(1, none)]).mirrored(Plane { point: vec3(1e308, 0.0, 0.0) }) fails :not_finite(1)
 }
+
+fn outcome(take nodes: List<Node>, id_step: Int) -> Text {
+  tree = Tree(nodes) catch e {
+    return match e {
+      :missing_parent(id) => "missing the parent of {id / id_step}"
+      :no_root(id) => "a loop at {id / id_step}"
+      else => "{e}"
+    }
+  }
+
+  "{tree.parents.map(parent => parent else -1)} {tree.branches}"
+}
+
+test "nodes that are numbered in order give the same tree as any others" (parents: List<SmallId?>) {
+  in_order = List.filled_by(parents.size, at => node(at + 1, parents[at]))
+  spread_out = List.filled_by(parents.size, at => node(7 * (at + 1), parents[at].map(id => 7 * id)))
+  expect outcome(in_order, 1) == outcome(spread_out, 7)
+}
+
+test "identifiers at the limits of an Int don't overflow" {
+  (least, most) = (Int.min_value(), Int.max_value())
+  expect Tree([node(most, none), node(least, most)]).branch_ids(0) == [most, least]
+  expect Tree([node(least, none), node(least + 1, most)]) fails TreeError.missing_parent(_)
+  expect Tree([node(most - 1, most), node(most, none)]).branch_ids(0) == [most, most - 1]
+}
