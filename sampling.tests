@@ -1,5 +1,7 @@
+import random
 import vectors { vec3 }
-import ./support/synthetic { cut_out, grow, twig }
+import ./support/plain_sampling
+import ./support/synthetic { cut_out, grow, moved, twig }
 import ./tree { Node }
 
 const origin = vec3(0.0, 0.0, 0.0)
@@ -63,3 +65,26 @@ test "a fragment's points are all points of the whole neuron" (seed: u16, start:
 
 // Tracings that are finer than the spacing, close to it and coarser take different paths.
 fn step_for(seed: u16) -> F64 { [0.2, 0.6, 2.5][seed % 3] }
+
+test "the points are exactly the plain version's, in any order and at any scale" (seed: u16) {
+  scale = [1.0, 0.3, 1e-170, 1e170][seed / 3 % 4]
+  var nodes = moved(grow(seed, origin, 80, step: step_for(seed)), at => at * scale)
+  var rng = random.new(seed)
+  rng.shuffle(edit nodes)
+  expect resample(Tree(nodes), scale, 1_000) == plain_sampling.resample(Tree(nodes), scale, 1_000)
+}
+
+test "the points are exactly the plain version's on a lattice, where lengths tie" (
+  moves: List<u8>,
+  max_points: u8,
+) {
+  var nodes: List<Node> = [Node { id: 0, position: origin }]
+  for move in moves {
+    from = nodes[max(nodes.size - 1 - Int(move / 128), 0)]
+    step = vec3(F64(Int(move % 8) - 4), F64(Int(move / 8 % 3) - 1), 0.0) * 0.25
+    nodes.push(Node { id: nodes.size, position: from.position + step, parent: from.id })
+  }
+
+  expect resample(Tree(nodes), 1.0, max_points)
+    == plain_sampling.resample(Tree(nodes), 1.0, max_points)
+}

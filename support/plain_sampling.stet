@@ -1,0 +1,64 @@
+// The plain version of resampling, for the tests. It shares no code with the one that it checks.
+import ../sampling { Length, Point }
+import ../tree { Position, Tree }
+
+// Returns the points of each branch in turn, or none if there would be more than max_points. A
+// branch that's much shorter than the spacing may get no point.
+pub fn resample(tree: Tree, spacing: Length, max_points: Size) -> List<Point>? {
+  var points = List<Point>()
+  for branch, path in tree.branches {
+    first_point = points.size
+    var cable = 0.0  // what no point stands for yet
+    for k in 1..path.size {
+      node = path[k]
+      start = tree.nodes[path[k - 1]].position
+      end = tree.nodes[node].position
+      length = (end - start).length()
+
+      // A fine tracing is thinned out by keeping only the edges that cross a fixed grid.
+      if length < spacing / 2.0 and grid_cell(start, spacing) == grid_cell(end, spacing) {
+        cable += length
+        continue
+      }
+
+      steps = try (length / spacing).ceil().to_int(0, max_points + 1)
+      for step in 1..=steps {
+        stride = length / F64(steps)
+        cable += stride
+        head = start.mix(end, F64(step) / F64(steps))
+
+        // There's no direction just after a root, or where the cable doubles back exactly.
+        tail = walk_back(tree, node, stride * F64(steps - step) + spacing) else continue
+        direction = (head - tail).normalize() else continue
+        points.push(Point { position: tail.mix(head, 0.5), direction, cable, branch, node })
+        cable = 0.0
+      }
+
+      if points.size > max_points { return none }
+    }
+
+    if points.size > first_point { points[points.size - 1].cable += cable }
+  }
+
+  points
+}
+
+fn grid_cell(position: Position, spacing: Length) -> Position {
+  position.map(coordinate => (coordinate / spacing).floor())
+}
+
+// Returns the place that's a distance along the cable from a node toward its root, or none if the
+// root is nearer than that.
+fn walk_back(tree: Tree, node: Size, distance: F64) -> Position? {
+  var at: Size = node, left = distance
+  while tree.parents[at] is some(parent) {
+    here = tree.nodes[at].position
+    there = tree.nodes[parent].position
+    length = (there - here).length()
+    if left <= length { return here.mix(there, left / length) }
+    left -= length
+    at = parent
+  }
+
+  none
+}
