@@ -27,7 +27,14 @@ pub fn find_mirror_partners(
   midline: Plane,
   rule: PartnerRule = PartnerRule {},
 ) -> List<Partners> fails TreeError | ShapeError | MixedSettings {
-  find_partners(parallel.map(left, shape => shape.mirrored(midline)), right, rule)
+  // Scoring doesn't read a shape's tree, which is most of its memory.
+  images = parallel.map(left, shape => {
+    var image = shape.mirrored(midline)
+    image.tree = Tree([])
+    image
+  })
+
+  find_partners(images, right, rule)
 }
 
 // Finds the partners between two lists that are already in one space, as after a registration that
