@@ -59,9 +59,16 @@ fn home_scores(fragment: Shape, examples: [Example], min_score: Score) -> List<S
   batches = order.chunks(order.size / batch_count + 1).list()
   found = parallel.map(batches, batch => {
     var best_of_type = Map<Text, (Int, Score)>(), searcher = search.Searcher()
-    for (_, at) in batch {
+    for (_, at) in batch { search.prefetch_groups(examples[at].shape.cloud) }
+    hopefuls = batch.filter(
+      ((_, at)) => search.rough_ceiling(fragment.cloud, examples[at].shape.cloud) >= min_score
+    )
+    for place, (_, at) in hopefuls {
+      if hopefuls.get(place + 1) is some((_, next)) {
+        search.prefetch_boxes(fragment.cloud, examples[next].shape.cloud)
+      }
+
       example = examples[at]
-      if search.rough_ceiling(fragment.cloud, example.shape.cloud) < min_score { continue }
       floor = if best_of_type.get(example.cell_type) is some((_, best)) {
         best.nextafter(2.0)
       } else {

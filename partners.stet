@@ -118,7 +118,9 @@ fn deciding_scores(chooser: Shape, candidates: [Shape], margin: Score) -> List<S
 
   var scores = List<Score>.filled(candidates.size, 0.0), searcher = search.Searcher()
   var best: Score = 0.0, second: Score = 0.0
-  for (_, at) in order {
+  for place, (_, at) in order {
+    if order.get(place + 4) is some((_, later)) { search.prefetch_groups(candidates[later].cloud) }
+
     // Once the best has a close rival, only a higher score can change anything.
     floor = if leads(best, second, margin) { lowest_close_rival(best, margin) } else { best }
     if search.rough_ceiling(chooser.cloud, candidates[at].cloud) < floor { continue }

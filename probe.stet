@@ -54,7 +54,8 @@ type Visit { block: Size, points: u64 }
 
 // Holds the probes that have been started. Its lists are scratch space, and only ever grow.
 pub type Prober {
-  used: Size = 0,
+  used: Size = 0,     // how many candidates the probes have
+  fetched: Size = 0,  // and how many of those have been prefetched
   candidates: List<Size> = [],
   misfits: List<Misfits> = [],
   visits: List<Visit> = [],
@@ -63,7 +64,7 @@ pub type Prober {
 pub fn Prober.new() -> Prober { Prober {} }
 
 // Makes room for new probes. The earlier ones can't be finished after this.
-pub fn Prober.clear(edit self) { @used = 0 }
+pub fn Prober.clear(edit self) { (@used, @fetched) = (0, 0) }
 
 pub simd fn Prober.start(edit self, pair: Pair, patch: Size, nearby: [NearBlocks]) -> Probe {
   first = @used
@@ -131,6 +132,7 @@ pub simd fn Prober.finish(edit self, pair: Pair, probe: Probe) -> Fits {
   edit visits = @visits[..candidates.size]
 
   own = pair.query.blocks.chunk_up_to(probe.patch, blocks_per_patch)
+  @fetched = max(@fetched, probe.end)
   points = Points.of(own, pair.shift)
   present = u64.max_value() >> (patch_size - own.size * lanes)
 
@@ -152,7 +154,9 @@ pub simd fn Prober.finish(edit self, pair: Pair, probe: Probe) -> Fits {
     }
 
     if count == 0 { break }
-    compare(points, pair.target.blocks, visits[..count], edit by_lane)
+    later = @candidates[@fetched..@used].first_items(count)
+    compare(points, pair.target.blocks, visits[..count], later, edit by_lane)
+    @fetched += later.size
     for block in 0..own.size {
       best[block] = rows.greatest_of_each(k => by_lane[block * lanes + k])
     }
@@ -198,16 +202,18 @@ inline fn Points.of(blocks: [Block], shift: Vec3<F32>) -> Points {
 }
 
 // Compares a point with a whole block at a time. Each point has a row in `by_lane`, with the best
-// fit that it has had in each lane.
+// fit that it has had in each lane. Meanwhile, it prefetches some blocks for `later` probes.
 inline fn compare(
   points: Points,
   blocks: [Block],
   visits: [Visit],
+  later: [Size],
   edit by_lane: [Row; patch_size],
 ) {
   for visit in visits.first_items(prefetch_distance) { blocks[visit.block].prefetch() }
   for at, visit in visits {
     blocks[visits[min(at + prefetch_distance, visits.size - 1)].block].prefetch()
+    if later.get(at) is some(candidate) { blocks[candidate].prefetch() }
 
     // These copies stay in registers.
     block = blocks[visit.block]

@@ -7,6 +7,7 @@
 // 4. the query's points, against the target's points, which finishes it.
 import masks
 import vectors { Vec3 }
+import cpu/simd512
 import ./cloud { Cloud, Weight, blocks_per_patch, patch_size, total_weight, whole_weight }
 import ./coarse { Cuboid, out_of_reach }
 import ./probe { NearBlocks, Pair, Probe, Prober, greatest_fit, greatest_similarity, similarity }
@@ -73,6 +74,18 @@ pub simd fn rough_ceiling(query: Cloud, target: Cloud) -> F64 {
   }
 
   ceiling * (1.0 + ceiling_allowance)
+}
+
+// These ask for what rough_ceiling and `Searcher.score` will read first, a target or so ahead.
+pub inline fn prefetch_groups(target: Cloud) {
+  target.group_boxes[0].low.prefetch()
+  target.group_boxes[0].high.prefetch()
+}
+
+pub simd fn prefetch_boxes(query: Cloud, target: Cloud) {
+  whole = query.bounds.shifted(query.shift_to(target))
+  if not whole.squared_gap(target.bounds) < greatest_fit { return }
+  each_group_in_reach(target, whole, group => target.block_boxes[group].prefetch())
 }
 
 inline fn in_reach(boxes: Boxes, bounds: Bounds) -> u16 {
@@ -142,6 +155,7 @@ pub simd fn similarities(query: Cloud, target: Cloud) -> List<F32> {
 // Does the second stage. It returns what's left of `allowed` once the patches' certain losses have
 // been taken from it, or may give up with none as soon as nothing is.
 simd fn Searcher.list_tasks(edit self, pair: Pair, allowed: F64) -> F64? {
+  simd512.enable()
   @listed.clear()
 
   // This also keeps out a shift that's infinite, which could make an empty box look near.
