@@ -99,7 +99,9 @@ pub simd fn Prober.start(edit self, pair: Pair, patch: Size, nearby: [NearBlocks
       for k in 0..patch_size { least_misfits[k] = min(least_misfits[k], misfits[k]) }
       all_misfits[end] = misfits
       candidates[end] = near.group * lanes + lane
-      end += 1
+
+      // A block can be in reach of the patch's box, but of none of its points.
+      end += Int(masks.bitmask_x64(k => misfits[k] < out_of_reach) != 0)
     })
   }
 
