@@ -142,6 +142,10 @@ inline fn totals_of(shares: [Row]) -> List<Row> {
   })
 }
 
+pub inline fn Cloud.group_box(self, group: Size) -> Bounds {
+  @group_boxes[group / lanes].at(group % lanes)
+}
+
 // Returns what to add to this cloud's positions to compare them with the target's.
 pub inline fn Cloud.shift_to(self, target: Cloud) -> Vec3<F32> {
   require @reach == target.reach

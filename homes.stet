@@ -48,7 +48,7 @@ pub fn find_homes(fragment: Shape, examples: [Example], min_score: Score = 0.3) 
 }
 
 // The examples are shared out among the cores in this many batches.
-const batch_count = 16
+const batch_count = 32
 
 // Returns the fragment's score for each example. It may give 0 in place of one that's below
 // min_score, or below that of another example of the same type.

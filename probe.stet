@@ -9,6 +9,7 @@
 // bound on their *misfit*, which is how far their fit is below 1. That puts a ceiling on the score.
 // If the score itself is needed, each point is compared with just the blocks that could hold its
 // counterpart. No bound is ever too high, so the order of the search can't change an answer.
+import hint
 import masks
 import vectors { Vec3, vec3 }
 import ./cloud { Block, Cloud, blocks_per_patch, patch_size }
@@ -118,7 +119,11 @@ pub simd fn Prober.start(edit self, pair: Pair, patch: Size, nearby: [NearBlocks
 
 // A first round tries each point's most promising blocks, which are those within this much of its
 // least misfit. What it finds lets the second round skip most of the others.
-const round_widths = [u8(30), out_of_reach]
+const usual_widths = [u8(30), out_of_reach]
+
+// With this many candidates, counterparts are likely to be close, and it pays to begin narrowly.
+const many_candidates = 256
+const gradual_widths = [u8(1), 8, 30, out_of_reach]
 
 // A block is asked for this many visits before it's needed, as it's seldom in the cache.
 const prefetch_distance = 8
@@ -139,42 +144,76 @@ pub simd fn Prober.finish(edit self, pair: Pair, probe: Probe) -> Fits {
   present = u64.max_value() >> (patch_size - own.size * lanes)
 
   var best = [[F32(0); lanes]; blocks_per_patch], by_lane = [[F32(0); lanes]; patch_size]
-  var tried = [u8(0); patch_size]  // each point has met every block with a lower misfit than this
-  for round_width in round_widths {
-    var widths = misfits_to_beat(best)
+  var low = [u8(0); patch_size], high = [u8(0); patch_size]  // the misfits that a round is for
+  widths = if candidates.size < many_candidates { usual_widths[..] } else { gradual_widths[..] }
+  for width in widths {
     for k in 0..patch_size {
-      limit = min(widths[k], probe.least_misfits[k].saturating_add(round_width))
-      widths[k] = limit.saturating_sub(tried[k])
+      (low[k], high[k]) = (high[k], probe.least_misfits[k].saturating_add(width))
     }
 
-    var count: Size = 0
-    for at, misfits in all_misfits {
-      // A misfit that has been tried wraps round, and so is beyond the width.
-      due = masks.bitmask_x64(k => misfits[k] -% tried[k] < widths[k]) & present
-      visits[count] = Visit { block: candidates[at], points: due }
-      count += Int(due != 0)
-    }
+    for first in 0..candidates.size by many_candidates {
+      var spans = misfits_to_beat(best), count: Size = 0
+      for k in 0..patch_size { spans[k] = min(spans[k], high[k]).saturating_sub(low[k]) }
+      for at in first..min(first + many_candidates, candidates.size) {
+        // A misfit that's below `low` wraps round, and so is beyond the span.
+        misfits = all_misfits[at]
+        due = masks.bitmask_x64(k => misfits[k] -% low[k] < spans[k]) & present
+        visits[count] = Visit { block: candidates[at], points: due }
+        count += Int(due != 0)
+      }
 
-    if count == 0 { break }
-    later = @candidates[@fetched..@used].first_items(count)
-    compare(points, pair.target.blocks, visits[..count], later, edit by_lane)
-    @fetched += later.size
-    for block in 0..own.size {
-      best[block] = rows.greatest_of_each(k => by_lane[block * lanes + k])
+      if count == 0 { continue }
+      later = @candidates[@fetched..@used].first_items(count)
+      compare(points, pair.target.blocks, visits[..count], later, edit by_lane)
+      @fetched += later.size
+      for block in 0..own.size {
+        best[block] = rows.greatest_of_each(k => by_lane[block * lanes + k])
+      }
     }
-
-    tried = widths
   }
 
   best
 }
 
-// A block can only improve on a point's fit if its misfit is below what this returns.
+// Tries a patch on its nearest groups, to see how far off its counterparts can be. It moves the
+// groups that are no farther than that to the front, and returns how many there are. This keeps a
+// long reach or a dense target from making the search quadratic.
+pub fn Prober.narrow(edit self, pair: Pair, patch: Size, edit nearby: [NearBlocks]) -> Size {
+  hint.no_inline()
+
+  bounds = pair.query.patches[patch].bounds.shifted(pair.shift)
+  gaps = nearby.map(near => pair.target.group_box(near.group).squared_gap(bounds))
+  least_gap = gaps.min() else return 0
+  nearest =
+    nearby.filter(near => pair.target.group_box(near.group).squared_gap(bounds) == least_gap)
+
+  @clear()
+  trial = @start(pair, patch, nearest)
+  fits = @finish(pair, trial)
+  var worst = greatest_fit
+  for block in 0..pair.query.blocks.chunk_up_to(patch, blocks_per_patch).size {
+    worst = lesser(worst, rows.fold(fits[block], lesser))
+  }
+
+  var kept: Size = 0
+  for at, gap in gaps {
+    if gap <= greatest_fit - worst {
+      nearby[kept] = nearby[at]
+      kept += 1
+    }
+  }
+
+  kept
+}
+
+// A block can only improve on a point's similarity if its misfit is below what this returns.
 inline fn misfits_to_beat(fits: Fits) -> Misfits {
   var misfits = [u8(0); patch_size]
   for block in 0..blocks_per_patch {
     for k in 0..lanes {
-      rounded_up = (greatest_fit - fits[block][k]).mul_add(squared_reach, 1.01)
+      fit = fits[block][k]
+      is_perfect = fit * rounding_allowance >= 1.0
+      rounded_up = if is_perfect { 0.0 } else { (greatest_fit - fit).mul_add(squared_reach, 1.01) }
       misfits[block * lanes + k] = u8(rounded_up.to_int_clamped(0, out_of_reach))
     }
   }

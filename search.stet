@@ -19,6 +19,9 @@ const ceiling_allowance = 1e-5
 // No more probes than this are kept waiting, so that they stay in the cache.
 const max_waiting = 16
 
+// It pays to narrow down a patch's groups if it has more than this many in reach.
+const max_groups = 128
+
 // A patch's *crowding* counts the target's blocks that are within a quarter of a reach.
 const crowding_gap = 16
 const max_crowding = 31
@@ -193,6 +196,10 @@ simd fn Searcher.list_tasks(edit self, pair: Pair, allowed: F64) -> F64? {
       nearby[end] = NearBlocks { group, blocks }
       end += Int(blocks != 0)
     })
+
+    if end - first > max_groups {
+      end = first + @prober.narrow(pair, at, edit @nearby[first..end])
+    }
 
     spare -= patch.share
     if end > first {

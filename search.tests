@@ -111,3 +111,12 @@ test "clouds that are too far apart for an F32 score nothing" {
   var searcher = Searcher()
   expect agrees(here, there) and searcher.score(packed(here), packed(there), 0.0) == 0.0
 }
+
+test "no counterpart is skipped when a great many groups are in reach" {
+  set_time_limit(120s)
+
+  dense = scatter(1, (max_groups + 4) * 256, 9.0)
+  away = vec3(each(0.0, 9.0), 0.0, 0.0)
+  others = scatter(2, 12, 3.0).map(point => Point { ..point, position: point.position + away })
+  expect agrees(others, dense) and agrees(dense[..1], dense)
+}
