@@ -64,7 +64,7 @@ pub fn find_partners(
   }
 
   // Nobody has two partners.
-  tested claim if succeeds {
+  claim if succeeds {
     every a in result {
       every b in result { (a.left == b.left) == (a.right == b.right) }
     }
@@ -86,9 +86,14 @@ pub fn find_partners(
 fn partner_of(left: [Shape], right: [Shape], at: Size, rule: PartnerRule) -> Partners? {
   require at < left.size
 
-  tested claim if result is some(pair) {
+  claim if result is some(pair) {
     pair.left == at
-      and are_partners(left, right, at, pair.right, rule)
+      and pair.right < right.size
+      and clear_favorite(deciding_scores(right[pair.right], left, rule.margin), rule.margin) == at
+  }
+
+  tested claim if result is some(pair) {
+    are_partners(left, right, at, pair.right, rule)
       and identical(pair.left_score, score_of(left[at], right[pair.right]))
       and identical(pair.right_score, score_of(right[pair.right], left[at]))
   }
