@@ -13,7 +13,7 @@ const padding = 4
 pub const squared_reach = ticks_per_reach * ticks_per_reach / 65_536.0
 pub const out_of_reach: u8 = 255
 
-// No position that's searched is anywhere near these limits, which let this be one instruction.
+// No position that's searched is anywhere near these limits, which let this be vectorized.
 inline fn ticks(coordinate: F32) -> i32 {
   i32((coordinate * ticks_per_reach).to_int_clamped(-(1 << 29), 1 << 29))
 }

@@ -58,33 +58,39 @@ fn home_scores(fragment: Shape, examples: [Example], min_score: Score) -> List<S
 
   batches = order.chunks(order.size / batch_count + 1).list()
   found = parallel.map(batches, batch => {
-    var best_of_type = Map<Text, (Int, Score)>(), searcher = search.Searcher()
-    for (_, at) in batch { search.prefetch_groups(examples[at].shape.cloud) }
-    hopefuls = batch.filter(
-      ((_, at)) => search.rough_ceiling(fragment.cloud, examples[at].shape.cloud) >= min_score
-    )
-    for place, (_, at) in hopefuls {
-      if hopefuls.get(place + 1) is some((_, next)) {
-        search.prefetch_boxes(fragment.cloud, examples[next].shape.cloud)
-      }
-
-      example = examples[at]
-      floor = if best_of_type.get(example.cell_type) is some((_, best)) {
-        best.nextafter(2.0)
-      } else {
-        min_score
-      }
-
-      best_of_type[example.cell_type] =
-        (at, searcher.score(fragment.cloud, example.shape.cloud, floor) else continue)
-    }
-
-    best_of_type.values()
+    best_of_each_type(fragment, examples, batch.map(entry => entry.1), min_score)
   })
 
   var scores = List<Score>.filled(examples.size, 0.0)
-  for (at, best) in found.flatten() { scores[at] = best }
+  for best in found.flatten() { scores[best.example] = best.score }
   scores
+}
+
+type Scored { example: Int, score: Score }
+
+// Of a type's examples in the batch that tie, the first is the best.
+fn best_of_each_type(
+  fragment: Shape,
+  examples: [Example],
+  take batch: List<Int>,
+  min_score: Score,
+) -> List<Scored> {
+  for at in batch { search.prefetch_groups(examples[at].shape.cloud) }
+  batch.retain(at => search.rough_ceiling(fragment.cloud, examples[at].shape.cloud) >= min_score)
+
+  var by_type = Map<Text, Scored>(), searcher = search.Searcher()
+  for place, at in batch {
+    if batch.get(place + 1) is some(next) {
+      search.prefetch_boxes(fragment.cloud, examples[next].shape.cloud)
+    }
+
+    example = examples[at]
+    floor = by_type.get(example.cell_type)?.score.nextafter(2.0) else min_score
+    found = searcher.score(fragment.cloud, example.shape.cloud, floor) else continue
+    by_type[example.cell_type] = Scored { example: at, score: found }
+  }
+
+  by_type.values()
 }
 
 // Sorting by this byte brings a type's examples together, and keeps them in order.

@@ -9,7 +9,6 @@
 // bound on their *misfit*, which is how far their fit is below 1. That puts a ceiling on the score.
 // If the score itself is needed, each point is compared with just the blocks that could hold its
 // counterpart. No bound is ever too high, so the order of the search can't change an answer.
-import hint
 import masks
 import vectors { Vec3, vec3 }
 import ./cloud { Block, Cloud, blocks_per_patch, patch_size }
@@ -121,14 +120,16 @@ pub simd fn Prober.start(edit self, pair: Pair, patch: Size, nearby: [NearBlocks
 // least misfit. What it finds lets the second round skip most of the others.
 const usual_widths = [u8(30), out_of_reach]
 
-// With this many candidates, counterparts are likely to be close, and it pays to begin narrowly.
+// With this many candidates, counterparts are likely to be close, and it pays to begin narrowly. A
+// round takes no more than this at a time, so that what it finds rules out some of the rest.
 const many_candidates = 256
 const gradual_widths = [u8(1), 8, 30, out_of_reach]
 
 // A block is asked for this many visits before it's needed, as it's seldom in the cache.
 const prefetch_distance = 8
 
-// Returns the fit of each of the patch's points with its counterpart.
+// Returns the fit of each of the patch's points with its counterpart, or one that's just as good
+// if its similarity is 1.
 pub simd fn Prober.finish(edit self, pair: Pair, probe: Probe) -> Fits {
   candidates = @candidates[probe.first..probe.end]
   all_misfits = @misfits[probe.first..probe.end]
@@ -179,8 +180,6 @@ pub simd fn Prober.finish(edit self, pair: Pair, probe: Probe) -> Fits {
 // groups that are no farther than that to the front, and returns how many there are. This keeps a
 // long reach or a dense target from making the search quadratic.
 pub fn Prober.narrow(edit self, pair: Pair, patch: Size, edit nearby: [NearBlocks]) -> Size {
-  hint.no_inline()
-
   bounds = pair.query.patches[patch].bounds.shifted(pair.shift)
   gaps = nearby.map(near => pair.target.group_box(near.group).squared_gap(bounds))
   least_gap = gaps.min() else return 0

@@ -3,11 +3,10 @@
 // A ceiling on the score comes down in stages, each of which is tighter and dearer than the last:
 // 1. the boxes of the query's groups, against those of the target's groups
 // 2. the boxes of the query's patches, against those of the target's blocks
-// 3. the query's points, against those blocks as wholes, which starts a probe
+// 3. the query's points, against the same boxes, which starts a probe
 // 4. the query's points, against the target's points, which finishes it.
 import masks
 import vectors { Vec3 }
-import cpu/simd512
 import ./cloud { Cloud, Weight, blocks_per_patch, patch_size, total_weight, whole_weight }
 import ./coarse { Cuboid, out_of_reach }
 import ./probe { NearBlocks, Pair, Probe, Prober, greatest_fit, greatest_similarity, similarity }
@@ -158,7 +157,6 @@ pub simd fn similarities(query: Cloud, target: Cloud) -> List<F32> {
 // Does the second stage. It returns what's left of `allowed` once the patches' certain losses have
 // been taken from it, or may give up with none as soon as nothing is.
 simd fn Searcher.list_tasks(edit self, pair: Pair, allowed: F64) -> F64? {
-  simd512.enable()
   @listed.clear()
 
   // This also keeps out a shift that's infinite, which could make an empty box look near.
