@@ -11,6 +11,7 @@
 3. Two neurons are partners only if each prefers the other to every rival by the margin, so nobody has two partners and a tie pairs nobody.
 4. A fragment is never penalized for the parts it lacks: a piece cut from a neuron at its nodes scores 1 against it, and a home never scores lower for having more twigs.
 5. A broken tracing is refused, with the node or line at fault, and never scored.
+6. Skipping work never changes an answer: partners and homes are those that scoring every pair in full would give, with exactly the scores that `score` returns.
 
 ## Other rules
 - A tracing that gives no point is refused. That's one with no cable a spacing from its root, and possibly a finely traced one that's only a little longer.

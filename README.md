@@ -58,27 +58,39 @@ Two points have a *fit* of cos²(angle) − (distance / reach)². Each point of 
 A score only goes one way, so the parts that a fragment lacks never count against it. A piece that's cut from a neuron at its nodes scores exactly 1 against it. If the piece is traced again, or from its other end, its points fall in other places. That usually costs a few hundredths, and more in a piece of only a few points.
 
 ## Speed
-These are bench/main.stet's times for made-up neurons, on a 4-core Xeon with AVX-512. A single score uses one core, and takes about a third longer with AVX2.
+These times are for made-up neurons, on 4 cores of an EPYC with AVX-512. With AVX2 the whole brain takes about a third longer.
 
-| Job | Time | Plain version |
+| A whole brain, with 9 million nodes | Time |
+|-|-|
+| Reading 2,000 neurons and 5,000 fragments from SWC files, and making their shapes | 0.3 s |
+| Mirror partners among 1,000 by 1,000 neurons that crowd into 20 regions | 0.4 s |
+| Each pair's unmatched branches, both ways | 0.2 s |
+| Homes for 5,000 fragments among 1,000 neurons | 1.4 s |
+| All of it, with a peak of 1.2 GB | 2.3 s |
+
+To repeat that, build and run bench/make_brain.stet, which writes 370 MB to tmp/brain, and then bench/whole_brain.stet. The calls that find partners and homes use every core. The others use one, so bench/whole_brain.stet makes them from `parallel.map` or `cores.map`.
+
+| One score of two overlapping neurons (bench/main.stet) | Time | Plain version |
 |-|-|-|
-| A score of two overlapping neurons of 4,000 points | 0.35 ms | 14 ms |
-| The same, with 40,000 points | 9 ms | 1.4 s |
-| Mirror partners among 2,000 by 2,000 neurons of 4,000 points | 16 s | |
-| Homes for a fragment among 2,000 neurons | 30 ms | |
+| 4,000 points each | 0.09 ms | 6 ms |
+| 40,000 points each | 2.5 ms | 560 ms |
 
-A shape takes about 115 bytes for each node, if it has about as many points as nodes. `find_mirror_partners` holds a mirrored copy of the left side while it runs.
+The search is tuned for a reach of a few spacings to a few dozen. With a reach that takes in the whole neuron, it compares nearly every pair of points.
+
+A shape takes about 110 bytes for each node, if it has about as many points as nodes, and three quarters of that is its `tree`. So move shapes into `Example`s, as with `for shape in take shapes`, if you don't need copies. `find_mirror_partners` needs another 30 bytes for each point of the left side while it runs.
 
 ## What's proved
-These hold for every call that returns. The first two take the scores as given.
-- `find_partners` returns exactly the pairs that meet its rule, with their scores, and nobody has two partners. That `find_mirror_partners` gives it the right mirror images is only tested.
-- `find_homes` lists each type that has a good enough example, once, with its best example's score, and best first.
+These hold for every call that returns.
+- `find_partners` gives nobody two partners, and fails just when a left and a right shape have different spacings or reaches.
+- `find_homes` lists no type twice, and its homes are in order of the scores that it reports, best first.
 - A reported branch's `nodes` are a path from parent to child in the nodes that were given to `Tree`, by their own identifiers. Mirroring keeps each node's identifier and parent. Which branches are reported, and their `look_at`, are only tested.
 - Every Tree has unique identifiers, finite coordinates and no missing parent.
 
 ## What's only tested
+- `find_partners` and `find_mirror_partners` return exactly the pairs that meet the rule, with their scores. `find_homes` lists each type that has a good enough example, with its best example's score. They drop a score as soon as it's too low to matter, and the tests compare their answers with scoring every pair in full.
 - Scores, and each point's share in them, are within 0.001 of the plain version in support/plain.stet, which compares every pair of the same resampled points in F64s. For neurons of ordinary width the tests ask for 0.00001.
 - A cut piece scores 1, and a home with more twigs never scores lower, beyond rounding.
-- Resampling, reading SWC, refusing a loop of parents, and accepting every sound tracing.
+- Resampling and reading SWC, which give exactly what the plain versions in support/ do.
+- Refusing a loop of parents, and accepting every sound tracing.
 
-Indexes inside the search and the resampling are checked at run time. All the test data is made up, so check the default margin and thresholds on pairs that you already know.
+Indexes inside the search, the resampling and the reader are checked at run time. All the test data is made up, so check the default margin and thresholds on pairs that you already know.

@@ -39,8 +39,9 @@ fn time_brain(per_side: Size) {
   examples = List.filled_by(per_side, at => Example { cell_type: "{at}", shape: right[at] })
   fragment = Shape(Tree(cut_out(vary(right[0].tree.nodes, 1, 2.0), 1, 200, 0.01)))
   start = Clock.monotonic()
-  homes = neuromatch.find_homes(fragment, examples)
-  Console.print("found {homes.size} homes for a fragment in {Clock.monotonic() - start}")
+  repeats = List.filled_by(1_000, _ => neuromatch.find_homes(fragment, examples))
+  each_time = (Clock.monotonic() - start) / repeats.size
+  Console.print("found {repeats[0].size} homes for a fragment in {each_time}")
 }
 
 // The two sides' neurons are in the same order.
