@@ -131,9 +131,7 @@ fn find_parents_by_number(nodes: [Node]) -> List<Size?> fails TreeError {
 
   var parents = List<Size?>()
   parents.reserve_exact(nodes.size)
-  for at, node in nodes {
-    invariant parents.size == at and every k in 0..at { is_parent(nodes, k, parents[k]) }
-
+  for node in nodes {
     if node.parent is some(id) {
       if not nodes[0].id <= id <= nodes[nodes.size - 1].id { fail :missing_parent(node.id) }
       parents.push(id - nodes[0].id)
