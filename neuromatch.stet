@@ -2,7 +2,7 @@
 
 pub module
 
-part homes, partners, unmatched
+part homes, partners, unmatched, proofs/favorites
 
 import ./cloud { Cloud }
 import ./sampling
@@ -19,8 +19,9 @@ pub type SwcError = swc.SwcError
 pub type Length = sampling.Length
 pub type Point = sampling.Point
 
-// 1 means that every twig has a parallel one in the same place, and 0 that none has one in reach.
-pub type Score = F64 where 0.0 <= it <= 1.0
+// From 0 to 1. A 1 means that every twig has a parallel one in the same place, and a 0 that none
+// has one in reach.
+pub type Score = search.Score
 
 // A score is within this of what comparing every pair of points in F64s would give.
 pub const tolerance = 0.001
@@ -85,18 +86,17 @@ pub fn Shape.mirrored(self, plane: Plane) -> Shape fails TreeError | ShapeError 
 // Says how well the target accounts for the query's twigs. This only goes one way: parts of the
 // target that the query lacks cost nothing.
 pub fn score(query: Shape, target: Shape) -> Score fails MixedSettings {
+  claim fails == not query.is_comparable(target)
   claim if succeeds { identical(result, score_of(query, target)) }
 
-  try_score(query, target) else fail MixedSettings {}
-}
-
-fn try_score(query: Shape, target: Shape) -> Score? {
-  if not query.is_comparable(target) { return none }
+  if not query.is_comparable(target) { fail MixedSettings {} }
   search.mean_similarity(query.cloud, target.cloud)
 }
 
 // What `score` returns, for claims to refer to.
-spec fn score_of(query: Shape, target: Shape) -> Score { try_score(query, target) else 0.0 }
+spec fn score_of(query: Shape, target: Shape) -> Score {
+  search.full_score(query.cloud, target.cloud)
+}
 
 fn Shape.is_comparable(self, other: Shape) -> Bool {
   @settings.spacing == other.settings.spacing and @settings.reach == other.settings.reach

@@ -44,7 +44,7 @@ pub fn find_partners(
   right: [Shape],
   rule: PartnerRule = PartnerRule {},
 ) -> List<Partners> fails MixedSettings {
-  tested claim if succeeds {
+  claim if succeeds and skips_safely_between(left, right) {
     every pair in result {
       are_partners(left, right, pair.left, pair.right, rule)
         and identical(pair.left_score, score_of(left[pair.left], right[pair.right]))
@@ -53,7 +53,7 @@ pub fn find_partners(
   }
 
   // No pair that meets the rule is left out.
-  tested claim if succeeds {
+  claim if succeeds and skips_safely_between(left, right) {
     every i in 0..left.size {
       every j in 0..right.size {
         if are_partners(left, right, i, j, rule) {
@@ -92,14 +92,16 @@ fn partner_of(left: [Shape], right: [Shape], at: Size, rule: PartnerRule) -> Par
       and clear_favorite(deciding_scores(right[pair.right], left, rule.margin), rule.margin) == at
   }
 
-  tested claim if result is some(pair) {
+  claim if skips_safely_between(left, right) and result is some(pair) {
     are_partners(left, right, at, pair.right, rule)
       and identical(pair.left_score, score_of(left[at], right[pair.right]))
       and identical(pair.right_score, score_of(right[pair.right], left[at]))
   }
 
-  tested claim every j in 0..right.size {
-    if are_partners(left, right, at, j, rule) { result is some(pair) and pair.right == j }
+  claim every j in 0..right.size {
+    if skips_safely_between(left, right) and are_partners(left, right, at, j, rule) {
+      result is some(pair) and pair.right == j
+    }
   }
 
   left_scores = deciding_scores(left[at], right, rule.margin)
@@ -116,25 +118,76 @@ fn partner_of(left: [Shape], right: [Shape], at: Size, rule: PartnerRule) -> Par
 // Returns the chooser's score for each candidate, or 0 where that leaves the clear favorite, or the
 // lack of one, as it is.
 fn deciding_scores(chooser: Shape, candidates: [Shape], margin: Score) -> List<Score> {
+  spec exact = candidates.map(other => score_of(chooser, other))
+  spec is_safe = every other in candidates { search.skips_safely(chooser.cloud, other.cloud) }
+
+  claim result.size == candidates.size
+  claim if is_safe { decides_alike(result, exact, margin) }
+
   // The sooner the favorite is found, the less is needed of the other scores.
   var order =
     List.filled_by(candidates.size, at => (chooser.cloud.unlikeness(candidates[at].cloud), at))
+  spec unsorted = order
   order.sort_by_int(entry => entry.0)
+  prove every k in 0..candidates.size {
+    unsorted[k].1 == k and any entry in order { entry.1 == k }
+  }
 
   var scores = List<Score>.filled(candidates.size, 0.0), searcher = search.Searcher()
   var best: Score = 0.0, second: Score = 0.0
+  spec var best_at = -1
+  spec var second_at = -1
   for place, (_, at) in order {
+    invariant scores.size == candidates.size
+    invariant every k in place..order.size { scores[order[k].1] == 0.0 }
+    invariant are_top_two(scores, best, best_at, second, second_at)
+    invariant if is_safe {
+      every k in 0..place {
+        is_known(scores[order[k].1], exact[order[k].1], best, second, margin)
+      }
+    }
+
     if order.get(place + 4) is some((_, later)) { search.prefetch_groups(candidates[later].cloud) }
 
     // Once the best has a close rival, only a higher score can change anything.
     floor = if leads(best, second, margin) { lowest_close_rival(best, margin) } else { best }
+    prove if exact[at] < floor { is_known(scores[at], exact[at], best, second, margin) } by {
+      below_floor_is_known(scores[at], exact[at], best, second, margin)
+    }
+
     if search.rough_ceiling(chooser.cloud, candidates[at].cloud) < floor { continue }
-    found: Score = searcher.score(chooser.cloud, candidates[at].cloud, floor) else continue
+    found = searcher.score(chooser.cloud, candidates[at].cloud, floor) else continue
     scores[at] = found
+    prove if is_safe { identical(found, exact[at]) }
+    prove every k in 0..scores.size {
+      if is_known(scores[k], exact[k], best, second, margin) {
+        is_known(scores[k], exact[k], max(best, found), max(second, min(best, found)), margin)
+      }
+    } by {
+      stays_known(scores[k], exact[k], best, second, found, margin)
+    }
+
+    spec second_at = if found > best { best_at } else if found > second { at } else { second_at }
+    spec best_at = if found > best { at } else { best_at }
     (best, second) = (max(best, found), max(second, min(best, found)))
   }
 
+  prove if is_safe {
+    every k in 0..scores.size { is_known(scores[k], exact[k], best, second, margin) }
+  }
+
+  proof if is_safe {
+    known_scores_decide(scores, exact, best, best_at, second, second_at, margin)
+  }
+
   scores
+}
+
+spec fn decides_alike(kept: [Score], exact: [Score], margin: Score) -> Bool {
+  kept.size == exact.size and every choice in 0..kept.size {
+    stands_out(kept, choice, margin) == stands_out(exact, choice, margin)
+      and if stands_out(exact, choice, margin) { identical(kept[choice], exact[choice]) }
+  }
 }
 
 // The favorite leads any score that's below this, however the subtractions round.
@@ -189,4 +242,12 @@ spec fn are_partners(left: [Shape], right: [Shape], i: Int, j: Int, rule: Partne
     and prefers(right[j], left, i, rule.margin)
     and (score_of(left[i], right[j]) >= rule.min_score
       or score_of(right[j], left[i]) >= rule.min_score)
+}
+
+spec fn skips_safely_between(left: [Shape], right: [Shape]) -> Bool {
+  every one in left {
+    every other in right {
+      search.skips_safely(one.cloud, other.cloud) and search.skips_safely(other.cloud, one.cloud)
+    }
+  }
 }

@@ -69,7 +69,7 @@ pub fn Prober.clear(edit self) { (@used, @fetched) = (0, 0) }
 pub simd fn Prober.start(edit self, pair: Pair, patch: Size, nearby: [NearBlocks]) -> Probe {
   first = @used
   room = first + nearby.size * lanes
-  if @candidates.size < room {
+  if @candidates.size < room or @misfits.size < room {
     @candidates.grow_to(2 * room, 0)
     @misfits.grow_to(2 * room, [0; patch_size])
   }

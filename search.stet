@@ -12,6 +12,8 @@ import ./coarse { Cuboid, out_of_reach }
 import ./probe { NearBlocks, Pair, Probe, Prober, greatest_fit, greatest_similarity, similarity }
 import ./rows { Bounds, Boxes, each_bit, lanes, lesser, row_of }
 
+pub type Score = F64 where 0.0 <= it <= 1.0
+
 // Ceilings are added up in F32s. This is several times what that can lose.
 const ceiling_allowance = 1e-5
 
@@ -47,11 +49,43 @@ pub type Searcher {
 pub fn Searcher.new() -> Searcher { Searcher { prober: Prober() } }
 
 // Returns the mean similarity of the query's points, weighted by their cable.
-pub fn mean_similarity(query: Cloud, target: Cloud) -> F64 {
+pub fn mean_similarity(query: Cloud, target: Cloud) -> Score {
   if rough_ceiling(query, target) == 0.0 { return 0.0 }
 
   var searcher = Searcher()
-  searcher.score(query, target, 0.0) else panic("no score is below 0")
+  searcher.search(query, target, 0.0) else panic("no score is below 0")
+}
+
+// The one fact about the search that the proofs of partners and homes start from: skipping work
+// doesn't change this pair's score, whatever the floor is and whatever the searcher did before.
+// It isn't proved, so search.tests checks it.
+pub spec fn skips_safely(query: Cloud, target: Cloud) -> Bool {
+  exact = full_score(query, target)
+  (if rough_ceiling(query, target) returns ceiling { ceiling >= exact })
+    and every searcher: Searcher {
+      every floor: F64 {
+        if -2.0 <= floor <= 2.0 and search_with(searcher, query, target, floor) returns found {
+          is_answer(found, exact, floor)
+        }
+      }
+    }
+}
+
+spec fn is_answer(found: Score?, exact: Score, floor: F64) -> Bool {
+  match found {
+    some(score) => identical(score, exact) and exact >= floor
+    none => exact < floor
+  }
+}
+
+// What mean_similarity returns, for claims to refer to.
+pub spec fn full_score(query: Cloud, target: Cloud) -> Score { try_score(query, target) else 0.0 }
+
+fn try_score(query: Cloud, target: Cloud) -> Score? { mean_similarity(query, target) }
+
+// A claim can't make a call that edits its argument, so this edits a copy.
+fn search_with(take searcher: Searcher, query: Cloud, target: Cloud, floor: F64) -> Score? {
+  searcher.search(query, target, floor)
 }
 
 // Returns the first stage's ceiling. Callers try it before `Searcher.score`, which does the others.
@@ -94,8 +128,17 @@ inline fn in_reach(boxes: Boxes, bounds: Bounds) -> u16 {
   masks.bitmask_x16(k => boxes.at(k).squared_gap(bounds) < greatest_fit)
 }
 
-// Returns what mean_similarity does, or none if that's below the floor.
-pub simd fn Searcher.score(edit self, query: Cloud, target: Cloud, floor: F64) -> F64? {
+// Returns what mean_similarity does, or none if that's below the floor. This is the way in for
+// other modules, since its claim applies skips_safely to the call.
+pub fn Searcher.score(edit self, query: Cloud, target: Cloud, floor: F64) -> Score? {
+  claim if skips_safely(query, target) and -2.0 <= floor <= 2.0 {
+    is_answer(result, full_score(query, target), floor)
+  }
+
+  @search(query, target, floor)
+}
+
+simd fn Searcher.search(edit self, query: Cloud, target: Cloud, floor: F64) -> Score? {
   pair = Pair { query, target, shift: query.shift_to(target) }
 
   // This is how far the ceiling is above the floor.

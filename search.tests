@@ -81,6 +81,26 @@ test "a floor drops just the scores that are below it" (seed: u16, gap: u8, size
   expect searcher.score(query, target, exact / 2.0) == exact
 }
 
+// This is skips_safely, which the proofs of partners and homes start from.
+test "skipping is safe at any floor, whatever the searcher was left holding" (
+  leftovers: Searcher,
+  seed: u16,
+  gap: u8,
+  size: u16,
+) {
+  away = vec3(F64(gap % 40), 0.0, 0.0)
+  points = scatter(seed, 1 + Int(size % 1_200), 60.0)
+  query = packed(points.map(point => Point { ..point, position: point.position + away }))
+  target = packed(scatter(Int(seed) + 1, 1 + Int(seed % 300), 40.0))
+  exact = mean_similarity(query, target)
+  expect rough_ceiling(query, target) >= exact
+
+  var searcher = leftovers
+  for floor in [exact, 2.0, exact.nextafter(2.0), -2.0, F64(gap) / 255.0, 1.0, 0.0] {
+    expect searcher.score(query, target, floor) == if exact >= floor { exact } else { none }
+  }
+}
+
 test "a score that's exactly at the floor is kept, even if its ceilings have no slack" (gap: u16) {
   here = scatter(gap, 1, 0.0)
   there = [Point { ..here[0], position: vec3(F64(gap % 1_001) / 100.0, 0.0, 0.0) }]
