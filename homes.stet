@@ -18,31 +18,23 @@ pub data Home {
 // is as good as a small one.
 pub fn find_homes(fragment: Shape, examples: [Example], min_score: Score = 0.3) -> List<Home>
     fails MixedSettings {
-  tested claim if succeeds {
+  claim if succeeds and skips_safely_among(fragment, examples) {
     every home in result { is_home(fragment, examples, min_score, home) }
   }
 
   claim if succeeds { is_best_first(result) and has_no_type_twice(result) }
 
   // No good example is overlooked.
-  tested claim if succeeds {
-    every example in examples {
-      if score_of(fragment, example.shape) >= min_score {
-        is_listed(result, example.cell_type, score_of(fragment, example.shape))
-      }
-    }
+  claim if succeeds and skips_safely_among(fragment, examples) {
+    every example in examples { is_accounted_for(fragment, example, min_score, result) }
   }
+
+  claim fails == any example in examples { not fragment.is_comparable(example.shape) }
 
   if examples.any(example => not fragment.is_comparable(example.shape)) { fail MixedSettings {} }
 
-  scores = home_scores(fragment, examples, min_score)
-  var candidates = List<Home>()
-  for at, example in examples {
-    if scores[at] >= min_score {
-      candidates.push(Home { cell_type: example.cell_type, example: at, score: scores[at] })
-    }
-  }
-
+  var candidates = contenders(fragment, examples, min_score)
+  candidates.sort_by_int(home => home.example)
   candidates.sort_by(home => -home.score)
   first_of_each_type(candidates)
 }
@@ -50,47 +42,110 @@ pub fn find_homes(fragment: Shape, examples: [Example], min_score: Score = 0.3) 
 // The examples are shared out among the cores in this many batches.
 const batch_count = 32
 
-// Returns the fragment's score for each example. It may give 0 in place of one that's below
-// min_score, or below that of another example of the same type.
-fn home_scores(fragment: Shape, examples: [Example], min_score: Score) -> List<Score> {
-  var order = List.filled_by(examples.size, at => (type_hash(examples[at].cell_type), at))
-  order.sort_by_int(entry => entry.0)
+// Returns each type's best home, and maybe some of its others.
+fn contenders(fragment: Shape, examples: [Example], min_score: Score) -> List<Home> {
+  claim if skips_safely_among(fragment, examples) {
+    (every home in result { is_home(fragment, examples, min_score, home) })
+      and every at in 0..examples.size {
+        is_accounted_for(fragment, examples[at], min_score, result)
+      }
+  }
 
-  batches = order.chunks(order.size / batch_count + 1).list()
-  found = parallel.map(batches, batch => {
-    best_of_each_type(fragment, examples, batch.map(entry => entry.1), min_score)
+  order = grouped_by_type(examples)
+  batch_size = order.size / batch_count + 1
+  found = parallel.filled_by(order.size.ceil_div(batch_size), batch => {
+    best_of_each_type(fragment, examples, order.chunk_up_to(batch, batch_size), min_score)
   })
 
-  var scores = List<Score>.filled(examples.size, 0.0)
-  for best in found.flatten() { scores[best.example] = best.score }
-  scores
+  prove if skips_safely_among(fragment, examples) {
+    every place in 0..order.size {
+      is_accounted_for(fragment, examples[order[place]], min_score, found[place / batch_size])
+    }
+  } by {
+    prove every place in 0..order.size {
+      order.chunk_up_to(place / batch_size, batch_size)[place % batch_size] == order[place]
+    }
+  }
+
+  found.flatten()
 }
 
-type Scored { example: Int, score: Score }
+// Returns the examples' indexes, with those of each type together and in order.
+fn grouped_by_type(examples: [Example]) -> List<Size> {
+  claim every at in result { at < examples.size }
+  claim every at in 0..examples.size { result.has(at) }
+
+  var order = List.filled_by(examples.size, at => (type_hash(examples[at].cell_type), Size(at)))
+  spec unsorted = order
+  order.sort_by_int(entry => entry.0)
+  prove every k in 0..examples.size {
+    unsorted[k].1 == k and any entry in order { entry.1 == k }
+  }
+
+  order.map(entry => entry.1)
+}
 
 // Of a type's examples in the batch that tie, the first is the best.
 fn best_of_each_type(
   fragment: Shape,
   examples: [Example],
-  take batch: List<Int>,
+  batch: [Size],
   min_score: Score,
-) -> List<Scored> {
-  for at in batch { search.prefetch_groups(examples[at].shape.cloud) }
-  batch.retain(at => search.rough_ceiling(fragment.cloud, examples[at].shape.cloud) >= min_score)
+) -> List<Home> {
+  spec is_safe = skips_safely_among(fragment, examples)
 
-  var by_type = Map<Text, Scored>(), searcher = search.Searcher()
-  for place, at in batch {
-    if batch.get(place + 1) is some(next) {
+  require batch.all(at => at < examples.size)
+
+  claim if is_safe {
+    (every home in result { is_home(fragment, examples, min_score, home) })
+      and every at in batch { is_accounted_for(fragment, examples[at], min_score, result) }
+  }
+
+  for at in batch { search.prefetch_groups(examples[at].shape.cloud) }
+  hopeful =
+    batch.filter(at => search.rough_ceiling(fragment.cloud, examples[at].shape.cloud) >= min_score)
+  prove if is_safe {
+    every at in batch {
+      hopeful.has(at) or score_of(fragment, examples[at].shape) < min_score
+    }
+  }
+
+  var by_type = Map<Text, Home>(), searcher = search.Searcher()
+  for place, at in hopeful {
+    invariant if is_safe {
+      every cell_type, home in by_type {
+        home.cell_type == cell_type and is_home(fragment, examples, min_score, home)
+      }
+    }
+
+    invariant if is_safe {
+      every k in 0..place {
+        score_of(fragment, examples[hopeful[k]].shape) < min_score
+          or (by_type.get(examples[hopeful[k]].cell_type) is some(best)
+            and best.score >= score_of(fragment, examples[hopeful[k]].shape))
+      }
+    }
+
+    if hopeful.get(place + 1) is some(next) {
       search.prefetch_boxes(fragment.cloud, examples[next].shape.cloud)
     }
 
     example = examples[at]
     floor = by_type.get(example.cell_type)?.score.nextafter(2.0) else min_score
     found = searcher.score(fragment.cloud, example.shape.cloud, floor) else continue
-    by_type[example.cell_type] = Scored { example: at, score: found }
+    by_type[example.cell_type] = Home { cell_type: example.cell_type, example: at, score: found }
   }
 
-  by_type.values()
+  homes = by_type.values()
+  prove every cell_type, home in by_type {
+    any listed in homes { identical(listed, home) }
+  }
+
+  prove if is_safe {
+    every at in hopeful { is_accounted_for(fragment, examples[at], min_score, homes) }
+  }
+
+  homes
 }
 
 // Sorting by this byte brings a type's examples together, and keeps them in order.
@@ -149,4 +204,20 @@ spec fn has_no_type_twice(homes: [Home]) -> Bool {
 
 spec fn is_listed(homes: [Home], cell_type: Str, least: Score) -> Bool {
   any home in homes { home.cell_type == cell_type and home.score >= least }
+}
+
+// If the example is good enough, its type is listed with a score that's at least as high.
+spec fn is_accounted_for(
+  fragment: Shape,
+  example: Example,
+  min_score: Score,
+  homes: [Home],
+) -> Bool {
+  if score_of(fragment, example.shape) >= min_score {
+    is_listed(homes, example.cell_type, score_of(fragment, example.shape))
+  }
+}
+
+spec fn skips_safely_among(fragment: Shape, examples: [Example]) -> Bool {
+  every example in examples { search.skips_safely(fragment.cloud, example.shape.cloud) }
 }
