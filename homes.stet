@@ -137,7 +137,7 @@ fn best_of_each_type(
   }
 
   homes = by_type.values()
-  prove every cell_type, home in by_type {
+  prove every _, home in by_type {
     any listed in homes { identical(listed, home) }
   }
 

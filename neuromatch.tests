@@ -59,6 +59,12 @@ test "a piece that's cut from a neuron scores 1 against it" (seed: u16, start: u
   expect score(piece, shape(whole)) == 1.0
 }
 
+test "a neuron scores 1 against itself, even where it doubles back all but exactly" {
+  tip = vec3(0.5, 3e-162, 2e-162)
+  hairpin = shape(twig(origin, vec3(1.0, 0.0, 0.0)) + [Node { id: 3, position: tip, parent: 2 }])
+  expect hairpin.points().size == 2 and score(hairpin, hairpin) == 1.0
+}
+
 test "a piece that's traced from its other end scores nearly 1" (seed: u16, step: u8) {
   whole = grow(seed, origin, 400, step: 0.6 + F64(step % 10) / 5.0)
   trunk = whole[5..50].reversed()

@@ -5,6 +5,7 @@
 // points of a piece that's cut from a neuron a subset of the whole neuron's points, so that
 // resampling can't penalize a fragment for the parts it lacks.
 import vectors { Vec3 }
+import ./directions { is_unit, is_well_scaled, unit, well_scaled }
 import ./tree { Position, Tree }
 
 // A distance, in the same unit as the tracing.
@@ -21,6 +22,10 @@ pub data Point {
 // Returns the points of each branch in turn, or none if there would be more than max_points. A
 // branch that's much shorter than the spacing may get no point.
 pub simd fn resample(tree: Tree, spacing: Length, max_points: Size) -> List<Point>? {
+  claim if result is some(points) {
+    every point in points { is_unit(point.direction) }
+  }
+
   edges = edges_of(tree)
   var points = List<Point>()
   points.reserve(min(edges.size, max_points))
@@ -66,9 +71,7 @@ pub simd fn resample(tree: Tree, spacing: Length, max_points: Size) -> List<Poin
   }
 
   // In a loop of their own, the square roots and divisions overlap.
-  for edit point in points {
-    point.direction = point.direction.normalize() else panic("it has a direction")
-  }
+  for edit point in points { point.direction = unit(point.direction) }
 
   points
 }
@@ -106,8 +109,7 @@ inline fn add_point(
 ) {
   // There's no direction just after a root, or where the cable doubles back exactly.
   tail = walk_back(edges, node, behind) else return
-  direction = head - tail
-  if not 1e-100 < direction.length_squared() < 1e100 and direction.normalize() is none { return }
+  direction = well_scaled(head - tail) else return
 
   points.push(Point { position: tail.mix(head, 0.5), direction, cable, branch, node })
   cable = 0.0

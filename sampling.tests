@@ -67,7 +67,7 @@ test "a fragment's points are all points of the whole neuron" (seed: u16, start:
 fn step_for(seed: u16) -> F64 { [0.2, 0.6, 2.5][seed % 3] }
 
 test "the points are exactly the plain version's, in any order and at any scale" (seed: u16) {
-  scale = [1.0, 0.3, 1e-170, 1e170][seed / 3 % 4]
+  scale = [1.0, 0.3, 1e-170, 1e170, 1e-160, 1e100][seed / 3 % 6]
   var nodes = moved(grow(seed, origin, 80, step: step_for(seed)), at => at * scale)
   var rng = random.new(seed)
   rng.shuffle(edit nodes)

@@ -1,5 +1,6 @@
 // A traced neuron that has been checked, and divided into branches.
 import vectors { Vec3, vec3 }
+import ./directions { unit, well_scaled }
 
 pub type Position = Vec3<F64>
 
@@ -213,13 +214,13 @@ pub fn Tree.branch_ids(self, branch: Size) -> List<Int> {
 
 // A plane, such as a brain's midline. The normal may have any length but 0.
 pub data Plane { point: Position, normal: Vec3<F64> = vec3(1.0, 0.0, 0.0) }
-  where point.is_finite() and normal.normalize() is not none
+  where point.is_finite() and well_scaled(normal) is not none
 
 // Returns the tree's mirror image, whose nodes have the same identifiers.
 pub fn Tree.mirrored(self, plane: Plane) -> Tree fails TreeError {
   claim if succeeds { have_same_ids(result.nodes, @nodes) }
 
-  normal = plane.normal.normalize() else panic("a Plane's normal has a direction")
+  normal = unit(well_scaled(plane.normal) else never)
   nodes = @nodes.map(node => {
     height = (node.position - plane.point).dot(normal)
     position = node.position - normal * (2.0 * height)

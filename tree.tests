@@ -66,6 +66,12 @@ test "a mirror image keeps its identifiers, in a plane at any angle" {
   expect (slanted.nodes[0].position - vec3(2.0, 1.0, 3.0)).length() < 1e-12
 }
 
+test "the length of a plane's normal doesn't matter" {
+  normal = vec3(3.0, -3.0, 0.0) * each(1e-162, 1e-300, 1e300)
+  image = Tree([node(1, none)]).mirrored(Plane { point: vec3(0.0, 0.0, 0.0), normal })
+  expect (image.nodes[0].position - vec3(0.0, 1.0, 0.0)).length() < 1e-12
+}
+
 test "a mirror image that overflows is refused" {
   expect Tree([node(1, none)]).mirrored(Plane { point: vec3(1e308, 0.0, 0.0) }) fails :not_finite(1)
 }

@@ -29,7 +29,7 @@ pub fn resample(tree: Tree, spacing: Length, max_points: Size) -> List<Point>? {
 
         // There's no direction just after a root, or where the cable doubles back exactly.
         tail = walk_back(tree, node, stride * F64(steps - step) + spacing) else continue
-        direction = (head - tail).normalize() else continue
+        direction = direction_of(head - tail) else continue
         points.push(Point { position: tail.mix(head, 0.5), direction, cable, branch, node })
         cable = 0.0
       }
@@ -41,6 +41,12 @@ pub fn resample(tree: Tree, spacing: Length, max_points: Size) -> List<Point>? {
   }
 
   points
+}
+
+// A vector that's very long or very short is scaled first, since its square would lose digits.
+fn direction_of(vector: Position) -> Position? {
+  if 1e-40 < vector.length_squared() < 1e40 { return vector.normalize() }
+  (vector / vector.max_abs_component()).normalize()
 }
 
 fn grid_cell(position: Position, spacing: Length) -> Position {
