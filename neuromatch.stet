@@ -60,7 +60,9 @@ pub type Shape { pub readonly tree: Tree, pub readonly settings: Settings, cloud
 pub fn read_swc(text: Str) -> Tree fails SwcError | TreeError { Tree(swc.parse(text)) }
 
 pub fn Shape.new(take traced: Tree, settings: Settings = Settings {}) -> Shape fails ShapeError {
-  claim if succeeds { identical(result.tree, old traced) }
+  claim if succeeds {
+    identical(result.tree, old traced) and identical(result.settings, settings)
+  }
 
   points =
     sampling.resample(traced, settings.spacing, settings.max_points) else fail :too_many_points
@@ -79,6 +81,11 @@ pub fn Shape.points(self) -> List<Point> {
 // Returns the shape of the neuron's mirror image, whose nodes have the same identifiers.
 pub fn Shape.mirrored(self, plane: Plane) -> Shape fails TreeError | ShapeError {
   claim if succeeds { tree.have_same_ids(result.tree.nodes, @tree.nodes) }
+  claim if succeeds {
+    tree.are_mirror_images(result.tree.nodes, @tree.nodes, plane)
+  }
+
+  claim if succeeds { identical(result.settings, @settings) }
 
   Shape(@tree.mirrored(plane), @settings)
 }

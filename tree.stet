@@ -1,6 +1,6 @@
 // A traced neuron that has been checked, and divided into branches.
 import vectors { Vec3, vec3 }
-import ./directions { unit, well_scaled }
+import ./directions { is_unit, is_well_scaled, unit, well_scaled }
 
 pub type Position = Vec3<F64>
 
@@ -216,17 +216,46 @@ pub fn Tree.branch_ids(self, branch: Size) -> List<Int> {
 pub data Plane { point: Position, normal: Vec3<F64> = vec3(1.0, 0.0, 0.0) }
   where point.is_finite() and well_scaled(normal) is not none
 
+// Returns the plane's normal as a unit vector.
+fn Plane.unit_normal(self) -> Vec3<F64> {
+  claim is_unit(result)
+  claim if is_well_scaled(@normal) { identical(some(result), @normal.normalize()) }
+
+  unit(well_scaled(@normal) else never)
+}
+
+inline fn reflected(position: Position, point: Position, normal: Vec3<F64>) -> Position {
+  position - normal * (2.0 * (position - point).dot(normal))
+}
+
 // Returns the tree's mirror image, whose nodes have the same identifiers.
 pub fn Tree.mirrored(self, plane: Plane) -> Tree fails TreeError {
   claim if succeeds { have_same_ids(result.nodes, @nodes) }
+  claim if succeeds { are_mirror_images(result.nodes, @nodes, plane) }
+  claim if is_within(plane.point, 1e9) and every node in @nodes { is_within(node.position, 1e9) } {
+    succeeds
+  }
 
-  normal = unit(well_scaled(plane.normal) else never)
+  normal = plane.unit_normal()
+  prove every node in @nodes {
+    if is_within(node.position, 1e9) and is_within(plane.point, 1e9) {
+      reflected(node.position, plane.point, normal).is_finite()
+    }
+  } by {
+    reflection_is_mirror_image(node.position, plane.point, normal)
+  }
+
   nodes = @nodes.map(node => {
-    height = (node.position - plane.point).dot(normal)
-    position = node.position - normal * (2.0 * height)
+    position = reflected(node.position, plane.point, normal)
     if not position.is_finite() { fail TreeError.not_finite(node.id) }
     Node { ..node, position }
   })
+
+  prove every at in 0..nodes.size {
+    is_mirror_image(nodes[at].position, @nodes[at].position, plane.point, normal)
+  } by {
+    reflection_is_mirror_image(@nodes[at].position, plane.point, normal)
+  }
 
   Tree { nodes, parents: @parents, branches: @branches }
 }
@@ -234,4 +263,40 @@ pub fn Tree.mirrored(self, plane: Plane) -> Tree fails TreeError {
 pub spec fn have_same_ids(a: [Node], b: [Node]) -> Bool {
   a.size == b.size
     and every at in 0..a.size { a[at].id == b[at].id and a[at].parent == b[at].parent }
+}
+
+pub spec fn are_mirror_images(images: [Node], nodes: [Node], plane: Plane) -> Bool {
+  images.size == nodes.size and every at in 0..nodes.size {
+    is_mirror_image(images[at].position, nodes[at].position, plane.point, plane.unit_normal())
+  }
+}
+
+// The place halfway between the two is on the plane, and the line between them is along its normal.
+// Rounding grows with the coordinates, so this only covers those of up to a billion.
+spec fn is_mirror_image(
+  image: Position,
+  position: Position,
+  point: Position,
+  normal: Vec3<F64>,
+) -> Bool {
+  opaque
+  if is_within(position, 1e9) and is_within(point, 1e9) {
+    ((image + position) * 0.5 - point).dot(normal).abs() <= 1e-3
+      and is_within((image - position).cross(normal), 1e-3)
+  }
+}
+
+spec fn is_within(vector: Vec3<F64>, limit: F64) -> Bool {
+  vector.x.abs() <= limit and vector.y.abs() <= limit and vector.z.abs() <= limit
+}
+
+proof fn reflection_is_mirror_image(position: Position, point: Position, normal: Vec3<F64>) {
+  require is_unit(normal)
+
+  claim is_mirror_image(reflected(position, point, normal), position, point, normal)
+  claim if is_within(position, 1e9) and is_within(point, 1e9) {
+    reflected(position, point, normal).is_finite()
+  }
+
+  prove is_within(normal, 1.001)
 }
