@@ -6,7 +6,7 @@ part homes, partners, unmatched, proofs/favorites
 
 import ./cloud { Cloud }
 import ./sampling
-import ./search
+import ./search { full_score }
 import ./swc
 import ./tree
 
@@ -101,9 +101,7 @@ pub fn score(query: Shape, target: Shape) -> Score fails MixedSettings {
 }
 
 // What `score` returns, for claims to refer to.
-spec fn score_of(query: Shape, target: Shape) -> Score {
-  search.full_score(query.cloud, target.cloud)
-}
+spec fn score_of(query: Shape, target: Shape) -> Score { full_score(query.cloud, target.cloud) }
 
 fn Shape.is_comparable(self, other: Shape) -> Bool {
   @settings.spacing == other.settings.spacing and @settings.reach == other.settings.reach

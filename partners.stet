@@ -27,14 +27,22 @@ pub fn find_mirror_partners(
   midline: Plane,
   rule: PartnerRule = PartnerRule {},
 ) -> List<Partners> fails TreeError | ShapeError | MixedSettings {
-  // Scoring doesn't read a shape's tree, which is most of its memory.
-  images = parallel.map(left, shape => {
-    var image = shape.mirrored(midline)
-    image.tree = Tree([])
-    image
-  })
+  spec ours = left.map(shape => (try_mirror(shape, midline) else shape).cloud)
+  spec theirs = right.map(shape => shape.cloud)
 
-  find_partners(images, right, rule)
+  claim if succeeds and skips_safely_between(ours, theirs) {
+    meet_the_rule(result, ours, theirs, rule) and leave_no_pair_out(result, ours, theirs, rule)
+  }
+
+  claim if succeeds { give_nobody_two_partners(result) }
+  claim fails
+    == (have_mixed_settings(left, right)
+      or any shape in left { try_mirror(shape, midline) is none })
+
+  // Scoring doesn't read a shape's tree, which is most of its memory.
+  images = parallel.map(left, shape => take shape.mirrored(midline).cloud)
+  check_settings(left, right)
+  pair_up(borrow_each(images), clouds_of(right), rule)
 }
 
 // Finds the partners between two lists that are already in one space, as after a registration that
@@ -44,46 +52,53 @@ pub fn find_partners(
   right: [Shape],
   rule: PartnerRule = PartnerRule {},
 ) -> List<Partners> fails MixedSettings {
-  claim if succeeds and skips_safely_between(left, right) {
-    every pair in result {
-      are_partners(left, right, pair.left, pair.right, rule)
-        and identical(pair.left_score, score_of(left[pair.left], right[pair.right]))
-        and identical(pair.right_score, score_of(right[pair.right], left[pair.left]))
-    }
+  spec ours = left.map(shape => shape.cloud)
+  spec theirs = right.map(shape => shape.cloud)
+
+  claim if succeeds and skips_safely_between(ours, theirs) {
+    meet_the_rule(result, ours, theirs, rule) and leave_no_pair_out(result, ours, theirs, rule)
   }
 
-  // No pair that meets the rule is left out.
-  claim if succeeds and skips_safely_between(left, right) {
-    every i in 0..left.size {
-      every j in 0..right.size {
-        if are_partners(left, right, i, j, rule) {
-          any pair in result { pair.left == i and pair.right == j }
-        }
-      }
-    }
-  }
+  claim if succeeds { give_nobody_two_partners(result) }
+  claim fails == have_mixed_settings(left, right)
 
-  // Nobody has two partners.
-  claim if succeeds {
-    every a in result {
-      every b in result { (a.left == b.left) == (a.right == b.right) }
-    }
-  }
+  check_settings(left, right)
+  pair_up(clouds_of(left), clouds_of(right), rule)
+}
 
-  claim fails == any one in left {
-    any other in right {
-      one.settings.spacing != other.settings.spacing or one.settings.reach != other.settings.reach
-    }
-  }
+fn check_settings(left: [Shape], right: [Shape]) fails MixedSettings {
+  claim fails == have_mixed_settings(left, right)
 
   if left.any(shape => right.any(other => not shape.is_comparable(other))) { fail MixedSettings {} }
+}
+
+fn clouds_of(shapes: [Shape]) -> List<read Cloud> {
+  claim identical(result, shapes.map(shape => shape.cloud))
+
+  var clouds = List<read Cloud>()
+  for shape in shapes { clouds.push(shape.cloud) }
+  clouds
+}
+
+fn borrow_each(owned: [Cloud]) -> List<read Cloud> {
+  claim identical(result, owned)
+
+  var clouds = List<read Cloud>()
+  for one in owned { clouds.push(one) }
+  clouds
+}
+
+fn pair_up(left: [read Cloud], right: [read Cloud], rule: PartnerRule) -> List<Partners> {
+  claim if skips_safely_between(left, right) { meet_the_rule(result, left, right, rule) }
+  claim if skips_safely_between(left, right) { leave_no_pair_out(result, left, right, rule) }
+  claim give_nobody_two_partners(result)
 
   // No table of scores is kept, so memory grows only with the number of neurons.
   found = parallel.filled_by(left.size, at => partner_of(left, right, at, rule))
   found.filter_map(pair => pair)
 }
 
-fn partner_of(left: [Shape], right: [Shape], at: Size, rule: PartnerRule) -> Partners? {
+fn partner_of(left: [read Cloud], right: [read Cloud], at: Size, rule: PartnerRule) -> Partners? {
   require at < left.size
 
   claim if result is some(pair) {
@@ -94,8 +109,8 @@ fn partner_of(left: [Shape], right: [Shape], at: Size, rule: PartnerRule) -> Par
 
   claim if skips_safely_between(left, right) and result is some(pair) {
     are_partners(left, right, at, pair.right, rule)
-      and identical(pair.left_score, score_of(left[at], right[pair.right]))
-      and identical(pair.right_score, score_of(right[pair.right], left[at]))
+      and identical(pair.left_score, full_score(left[at], right[pair.right]))
+      and identical(pair.right_score, full_score(right[pair.right], left[at]))
   }
 
   claim every j in 0..right.size {
@@ -105,9 +120,17 @@ fn partner_of(left: [Shape], right: [Shape], at: Size, rule: PartnerRule) -> Par
   }
 
   left_scores = deciding_scores(left[at], right, rule.margin)
+  prove if skips_safely_between(left, right) {
+    decides_alike(left_scores, all_scores(left[at], right), rule.margin)
+  }
+
   choice = try clear_favorite(left_scores, rule.margin)
 
   right_scores = deciding_scores(right[choice], left, rule.margin)
+  prove if skips_safely_between(left, right) {
+    decides_alike(right_scores, all_scores(right[choice], left), rule.margin)
+  }
+
   if clear_favorite(right_scores, rule.margin) != at { return none }
 
   (left_score, right_score) = (left_scores[choice], right_scores[at])
@@ -117,16 +140,15 @@ fn partner_of(left: [Shape], right: [Shape], at: Size, rule: PartnerRule) -> Par
 
 // Returns the chooser's score for each candidate, or 0 where that leaves the clear favorite, or the
 // lack of one, as it is.
-fn deciding_scores(chooser: Shape, candidates: [Shape], margin: Score) -> List<Score> {
-  spec exact = candidates.map(other => score_of(chooser, other))
-  spec is_safe = every other in candidates { search.skips_safely(chooser.cloud, other.cloud) }
+fn deciding_scores(chooser: Cloud, candidates: [read Cloud], margin: Score) -> List<Score> {
+  spec exact = all_scores(chooser, candidates)
+  spec is_safe = every other in candidates { search.skips_safely(chooser, other) }
 
   claim result.size == candidates.size
   claim if is_safe { decides_alike(result, exact, margin) }
 
   // The sooner the favorite is found, the less is needed of the other scores.
-  var order =
-    List.filled_by(candidates.size, at => (chooser.cloud.unlikeness(candidates[at].cloud), at))
+  var order = List.filled_by(candidates.size, at => (chooser.unlikeness(candidates[at]), at))
   spec unsorted = order
   order.sort_by_int(entry => entry.0)
   prove every k in 0..candidates.size {
@@ -147,7 +169,7 @@ fn deciding_scores(chooser: Shape, candidates: [Shape], margin: Score) -> List<S
       }
     }
 
-    if order.get(place + 4) is some((_, later)) { search.prefetch_groups(candidates[later].cloud) }
+    if order.get(place + 4) is some((_, later)) { search.prefetch_groups(candidates[later]) }
 
     // Once the best has a close rival, only a higher score can change anything.
     floor = if leads(best, second, margin) { lowest_close_rival(best, margin) } else { best }
@@ -155,8 +177,8 @@ fn deciding_scores(chooser: Shape, candidates: [Shape], margin: Score) -> List<S
       below_floor_is_known(scores[at], exact[at], best, second, margin)
     }
 
-    if search.rough_ceiling(chooser.cloud, candidates[at].cloud) < floor { continue }
-    found = searcher.score(chooser.cloud, candidates[at].cloud, floor) else continue
+    if search.rough_ceiling(chooser, candidates[at]) < floor { continue }
+    found = searcher.score(chooser, candidates[at], floor) else continue
     scores[at] = found
     prove if is_safe { identical(found, exact[at]) }
     prove every k in 0..scores.size {
@@ -231,23 +253,70 @@ spec fn stands_out(scores: [Score], choice: Int, margin: Score) -> Bool {
     }
 }
 
-spec fn prefers(chooser: Shape, candidates: [Shape], choice: Int, margin: Score) -> Bool {
-  stands_out(candidates.map(other => score_of(chooser, other)), choice, margin)
+spec fn prefers(chooser: Cloud, candidates: [Cloud], choice: Int, margin: Score) -> Bool {
+  stands_out(all_scores(chooser, candidates), choice, margin)
 }
 
-spec fn are_partners(left: [Shape], right: [Shape], i: Int, j: Int, rule: PartnerRule) -> Bool {
+spec fn all_scores(chooser: Cloud, candidates: [Cloud]) -> [Score] {
+  candidates.map(other => full_score(chooser, other))
+}
+
+spec fn are_partners(left: [Cloud], right: [Cloud], i: Int, j: Int, rule: PartnerRule) -> Bool {
   0 <= i < left.size
     and 0 <= j < right.size
     and prefers(left[i], right, j, rule.margin)
     and prefers(right[j], left, i, rule.margin)
-    and (score_of(left[i], right[j]) >= rule.min_score
-      or score_of(right[j], left[i]) >= rule.min_score)
+    and (full_score(left[i], right[j]) >= rule.min_score
+      or full_score(right[j], left[i]) >= rule.min_score)
 }
 
-spec fn skips_safely_between(left: [Shape], right: [Shape]) -> Bool {
+spec fn skips_safely_between(left: [Cloud], right: [Cloud]) -> Bool {
   every one in left {
     every other in right {
-      search.skips_safely(one.cloud, other.cloud) and search.skips_safely(other.cloud, one.cloud)
+      search.skips_safely(one, other) and search.skips_safely(other, one)
     }
   }
+}
+
+// Each pair meets the rule, and has its true scores.
+spec fn meet_the_rule(pairs: [Partners], left: [Cloud], right: [Cloud], rule: PartnerRule) -> Bool {
+  every pair in pairs {
+    are_partners(left, right, pair.left, pair.right, rule)
+      and identical(pair.left_score, full_score(left[pair.left], right[pair.right]))
+      and identical(pair.right_score, full_score(right[pair.right], left[pair.left]))
+  }
+}
+
+spec fn leave_no_pair_out(
+  pairs: [Partners],
+  left: [Cloud],
+  right: [Cloud],
+  rule: PartnerRule,
+) -> Bool {
+  every i in 0..left.size {
+    every j in 0..right.size {
+      if are_partners(left, right, i, j, rule) {
+        any pair in pairs { pair.left == i and pair.right == j }
+      }
+    }
+  }
+}
+
+spec fn give_nobody_two_partners(pairs: [Partners]) -> Bool {
+  every a in pairs {
+    every b in pairs { (a.left == b.left) == (a.right == b.right) }
+  }
+}
+
+spec fn have_mixed_settings(left: [Shape], right: [Shape]) -> Bool {
+  any one in left {
+    any other in right {
+      one.settings.spacing != other.settings.spacing or one.settings.reach != other.settings.reach
+    }
+  }
+}
+
+// What `mirrored` returns, for claims to refer to.
+fn try_mirror(shape: Shape, midline: Plane) -> Shape? {
+  shape.mirrored(midline) catch _ { none }
 }

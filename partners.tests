@@ -67,6 +67,14 @@ test "an empty side has no partners, and mixed settings are refused" {
   expect find_partners([rail(0.0)], [rail(0.0), other]) fails MixedSettings {}
 }
 
+test "mirror partners are refused for mixed settings, or an image that overflows" {
+  other = Shape(rail(0.0).tree, Settings { spacing: 2.0 })
+  expect find_mirror_partners([other], [rail(0.0)], midline) fails MixedSettings {}
+
+  far = Plane { point: vec3(1e308, 0.0, 0.0) }
+  expect find_mirror_partners([rail(0.0)], [rail(0.0)], far) fails TreeError.not_finite(1)
+}
+
 type Heights = List<u8> where it.size <= 5
 
 test "partners are just the pairs that the rule describes" (
