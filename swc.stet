@@ -1,4 +1,7 @@
 // Reads SWC, the text format that most tracing tools write.
+
+must only panic explicitly
+
 import masks
 import vectors { vec3 }
 import ./tree { Node }
@@ -14,11 +17,17 @@ SwcError is Shown {
 
 // Returns the nodes in the order of their lines. A # starts a comment.
 pub fn parse(text: Str) -> List<Node> fails SwcError {
+  claim never panics
+  claim terminates
+
   // A file that has been converted twice can have two byte order marks.
   body = text.trim_prefix("\u{feff}").trim_prefix("\u{feff}")
   var nodes = List<Node>(), at: Size = 0, line = 1
   nodes.reserve_exact(min(body.count("\n"), body.size / shortest_line.size) + 1)
   loop {
+    invariant at <= body.size and body.is_boundary(at) and 1 <= line <= 2 * at + 1
+    decreases body.size - at
+
     read_before = nodes.size
     at = parse_usual_lines(body, at, edit nodes)
     line += nodes.size - read_before
@@ -44,8 +53,17 @@ const margin = 16
 // Reads lines from `start` for as long as they're usual ones, and returns where it stopped. A usual
 // line has seven or more columns, no comment, and decimals in the columns that matter.
 simd fn parse_usual_lines(text: [u8], start: Size, edit nodes: List<Node>) -> Size {
+  require start <= text.size
+
+  claim start <= result <= text.size
+  claim result == start or text[result - 1] == '\n'
+  claim 0 <= nodes.size - old nodes.size <= result - start
+
   var at = start
   while at + window_size + margin <= text.size {
+    invariant start <= at <= text.size and (at == start or text[at - 1] == '\n')
+    invariant 0 <= nodes.size - old nodes.size <= at - start
+
     window = text[at..at + window_size + margin]
     size = masks.first_set_bit(masks.bitmask_x64(k => (window[k] == '\n') | (window[k] == '#')))
     if size == window_size or window[size] != '\n' { break }
@@ -61,7 +79,6 @@ simd fn parse_usual_lines(text: [u8], start: Size, edit nodes: List<Node>) -> Si
       others: ~masks.bitmask_x64(k => window[k] -% '0' < 10),
     }
 
-    if columns.starts.count_ones() < 7 { break }
     id = columns.next_int() else break
     columns.skip()
     x = columns.next_float() else break
@@ -83,10 +100,17 @@ type Columns {
   starts: u64,
   ends: u64,    // the byte after each column
   others: u64,  // the bytes that aren't digits
-}
+} where window.size == window_size + margin
 
 inline fn Columns.skip(edit self) {
   (@starts, @ends) = (masks.clear_first_set_bit(@starts), masks.clear_first_set_bit(@ends))
+}
+
+// Returns where the next column starts and ends, or none if the line has no more.
+inline fn Columns.next(edit self) -> (Int, Int)? {
+  (start, end) = (masks.first_set_bit(@starts), masks.first_set_bit(@ends))
+  @skip()
+  if start < end < window_size { (start, end) } else { none }
 }
 
 // Returns where the digits that begin at `start` end.
@@ -96,8 +120,7 @@ inline fn Columns.digits_end(self, start: Int) -> Int {
 
 // Reads a column that has nothing but digits.
 inline fn Columns.next_int(edit self) -> Int? {
-  (start, end) = (masks.first_set_bit(@starts), masks.first_set_bit(@ends))
-  @skip()
+  (start, end) = try @next()
   if @digits_end(start) != end { return none }
   if end - start > 8 { return @window[start..end].to_int() }
   digits_value(@window, start, end - start)
@@ -106,9 +129,7 @@ inline fn Columns.next_int(edit self) -> Int? {
 const powers_of_ten = [1, 10, 100, 1_000, 10_000, 100_000, 1_000_000, 10_000_000, 100_000_000]
 
 inline fn Columns.next_float(edit self) -> F64? {
-  (start, end) = (masks.first_set_bit(@starts), masks.first_set_bit(@ends))
-  @skip()
-
+  (start, end) = try @next()
   sign_size = Int(@window[start] == '-')
   point = @digits_end(start + sign_size)
   (whole_size, places) = (point - start - sign_size, end - point - 1)
