@@ -1,4 +1,7 @@
 // A traced neuron that has been checked, and divided into branches.
+
+must only panic explicitly
+
 import vectors { Vec3, vec3 }
 import ./directions { is_unit, is_well_scaled, unit, well_scaled }
 
@@ -32,6 +35,7 @@ pub type Tree {
   claim has_unique_ids(@nodes) and are_parents(@nodes, @parents)
   claim every node in @nodes { node.position.is_finite() }
   claim every path in @branches { is_chain(@parents, path) }
+  claim has_no_loop(@parents)
 
 spec fn has_unique_ids(nodes: [Node]) -> Bool {
   every i in 0..nodes.size {
@@ -50,6 +54,24 @@ spec fn is_parent(nodes: [Node], child: Int, parent: Size?) -> Bool {
   }
 }
 
+// The nodes can be given ranks, such as their depths, so that each ranks above its parent.
+spec fn has_no_loop(parents: [Size?]) -> Bool {
+  any ranks: List<i128> { are_ranks(parents, ranks) }
+}
+
+spec fn are_ranks(parents: [Size?], ranks: [i128]) -> Bool {
+  ranks.size == parents.size and every at in 0..parents.size {
+    ranks[at] >= 0
+      and if parents[at] is some(parent) { parent < ranks.size and ranks[parent] < ranks[at] }
+  }
+}
+
+spec fn are_in_range(parents: [Size?]) -> Bool {
+  every parent in parents {
+    if parent is some(at) { at < parents.size }
+  }
+}
+
 spec fn is_chain(parents: [Size?], path: [Size]) -> Bool {
   path.size >= 2
     and (every at in path { at < parents.size })
@@ -65,22 +87,38 @@ spec fn is_traced_edge(nodes: [Node], parent: Int, child: Int) -> Bool {
   any node in nodes { node.id == child and node.parent == parent }
 }
 
+spec fn is_sound(nodes: [Node]) -> Bool {
+  has_unique_ids(nodes)
+    and (every node in nodes { node.position.is_finite() })
+    and any parents: List<Size?> { are_parents(nodes, parents) and has_no_loop(parents) }
+}
+
 // Checks a tracing, whose nodes may come in any order.
 pub fn Tree.new(take nodes: List<Node>) -> Tree fails TreeError {
   claim if succeeds { identical(result.nodes, old nodes) }
+  claim if is_sound(old nodes) { succeeds }
+  claim never panics
+  claim terminates
 
   if nodes.first_where(node => not node.position.is_finite()) is some(node) {
     fail :not_finite(node.id)
   }
 
   parents = find_parents(nodes)
-  if find_rootless(parents) is some(at) { fail :no_root(nodes[at].id) }
-  branches = find_branches(parents)
+  prove every others: List<Size?> {
+    if are_parents(nodes, others) { others == parents }
+  }
+
+  ranks = check_for_loops(parents) catch Loop { at } { fail :no_root(nodes[at].id) }
+  branches = find_branches(parents, ranks)
   Tree { nodes, parents, branches }
 }
 
 fn find_parents(nodes: [Node]) -> List<Size?> fails TreeError {
   claim if succeeds { has_unique_ids(nodes) and are_parents(nodes, result) }
+  claim if fails {
+    not has_unique_ids(nodes) or any node in nodes { is_orphan(nodes, node) }
+  }
 
   if is_numbered_in_order(nodes) { return find_parents_by_number(nodes) }
 
@@ -110,6 +148,10 @@ fn find_parents(nodes: [Node]) -> List<Size?> fails TreeError {
   parents
 }
 
+spec fn is_orphan(nodes: [Node], child: Node) -> Bool {
+  child.parent is some(id) and every node in nodes { node.id != id }
+}
+
 // Most files number their nodes 1, 2, 3 and so on, and then an identifier gives its node's index.
 fn is_numbered_in_order(nodes: [Node]) -> Bool {
   claim if result { counts_up(nodes) }
@@ -129,6 +171,9 @@ fn find_parents_by_number(nodes: [Node]) -> List<Size?> fails TreeError {
   proved require counts_up(nodes)
 
   claim if succeeds { are_parents(nodes, result) }
+  claim if fails {
+    any node in nodes { is_orphan(nodes, node) }
+  }
 
   var parents = List<Size?>()
   parents.reserve_exact(nodes.size)
@@ -144,25 +189,93 @@ fn find_parents_by_number(nodes: [Node]) -> List<Size?> fails TreeError {
   parents
 }
 
-// Returns a node that's its own ancestor, if there is one.
-fn find_rootless(parents: [Size?]) -> Size? {
-  if has_parents_first(parents) { return none }
+// The index of a node that's its own ancestor.
+type Loop { at: Size }
 
-  // A walk toward the root stops at any node that an earlier walk has passed.
+// Returns the ranks that show that there's no loop.
+fn check_for_loops(parents: [Size?]) -> ProofOnly<List<i128>> fails Loop {
+  proved require are_in_range(parents)
+
+  claim if succeeds { are_ranks(parents, result) }
+  claim if fails Loop { at } { at < parents.size and not has_no_loop(parents) }
+
+  if has_parents_first(parents) {
+    return proof_only(range_list(0, parents.size).map(at => i128(at)))
+  }
+
+  // A walk toward the root stops at any node that an earlier walk has passed. So a node ranks above
+  // those of earlier walks, and the later ones of its own.
   var walked_from = List<Size?>.filled(parents.size, none)
+  spec var ranks = parents.map(_ => i128(0))
   for start in 0..parents.size {
+    invariant walked_from.size == parents.size and ranks.size == parents.size
+    invariant every k in 0..start { walked_from[k] is not none }
+    invariant every k in 0..parents.size {
+      0 <= ranks[k] < (1 << 120)
+        and if walked_from[k] is some(from) {
+          from < start
+            and ranks[k] < start * (1 << 60)
+            and if parents[k] is some(parent) {
+              walked_from[parent] is not none and ranks[parent] < ranks[k]
+            }
+        }
+    }
+
     var at: Size = start
     while walked_from[at] is none {
+      spec unseen = walked_from.count(from => from is none)
+      spec rank = start * (1 << 60) + unseen
+
+      invariant at < parents.size
+        and walked_from.size == parents.size
+        and ranks.size == parents.size
+      invariant walked_from[at] != start
+      invariant (every k in 0..start { walked_from[k] is not none })
+        and (at == start or walked_from[start] is not none)
+      invariant every k in 0..parents.size {
+        0 <= ranks[k] < (1 << 120)
+          and if walked_from[k] is some(from) {
+            from <= start
+              and (if from < start {
+                ranks[k] < start * (1 << 60)
+              } else {
+                rank < ranks[k] < (start + 1) * (1 << 60)
+              })
+              and if parents[k] is some(parent) {
+                (from == start and parent == at)
+                  or (walked_from[parent] is not none and ranks[parent] < ranks[k])
+              }
+          }
+      }
+
+      invariant every others: List<i128> {
+        if are_ranks(parents, others) {
+          every k in 0..parents.size {
+            if walked_from[k] == start { others[at] < others[k] }
+          }
+        }
+      }
+
+      decreases unseen
+
+      spec ranks =
+        ranks.with_item_at(at, i128(start * (1 << 60) + walked_from.count(from => from is none)))
       walked_from[at] = start
       at = parents[at] else break
-      if walked_from[at] == start { return at }
+      if walked_from[at] == start { fail Loop { at } }
     }
   }
 
-  none
+  proof_only(ranks)
 }
 
 fn has_parents_first(parents: [Size?]) -> Bool {
+  claim if result {
+    every at in 0..parents.size {
+      if parents[at] is some(above) { above < at }
+    }
+  }
+
   for at, parent in parents {
     if parent is some(above) and above >= at { return false }
   }
@@ -170,7 +283,9 @@ fn has_parents_first(parents: [Size?]) -> Bool {
   true
 }
 
-fn find_branches(parents: [Size?]) -> List<List<Size>> {
+fn find_branches(parents: [Size?], ranks: ProofOnly<List<i128>>) -> List<List<Size>> {
+  proved require are_ranks(parents, ranks)
+
   claim every path in result { is_chain(parents, path) }
 
   // A count stops at 2, which marks a fork.
@@ -191,6 +306,7 @@ fn find_branches(parents: [Size?]) -> List<List<Size>> {
       invariant path.size >= 1 and path[path.size - 1] == at and (path.size >= 2 or at == end)
       invariant every passed in path { passed < parents.size }
       invariant every k in 1..path.size { parents[path[k - 1]] == path[k] }
+      decreases ranks[at]
 
       path.push(parent)
       if child_counts[parent] > 1 { break }
