@@ -34,7 +34,8 @@ pub type Tree {
 }
   claim has_unique_ids(@nodes) and are_parents(@nodes, @parents)
   claim every node in @nodes { node.position.is_finite() }
-  claim every path in @branches { is_chain(@parents, path) }
+  claim every path in @branches { is_chain(@parents, path) and is_whole(@parents, path) }
+  claim has_every_branch(@parents, @branches)
   claim has_no_loop(@parents)
 
 spec fn has_unique_ids(nodes: [Node]) -> Bool {
@@ -77,6 +78,35 @@ spec fn is_chain(parents: [Size?], path: [Size]) -> Bool {
     and (every at in path { at < parents.size })
     and every k in 1..path.size { parents[path[k]] == path[k - 1] }
 }
+
+spec fn child_count(parents: [Size?], at: Int) -> Int { parents.count(parent => parent == at) }
+
+// The path runs from a root or a fork to the next fork or tip.
+spec fn is_whole(parents: [Size?], path: [Size]) -> Bool {
+  path.size >= 2
+    and path[0] < parents.size
+    and (parents[path[0]] is none or child_count(parents, path[0]) > 1)
+    and (every k in 1..path.size - 1 { child_count(parents, path[k]) == 1 })
+    and child_count(parents, path[path.size - 1]) != 1
+}
+
+// Each fork or tip that has a parent is the end of exactly one branch.
+spec fn has_every_branch(parents: [Size?], branches: [List<Size>]) -> Bool {
+  (every end in 0..parents.size {
+    if is_an_end(parents, end) {
+      any path in branches { end_of(path) == end }
+    }
+  })
+    and every j in 0..branches.size {
+      every i in 0..j { end_of(branches[i]) < end_of(branches[j]) }
+    }
+}
+
+spec fn is_an_end(parents: [Size?], at: Int) -> Bool {
+  0 <= at < parents.size and parents[at] is not none and child_count(parents, at) != 1
+}
+
+spec fn end_of(path: [Size]) -> Int { path.last() else -1 }
 
 // The identifiers are those of at least two nodes, each of which is the next one's parent.
 pub spec fn is_traced_path(nodes: [Node], ids: [Int]) -> Bool {
@@ -286,17 +316,27 @@ fn has_parents_first(parents: [Size?]) -> Bool {
 fn find_branches(parents: [Size?], ranks: ProofOnly<List<i128>>) -> List<List<Size>> {
   proved require are_ranks(parents, ranks)
 
-  claim every path in result { is_chain(parents, path) }
+  claim every path in result { is_chain(parents, path) and is_whole(parents, path) }
+  claim has_every_branch(parents, result)
 
-  // A count stops at 2, which marks a fork.
-  var child_counts = List.filled(parents.size, u8(0))
-  for parent in parents {
-    if parent is some(at) { child_counts[at] = min(child_counts[at], 1) + 1 }
-  }
-
+  child_counts = count_children(parents)
   var branches = List<List<Size>>(), path = List<Size>()
   branches.reserve_exact(child_counts.count(count => count != 1))
   for end in 0..parents.size {
+    invariant every found in branches {
+      is_chain(parents, found) and is_whole(parents, found) and end_of(found) < end
+    }
+
+    invariant every k in 0..end {
+      if is_an_end(parents, k) {
+        any found in branches { end_of(found) == k }
+      }
+    }
+
+    invariant every j in 0..branches.size {
+      every i in 0..j { end_of(branches[i]) < end_of(branches[j]) }
+    }
+
     if child_counts[end] == 1 or parents[end] is none { continue }
 
     var at: Size = end
@@ -306,17 +346,41 @@ fn find_branches(parents: [Size?], ranks: ProofOnly<List<i128>>) -> List<List<Si
       invariant path.size >= 1 and path[path.size - 1] == at and (path.size >= 2 or at == end)
       invariant every passed in path { passed < parents.size }
       invariant every k in 1..path.size { parents[path[k - 1]] == path[k] }
+      invariant path[0] == end and every k in 1..path.size { child_count(parents, path[k]) == 1 }
       decreases ranks[at]
 
+      prove child_count(parents, parent) >= 1
       path.push(parent)
       if child_counts[parent] > 1 { break }
       at = parent
     }
 
-    branches.push(path.reversed())
+    branch = path.reversed()
+    prove is_chain(parents, branch) and is_whole(parents, branch) and end_of(branch) == end
+    branches.push(branch)
   }
 
   branches
+}
+
+// A count stops at 2, which marks a fork.
+fn count_children(parents: [Size?]) -> List<u8> {
+  proved require are_in_range(parents)
+
+  claim result.size == parents.size
+  claim every at in 0..parents.size { result[at] == min(child_count(parents, at), 2) }
+
+  var counts = List.filled(parents.size, u8(0))
+  for child, parent in parents {
+    invariant counts.size == parents.size
+    invariant every at in 0..parents.size {
+      counts[at] == min(child_count(parents[..child], at), 2)
+    }
+
+    if parent is some(at) { counts[at] = min(counts[at], 1) + 1 }
+  }
+
+  counts
 }
 
 // Returns the identifiers of a branch's nodes, starting at the end that's nearer the root.
@@ -324,6 +388,8 @@ pub fn Tree.branch_ids(self, branch: Size) -> List<Int> {
   require branch < @branches.size
 
   claim is_traced_path(@nodes, result)
+  claim result.size == @branches[branch].size
+  claim every k, at in @branches[branch] { result[k] == @nodes[at].id }
 
   @branches[branch].map(at => @nodes[at].id)
 }
