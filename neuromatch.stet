@@ -18,6 +18,7 @@ pub type Plane = tree.Plane
 pub type SwcError = swc.SwcError
 pub type Length = sampling.Length
 pub type Point = sampling.Point
+pub type ShapeError = sampling.ShapeError
 
 // From 0 to 1. A 1 means that every twig has a parallel one in the same place, and a 0 that none
 // has one in reach.
@@ -31,19 +32,6 @@ pub data Settings {
   spacing: Length = 1.0,         // the usual distance between points
   reach: Length = 10.0,          // twigs that are this far apart score nothing
   max_points: Size = 1_000_000,  // stops a tracing in the wrong unit from filling the memory
-}
-
-pub type ShapeError = too_short | too_many_points | too_wide
-
-ShapeError is Shown {
-  fn text(self) -> Text {
-    match self {
-      :too_short => "the tracing is too short to give a point at this spacing"
-      :too_many_points => "the tracing needs more than max_points points: is it in another unit?"
-      :too_wide =>
-        "the tracing is over {cloud.max_width_in_reaches} reaches wide: is it in another unit?"
-    }
-  }
 }
 
 // Two shapes can only be compared if they were made with the same spacing and reach.
@@ -64,9 +52,7 @@ pub fn Shape.new(take traced: Tree, settings: Settings = Settings {}) -> Shape f
     identical(result.tree, old traced) and identical(result.settings, settings)
   }
 
-  points =
-    sampling.resample(traced, settings.spacing, settings.max_points) else fail :too_many_points
-
+  points = sampling.resample(traced, settings.spacing, settings.max_points)
   if points.is_empty() { fail :too_short }
   packed = Cloud.of(points, settings.reach) else fail :too_wide
   Shape { tree: traced, settings, cloud: packed }
@@ -74,8 +60,9 @@ pub fn Shape.new(take traced: Tree, settings: Settings = Settings {}) -> Shape f
 
 // Returns the resampled points, branch by branch. To save memory, they're worked out on each call.
 pub fn Shape.points(self) -> List<Point> {
-  sampling.resample(@tree, @settings.spacing, @settings.max_points)
-    else panic("this tree was resampled when its shape was made")
+  sampling.resample(@tree, @settings.spacing, @settings.max_points) catch _ {
+    panic("this tree was resampled when its shape was made")
+  }
 }
 
 // Returns the shape of the neuron's mirror image, whose nodes have the same identifiers.

@@ -122,5 +122,6 @@ test "a refusal says what's wrong, and where" {
   expect "{SwcError { line: 3 }}" == "line 3 isn't of the form: id type x y z radius parent"
   expect "{TreeError.missing_parent(20)}" == "the parent of node 20 isn't in the tracing"
   expect "{ShapeError.too_many_points}".contains("max_points")
+  expect "{ShapeError.too_tangled}".contains("max_points")
   expect "{ShapeError.too_wide}".contains("2000 reaches")
 }

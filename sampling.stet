@@ -5,6 +5,7 @@
 // points of a piece that's cut from a neuron a subset of the whole neuron's points, so that
 // resampling can't penalize a fragment for the parts it lacks.
 import vectors { Vec3 }
+import ./cloud
 import ./directions { is_unit, is_well_scaled, unit, well_scaled }
 import ./tree { Position, Tree }
 
@@ -19,15 +20,36 @@ pub data Point {
   node: Size,            // the index of the node that this point's edge leads to
 }
 
-// Returns the points of each branch in turn, or none if there would be more than max_points. A
-// branch that's much shorter than the spacing may get no point.
-pub simd fn resample(tree: Tree, spacing: Length, max_points: Size) -> List<Point>? {
-  claim if result is some(points) {
-    every point in points { is_unit(point.direction) }
+pub type ShapeError = too_short | too_many_points | too_wide | too_tangled
+
+ShapeError is Shown {
+  fn text(self) -> Text {
+    match self {
+      :too_short => "the tracing is too short to give a point at this spacing"
+      :too_many_points => "the tracing needs more than max_points points: is it in another unit?"
+      :too_wide =>
+        "the tracing is over {cloud.max_width_in_reaches} reaches wide: is it in another unit?"
+      :too_tangled =>
+        "the tracing takes too long to resample for max_points: are its nodes heaped together?"
+    }
+  }
+}
+
+// Each point that's tried walks back over a spacing of cable, which usually comes to an edge or two
+// for each node or point. But a heap of tiny edges can make that quadratic, and huge coordinates
+// can make a million tries give one point. So this many edges are allowed for each.
+const walk_allowance = 100
+
+// Returns the points of each branch in turn. A branch that's much shorter than the spacing may get
+// no point.
+pub simd fn resample(tree: Tree, spacing: Length, max_points: Size) -> List<Point>
+    fails ShapeError {
+  claim if succeeds {
+    every point in result { is_unit(point.direction) }
   }
 
   edges = edges_of(tree)
-  var points = List<Point>()
+  var points = List<Point>(), walks_left = walk_allowance * (tree.nodes.size + max_points)
   points.reserve(min(edges.size, max_points))
   for branch, path in tree.branches {
     first_point = points.size
@@ -45,26 +67,20 @@ pub simd fn resample(tree: Tree, spacing: Length, max_points: Size) -> List<Poin
       spacings = length / spacing
       if 0.0 < spacings <= 1.0 {
         cable += length
-        add_point(edit points, edges, start.mix(end, 1.0), spacing, edit cable, branch, node)
+        tail = walk_back(edges, node, spacing, edit walks_left)
+        add_point(edit points, start.mix(end, 1.0), tail, edit cable, branch, node)
       } else {
-        steps = try spacings.ceil().to_int(0, max_points + 1)
+        steps = spacings.ceil().to_int(0, max_points + 1) else fail :too_many_points
         stride = length / F64(steps)
         for step in 1..=steps {
           cable += stride
           head = start.mix(end, F64(step) / F64(steps))
-          add_point(
-            edit points,
-            edges,
-            head,
-            stride * F64(steps - step) + spacing,
-            edit cable,
-            branch,
-            node,
-          )
+          tail = walk_back(edges, node, stride * F64(steps - step) + spacing, edit walks_left)
+          add_point(edit points, head, tail, edit cable, branch, node)
         }
       }
 
-      if points.size > max_points { return none }
+      if points.size > max_points { fail :too_many_points }
     }
 
     if points.size > first_point { points[points.size - 1].cable += cable }
@@ -96,19 +112,18 @@ inline fn grid_cell(position: Position, spacing: Length) -> Position {
   position.map(coordinate => (coordinate / spacing).floor())
 }
 
-// Adds the point between `head` and the place that's `behind` the node, which takes up the cable.
-// Its direction has yet to be made a unit vector.
+// Adds the point between two places, which takes up the cable. Its direction has yet to be made a
+// unit vector.
 inline fn add_point(
   edit points: List<Point>,
-  edges: [Edge],
   head: Position,
-  behind: F64,
+  behind: Position?,
   edit cable: F64,
   branch: Size,
   node: Size,
 ) {
   // There's no direction just after a root, or where the cable doubles back exactly.
-  tail = walk_back(edges, node, behind) else return
+  tail = behind else return
   direction = well_scaled(head - tail) else return
 
   points.push(Point { position: tail.mix(head, 0.5), direction, cable, branch, node })
@@ -117,9 +132,14 @@ inline fn add_point(
 
 // Returns the place that's a distance along the cable from a node toward its root, or none if the
 // root is nearer than that.
-inline fn walk_back(edges: [Edge], node: Size, distance: F64) -> Position? {
+inline fn walk_back(edges: [Edge], node: Size, distance: F64, edit walks_left: Int) -> Position?
+    fails ShapeError {
   var at: Size = node, left = distance
   while edges[at].parent != at {
+    decreases walks_left
+
+    if walks_left <= 0 { fail :too_tangled }
+    walks_left -= 1
     edge = edges[at]
     if left <= edge.length { return edge.end.mix(edge.start, left / edge.length) }
     left -= edge.length

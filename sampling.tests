@@ -6,8 +6,11 @@ import ./tree { Node }
 
 const origin = vec3(0.0, 0.0, 0.0)
 
-fn points_of(nodes: [Node]) -> List<Point> {
-  resample(Tree(nodes), 1.0, 10_000) else panic("the tests' neurons are small")
+fn points_of(nodes: [Node]) -> List<Point> { resample(Tree(nodes), 1.0, 10_000) }
+
+// Returns none for too many points, as the plain version does.
+fn resampled(nodes: [Node], spacing: Length, max_points: Size) -> List<Point>? {
+  resample(Tree(nodes), spacing, max_points) catch ShapeError.too_many_points { none }
 }
 
 fn chain(positions: [Position]) -> List<Node> {
@@ -51,8 +54,21 @@ test "no cable is made up between the pieces of a tracing" {
 
 test "the limit on points is exact, and a huge edge is refused at once" {
   tree = Tree(twig(origin, vec3(4.0, 0.0, 0.0)))
-  expect resample(tree, 1.0, 4) is not none and resample(tree, 1.0, 3) is none
-  expect resample(tree, 1e-300, 1 << 40) is none
+  expect resample(tree, 1.0, 4).size == 4
+  expect resample(tree, 1.0, 3) fails :too_many_points
+  expect resample(tree, 1e-300, 1 << 40) fails :too_many_points
+}
+
+test "a heap of tiny edges is refused once walking back over them takes too long" {
+  // Each edge crosses the grid, and so walks all the way back to the root.
+  heap = Tree(chain(List.filled_by(400, at => vec3(F64(at % 2) * 2e-9 - 1e-9, 0.5, 0.5))))
+  expect resample(heap, 1.0, 398).is_empty()
+  expect resample(heap, 1.0, 397) fails :too_tangled
+}
+
+test "edges that are too far out to be divided into steps aren't tried for long" {
+  far = chain(List.filled_by(200, at => vec3(4e18 + F64(at % 2) * 512.0, 0.5, 0.5)))
+  expect resample(Tree(far), 1.0, 600) fails :too_tangled
 }
 
 test "a fragment's points are all points of the whole neuron" (seed: u16, start: u8) {
@@ -71,7 +87,7 @@ test "the points are exactly the plain version's, in any order and at any scale"
   var nodes = moved(grow(seed, origin, 80, step: step_for(seed)), at => at * scale)
   var rng = random.new(seed)
   rng.shuffle(edit nodes)
-  expect resample(Tree(nodes), scale, 1_000) == plain_sampling.resample(Tree(nodes), scale, 1_000)
+  expect resampled(nodes, scale, 1_000) == plain_sampling.resample(Tree(nodes), scale, 1_000)
 }
 
 test "the points are exactly the plain version's on a lattice, where lengths tie" (
@@ -85,6 +101,5 @@ test "the points are exactly the plain version's on a lattice, where lengths tie
     nodes.push(Node { id: nodes.size, position: from.position + step, parent: from.id })
   }
 
-  expect resample(Tree(nodes), 1.0, max_points)
-    == plain_sampling.resample(Tree(nodes), 1.0, max_points)
+  expect resampled(nodes, 1.0, max_points) == plain_sampling.resample(Tree(nodes), 1.0, max_points)
 }

@@ -1,11 +1,21 @@
 // Runs the largest neurons that the default settings allow through each call.
-import neuromatch { Example, Node, Plane, Shape, Tree }
+import neuromatch { Example, Node, Plane, Shape, ShapeError, Tree }
 import vectors { vec3 }
 import ../support/plain
 import ../support/synthetic { cut_out, grow, moved, vary }
 
 fn confirm(holds: Bool, what: Str) {
   if not holds { panic("expected that {what}") }
+}
+
+// Returns the SWC text of a million nodes that go back and forth between two places.
+fn zigzag(from: F64, to: F64) -> Text {
+  List.filled_by(1_000_000, id => "{id} 0 {[from, to][id % 2]} 0.5 0.5 1 {id - 1}").join("\n")
+}
+
+fn is_too_tangled(text: Str) -> Bool {
+  _ = Shape(neuromatch.read_swc(text)) catch ShapeError.too_tangled { return true }
+  false
 }
 
 fn main() {
@@ -46,6 +56,10 @@ fn main() {
   other = Shape(Tree(vary(nodes[..500], 2, 5.0)))
   expected = plain.score(other.points(), bush.points(), 10.0)
   confirm(neuromatch.score(other, bush).is_near(expected, 1e-5), "the plain version agrees")
+
+  // Without a limit on the work, each of these would take many minutes to resample.
+  confirm(is_too_tangled(zigzag(-1e-9, 1e-9)), "a heap of tiny edges is refused")
+  confirm(is_too_tangled(zigzag(4e21, 4e21 + 524_288.0)), "edges too far out to divide are refused")
 
   Console.print("passed in {Clock.monotonic() - start}")
 }
