@@ -4,6 +4,9 @@
 // cable behind it. Neither depends on the distance from a root or a fork. That's what makes the
 // points of a piece that's cut from a neuron a subset of the whole neuron's points, so that
 // resampling can't penalize a fragment for the parts it lacks.
+
+must only panic explicitly
+
 import vectors { Vec3 }
 import ./cloud
 import ./directions { is_unit, is_well_scaled, unit, well_scaled }
@@ -44,36 +47,57 @@ const walk_allowance = 100
 // no point.
 pub simd fn resample(tree: Tree, spacing: Length, max_points: Size) -> List<Point>
     fails ShapeError {
+  claim if succeeds { result.size <= max_points }
   claim if succeeds {
-    every point in result { is_unit(point.direction) }
+    every point in result { is_unit(point.direction) and is_on(tree, point) }
   }
+
+  claim never panics
+  claim terminates
 
   edges = edges_of(tree)
   var points = List<Point>(), walks_left = walk_allowance * (tree.nodes.size + max_points)
   points.reserve(min(edges.size, max_points))
   for branch, path in tree.branches {
+    invariant points.size <= max_points
+    invariant every point in points { is_well_scaled(point.direction) and is_on(tree, point) }
+
     first_point = points.size
     var cable = 0.0  // what no point stands for yet
     for node in path[1..] {
+      invariant first_point <= points.size <= max_points and cable >= 0.0
+      invariant every point in points { is_well_scaled(point.direction) and is_on(tree, point) }
+
+      prove is_edge_of(tree, branch, node)
       Edge { start, end, length, .. } = edges[node]
+      prove not length < 0.0
 
       // A fine tracing is thinned out by keeping only the edges that cross a fixed grid.
       if length < spacing / 2.0 and is_in_one_cell(start, end, spacing) {
+        prove length >= 0.0
         cable += length
+        prove cable >= 0.0
         continue
       }
 
       // Most edges take one step, and then none of the divisions is needed.
       spacings = length / spacing
       if 0.0 < spacings <= 1.0 {
+        prove length > 0.0
         cable += length
+        prove cable > 0.0
         tail = walk_back(edges, node, spacing, edit walks_left)
         add_point(edit points, start.mix(end, 1.0), tail, edit cable, branch, node)
       } else {
         steps = spacings.ceil().to_int(0, max_points + 1) else fail :too_many_points
         stride = length / F64(steps)
+        if not stride > 0.0 { continue }  // The edge is too short to measure, and has no steps.
         for step in 1..=steps {
+          invariant first_point <= points.size and cable >= 0.0
+          invariant every point in points { is_well_scaled(point.direction) and is_on(tree, point) }
+
           cable += stride
+          prove cable > 0.0
           head = start.mix(end, F64(step) / F64(steps))
           tail = walk_back(edges, node, stride * F64(steps - step) + spacing, edit walks_left)
           add_point(edit points, head, tail, edit cable, branch, node)
@@ -92,10 +116,25 @@ pub simd fn resample(tree: Tree, spacing: Length, max_points: Size) -> List<Poin
   points
 }
 
+// The point stands for some cable, on an edge of one of the tree's branches.
+pub spec fn is_on(tree: Tree, point: Point) -> Bool {
+  point.cable > 0.0 and is_edge_of(tree, point.branch, point.node)
+}
+
+// An edge is named by the node that it leads to, so a branch's first node isn't one of its edges.
+pub spec fn is_edge_of(tree: Tree, branch: Int, node: Int) -> Bool {
+  0 <= branch < tree.branches.size
+    and 0 <= node < tree.nodes.size
+    and any k in 1..tree.branches[branch].size { tree.branches[branch][k] == node }
+}
+
 // The edge from a node's parent to the node. A root has an edge of no length, from itself.
 type Edge { start: Position, end: Position, length: F64, parent: Size }
 
 inline fn edges_of(tree: Tree) -> List<Edge> {
+  claim result.size == tree.nodes.size
+  claim every edge in result { edge.parent < result.size and not edge.length < 0.0 }
+
   List.filled_by(tree.nodes.size, node => {
     parent = tree.parents[node] else node
     (start, end) = (tree.nodes[parent].position, tree.nodes[node].position)
@@ -122,6 +161,20 @@ inline fn add_point(
   branch: Size,
   node: Size,
 ) {
+  proved require cable > 0.0
+
+  claim cable >= 0.0 and points.size >= old points.size
+  claim every at, point in points {
+    if at < old points.size {
+      identical(point, (old points)[at])
+    } else {
+      is_well_scaled(point.direction)
+        and point.cable > 0.0
+        and point.branch == branch
+        and point.node == node
+    }
+  }
+
   // There's no direction just after a root, or where the cable doubles back exactly.
   tail = behind else return
   direction = well_scaled(head - tail) else return
@@ -134,6 +187,10 @@ inline fn add_point(
 // root is nearer than that.
 inline fn walk_back(edges: [Edge], node: Size, distance: F64, edit walks_left: Int) -> Position?
     fails ShapeError {
+  proved require node < edges.size and every edge in edges { edge.parent < edges.size }
+
+  claim never panics
+
   var at: Size = node, left = distance
   while edges[at].parent != at {
     decreases walks_left
