@@ -5,6 +5,7 @@ pub module
 part homes, partners, unmatched, proofs/favorites
 
 import ./cloud { Cloud }
+import ./neighbors
 import ./sampling
 import ./search { full_score }
 import ./swc
@@ -53,6 +54,7 @@ pub fn Shape.new(take traced: Tree, settings: Settings = Settings {}) -> Shape f
   }
 
   points = sampling.resample(traced, settings.spacing, settings.max_points)
+  if points.size > neighbors.max_count { fail :too_many_points }
   if points.is_empty() { fail :too_short }
   packed = Cloud.of(points, settings.reach) else fail :too_wide
   Shape { tree: traced, settings, cloud: packed }

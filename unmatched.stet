@@ -2,8 +2,6 @@
 
 part of neuromatch
 
-import ./neighbors
-
 // A branch runs from a root or a fork to the next fork or tip.
 pub data UnmatchedBranch {
   nodes: List<Int>,      // the tracing's own identifiers, from the end that's nearer the root
