@@ -1,5 +1,8 @@
 // A neuron's points, laid out for SIMD. They're packed into *blocks* of 16 neighbors. Four blocks
 // make a *patch*, and four patches a *group*, and each of those has a bounding box.
+
+must only panic explicitly
+
 import vectors { Vec3, vec3 }
 import ./coarse { Cuboids }
 import ./neighbors
@@ -24,8 +27,13 @@ pub const whole_weight = F64(1 << 60)
 pub inline fn total_weight(shares: Row) -> Weight {
   var wide = [0.0; lanes]
   for k in 0..lanes { wide[k] = F64(shares[k]) }
-  (rows.fold(wide, (a, b) => a + b) * whole_weight).to_int() else panic("a share is at most 1")
+  (rows.fold(wide, (a, b) => a + b) * whole_weight).to_int() else bad_shares()
 }
+
+pub inline fn add_weights(a: Weight, b: Weight) -> Weight { a.checked_add(b) else bad_shares() }
+
+// The proofs don't follow the rounding of a long sum, so this is checked at run time.
+pub fn bad_shares() -> never { panic("the points' shares of the cable should add up to 1") }
 
 // The last block is filled up with copies of a point, which have no share of the cable.
 pub data Block { positions: Vectors, directions: Vectors }
@@ -46,10 +54,23 @@ pub type Cloud {
   pub readonly point_shares: List<Row>,
   pub readonly group_shares: List<Row>,
 }
+  where blocks.size > 0
+    and point_shares.size == blocks.size
+    and patches.size == (blocks.size + blocks_per_patch - 1) / blocks_per_patch
+    and block_boxes.size == (blocks.size + lanes - 1) / lanes
+    and group_boxes.size == (block_boxes.size + lanes - 1) / lanes
+    and group_shares.size == group_boxes.size
 
 // Returns none if the points span more than max_width_in_reaches along some axis.
 pub simd fn Cloud.of(points: [Point], reach: Length) -> Cloud? {
-  require points.size > 0
+  require 0 < points.size <= neighbors.max_count
+
+  claim if result is some(packed) {
+    packed.reach == reach and packed.blocks.size == points.size.ceil_div(lanes)
+  }
+
+  claim never panics except [bad_shares, "deep recursion"]
+  claim terminates
 
   (low, high) = neighbors.extremes(points.size, at => points[at].position)
   if not (high - low).max_abs_component() / reach <= max_width_in_reaches { return none }
@@ -59,8 +80,12 @@ pub simd fn Cloud.of(points: [Point], reach: Length) -> Cloud? {
   var blocks = List<Block>(), point_shares = List<Row>()
   blocks.reserve_exact(points.size.ceil_div(lanes))
   point_shares.reserve_exact(points.size.ceil_div(lanes))
-  for members in neighbors.packing_order(points).chunks(lanes) {
-    wide = WideBlock.of(points, members)
+  order = neighbors.packing_order(points)
+  var weight: Weight = 0
+  for at in 0..points.size.ceil_div(lanes) {
+    invariant blocks.size == at and point_shares.size == at
+
+    wide = WideBlock.of(points, order.chunk_up_to(at, lanes))
     blocks.push(Block {
       positions: Vectors.filled_by(
         k => ((vec3(wide.x[k], wide.y[k], wide.z[k]) - middle) / reach).to_f32()
@@ -69,6 +94,7 @@ pub simd fn Cloud.of(points: [Point], reach: Length) -> Cloud? {
     })
 
     point_shares.push(row_of(k => F32(wide.cables[k] / cable)))
+    weight = add_weights(weight, total_weight(point_shares[at]))
   }
 
   block_boxes = boxes_around(blocks, block => Boxes { low: block.positions, high: block.positions })
@@ -90,7 +116,7 @@ pub simd fn Cloud.of(points: [Point], reach: Length) -> Cloud? {
     reach,
     middle,
     bounds,
-    weight: point_shares.sum(total_weight),
+    weight,
     blocks,
     block_boxes: block_boxes.map(Cuboids.of),
     group_boxes,
@@ -111,6 +137,7 @@ type WideBlock {
 
 inline fn WideBlock.of(points: [Point], members: [u64]) -> WideBlock {
   require 0 < members.size <= lanes
+  proved require every at in members { at < points.size }
 
   var x = [0.0; lanes], y = [0.0; lanes], z = [0.0; lanes], cables = [0.0; lanes]
   var directions = Vectors { x: [0.0; lanes], y: [0.0; lanes], z: [0.0; lanes] }
@@ -143,6 +170,8 @@ inline fn totals_of(shares: [Row]) -> List<Row> {
 }
 
 pub inline fn Cloud.group_box(self, group: Size) -> Bounds {
+  require group < @block_boxes.size
+
   @group_boxes[group / lanes].at(group % lanes)
 }
 
@@ -160,6 +189,8 @@ pub inline fn Block.prefetch(self) {
 
 // A guess from 0 to 255, by their outlines, at how badly two neurons will match.
 pub fn Cloud.unlikeness(self, other: Cloud) -> Int {
+  require @reach == other.reach
+
   bounds = @bounds.shifted(@shift_to(other))
   apart = (bounds.low - other.bounds.low).abs() + (bounds.high - other.bounds.high).abs()
   ((apart.x + apart.y + apart.z) * 16.0).to_int_clamped(0, 255)
