@@ -9,11 +9,14 @@
 // bound on their *misfit*, which is how far their fit is below 1. That puts a ceiling on the score.
 // If the score itself is needed, each point is compared with just the blocks that could hold its
 // counterpart. No bound is ever too high, so the order of the search can't change an answer.
+
+must only panic explicitly
+
 import masks
 import vectors { Vec3, vec3 }
 import ./cloud { Block, Cloud, blocks_per_patch, patch_size }
 import ./coarse { Place, out_of_reach, squared_reach }
-import ./rows { Row, Vectors, dot, each_bit, greater, lanes, lesser, row_of, squared_length }
+import ./rows { Row, Vectors, dot, greater, lanes, lesser, row_of, set_bits, squared_length }
 
 // Rounding leaves the fit of a point with itself just short of 1. This makes up for that.
 const rounding_allowance = F32(1.000_002)
@@ -35,6 +38,13 @@ pub data Pair { query: read Cloud, target: read Cloud, shift: Vec3<F32> }
 
 // Some of the blocks in one group of the target, with a bit for each.
 pub data NearBlocks { group: Size, blocks: u16 }
+
+// The group and the blocks are all in the target.
+pub spec fn NearBlocks.is_in(self, target: Cloud) -> Bool {
+  @group < target.block_boxes.size and every lane in 0..64 {
+    if has_bit(@blocks, lane) { lane < lanes and @group * lanes + lane < target.blocks.size }
+  }
+}
 
 // A number for each point of a patch.
 pub type Fits = [Row; blocks_per_patch]
@@ -61,12 +71,28 @@ pub type Prober {
   visits: List<Visit> = [],
 }
 
+// Its probes were all started on this target.
+pub spec fn Prober.is_aimed_at(self, target: Cloud) -> Bool {
+  @fetched <= @used <= min(@candidates.size, @misfits.size)
+    and every at in 0..@used { @candidates[at] < target.blocks.size }
+}
+
+pub spec fn Prober.holds(self, probe: Probe) -> Bool { probe.first <= probe.end <= @used }
+
+pub spec fn Prober.count(self) -> Int { @used }
+
 pub fn Prober.new() -> Prober { Prober {} }
 
 // Makes room for new probes. The earlier ones can't be finished after this.
 pub fn Prober.clear(edit self) { (@used, @fetched) = (0, 0) }
 
 pub simd fn Prober.start(edit self, pair: Pair, patch: Size, nearby: [NearBlocks]) -> Probe {
+  require patch < pair.query.patches.size
+  proved require @is_aimed_at(pair.target) and every near in nearby { near.is_in(pair.target) }
+
+  claim @is_aimed_at(pair.target) and @holds(result) and result.patch == patch
+  claim @count() >= (old self).count()
+
   first = @used
   room = first + nearby.size * lanes
   if @candidates.size < room or @misfits.size < room {
@@ -87,9 +113,18 @@ pub simd fn Prober.start(edit self, pair: Pair, patch: Size, nearby: [NearBlocks
   edit candidates = @candidates[..room]
   edit all_misfits = @misfits[..room]
   var least_misfits = [out_of_reach; patch_size], end = first
-  for near in nearby {
+  for done, near in nearby {
+    invariant first <= end <= first + done * lanes
+    invariant every at in 0..end { candidates[at] < pair.target.blocks.size }
+
     boxes = pair.target.block_boxes[near.group]
-    each_bit(near.blocks, lane => {
+    for lane in set_bits(near.blocks) {
+      invariant _rest.are_of(near.blocks)
+      invariant first <= end <= first + done * lanes + _rest.next_lane()
+      invariant every at in 0..end { candidates[at] < pair.target.blocks.size }
+
+      prove near.group * lanes + lane < pair.target.blocks.size
+      prove end < room
       box = boxes.at(lane)
       var misfits = [u8(0); patch_size]
       for k in 0..patch_size {
@@ -102,7 +137,7 @@ pub simd fn Prober.start(edit self, pair: Pair, patch: Size, nearby: [NearBlocks
 
       // A block can be in reach of the patch's box, but of none of its points.
       end += Int(masks.bitmask_x64(k => misfits[k] < out_of_reach) != 0)
-    })
+    }
   }
 
   var most = [F32(0); lanes]
@@ -131,6 +166,12 @@ const prefetch_distance = 8
 // Returns the fit of each of the patch's points with its counterpart, or one that's just as good
 // if its similarity is 1.
 pub simd fn Prober.finish(edit self, pair: Pair, probe: Probe) -> Fits {
+  proved require probe.patch < pair.query.patches.size
+    and @is_aimed_at(pair.target)
+    and @holds(probe)
+
+  claim @is_aimed_at(pair.target) and @count() == (old self).count()
+
   candidates = @candidates[probe.first..probe.end]
   all_misfits = @misfits[probe.first..probe.end]
   if @visits.size < candidates.size {
@@ -148,14 +189,21 @@ pub simd fn Prober.finish(edit self, pair: Pair, probe: Probe) -> Fits {
   var low = [u8(0); patch_size], high = [u8(0); patch_size]  // the misfits that a round is for
   widths = if candidates.size < many_candidates { usual_widths[..] } else { gradual_widths[..] }
   for width in widths {
+    invariant @fetched <= @used
+
     for k in 0..patch_size {
       (low[k], high[k]) = (high[k], probe.least_misfits[k].saturating_add(width))
     }
 
     for first in 0..candidates.size by many_candidates {
+      invariant @fetched <= @used
+
       var spans = misfits_to_beat(best), count: Size = 0
       for k in 0..patch_size { spans[k] = min(spans[k], high[k]).saturating_sub(low[k]) }
       for at in first..min(first + many_candidates, candidates.size) {
+        invariant count <= at - first
+        invariant every k in 0..count { visits[k].block < pair.target.blocks.size }
+
         // A misfit that's below `low` wraps round, and so is beyond the span.
         misfits = all_misfits[at]
         due = masks.bitmask_x64(k => misfits[k] -% low[k] < spans[k]) & present
@@ -180,6 +228,11 @@ pub simd fn Prober.finish(edit self, pair: Pair, probe: Probe) -> Fits {
 // groups that are no farther than that to the front, and returns how many there are. This keeps a
 // long reach or a dense target from making the search quadratic.
 pub fn Prober.narrow(edit self, pair: Pair, patch: Size, edit nearby: [NearBlocks]) -> Size {
+  require patch < pair.query.patches.size
+  proved require every near in nearby { near.is_in(pair.target) }
+
+  claim result <= nearby.size and every near in nearby { near.is_in(pair.target) }
+
   bounds = pair.query.patches[patch].bounds.shifted(pair.shift)
   gaps = nearby.map(near => pair.target.group_box(near.group).squared_gap(bounds))
   least_gap = gaps.min() else return 0
@@ -196,6 +249,8 @@ pub fn Prober.narrow(edit self, pair: Pair, patch: Size, edit nearby: [NearBlock
 
   var kept: Size = 0
   for at, gap in gaps {
+    invariant kept <= at and every near in nearby { near.is_in(pair.target) }
+
     if gap <= greatest_fit - worst {
       nearby[kept] = nearby[at]
       kept += 1
@@ -224,6 +279,8 @@ inline fn misfits_to_beat(fits: Fits) -> Misfits {
 type Points { positions: [[F32; patch_size]; 3], directions: [[F32; patch_size]; 3] }
 
 inline fn Points.of(blocks: [Block], shift: Vec3<F32>) -> Points {
+  require blocks.size > 0
+
   var positions = [[F32(0); patch_size]; 3], directions = [[F32(0); patch_size]; 3]
   for at in 0..blocks_per_patch {
     block = blocks[min(at, blocks.size - 1)]
@@ -250,6 +307,9 @@ inline fn compare(
   later: [Size],
   edit by_lane: [Row; patch_size],
 ) {
+  proved require every visit in visits { visit.block < blocks.size }
+  proved require every candidate in later { candidate < blocks.size }
+
   for visit in visits.first_items(prefetch_distance) { blocks[visit.block].prefetch() }
   for at, visit in visits {
     blocks[visits[min(at + prefetch_distance, visits.size - 1)].block].prefetch()
@@ -259,7 +319,7 @@ inline fn compare(
     block = blocks[visit.block]
     positions = Vectors.filled_by(k => block.positions.at(k))
     directions = Vectors.filled_by(k => block.directions.at(k))
-    each_bit(visit.points, point => {
+    for point in set_bits(visit.points) {
       position =
         vec3(points.positions[0][point], points.positions[1][point], points.positions[2][point])
       direction =
@@ -269,6 +329,6 @@ inline fn compare(
         fit = cosine.mul_add(cosine, -squared_length(positions.at(k) - position))
         by_lane[point][k] = greater(fit, by_lane[point][k])
       }
-    })
+    }
   }
 }

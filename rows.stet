@@ -12,14 +12,29 @@ pub inline fn row_of(make: fn(Int) -> F32) -> Row {
   row
 }
 
-// Calls `visit` with the position of each bit that's set, from the lowest.
-pub inline fn each_bit(mask: u64, visit: fn(Int)) {
-  var left = mask
-  while left != 0 {
-    visit(masks.first_set_bit(left))
-    left = masks.clear_first_set_bit(left)
+// Gives the position of each bit that's set, from the lowest.
+pub data SetBits { left: u64 }
+
+pub inline fn set_bits(mask: u64) -> SetBits { SetBits { left: mask } }
+
+pub SetBits is Iterator {
+  inline fn next(edit self) -> Int? {
+    if @left == 0 { return none }
+    lowest = masks.first_set_bit(@left)
+    @left = masks.clear_first_set_bit(@left)
+    lowest
   }
 }
+
+// The bits that are left are some of the mask's.
+pub spec fn SetBits.are_of(self, mask: u64) -> Bool {
+  every k in 0..64 {
+    if has_bit(@left, k) { has_bit(mask, k) }
+  }
+}
+
+// The lanes before this one have been passed.
+pub spec fn SetBits.next_lane(self) -> Int { min(masks.first_set_bit(@left), lanes) }
 
 pub data Vectors { x: Row, y: Row, z: Row }
 

@@ -5,12 +5,18 @@
 // 2. the boxes of the query's patches, against those of the target's blocks
 // 3. the query's points, against the same boxes, which starts a probe
 // 4. the query's points, against the target's points, which finishes it.
+
+must only panic explicitly
+
 import masks
 import vectors { Vec3 }
-import ./cloud { Cloud, Weight, blocks_per_patch, patch_size, total_weight, whole_weight }
+import ./cloud {
+  Cloud, Weight, add_weights, blocks_per_patch, patch_size, total_weight, whole_weight,
+}
 import ./coarse { Cuboid, out_of_reach }
 import ./probe { NearBlocks, Pair, Probe, Prober, greatest_fit, greatest_similarity, similarity }
-import ./rows { Bounds, Boxes, each_bit, lanes, lesser, row_of }
+import ./proofs/counting { count_below, has_room, next_bin }
+import ./rows { Bounds, Boxes, lanes, lesser, row_of, set_bits }
 
 pub type Score = F64 where 0.0 <= it <= 1.0
 
@@ -37,6 +43,12 @@ type Task {
   end: Size,
 }
 
+spec fn Task.is_in(self, pair: Pair, nearby: [NearBlocks]) -> Bool {
+  @patch < pair.query.patches.size
+    and @first <= @end <= nearby.size
+    and every at in @first..@end { nearby[at].is_in(pair.target) }
+}
+
 // This is only scratch space, which is worth keeping from one score to the next.
 pub type Searcher {
   listed: List<Task> = [],
@@ -50,6 +62,8 @@ pub fn Searcher.new() -> Searcher { Searcher { prober: Prober() } }
 
 // Returns the mean similarity of the query's points, weighted by their cable.
 pub fn mean_similarity(query: Cloud, target: Cloud) -> Score {
+  require query.reach == target.reach
+
   if rough_ceiling(query, target) == 0.0 { return 0.0 }
 
   var searcher = Searcher()
@@ -61,7 +75,8 @@ pub fn mean_similarity(query: Cloud, target: Cloud) -> Score {
 // It isn't proved, so search.tests checks it.
 pub spec fn skips_safely(query: Cloud, target: Cloud) -> Bool {
   exact = full_score(query, target)
-  (if rough_ceiling(query, target) returns ceiling { ceiling >= exact })
+  query.reach == target.reach
+    and (if rough_ceiling(query, target) returns ceiling { ceiling >= exact })
     and every searcher: Searcher {
       every floor: F64 {
         if -2.0 <= floor <= 2.0 and search_with(searcher, query, target, floor) returns found {
@@ -81,15 +96,21 @@ spec fn is_answer(found: Score?, exact: Score, floor: F64) -> Bool {
 // What mean_similarity returns, for claims to refer to.
 pub spec fn full_score(query: Cloud, target: Cloud) -> Score { try_score(query, target) else 0.0 }
 
-fn try_score(query: Cloud, target: Cloud) -> Score? { mean_similarity(query, target) }
+fn try_score(query: Cloud, target: Cloud) -> Score? {
+  if query.reach == target.reach { mean_similarity(query, target) } else { none }
+}
 
 // A claim can't make a call that edits its argument, so this edits a copy.
 fn search_with(take searcher: Searcher, query: Cloud, target: Cloud, floor: F64) -> Score? {
+  require query.reach == target.reach
+
   searcher.search(query, target, floor)
 }
 
 // Returns the first stage's ceiling. Callers try it before `Searcher.score`, which does the others.
 pub simd fn rough_ceiling(query: Cloud, target: Cloud) -> F64 {
+  require query.reach == target.reach
+
   shift = query.shift_to(target)
   bounds = query.bounds.shifted(shift)
   if not bounds.squared_gap(target.bounds) < greatest_fit { return 0.0 }
@@ -99,10 +120,10 @@ pub simd fn rough_ceiling(query: Cloud, target: Cloud) -> F64 {
     own = boxes.shifted(shift)
     var nearest = [greatest_fit; lanes]
     for groups in target.group_boxes {
-      each_bit(in_reach(groups, bounds), lane => {
+      for lane in set_bits(in_reach(groups, bounds)) {
         box = groups.at(lane)
         nearest = row_of(k => lesser(own.at(k).squared_gap(box), nearest[k]))
-      })
+      }
     }
 
     shares = query.group_shares[row]
@@ -119,9 +140,11 @@ pub inline fn prefetch_groups(target: Cloud) {
 }
 
 pub simd fn prefetch_boxes(query: Cloud, target: Cloud) {
+  require query.reach == target.reach
+
   whole = query.bounds.shifted(query.shift_to(target))
   if not whole.squared_gap(target.bounds) < greatest_fit { return }
-  each_group_in_reach(target, whole, group => target.block_boxes[group].prefetch())
+  prefetch_in_reach(target, whole)
 }
 
 inline fn in_reach(boxes: Boxes, bounds: Bounds) -> u16 {
@@ -131,6 +154,8 @@ inline fn in_reach(boxes: Boxes, bounds: Bounds) -> u16 {
 // Returns what mean_similarity does, or none if that's below the floor. This is the way in for
 // other modules, since its claim applies skips_safely to the call.
 pub fn Searcher.score(edit self, query: Cloud, target: Cloud, floor: F64) -> Score? {
+  require query.reach == target.reach
+
   claim if skips_safely(query, target) and -2.0 <= floor <= 2.0 {
     is_answer(result, full_score(query, target), floor)
   }
@@ -139,6 +164,8 @@ pub fn Searcher.score(edit self, query: Cloud, target: Cloud, floor: F64) -> Sco
 }
 
 simd fn Searcher.search(edit self, query: Cloud, target: Cloud, floor: F64) -> Score? {
+  require query.reach == target.reach
+
   pair = Pair { query, target, shift: query.shift_to(target) }
 
   // This is how far the ceiling is above the floor.
@@ -147,11 +174,21 @@ simd fn Searcher.search(edit self, query: Cloud, target: Cloud, floor: F64) -> S
 
   var matched: Weight = 0, next: Size = 0
   while next < @tasks.size {
+    invariant every task in @tasks { task.is_in(pair, @nearby) }
+    decreases @tasks.size - next
+
     // Starting a probe is the cheap half, so more are started than could use up what's spare.
     var wanted = 2.0 * spare
     @waiting.clear()
     @prober.clear()
-    while next < @tasks.size and wanted >= 0.0 and @waiting.size < max_waiting {
+    spec first = next
+    while next < @tasks.size
+        and (@waiting.is_empty() or (wanted >= 0.0 and @waiting.size < max_waiting)) {
+      invariant next == first + @waiting.size and @prober.is_aimed_at(target)
+      invariant every started in @waiting {
+        @prober.holds(started) and started.patch < query.patches.size
+      }
+
       task = @tasks[next]
       started = @prober.start(pair, task.patch, @nearby[task.first..task.end])
       spare -= task.ceiling - started.ceiling
@@ -162,25 +199,32 @@ simd fn Searcher.search(edit self, query: Cloud, target: Cloud, floor: F64) -> S
     }
 
     for started in @waiting {
+      invariant @prober.is_aimed_at(target) and every other in @waiting { @prober.holds(other) }
+
       fits = @prober.finish(pair, started)
       var found: Weight = 0
       for block, shares in query.point_shares.chunk_up_to(started.patch, blocks_per_patch) {
-        found += total_weight(row_of(k => shares[k] * similarity(fits[block][k])))
+        found =
+          add_weights(found, total_weight(row_of(k => shares[k] * similarity(fits[block][k]))))
       }
 
-      matched += found
+      matched = add_weights(matched, found)
       spare -= started.ceiling - F64(found) / whole_weight
       if spare < 0.0 { return none }
     }
   }
 
-  score = F64(matched) / F64(query.weight)
+  score = Score.of(F64(matched) / F64(query.weight)) else cloud.bad_shares()
   if score >= floor { score } else { none }
 }
 
 // Returns the similarity of each of the query's points, in the order in which they were packed.
 // Any that fill up the last block are included.
 pub simd fn similarities(query: Cloud, target: Cloud) -> List<F32> {
+  require query.reach == target.reach
+
+  claim result.size == query.blocks.size * lanes
+
   pair = Pair { query, target, shift: query.shift_to(target) }
   var all = List.filled(query.blocks.size * lanes, F32(0)), searcher = Searcher()
   _ = searcher.list_tasks(pair, F64.infinity())
@@ -200,16 +244,21 @@ pub simd fn similarities(query: Cloud, target: Cloud) -> List<F32> {
 // Does the second stage. It returns what's left of `allowed` once the patches' certain losses have
 // been taken from it, or may give up with none as soon as nothing is.
 simd fn Searcher.list_tasks(edit self, pair: Pair, allowed: F64) -> F64? {
+  claim every task in @listed { task.is_in(pair, @nearby) }
+
   @listed.clear()
 
   // This also keeps out a shift that's infinite, which could make an empty box look near.
   target = pair.target
   whole = pair.query.bounds.shifted(pair.shift)
   if not whole.squared_gap(target.bounds) < greatest_fit { return allowed - 1.0 }
-  each_group_in_reach(target, whole, group => target.block_boxes[group].prefetch())
+  prefetch_in_reach(target, whole)
 
   var spare = allowed, end: Size = 0
   for at, patch in pair.query.patches {
+    invariant end <= @nearby.size and every k in 0..end { @nearby[k].is_in(target) }
+    invariant every task in @listed { task.patch < at and task.first <= task.end <= end }
+
     room = end + target.block_boxes.size
     if @nearby.size < room {
       @nearby.grow_to(2 * room, NearBlocks { group: 0, blocks: 0 })
@@ -221,22 +270,38 @@ simd fn Searcher.list_tasks(edit self, pair: Pair, allowed: F64) -> F64? {
     own = Cuboid.of(bounds)
     first = end
     var nearest = [u16(out_of_reach); lanes], crowding = 0
-    each_group_in_reach(target, bounds, group => {
-      boxes = target.block_boxes[group]
-      used = u16(min(target.blocks.size - group * lanes, lanes))
-      var gaps = [u16(0); lanes]
-      for k in 0..lanes { gaps[k] = boxes.at(k).squared_gap(own) }
-      for k in 0..lanes {
-        gaps[k] = if u16(k) < used { gaps[k] } else { out_of_reach }
+    for row in 0..target.group_boxes.size {
+      invariant first <= end <= min(first + row * lanes, nearby.size)
+      invariant every k in 0..end { nearby[k].is_in(target) }
+      invariant 0 <= crowding <= lanes * (end - first)
+
+      groups = groups_in_reach(target, row, bounds)
+      for lane in set_bits(groups) {
+        invariant _rest.are_of(groups)
+        invariant first <= end <= min(first + row * lanes + _rest.next_lane(), nearby.size)
+        invariant every k in 0..end { nearby[k].is_in(target) }
+        invariant 0 <= crowding <= lanes * (end - first)
+
+        group = row * lanes + lane
+        prove group < target.block_boxes.size
+        prove end < nearby.size
+        boxes = target.block_boxes[group]
+        used = u16(min(target.blocks.size - group * lanes, lanes))
+        var gaps = [u16(0); lanes]
+        for k in 0..lanes { gaps[k] = boxes.at(k).squared_gap(own) }
+        for k in 0..lanes {
+          gaps[k] = if u16(k) < used { gaps[k] } else { out_of_reach }
+        }
+
+        for k in 0..lanes { nearest[k] = min(nearest[k], gaps[k]) }
+        crowding += masks.bitmask_x16(k => gaps[k] < crowding_gap).count_ones()
+
+        blocks = masks.bitmask_x16(k => gaps[k] < out_of_reach)
+        nearby[end] = NearBlocks { group, blocks }
+        prove nearby[end].is_in(target)
+        end += Int(blocks != 0)
       }
-
-      for k in 0..lanes { nearest[k] = min(nearest[k], gaps[k]) }
-      crowding += masks.bitmask_x16(k => gaps[k] < crowding_gap).count_ones()
-
-      blocks = masks.bitmask_x16(k => gaps[k] < out_of_reach)
-      nearby[end] = NearBlocks { group, blocks }
-      end += Int(blocks != 0)
-    })
+    }
 
     if end - first > max_groups {
       end = first + @prober.narrow(pair, at, edit @nearby[first..end])
@@ -255,21 +320,67 @@ simd fn Searcher.list_tasks(edit self, pair: Pair, allowed: F64) -> F64? {
   spare
 }
 
-inline fn each_group_in_reach(target: Cloud, bounds: Bounds, visit: fn(Size)) {
-  for row, groups in target.group_boxes {
-    each_bit(in_reach(groups, bounds), lane => visit(row * lanes + lane))
+// Returns a bit for each group in a row of the target's that's in reach.
+inline fn groups_in_reach(target: Cloud, row: Size, bounds: Bounds) -> u64 {
+  require row < target.group_boxes.size
+
+  claim every lane in 0..64 {
+    if has_bit(result, lane) {
+      lane < lanes and row * lanes + lane < target.block_boxes.size
+    }
+  }
+
+  in_use = (u64(1) << min(target.block_boxes.size - row * lanes, lanes)) - 1
+  in_reach(target.group_boxes[row], bounds) & in_use
+}
+
+inline fn prefetch_in_reach(target: Cloud, bounds: Bounds) {
+  for row in 0..target.group_boxes.size {
+    groups = groups_in_reach(target, row, bounds)
+    for lane in set_bits(groups) {
+      invariant _rest.are_of(groups)
+
+      target.block_boxes[row * lanes + lane].prefetch()
+    }
   }
 }
 
 // Puts the least crowded patches first, since they cost the least and lose the most.
 fn Searcher.sort_tasks(edit self) {
+  claim every task in @tasks {
+    any given in @listed { identical(task, given) }
+  }
+
+  spec bins = @listed.map(task => Int(task.crowding))
   var starts = [0; max_crowding + 2]
-  for task in @listed { starts[task.crowding + 1] += 1 }
-  for k in 0..max_crowding { starts[k + 1] += starts[k] }
+  for at, task in @listed {
+    invariant starts[0] == 0
+      and every bin in 0..max_crowding + 1 { starts[bin + 1] == bins[..at].count_of(bin) }
+
+    starts[task.crowding + 1] += 1
+  }
+
+  for k in 0..max_crowding {
+    invariant every bin in 0..max_crowding + 2 {
+      starts[bin] == if bin <= k { count_below(bins, bin) } else { bins.count_of(bin - 1) }
+    }
+
+    proof next_bin(bins, k)
+    starts[k + 1] += starts[k]
+  }
 
   @tasks.clear()
   @tasks.extend(@listed)
-  for task in @listed {
+  for at, task in @listed {
+    invariant @tasks.size == @listed.size and every placed in @tasks {
+      any given in @listed { identical(placed, given) }
+    }
+
+    invariant every bin in 0..max_crowding + 1 {
+      starts[bin] == count_below(bins, bin) + bins[..at].count_of(bin)
+    }
+
+    proof has_room(bins, at)
     @tasks[starts[task.crowding]] = task
     starts[task.crowding] += 1
   }
