@@ -1,8 +1,5 @@
 // A neuron's points, laid out for SIMD. They're packed into *blocks* of 16 neighbors. Four blocks
 // make a *patch*, and four patches a *group*, and each of those has a bounding box.
-
-must only panic explicitly
-
 import vectors { Vec3, vec3 }
 import ./coarse { Cuboids }
 import ./neighbors

@@ -44,6 +44,8 @@ const batch_count = 32
 
 // Returns each type's best home, and maybe some of its others.
 fn contenders(fragment: Shape, examples: [Example], min_score: Score) -> List<Home> {
+  proved require every example in examples { fragment.is_comparable(example.shape) }
+
   claim if skips_safely_among(fragment, examples) {
     (every home in result { is_home(fragment, examples, min_score, home) })
       and every at in 0..examples.size {
@@ -94,7 +96,9 @@ fn best_of_each_type(
 ) -> List<Home> {
   spec is_safe = skips_safely_among(fragment, examples)
 
-  require batch.all(at => at < examples.size)
+  proved require every at in batch {
+    at < examples.size and fragment.is_comparable(examples[at].shape)
+  }
 
   claim if is_safe {
     (every home in result { is_home(fragment, examples, min_score, home) })

@@ -1,7 +1,5 @@
 // Orders points as the leaves of a k-d tree, so that those in a block are close together.
 
-must only panic explicitly
-
 part proofs/packing
 
 import vectors { vec3 }

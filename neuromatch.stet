@@ -5,7 +5,9 @@ pub module
 part homes, partners, unmatched, proofs/favorites
 
 import ./cloud { Cloud }
+import ./directions
 import ./neighbors
+import ./rows
 import ./sampling
 import ./search { full_score }
 import ./swc
@@ -44,14 +46,32 @@ MixedSettings is Shown {
 
 // A neuron that's ready to be compared. Make it once, and compare it as often as you like.
 pub type Shape { pub readonly tree: Tree, pub readonly settings: Settings, cloud: Cloud }
+  claim @cloud.reach == @settings.reach
+  claim try_resample(@tree, @settings) is some(points) and is_cloud_of(@cloud, points)
+
+fn try_resample(traced: Tree, settings: Settings) -> List<Point>? {
+  sampling.resample(traced, settings.spacing, settings.max_points) catch _ { none }
+}
+
+spec fn is_cloud_of(packed: Cloud, points: [Point]) -> Bool {
+  0 < points.size <= neighbors.max_count
+    and packed.blocks.size == points.size.ceil_div(rows.lanes)
+    and identical(Cloud.of(points, packed.reach), some(packed))
+}
 
 // Reads and checks the text of an SWC file.
-pub fn read_swc(text: Str) -> Tree fails SwcError | TreeError { Tree(swc.parse(text)) }
+pub fn read_swc(text: Str) -> Tree fails SwcError | TreeError {
+  claim never panics
+
+  Tree(swc.parse(text))
+}
 
 pub fn Shape.new(take traced: Tree, settings: Settings = Settings {}) -> Shape fails ShapeError {
   claim if succeeds {
     identical(result.tree, old traced) and identical(result.settings, settings)
   }
+
+  claim never panics except [cloud.bad_shares, "deep recursion"]
 
   points = sampling.resample(traced, settings.spacing, settings.max_points)
   if points.size > neighbors.max_count { fail :too_many_points }
@@ -62,9 +82,15 @@ pub fn Shape.new(take traced: Tree, settings: Settings = Settings {}) -> Shape f
 
 // Returns the resampled points, branch by branch. To save memory, they're worked out on each call.
 pub fn Shape.points(self) -> List<Point> {
-  sampling.resample(@tree, @settings.spacing, @settings.max_points) catch _ {
-    panic("this tree was resampled when its shape was made")
+  claim is_cloud_of(@cloud, result) and result.size <= @settings.max_points
+  claim every point in result {
+    directions.is_unit(point.direction) and sampling.is_on(@tree, point)
   }
+
+  claim never panics
+
+  // This can't fail, since it didn't when the shape was made.
+  try_resample(@tree, @settings) else never
 }
 
 // Returns the shape of the neuron's mirror image, whose nodes have the same identifiers.

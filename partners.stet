@@ -89,6 +89,8 @@ fn borrow_each(owned: [Cloud]) -> List<read Cloud> {
 }
 
 fn pair_up(left: [read Cloud], right: [read Cloud], rule: PartnerRule) -> List<Partners> {
+  proved require have_one_reach(left, right)
+
   claim if skips_safely_between(left, right) { meet_the_rule(result, left, right, rule) }
   claim if skips_safely_between(left, right) { leave_no_pair_out(result, left, right, rule) }
   claim give_nobody_two_partners(result)
@@ -100,6 +102,7 @@ fn pair_up(left: [read Cloud], right: [read Cloud], rule: PartnerRule) -> List<P
 
 fn partner_of(left: [read Cloud], right: [read Cloud], at: Size, rule: PartnerRule) -> Partners? {
   require at < left.size
+  proved require have_one_reach(left, right)
 
   claim if result is some(pair) {
     pair.left == at
@@ -143,6 +146,8 @@ fn partner_of(left: [read Cloud], right: [read Cloud], at: Size, rule: PartnerRu
 fn deciding_scores(chooser: Cloud, candidates: [read Cloud], margin: Score) -> List<Score> {
   spec exact = all_scores(chooser, candidates)
   spec is_safe = every other in candidates { search.skips_safely(chooser, other) }
+
+  proved require every other in candidates { other.reach == chooser.reach }
 
   claim result.size == candidates.size
   claim if is_safe { decides_alike(result, exact, margin) }
@@ -268,6 +273,12 @@ spec fn are_partners(left: [Cloud], right: [Cloud], i: Int, j: Int, rule: Partne
     and prefers(right[j], left, i, rule.margin)
     and (full_score(left[i], right[j]) >= rule.min_score
       or full_score(right[j], left[i]) >= rule.min_score)
+}
+
+spec fn have_one_reach(left: [Cloud], right: [Cloud]) -> Bool {
+  every one in left {
+    every other in right { one.reach == other.reach }
+  }
 }
 
 spec fn skips_safely_between(left: [Cloud], right: [Cloud]) -> Bool {

@@ -9,9 +9,6 @@
 // bound on their *misfit*, which is how far their fit is below 1. That puts a ceiling on the score.
 // If the score itself is needed, each point is compared with just the blocks that could hold its
 // counterpart. No bound is ever too high, so the order of the search can't change an answer.
-
-must only panic explicitly
-
 import masks
 import vectors { Vec3, vec3 }
 import ./cloud { Block, Cloud, blocks_per_patch, patch_size }

@@ -4,9 +4,6 @@
 // cable behind it. Neither depends on the distance from a root or a fork. That's what makes the
 // points of a piece that's cut from a neuron a subset of the whole neuron's points, so that
 // resampling can't penalize a fragment for the parts it lacks.
-
-must only panic explicitly
-
 import vectors { Vec3 }
 import ./cloud
 import ./directions { is_unit, is_well_scaled, unit, well_scaled }

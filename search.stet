@@ -5,9 +5,6 @@
 // 2. the boxes of the query's patches, against those of the target's blocks
 // 3. the query's points, against the same boxes, which starts a probe
 // 4. the query's points, against the target's points, which finishes it.
-
-must only panic explicitly
-
 import masks
 import vectors { Vec3 }
 import ./cloud {

@@ -1,7 +1,4 @@
 // Reads SWC, the text format that most tracing tools write.
-
-must only panic explicitly
-
 import masks
 import vectors { vec3 }
 import ./tree { Node }

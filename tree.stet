@@ -1,7 +1,4 @@
 // A traced neuron that has been checked, and divided into branches.
-
-must only panic explicitly
-
 import vectors { Vec3, vec3 }
 import ./directions { is_unit, is_well_scaled, unit, well_scaled }
 
