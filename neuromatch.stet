@@ -1,8 +1,10 @@
 // Compares traced neurons by the position and direction of their twigs.
 
 pub module
+must only panic explicitly
+must terminate
 
-part homes, partners, unmatched, proofs/favorites
+part homes, partners, unmatched, proofs/favorites, proofs/tallies
 
 import ./cloud { Cloud }
 import ./directions

@@ -19,42 +19,149 @@ pub fn find_unmatched_branches(
   reference: Shape,
   min_score: Score = 0.3,
 ) -> List<UnmatchedBranch> fails MixedSettings {
+  spec marks = marks_of(neuron, reference, min_score)
+
+  claim fails == not neuron.is_comparable(reference)
   claim if succeeds {
     every branch in result { tree.is_traced_path(neuron.tree.nodes, branch.nodes) }
   }
 
+  claim if succeeds {
+    are_the_suspects(result, neuron.tree, marks, neuron.settings.reach)
+  }
+
+  claim if succeeds { is_worst_first(result) }
+
   if not neuron.is_comparable(reference) { fail MixedSettings {} }
 
   similarities = search.similarities(neuron.cloud, reference.cloud)
-  if similarities.all(similarity => similarity >= min_score) { return [] }
+  if similarities.all(similarity => similarity >= min_score) {
+    prove every mark in marks { mark.is_matched }
+    return []
+  }
+
+  var found =
+    suspects(neuron.tree, mark_points(neuron, similarities, min_score), neuron.settings.reach)
+  found.sort_by(branch => -branch.unmatched_cable)
+  found
+}
+
+// One of a neuron's points, and whether it has a good counterpart.
+type Mark { branch: Size, node: Size, cable: F64, is_matched: Bool }
+
+// The similarities are in the order in which the points were packed.
+fn mark_points(neuron: Shape, similarities: [F32], min_score: Score) -> List<Mark> {
+  proved require similarities.size == neuron.cloud.blocks.size * rows.lanes
+
+  spec given = neuron.points()
+  spec packed = neighbors.packing_order(given)
+
+  claim result.size == given.size and are_on(neuron.tree, result)
+  claim every at, mark in result {
+    mark.branch == given[at].branch
+      and mark.node == given[at].node
+      and identical(mark.cable, given[at].cable)
+      and any place in 0..packed.size {
+        packed[place] == at and mark.is_matched == (similarities[place] >= min_score)
+      }
+  }
 
   // To save memory, a shape doesn't keep the order that its points were packed in.
   points = neuron.points()
+  order = neighbors.packing_order(points)
   var is_matched = List.filled(points.size, false)
-  for place, at in neighbors.packing_order(points) {
+  for place, at in order {
+    invariant is_matched.size == points.size
+    invariant every k in 0..place {
+      any last in 0..place {
+        order[last] == order[k] and is_matched[Int(order[k])] == (similarities[last] >= min_score)
+      }
+    }
+
     is_matched[Int(at)] = similarities[place] >= min_score
   }
 
-  var tallies = List.filled(neuron.tree.branches.size, Tally {})
-  for at, point in points { tallies[point.branch].add(point, is_matched[at]) }
+  List.filled_by(points.size, at => {
+    Point { branch, node, cable, .. } = points[at]
+    Mark { branch, node, cable, is_matched: is_matched[at] }
+  })
+}
 
-  var found = List<UnmatchedBranch>()
-  for branch, tally in tallies {
-    longest = tally.longest else continue
-    if tally.unmatched_cable < tally.cable / 2.0 and longest.cable < neuron.settings.reach {
-      continue
-    }
+// Returns the branches to report, in the tree's order.
+fn suspects(traced: Tree, marks: [Mark], reach: Length) -> List<UnmatchedBranch> {
+  proved require are_on(traced, marks)
 
-    found.push(UnmatchedBranch {
-      nodes: neuron.tree.branch_ids(branch),
-      look_at: neuron.tree.nodes[longest.first_node].id,
-      cable: tally.cable,
-      unmatched_cable: tally.unmatched_cable,
-    })
+  claim are_the_suspects(result, traced, marks, reach)
+  claim every branch in result {
+    tree.is_traced_path(traced.nodes, branch.nodes) and branch.unmatched_cable > 0.0
   }
 
-  found.sort_by(branch => -branch.unmatched_cable)
+  tallies = tally_branches(traced, marks)
+  var found = List<UnmatchedBranch>()
+  for branch, tally in tallies {
+    invariant found.size == range_list(0, branch).count(k => is_suspect(marks, k, reach))
+    invariant every report in found {
+      tree.is_traced_path(traced.nodes, report.nodes) and report.unmatched_cable > 0.0
+    }
+
+    invariant every report in found {
+      any k in 0..branch {
+        is_suspect(marks, k, reach) and describes(report, traced, marks, k)
+      }
+    }
+
+    invariant every k in 0..branch {
+      if is_suspect(marks, k, reach) {
+        any report in found { describes(report, traced, marks, k) }
+      }
+    }
+
+    prove is_tally_of(tally, marks, branch, marks.size)
+    proof tally_decides(tally, marks, branch, reach)
+    longest = tally.longest else continue
+    if tally.unmatched_cable < tally.cable / 2.0 and longest.cable < reach { continue }
+
+    prove sampling.is_edge_of(traced, branch, longest.first_node)
+    report = UnmatchedBranch {
+      nodes: traced.branch_ids(branch),
+      look_at: traced.nodes[longest.first_node].id,
+      cable: tally.cable,
+      unmatched_cable: tally.unmatched_cable,
+    }
+
+    prove describes(report, traced, marks, branch)
+    found.push(report)
+  }
+
   found
+}
+
+fn tally_branches(traced: Tree, marks: [Mark]) -> List<Tally> {
+  proved require are_on(traced, marks)
+
+  claim result.size == traced.branches.size
+  claim every branch, tally in result { is_tally_of(tally, marks, branch, marks.size) }
+
+  var tallies = List.filled(traced.branches.size, Tally {})
+  for at, mark in marks {
+    invariant tallies.size == traced.branches.size
+    invariant every branch, tally in tallies { is_tally_of(tally, marks, branch, at) }
+
+    prove every branch, tally in tallies {
+      is_tally_of(
+        if branch == mark.branch { tally.plus(mark) } else { tally },
+        marks,
+        branch,
+        at + 1,
+      )
+    } by {
+      tally_keeps_up(tally, marks, branch, at)
+    }
+
+    tallies[mark.branch] = tallies[mark.branch].plus(mark)
+  }
+
+  tallies
 }
 
 // A run of unmatched points.
@@ -68,17 +175,104 @@ type Tally {
   longest: Stretch? = none,
 }
 
-fn Tally.add(edit self, point: Point, is_matched: Bool) {
-  @cable += point.cable
-  if is_matched {
-    @current = none
-    return
+inline fn Tally.plus(self, mark: Mark) -> Tally {
+  cable = @cable + mark.cable
+  if mark.is_matched { return Tally { ..self, cable, current: none } }
+
+  var current = @current else Stretch { first_node: mark.node, cable: 0.0 }
+  current.cable += mark.cable
+  longest = if @longest is some(earlier) and earlier.cable >= current.cable {
+    earlier
+  } else {
+    current
   }
 
-  @unmatched_cable += point.cable
-  var stretch = @current else Stretch { first_node: point.node, cable: 0.0 }
-  stretch.cable += point.cable
-  @current = stretch
-  if @longest is some(longest) and longest.cable >= stretch.cable { return }
-  @longest = stretch
+  Tally { cable, unmatched_cable: @unmatched_cable + mark.cable, current, longest }
+}
+
+// What find_unmatched_branches judges by, for claims to refer to.
+spec fn marks_of(neuron: Shape, reference: Shape, min_score: Score) -> [Mark] {
+  try_marks(neuron, reference, min_score) else []
+}
+
+fn try_marks(neuron: Shape, reference: Shape, min_score: Score) -> List<Mark>? {
+  if not neuron.is_comparable(reference) { return none }
+  mark_points(neuron, search.similarities(neuron.cloud, reference.cloud), min_score)
+}
+
+spec fn are_on(traced: Tree, marks: [Mark]) -> Bool {
+  every mark in marks {
+    mark.cable > 0.0 and sampling.is_edge_of(traced, mark.branch, mark.node)
+  }
+}
+
+// Every report is of a suspect branch, and every suspect branch has one report.
+spec fn are_the_suspects(
+  reports: [UnmatchedBranch],
+  traced: Tree,
+  marks: [Mark],
+  reach: Length,
+) -> Bool {
+  reports.size
+      == range_list(0, traced.branches.size).count(branch => is_suspect(marks, branch, reach))
+    and (every report in reports {
+      any branch in 0..traced.branches.size {
+        is_suspect(marks, branch, reach) and describes(report, traced, marks, branch)
+      }
+    })
+    and every branch in 0..traced.branches.size {
+      if is_suspect(marks, branch, reach) {
+        any report in reports { describes(report, traced, marks, branch) }
+      }
+    }
+}
+
+// Some of the branch is unmatched, and that's either half of it, or has a stretch of a reach.
+spec fn is_suspect(marks: [Mark], branch: Int, reach: Length) -> Bool {
+  (any mark in marks { mark.branch == branch and not mark.is_matched })
+    and (cables_of(marks, branch, marks.size).unmatched
+        >= cables_of(marks, branch, marks.size).all / 2.0
+      or any count in 0..marks.size + 1 { cables_of(marks, branch, count).stretch >= reach })
+}
+
+// The report has the whole branch, and `look_at` is one of its nodes whose edge is unmatched.
+spec fn describes(report: UnmatchedBranch, traced: Tree, marks: [Mark], branch: Int) -> Bool {
+  opaque
+  0 <= branch < traced.branches.size
+    and report.nodes.size == traced.branches[branch].size
+    and (every k, at in traced.branches[branch] { report.nodes[k] == traced.nodes[at].id })
+    and (any k in 1..report.nodes.size {
+      report.look_at == report.nodes[k]
+        and is_unmatched_at(marks, branch, traced.branches[branch][k])
+    })
+    and identical(report.cable, cables_of(marks, branch, marks.size).all)
+    and identical(report.unmatched_cable, cables_of(marks, branch, marks.size).unmatched)
+}
+
+spec fn is_unmatched_at(marks: [Mark], branch: Int, node: Int) -> Bool {
+  any mark in marks {
+    mark.branch == branch and mark.node == node and not mark.is_matched
+  }
+}
+
+// A stretch is what's unmatched since the last point that matched.
+spec data Cables { all: F64, unmatched: F64, stretch: F64 }
+
+// Adds up a branch's cable among the first `count` points.
+spec fn cables_of(marks: [Mark], branch: Int, count: Int) -> Cables {
+  if not 0 < count <= marks.size { return Cables { all: 0.0, unmatched: 0.0, stretch: 0.0 } }
+
+  (mark, before) = (marks[count - 1], cables_of(marks, branch, count - 1))
+  if mark.branch != branch { return before }
+  Cables {
+    all: before.all + mark.cable,
+    unmatched: if mark.is_matched { before.unmatched } else { before.unmatched + mark.cable },
+    stretch: if mark.is_matched { 0.0 } else { before.stretch + mark.cable },
+  }
+}
+
+spec fn is_worst_first(reports: [UnmatchedBranch]) -> Bool {
+  every j in 0..reports.size {
+    every i in 0..j { reports[i].unmatched_cable >= reports[j].unmatched_cable }
+  }
 }
