@@ -1,5 +1,7 @@
 import random
 import vectors { vec3 }
+import ./support/plain
+import ./support/plain_unmatched { Report }
 import ./support/synthetic { cut_out, grow, twig, vary }
 
 const origin = vec3(0.0, 0.0, 0.0)
@@ -82,4 +84,39 @@ test "a reported branch is a path in the tracing, whatever order its nodes came 
     for k in 1..branch.nodes.size { expect parents[branch.nodes[k]] == branch.nodes[k - 1] }
     expect branch.nodes[1..].has(branch.look_at)
   }
+}
+
+test "of two stretches that are equally long, look_at is in the first" {
+  traced = shape([
+    node(1, 0.0, 0.0, none),
+    node(2, 0.0, 3.0, 1),
+    node(3, 2.0, 3.0, 2),
+    node(4, 2.0, 6.0 + each(0.0, 1.0), 3),
+  ])
+
+  [branch] = find_unmatched_branches(traced, trunk()) else panic("expected one branch")
+  expect branch.look_at == if branch.unmatched_cable == 6.0 { 2 } else { 4 }
+}
+
+test "the branches are the plain version's" (seed: u16, bend: u8, least: u8) {
+  var nodes = grow(seed, origin, 150, step: [0.3, 0.6, 2.5][seed % 3]), rng = random.new(seed)
+  reference = shape(vary(nodes[..40 + Int(bend % 111)], seed, F64(bend % 7)))
+  rng.shuffle(edit nodes)
+  traced = shape(nodes)
+  (points, targets) = (traced.points(), reference.points())
+  similarities = points.map(point => plain.similarity(point, targets, 10.0))
+
+  // A point that's within rounding of the threshold may fall on either side.
+  var min_score = 0.05 + F64(least % 9) / 10.0
+  while similarities.any(similarity => similarity.is_near(min_score, 1e-5)) { min_score += 1e-4 }
+
+  found = find_unmatched_branches(traced, reference, min_score).map(branch => Report {
+    nodes: branch.nodes,
+    look_at: branch.look_at,
+    cable: branch.cable,
+    unmatched_cable: branch.unmatched_cable,
+  })
+
+  is_matched = similarities.map(similarity => similarity >= min_score)
+  expect found == plain_unmatched.reports(nodes, points, is_matched, 10.0)
 }
