@@ -103,6 +103,7 @@ pub fn Shape.mirrored(self, plane: Plane) -> Shape fails TreeError | ShapeError 
   }
 
   claim if succeeds { identical(result.settings, @settings) }
+  claim never panics except [cloud.bad_shares, "deep recursion"]
 
   Shape(@tree.mirrored(plane), @settings)
 }
@@ -110,6 +111,7 @@ pub fn Shape.mirrored(self, plane: Plane) -> Shape fails TreeError | ShapeError 
 // Says how well the target accounts for the query's twigs. This only goes one way: parts of the
 // target that the query lacks cost nothing.
 pub fn score(query: Shape, target: Shape) -> Score fails MixedSettings {
+  claim never panics except [cloud.bad_shares, search.mean_similarity]
   claim fails == not query.is_comparable(target)
   claim if succeeds { identical(result, score_of(query, target)) }
 

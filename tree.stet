@@ -384,6 +384,7 @@ fn count_children(parents: [Size?]) -> List<u8> {
 pub fn Tree.branch_ids(self, branch: Size) -> List<Int> {
   require branch < @branches.size
 
+  claim never panics
   claim is_traced_path(@nodes, result)
   claim result.size == @branches[branch].size
   claim every k, at in @branches[branch] { result[k] == @nodes[at].id }
@@ -409,6 +410,7 @@ inline fn reflected(position: Position, point: Position, normal: Vec3<F64>) -> P
 
 // Returns the tree's mirror image, whose nodes have the same identifiers.
 pub fn Tree.mirrored(self, plane: Plane) -> Tree fails TreeError {
+  claim never panics
   claim if succeeds { have_same_ids(result.nodes, @nodes) }
   claim if succeeds { are_mirror_images(result.nodes, @nodes, plane) }
   claim if is_within(plane.point, 1e9) and every node in @nodes { is_within(node.position, 1e9) } {

@@ -31,6 +31,7 @@ pub fn find_unmatched_branches(
   }
 
   claim if succeeds { is_worst_first(result) }
+  claim never panics except ["deep recursion"]
 
   if not neuron.is_comparable(reference) { fail MixedSettings {} }
 
