@@ -3,6 +3,9 @@
 // A coordinate is in *ticks*, and is meant to wrap round, about every 16 reaches. That can make two
 // far things look near, but never two near things look far. Boxes are padded to cover the rounding,
 // so a gap that's worked out here is never more than the true one.
+
+part proofs/ticks
+
 import vectors { Vec3 }
 import ./rows { Bounds, Boxes, lanes }
 
@@ -14,7 +17,9 @@ pub const squared_reach = ticks_per_reach * ticks_per_reach / 65_536.0
 pub const out_of_reach: u8 = 255
 
 // No position that's searched is anywhere near these limits, which let this be vectorized.
-inline fn ticks(coordinate: F32) -> i32 {
+type Ticks = i32 where -(1 << 29) <= it <= 1 << 29
+
+inline fn ticks(coordinate: F32) -> Ticks {
   i32((coordinate * ticks_per_reach).to_int_clamped(-(1 << 29), 1 << 29))
 }
 
@@ -31,15 +36,21 @@ pub inline fn Place.of(position: Vec3<F32>) -> Place {
 // A box's extent on one axis. A radius of 32,768 or more goes all the way round.
 pub data Span { center: i16, radius: u16 }
 
-inline fn Span.of(low: F32, high: F32) -> Span {
+inline fn Span.of(low: F32, high: F32) -> Span { Span.of_ticks(ticks(low), ticks(high)) }
+
+inline fn Span.of_ticks(low: Ticks, high: Ticks) -> Span {
   Span {
-    center: i16.wrap((ticks(low) + ticks(high)) >> 1),
-    radius: u16((((ticks(high) - ticks(low)) >> 1) + padding).clamp(0, 65_535)),
+    center: i16.wrap((low + high) >> 1),
+    radius: u16((((high - low) >> 1) + padding).clamp(0, 65_535)),
   }
 }
 
+inline fn Span.gap(self, coordinate: i16) -> u16 {
+  u16.wrap(i32(coordinate -% @center).abs()).saturating_sub(@radius)
+}
+
 inline fn Span.squared_gap(self, coordinate: i16) -> u16 {
-  gap = u16.wrap(i32(coordinate -% @center).abs()).saturating_sub(@radius)
+  gap = @gap(coordinate)
   u16((u32(gap) * u32(gap)) >> 16)
 }
 

@@ -9,11 +9,17 @@
 // bound on their *misfit*, which is how far their fit is below 1. That puts a ceiling on the score.
 // If the score itself is needed, each point is compared with just the blocks that could hold its
 // counterpart. No bound is ever too high, so the order of the search can't change an answer.
+
+part proofs/ceilings
+
 import masks
 import vectors { Vec3, vec3 }
 import ./cloud { Block, Cloud, blocks_per_patch, patch_size }
 import ./coarse { Place, out_of_reach, squared_reach }
-import ./rows { Row, Vectors, dot, greater, lanes, lesser, row_of, set_bits, squared_length }
+import ./directions { is_unit }
+import ./rows {
+  Bounds, Row, Vectors, dot, greater, lanes, lesser, row_of, set_bits, squared_length,
+}
 
 // Rounding leaves the fit of a point with itself just short of 1. This makes up for that.
 const rounding_allowance = F32(1.000_002)
@@ -21,14 +27,20 @@ const rounding_allowance = F32(1.000_002)
 // Rounding can also take a cos² just over 1, but not this far.
 pub const greatest_fit = F32(1.000_001)
 
+// `apart` goes from one point to the other.
+pub inline fn fit_of(direction: Vec3<F32>, other_direction: Vec3<F32>, apart: Vec3<F32>) -> F32 {
+  cosine = dot(direction, other_direction)
+  cosine.mul_add(cosine, -squared_length(apart))
+}
+
 pub inline fn similarity(fit: F32) -> F32 {
   capped = lesser(fit * rounding_allowance, 1.0)
   capped * capped
 }
 
-pub inline fn greatest_similarity(misfit: u16) -> F32 {
-  similarity(greatest_fit - F32(misfit) * (1.0 / squared_reach))
-}
+pub inline fn greatest_similarity(misfit: u16) -> F32 { similarity(greatest_fit_at(misfit)) }
+
+inline fn greatest_fit_at(misfit: u16) -> F32 { greatest_fit - F32(misfit) * (1.0 / squared_reach) }
 
 // Two clouds that are being compared.
 pub data Pair { query: read Cloud, target: read Cloud, shift: Vec3<F32> }
@@ -231,10 +243,10 @@ pub fn Prober.narrow(edit self, pair: Pair, patch: Size, edit nearby: [NearBlock
   claim result <= nearby.size and every near in nearby { near.is_in(pair.target) }
 
   bounds = pair.query.patches[patch].bounds.shifted(pair.shift)
-  gaps = nearby.map(near => pair.target.group_box(near.group).squared_gap(bounds))
+  gaps = nearby.map(near => bounds.squared_gap(pair.target.group_box(near.group)))
   least_gap = gaps.min() else return 0
   nearest =
-    nearby.filter(near => pair.target.group_box(near.group).squared_gap(bounds) == least_gap)
+    nearby.filter(near => bounds.squared_gap(pair.target.group_box(near.group)) == least_gap)
 
   @clear()
   trial = @start(pair, patch, nearest)
@@ -257,19 +269,20 @@ pub fn Prober.narrow(edit self, pair: Pair, patch: Size, edit nearby: [NearBlock
   kept
 }
 
-// A block can only improve on a point's similarity if its misfit is below what this returns.
 inline fn misfits_to_beat(fits: Fits) -> Misfits {
   var misfits = [u8(0); patch_size]
   for block in 0..blocks_per_patch {
-    for k in 0..lanes {
-      fit = fits[block][k]
-      is_perfect = fit * rounding_allowance >= 1.0
-      rounded_up = if is_perfect { 0.0 } else { (greatest_fit - fit).mul_add(squared_reach, 1.01) }
-      misfits[block * lanes + k] = u8(rounded_up.to_int_clamped(0, out_of_reach))
-    }
+    for k in 0..lanes { misfits[block * lanes + k] = misfit_to_beat(fits[block][k]) }
   }
 
   misfits
+}
+
+// A block can only improve on a point's similarity if its misfit is below what this returns.
+inline fn misfit_to_beat(fit: F32) -> u8 {
+  is_perfect = fit * rounding_allowance >= 1.0
+  rounded_up = if is_perfect { 0.0 } else { (greatest_fit - fit).mul_add(squared_reach, 1.01) }
+  u8(rounded_up.to_int_clamped(0, out_of_reach))
 }
 
 // A patch's points in the target's frame, where each can be fetched by its number.
@@ -322,8 +335,7 @@ inline fn compare(
       direction =
         vec3(points.directions[0][point], points.directions[1][point], points.directions[2][point])
       for k in 0..lanes {
-        cosine = dot(direction, directions.at(k))
-        fit = cosine.mul_add(cosine, -squared_length(positions.at(k) - position))
+        fit = fit_of(direction, directions.at(k), positions.at(k) - position)
         by_lane[point][k] = greater(fit, by_lane[point][k])
       }
     }

@@ -68,6 +68,12 @@ pub inline fn Bounds.empty() -> Bounds {
   Bounds { low: far, high: -far }
 }
 
+pub spec fn Bounds.has(self, position: Vec3<F32>) -> Bool {
+  @low.x <= position.x <= @high.x
+    and @low.y <= position.y <= @high.y
+    and @low.z <= position.z <= @high.z
+}
+
 pub inline fn Bounds.shifted(self, shift: Vec3<F32>) -> Bounds {
   Bounds { low: @low + shift, high: @high + shift }
 }
@@ -89,14 +95,15 @@ pub inline fn Bounds.joined(self, other: Bounds) -> Bounds {
 
 // The least squared distance between a point in one box and a point in the other. It rounds as
 // squared_length does, so it's never above what that gives for two such points.
-pub inline fn Bounds.squared_gap(self, other: Bounds) -> F32 {
-  (before, after) = (other.low - @high, @low - other.high)
-  squared_length(
-    vec3(
-      greater(greater(before.x, after.x), 0.0),
-      greater(greater(before.y, after.y), 0.0),
-      greater(greater(before.z, after.z), 0.0),
-    )
+pub inline fn Bounds.squared_gap(self, other: Bounds) -> F32 { squared_length(@gap(other)) }
+
+// The shortest vector from this box to the other.
+pub inline fn Bounds.gap(self, other: Bounds) -> Vec3<F32> {
+  (least, most) = (other.low - @high, other.high - @low)
+  vec3(
+    greater(least.x, lesser(most.x, 0.0)),
+    greater(least.y, lesser(most.y, 0.0)),
+    greater(least.z, lesser(most.z, 0.0)),
   )
 }
 

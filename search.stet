@@ -145,7 +145,7 @@ pub simd fn prefetch_boxes(query: Cloud, target: Cloud) {
 }
 
 inline fn in_reach(boxes: Boxes, bounds: Bounds) -> u16 {
-  masks.bitmask_x16(k => boxes.at(k).squared_gap(bounds) < greatest_fit)
+  masks.bitmask_x16(k => bounds.squared_gap(boxes.at(k)) < greatest_fit)
 }
 
 // Returns what mean_similarity does, or none if that's below the floor. This is the way in for
