@@ -85,7 +85,7 @@ pub simd fn Cloud.of(points: [Point], reach: Length) -> Cloud? {
     wide = WideBlock.of(points, order.chunk_up_to(at, lanes))
     blocks.push(Block {
       positions: Vectors.filled_by(
-        k => ((vec3(wide.x[k], wide.y[k], wide.z[k]) - middle) / reach).to_f32()
+        k => in_reaches(vec3(wide.x[k], wide.y[k], wide.z[k]), middle, reach)
       ),
       directions: wide.directions,
     })
@@ -121,6 +121,10 @@ pub simd fn Cloud.of(points: [Point], reach: Length) -> Cloud? {
     patches,
     group_shares: totals_of(block_shares),
   }
+}
+
+pub inline fn in_reaches(position: Position, origin: Position, reach: Length) -> Vec3<F32> {
+  ((position - origin) / reach).to_f32()
 }
 
 // A block whose positions and cables have yet to be scaled.
@@ -176,7 +180,7 @@ pub inline fn Cloud.group_box(self, group: Size) -> Bounds {
 pub inline fn Cloud.shift_to(self, target: Cloud) -> Vec3<F32> {
   require @reach == target.reach
 
-  ((@middle - target.middle) / @reach).to_f32()
+  in_reaches(@middle, target.middle, @reach)
 }
 
 pub inline fn Block.prefetch(self) {

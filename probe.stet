@@ -10,13 +10,16 @@
 // If the score itself is needed, each point is compared with just the blocks that could hold its
 // counterpart. No bound is ever too high, so the order of the search can't change an answer.
 
-part proofs/ceilings
+part proofs/ceilings, proofs/tolerance
 
 import masks
 import vectors { Vec3, vec3 }
 import ./cloud { Block, Cloud, blocks_per_patch, patch_size }
 import ./coarse { Place, out_of_reach, squared_reach }
 import ./directions { is_unit }
+import ./neuromatch { tolerance }
+import ./sampling { Length, Point }
+import ./tree { Position }
 import ./rows {
   Bounds, Row, Vectors, dot, greater, lanes, lesser, row_of, set_bits, squared_length,
 }
