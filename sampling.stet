@@ -65,7 +65,7 @@ pub simd fn resample(tree: Tree, spacing: Length, max_points: Size) -> List<Poin
       invariant first_point <= points.size <= max_points and cable >= 0.0
       invariant every point in points { is_well_scaled(point.direction) and is_on(tree, point) }
 
-      prove is_edge_of(tree, branch, node)
+      prove tree.has_edge(branch, node)
       Edge { start, end, length, .. } = edges[node]
       prove not length < 0.0
 
@@ -115,14 +115,7 @@ pub simd fn resample(tree: Tree, spacing: Length, max_points: Size) -> List<Poin
 
 // The point stands for some cable, on an edge of one of the tree's branches.
 pub spec fn is_on(tree: Tree, point: Point) -> Bool {
-  point.cable > 0.0 and is_edge_of(tree, point.branch, point.node)
-}
-
-// An edge is named by the node that it leads to, so a branch's first node isn't one of its edges.
-pub spec fn is_edge_of(tree: Tree, branch: Int, node: Int) -> Bool {
-  0 <= branch < tree.branches.size
-    and 0 <= node < tree.nodes.size
-    and any k in 1..tree.branches[branch].size { tree.branches[branch][k] == node }
+  point.cable > 0.0 and tree.has_edge(point.branch, point.node)
 }
 
 // The edge from a node's parent to the node. A root has an edge of no length, from itself.

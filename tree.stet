@@ -105,6 +105,52 @@ spec fn is_an_end(parents: [Size?], at: Int) -> Bool {
 
 spec fn end_of(path: [Size]) -> Int { path.last() else -1 }
 
+// An edge is named by the node that it leads to, so a branch's first node isn't one of its edges.
+pub spec fn Tree.has_edge(self, branch: Int, node: Int) -> Bool {
+  0 <= branch < @branches.size
+    and 0 <= node < @nodes.size
+    and any k in 1..@branches[branch].size { @branches[branch][k] == node }
+}
+
+// No edge is left out of the branches.
+pub proof fn every_edge_has_a_branch(tree: Tree, node: Int) {
+  require 0 <= node < tree.nodes.size, tree.parents[node] is not none
+
+  claim any branch in 0..tree.branches.size { tree.has_edge(branch, node) }
+
+  prove every ranks: List<i128> {
+    if are_ranks(tree.parents, ranks) {
+      any branch in 0..tree.branches.size { tree.has_edge(branch, node) }
+    }
+  } by {
+    follow_to_an_end(tree, ranks, node)
+  }
+}
+
+// An edge that doesn't end a branch is in the same one as the edge of its only child.
+proof fn follow_to_an_end(tree: Tree, ranks: [i128], node: Int) {
+  require are_ranks(tree.parents, ranks),
+    0 <= node < tree.nodes.size,
+    tree.parents[node] is not none
+  decreases (1 << 127) - ranks[node]
+
+  claim any branch in 0..tree.branches.size { tree.has_edge(branch, node) }
+
+  if child_count(tree.parents, node) == 1 {
+    if tree.parents.find_where(parent => parent == node) is some(child) {
+      follow_to_an_end(tree, ranks, child)
+      prove every branch in 0..tree.branches.size {
+        if tree.has_edge(branch, child) { tree.has_edge(branch, node) }
+      }
+    }
+  } else {
+    prove is_an_end(tree.parents, node)
+    prove every branch in 0..tree.branches.size {
+      if end_of(tree.branches[branch]) == node { tree.has_edge(branch, node) }
+    }
+  }
+}
+
 // The identifiers are those of at least two nodes, each of which is the next one's parent.
 pub spec fn is_traced_path(nodes: [Node], ids: [Int]) -> Bool {
   ids.size >= 2 and every k in 1..ids.size { is_traced_edge(nodes, ids[k - 1], ids[k]) }

@@ -122,7 +122,7 @@ fn suspects(traced: Tree, marks: [Mark], reach: Length) -> List<UnmatchedBranch>
     longest = tally.longest else continue
     if tally.unmatched_cable < tally.cable / 2.0 and longest.cable < reach { continue }
 
-    prove sampling.is_edge_of(traced, branch, longest.first_node)
+    prove traced.has_edge(branch, longest.first_node)
     report = UnmatchedBranch {
       nodes: traced.branch_ids(branch),
       look_at: traced.nodes[longest.first_node].id,
@@ -202,9 +202,7 @@ fn try_marks(neuron: Shape, reference: Shape, min_score: Score) -> List<Mark>? {
 }
 
 spec fn are_on(traced: Tree, marks: [Mark]) -> Bool {
-  every mark in marks {
-    mark.cable > 0.0 and sampling.is_edge_of(traced, mark.branch, mark.node)
-  }
+  every mark in marks { mark.cable > 0.0 and traced.has_edge(mark.branch, mark.node) }
 }
 
 // Every report is of a suspect branch, and every suspect branch has one report.
