@@ -4,6 +4,9 @@
 // cable behind it. Neither depends on the distance from a root or a fork. That's what makes the
 // points of a piece that's cut from a neuron a subset of the whole neuron's points, so that
 // resampling can't penalize a fragment for the parts it lacks.
+
+part proofs/pieces
+
 import vectors { Vec3 }
 import ./cloud
 import ./directions { is_unit, is_well_scaled, unit, well_scaled }
@@ -49,6 +52,7 @@ pub simd fn resample(tree: Tree, spacing: Length, max_points: Size) -> List<Poin
     every point in result { is_unit(point.direction) and is_on(tree, point) }
   }
 
+  claim if succeeds { are_finished(result, samples_of(tree, spacing)) }
   claim never panics
   claim terminates
 
@@ -56,22 +60,31 @@ pub simd fn resample(tree: Tree, spacing: Length, max_points: Size) -> List<Poin
   var points = List<Point>(), walks_left = walk_allowance * (tree.nodes.size + max_points)
   points.reserve(min(edges.size, max_points))
   for branch, path in tree.branches {
+    spec earlier = samples_of_branches(tree, spacing, branch)
+
+    invariant identical(as_samples(points), earlier)
     invariant points.size <= max_points
     invariant every point in points { is_well_scaled(point.direction) and is_on(tree, point) }
 
     first_point = points.size
     var cable = 0.0  // what no point stands for yet
-    for node in path[1..] {
+    for done, node in path[1..] {
+      spec so_far =
+        samples_of_branches(tree, spacing, branch) + samples_of_path(tree, spacing, path, done)
+
+      invariant identical(as_samples(points), so_far)
       invariant first_point <= points.size <= max_points and cable >= 0.0
       invariant every point in points { is_well_scaled(point.direction) and is_on(tree, point) }
 
       prove tree.has_edge(branch, node)
       Edge { start, end, length, .. } = edges[node]
       prove not length < 0.0
+      prove identical(edges[node], edge_to(tree, node))
+      proof unfold samples_of_path(tree, spacing, path, done + 1)
 
       // A fine tracing is thinned out by keeping only the edges that cross a fixed grid.
       if length < spacing / 2.0 and is_in_one_cell(start, end, spacing) {
-        prove length >= 0.0
+        prove length >= 0.0 and step_count(edges[node], spacing) == 0
         cable += length
         prove cable >= 0.0
         continue
@@ -83,21 +96,42 @@ pub simd fn resample(tree: Tree, spacing: Length, max_points: Size) -> List<Poin
         prove length > 0.0
         cable += length
         prove cable > 0.0
-        tail = walk_back(edges, node, spacing, edit walks_left)
+        tail = walk_back(proof_only(tree), edges, node, spacing, edit walks_left)
         add_point(edit points, start.mix(end, 1.0), tail, edit cable, branch, node)
+        prove step_count(edges[node], spacing) == 1
+        prove identical(
+          samples_of_edge(tree, spacing, node, 1),
+          sample_between(start.mix(end, 1.0), tail),
+        )
       } else {
         steps = spacings.ceil().to_int(0, max_points + 1) else fail :too_many_points
         stride = length / F64(steps)
+        prove step_count(edges[node], spacing) == if stride > 0.0 { steps } else { 0 }
         if not stride > 0.0 { continue }  // The edge is too short to measure, and has no steps.
-        for step in 1..=steps {
+        spec before = as_samples(points)
+        for step in 1..steps + 1 {
+          invariant identical(
+            as_samples(points),
+            before + samples_of_edge(tree, spacing, node, step - 1),
+          )
           invariant first_point <= points.size and cable >= 0.0
           invariant every point in points { is_well_scaled(point.direction) and is_on(tree, point) }
 
           cable += stride
           prove cable > 0.0
           head = start.mix(end, F64(step) / F64(steps))
-          tail = walk_back(edges, node, stride * F64(steps - step) + spacing, edit walks_left)
+          tail = walk_back(
+            proof_only(tree),
+            edges,
+            node,
+            stride * F64(steps - step) + spacing,
+            edit walks_left,
+          )
           add_point(edit points, head, tail, edit cable, branch, node)
+          prove identical(
+            samples_of_edge(tree, spacing, node, step),
+            samples_of_edge(tree, spacing, node, step - 1) + sample_between(head, tail),
+          )
         }
       }
 
@@ -108,6 +142,7 @@ pub simd fn resample(tree: Tree, spacing: Length, max_points: Size) -> List<Poin
   }
 
   // In a loop of their own, the square roots and divisions overlap.
+  spec raw = points
   for edit point in points { point.direction = unit(point.direction) }
 
   points
@@ -124,12 +159,17 @@ type Edge { start: Position, end: Position, length: F64, parent: Size }
 inline fn edges_of(tree: Tree) -> List<Edge> {
   claim result.size == tree.nodes.size
   claim every edge in result { edge.parent < result.size and not edge.length < 0.0 }
+  claim every node, edge in result { identical(edge, edge_to(tree, node)) }
 
-  List.filled_by(tree.nodes.size, node => {
-    parent = tree.parents[node] else node
-    (start, end) = (tree.nodes[parent].position, tree.nodes[node].position)
-    Edge { start, end, length: (end - start).length(), parent }
-  })
+  List.filled_by(tree.nodes.size, node => edge_to(tree, node))
+}
+
+inline fn edge_to(tree: Tree, node: Int) -> Edge {
+  require 0 <= node < tree.nodes.size
+
+  parent = tree.parents[node] else node
+  (start, end) = (tree.nodes[parent].position, tree.nodes[node].position)
+  Edge { start, end, length: (end - start).length(), parent }
 }
 
 inline fn is_in_one_cell(start: Position, end: Position, spacing: Length) -> Bool {
@@ -153,6 +193,7 @@ inline fn add_point(
 ) {
   proved require cable > 0.0
 
+  claim identical(as_samples(points), as_samples(old points) + sample_between(head, behind))
   claim cable >= 0.0 and points.size >= old points.size
   claim every at, point in points {
     if at < old points.size {
@@ -175,14 +216,30 @@ inline fn add_point(
 
 // Returns the place that's a distance along the cable from a node toward its root, or none if the
 // root is nearer than that.
-inline fn walk_back(edges: [Edge], node: Size, distance: F64, edit walks_left: Int) -> Position?
-    fails ShapeError {
+inline fn walk_back(
+  tree: ProofOnly<Tree>,
+  edges: [Edge],
+  node: Size,
+  distance: F64,
+  edit walks_left: Int,
+) -> Position? fails ShapeError {
   proved require node < edges.size and every edge in edges { edge.parent < edges.size }
+  proved require edges.size == tree.nodes.size
+    and every at, edge in edges { identical(edge, edge_to(tree, at)) }
+
+  claim if succeeds {
+    identical(result, place_behind(tree, node, distance, 1 << 64))
+  }
 
   claim never panics
 
   var at: Size = node, left = distance
   while edges[at].parent != at {
+    invariant at < edges.size and walks_left <= old walks_left
+    invariant identical(
+      place_behind(tree, node, distance, 1 << 64),
+      place_behind(tree, at, left, (1 << 64) - (old walks_left - walks_left)),
+    )
     decreases walks_left
 
     if walks_left <= 0 { fail :too_tangled }
