@@ -1,3 +1,4 @@
+import sim
 import vectors { vec3 }
 import ./support/plain
 import ./support/synthetic { cut_out, grow, moved, twig, vary }
@@ -124,4 +125,40 @@ test "a refusal says what's wrong, and where" {
   expect "{ShapeError.too_many_points}".contains("max_points")
   expect "{ShapeError.too_tangled}".contains("max_points")
   expect "{ShapeError.too_wide}".contains("2000 reaches")
+}
+
+// These are at the edges of a cell, of the greatest width, and of what an F64 can square or hold.
+const odd_coordinates: List<Text> = [
+  "0", "0", "0", "0.5", "1", "-1", "2.5", "7", "1e-9", "-1e-9", "3e-162", "-2e-162", "5e-324",
+  "19999", "4e15", "4000000000000002", "1e154", "1e308", "-1e308",
+]
+
+fn any_odd_tracing(node_count: Int) -> Text {
+  // Most nodes are near each other, or nearly every tracing would be refused.
+  usual = odd_coordinates[..13 + Sim.below(7) * Int(Sim.below(4) == 0)]
+  lines = List.filled_by(node_count, id => {
+    place = List.filled_by(3, _ => sim.one_of(usual)).join(" ")
+    "{id} 0 {place} 1 {Sim.below(id + 1) - 1}"
+  })
+
+  lines.join("\n")
+}
+
+// This tries the two checks that are left to run time, on what a proof about floats can't reach.
+test "odd SWC text is refused, or keeps the rules in every call" (size: u8) {
+  scale = sim.one_of([1.0, 1.0, 1.0, 1e-9, 1e-162, 1e153])
+  settings = Settings { spacing: scale, reach: 10.0 * scale, max_points: 300 }
+  one = Shape(read_swc(any_odd_tracing(2 + size % 8)), settings) catch ShapeError(_) { return }
+  expect score(one, one) == 1.0 and find_unmatched_branches(one, one, 1.0).is_empty()
+  expect find_partners([one], [one]).size == 1
+
+  other = Shape(read_swc(any_odd_tracing(2 + size / 32)), settings) catch ShapeError(_) { return }
+  found = score(one, other)
+  in_spacings = [one, other].map(given => {
+    given.points().map(point => Point { ..point, position: point.position / scale })
+  })
+
+  expect found.is_near(plain.score(in_spacings[0], in_spacings[1], 10.0), tolerance)
+  expect find_homes(one, [Example { cell_type: "", shape: other }], found)[0].score == found
+  _ = find_unmatched_branches(one, other)
 }
