@@ -140,3 +140,26 @@ test "no counterpart is skipped when a great many groups are in reach" {
   others = scatter(2, 12, 3.0).map(point => Point { ..point, position: point.position + away })
   expect agrees(others, dense) and agrees(dense[..1], dense)
 }
+
+test "a far counterpart is found behind a dense crowd that runs the wrong way" {
+  set_time_limit(120s)
+
+  (along, across) = (vec3(0.0, 1.0, 0.0), vec3(0.0, 0.0, 1.0))
+  crowd = scatter(1, each(20, max_groups + 4) * 256, 0.5)
+    .map(point => Point { ..point, direction: across })
+  parallel = scatter(2, 256, 0.1).map(point => Point {
+    ..point,
+    position: point.position + vec3(9.5, 0.0, 0.0),
+    direction: along,
+  })
+
+  query = [Point { ..crowd[0], position: vec3(0.0, 0.0, 0.0), direction: along }]
+  expect plain.score(query, parallel, 10.0) > 0.005 and agrees(query, crowd + parallel)
+}
+
+test "a perfect score is kept at a floor of 1, however its shares round" (seed: u16, size: u16) {
+  whole = packed(scatter(seed, 1 + Int(size % 600), 30.0))
+
+  var searcher = Searcher()
+  expect rough_ceiling(whole, whole) >= 1.0 and searcher.score(whole, whole, 1.0) == 1.0
+}
