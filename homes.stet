@@ -63,10 +63,6 @@ fn contenders(fragment: Shape, examples: [Example], min_score: Score) -> List<Ho
     every place in 0..order.size {
       is_accounted_for(fragment, examples[order[place]], min_score, found[place / batch_size])
     }
-  } by {
-    prove every place in 0..order.size {
-      order.chunk_up_to(place / batch_size, batch_size)[place % batch_size] == order[place]
-    }
   }
 
   found.flatten()
@@ -78,11 +74,7 @@ fn grouped_by_type(examples: [Example]) -> List<Size> {
   claim every at in 0..examples.size { result.has(at) }
 
   var order = List.filled_by(examples.size, at => (type_hash(examples[at].cell_type), Size(at)))
-  spec unsorted = order
   order.sort_by_int(entry => entry.0)
-  prove every k in 0..examples.size {
-    unsorted[k].1 == k and any entry in order { entry.1 == k }
-  }
 
   order.map(entry => entry.1)
 }
@@ -108,11 +100,6 @@ fn best_of_each_type(
   for at in batch { search.prefetch_groups(examples[at].shape.cloud) }
   hopeful =
     batch.filter(at => search.rough_ceiling(fragment.cloud, examples[at].shape.cloud) >= min_score)
-  prove if is_safe {
-    every at in batch {
-      hopeful.has(at) or score_of(fragment, examples[at].shape) < min_score
-    }
-  }
 
   var by_type = Map<Text, Home>(), searcher = search.Searcher()
   for place, at in hopeful {

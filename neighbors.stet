@@ -50,7 +50,6 @@ pub fn packing_order(points: [Point]) -> List<u64> {
   var spare = List<Entry>.filled(points.size, 0)
   prove every at in 0..points.size { entries[at] >> index_shift == at and has_point(entries, at) }
   split(edit entries, edit spare, points)
-  prove every at in 0..points.size { has_point(entries, at) }
   for edit entry in entries { entry >>= index_shift }
   entries
 }
@@ -102,8 +101,6 @@ fn divide(edit entries: [Entry], cut: Size, edit spare: [Entry], points: [Point]
 
   var start: Size = 0, end: Size = entries.size
   while end - start > max(lanes, entries.size / 16) {
-    invariant start <= cut <= end <= entries.size and are_within(entries, points.size)
-    invariant loses_no_point(old entries, entries)
     decreases end - start
 
     spec before = entries
@@ -113,16 +110,11 @@ fn divide(edit entries: [Entry], cut: Size, edit spare: [Entry], points: [Point]
       put_on_grid(edit unsorted, points)
       prove loses_no_point(before[start..end], unsorted)
       axis = widest_axis(unsorted)
-      if axis.width == 0 {
-        proof part_loses_no_point(before, entries, start, end)
-        return
-      }
+      if axis.width == 0 { return }
     }
 
-    prove loses_no_point(before[start..end], unsorted)
     (first, last) = sort_along(axis, edit unsorted, cut - start, edit spare[..end - start])
     prove loses_no_point(before[start..end], unsorted)
-    proof part_loses_no_point(before, entries, start, end)
     (start, end) = (start + first, start + last)
   }
 }

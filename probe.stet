@@ -127,7 +127,6 @@ pub simd fn Prober.start(edit self, pair: Pair, patch: Size, nearby: [NearBlocks
   var least_misfits = [out_of_reach; patch_size], end = first
   for done, near in nearby {
     invariant first <= end <= first + done * lanes
-    invariant every at in 0..end { candidates[at] < pair.target.blocks.size }
 
     boxes = pair.target.block_boxes[near.group]
     for lane in set_bits(near.blocks) {
@@ -135,8 +134,6 @@ pub simd fn Prober.start(edit self, pair: Pair, patch: Size, nearby: [NearBlocks
       invariant first <= end <= first + done * lanes + _rest.next_lane()
       invariant every at in 0..end { candidates[at] < pair.target.blocks.size }
 
-      prove near.group * lanes + lane < pair.target.blocks.size
-      prove end < room
       box = boxes.at(lane)
       var misfits = [u8(0); patch_size]
       for k in 0..patch_size {
@@ -201,15 +198,11 @@ pub simd fn Prober.finish(edit self, pair: Pair, probe: Probe) -> Fits {
   var low = [u8(0); patch_size], high = [u8(0); patch_size]  // the misfits that a round is for
   widths = if candidates.size < many_candidates { usual_widths[..] } else { gradual_widths[..] }
   for width in widths {
-    invariant @fetched <= @used
-
     for k in 0..patch_size {
       (low[k], high[k]) = (high[k], probe.least_misfits[k].saturating_add(width))
     }
 
     for first in 0..candidates.size by many_candidates {
-      invariant @fetched <= @used
-
       var spans = misfits_to_beat(best), count: Size = 0
       for k in 0..patch_size { spans[k] = min(spans[k], high[k]).saturating_sub(low[k]) }
       for at in first..min(first + many_candidates, candidates.size) {

@@ -235,7 +235,6 @@ inline fn walk_back(
 
   var at: Size = node, left = distance
   while edges[at].parent != at {
-    invariant at < edges.size and walks_left <= old walks_left
     invariant identical(
       place_behind(tree, node, distance, 1 << 64),
       place_behind(tree, at, left, (1 << 64) - (old walks_left - walks_left)),

@@ -270,7 +270,6 @@ simd fn Searcher.list_tasks(edit self, pair: Pair, allowed: F64) -> F64? {
     for row in 0..target.group_boxes.size {
       invariant first <= end <= min(first + row * lanes, nearby.size)
       invariant every k in 0..end { nearby[k].is_in(target) }
-      invariant 0 <= crowding <= lanes * (end - first)
 
       groups = groups_in_reach(target, row, bounds)
       for lane in set_bits(groups) {
@@ -280,8 +279,6 @@ simd fn Searcher.list_tasks(edit self, pair: Pair, allowed: F64) -> F64? {
         invariant 0 <= crowding <= lanes * (end - first)
 
         group = row * lanes + lane
-        prove group < target.block_boxes.size
-        prove end < nearby.size
         boxes = target.block_boxes[group]
         used = u16(min(target.blocks.size - group * lanes, lanes))
         var gaps = [u16(0); lanes]
@@ -362,17 +359,12 @@ fn Searcher.sort_tasks(edit self) {
       starts[bin] == if bin <= k { count_below(bins, bin) } else { bins.count_of(bin - 1) }
     }
 
-    proof next_bin(bins, k)
     starts[k + 1] += starts[k]
   }
 
   @tasks.clear()
   @tasks.extend(@listed)
   for at, task in @listed {
-    invariant @tasks.size == @listed.size and every placed in @tasks {
-      any given in @listed { identical(placed, given) }
-    }
-
     invariant every bin in 0..max_crowding + 1 {
       starts[bin] == count_below(bins, bin) + bins[..at].count_of(bin)
     }

@@ -58,9 +58,6 @@ simd fn parse_usual_lines(text: [u8], start: Size, edit nodes: List<Node>) -> Si
 
   var at = start
   while at + window_size + margin <= text.size {
-    invariant start <= at <= text.size and (at == start or text[at - 1] == '\n')
-    invariant 0 <= nodes.size - old nodes.size <= at - start
-
     window = text[at..at + window_size + margin]
     size = masks.first_set_bit(masks.bitmask_x64(k => (window[k] == '\n') | (window[k] == '#')))
     if size == window_size or window[size] != '\n' { break }

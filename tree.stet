@@ -139,14 +139,6 @@ proof fn follow_to_an_end(tree: Tree, ranks: [i128], node: Int) {
   if child_count(tree.parents, node) == 1 {
     if tree.parents.find_where(parent => parent == node) is some(child) {
       follow_to_an_end(tree, ranks, child)
-      prove every branch in 0..tree.branches.size {
-        if tree.has_edge(branch, child) { tree.has_edge(branch, node) }
-      }
-    }
-  } else {
-    prove is_an_end(tree.parents, node)
-    prove every branch in 0..tree.branches.size {
-      if end_of(tree.branches[branch]) == node { tree.has_edge(branch, node) }
     }
   }
 }
@@ -178,9 +170,6 @@ pub fn Tree.new(take nodes: List<Node>) -> Tree fails TreeError {
   }
 
   parents = find_parents(nodes)
-  prove every others: List<Size?> {
-    if are_parents(nodes, others) { others == parents }
-  }
 
   ranks = check_for_loops(parents) catch Loop { at } { fail :no_root(nodes[at].id) }
   branches = find_branches(parents, ranks)
@@ -281,8 +270,6 @@ fn check_for_loops(parents: [Size?]) -> ProofOnly<List<i128>> fails Loop {
   var walked_from = List<Size?>.filled(parents.size, none)
   spec var ranks = parents.map(_ => i128(0))
   for start in 0..parents.size {
-    invariant walked_from.size == parents.size and ranks.size == parents.size
-    invariant every k in 0..start { walked_from[k] is not none }
     invariant every k in 0..parents.size {
       0 <= ranks[k] < (1 << 120)
         and if walked_from[k] is some(from) {
@@ -376,10 +363,6 @@ fn find_branches(parents: [Size?], ranks: ProofOnly<List<i128>>) -> List<List<Si
       }
     }
 
-    invariant every j in 0..branches.size {
-      every i in 0..j { end_of(branches[i]) < end_of(branches[j]) }
-    }
-
     if child_counts[end] == 1 or parents[end] is none { continue }
 
     var at: Size = end
@@ -392,14 +375,12 @@ fn find_branches(parents: [Size?], ranks: ProofOnly<List<i128>>) -> List<List<Si
       invariant path[0] == end and every k in 1..path.size { child_count(parents, path[k]) == 1 }
       decreases ranks[at]
 
-      prove child_count(parents, parent) >= 1
       path.push(parent)
       if child_counts[parent] > 1 { break }
       at = parent
     }
 
     branch = path.reversed()
-    prove is_chain(parents, branch) and is_whole(parents, branch) and end_of(branch) == end
     branches.push(branch)
   }
 
@@ -414,12 +395,7 @@ fn count_children(parents: [Size?]) -> List<u8> {
   claim every at in 0..parents.size { result[at] == min(child_count(parents, at), 2) }
 
   var counts = List.filled(parents.size, u8(0))
-  for child, parent in parents {
-    invariant counts.size == parents.size
-    invariant every at in 0..parents.size {
-      counts[at] == min(child_count(parents[..child], at), 2)
-    }
-
+  for parent in parents {
     if parent is some(at) { counts[at] = min(counts[at], 1) + 1 }
   }
 

@@ -72,7 +72,6 @@ fn mark_points(neuron: Shape, similarities: [F32], min_score: Score) -> List<Mar
   order = neighbors.packing_order(points)
   var is_matched = List.filled(points.size, false)
   for place, at in order {
-    invariant is_matched.size == points.size
     invariant every k in 0..place {
       any last in 0..place {
         order[last] == order[k] and is_matched[Int(order[k])] == (similarities[last] >= min_score)
@@ -101,23 +100,7 @@ fn suspects(traced: Tree, marks: [Mark], reach: Length) -> List<UnmatchedBranch>
   var found = List<UnmatchedBranch>()
   for branch, tally in tallies {
     invariant found.size == range_list(0, branch).count(k => is_suspect(marks, k, reach))
-    invariant every report in found {
-      tree.is_traced_path(traced.nodes, report.nodes) and report.unmatched_cable > 0.0
-    }
 
-    invariant every report in found {
-      any k in 0..branch {
-        is_suspect(marks, k, reach) and describes(report, traced, marks, k)
-      }
-    }
-
-    invariant every k in 0..branch {
-      if is_suspect(marks, k, reach) {
-        any report in found { describes(report, traced, marks, k) }
-      }
-    }
-
-    prove is_tally_of(tally, marks, branch, marks.size)
     proof tally_decides(tally, marks, branch, reach)
     longest = tally.longest else continue
     if tally.unmatched_cable < tally.cable / 2.0 and longest.cable < reach { continue }
@@ -145,7 +128,6 @@ fn tally_branches(traced: Tree, marks: [Mark]) -> List<Tally> {
 
   var tallies = List.filled(traced.branches.size, Tally {})
   for at, mark in marks {
-    invariant tallies.size == traced.branches.size
     invariant every branch, tally in tallies { is_tally_of(tally, marks, branch, at) }
 
     prove every branch, tally in tallies {

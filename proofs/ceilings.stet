@@ -15,8 +15,6 @@ pub proof fn unit_vectors_round_to_directions(vector: Vec3<F64>) {
   require is_unit(vector)
 
   claim is_direction(vector.to_f32())
-
-  prove vector.x.abs() <= 1.000_1 and vector.y.abs() <= 1.000_1 and vector.z.abs() <= 1.000_1
 }
 
 proof fn cosine_is_bounded(a: Vec3<F32>, b: Vec3<F32>) {
@@ -84,7 +82,7 @@ proof fn square_rounds_little(a: F32, b: F32) {
 
   claim (F64(a) - F64(b)) * (F64(a) - F64(b)) <= F64(a - b) * F64(a - b) * 1.000_000_3 + 1e-35
 
-  prove (F64(a) - F64(b)).abs() <= F64(a - b).abs() * 1.000_000_1 + 1e-40 by { cases a - b >= 0.0 }
+  prove (F64(a) - F64(b)).abs() <= F64(a - b).abs() * 1.000_000_1 + 1e-40
 }
 
 proof fn length_rounds_little(apart: Vec3<F32>) {
@@ -132,7 +130,6 @@ pub proof fn box_gap_is_a_ceiling(
 
   claim found <= similarity(greatest_fit - lesser(others.squared_gap(box), greatest_fit))
 
-  cosine_is_bounded(a, b)
   distance_rounds_little(own, other)
   box_gap_is_low(box, own, others, other)
   gap_is_a_ceiling(dot(a, b), squared_length(own - other), others.squared_gap(box))
@@ -166,9 +163,6 @@ proof fn gap_is_within(low: F32, own: F32, high: F32, other_low: F32, other: F32
     -4_000.0 <= other_low <= other <= other_high <= 4_000.0
 
   claim low - other_high <= own - other <= high - other_low
-
-  prove low - other_high <= own - other_high and own - other_high <= own - other
-  prove own - other <= high - other and high - other <= high - other_low
 }
 
 proof fn shorter_is_shorter(gap: Vec3<F32>, apart: Vec3<F32>) {
@@ -177,7 +171,4 @@ proof fn shorter_is_shorter(gap: Vec3<F32>, apart: Vec3<F32>) {
   require gap.z.abs() <= apart.z.abs() <= 8_000.0
 
   claim 0.0 <= squared_length(gap) <= squared_length(apart)
-
-  prove gap.z * gap.z <= apart.z * apart.z
-  prove gap.y.mul_add(gap.y, gap.z * gap.z) <= apart.y.mul_add(apart.y, apart.z * apart.z)
 }

@@ -19,8 +19,6 @@ pub proof fn has_room(bins: [Int], at: Int) {
   require 0 <= at < bins.size
 
   claim place_of(bins, at) < count_below(bins, bins[at] + 1)
-
-  next_bin(bins, bins[at])
 }
 
 pub proof fn places_differ(bins: [Int], earlier: Int, later: Int) {

@@ -56,7 +56,6 @@ proof fn sample_is_shared(
   claim holds(samples_of(whole, spacing), sample)
 
   samples_are_the_edges(piece, spacing, sample)
-  samples_are_the_edges(whole, spacing, sample)
   prove every node in 0..piece.nodes.size {
     if piece.parents[node] is not none and holds(samples_at(piece, spacing, node), sample) {
       whole.parents[places[node]] is not none
@@ -104,11 +103,6 @@ proof fn branches_hold(traced: Tree, spacing: Length, count: Int, sample: Sample
     path = traced.branches[count - 1]
     branches_hold(traced, spacing, count - 1, sample)
     path_holds(traced, spacing, path, path.size - 1, sample)
-    either_holds(
-      samples_of_branches(traced, spacing, count - 1),
-      samples_of_path(traced, spacing, path, path.size - 1),
-      sample,
-    )
   }
 }
 
@@ -118,18 +112,7 @@ proof fn path_holds(traced: Tree, spacing: Length, path: [Size], count: Int, sam
   claim holds(samples_of_path(traced, spacing, path, count), sample)
     == any k in 1..count + 1 { holds(samples_at(traced, spacing, path[k]), sample) }
 
-  if count > 0 {
-    path_holds(traced, spacing, path, count - 1, sample)
-    either_holds(
-      samples_of_path(traced, spacing, path, count - 1),
-      samples_at(traced, spacing, path[count]),
-      sample,
-    )
-  }
-}
-
-proof fn either_holds(a: [Sample], b: [Sample], sample: Sample) {
-  claim holds(a + b, sample) == (holds(a, sample) or holds(b, sample))
+  if count > 0 { path_holds(traced, spacing, path, count - 1, sample) }
 }
 
 proof fn edge_is_shared(
@@ -152,7 +135,6 @@ proof fn edge_is_shared(
     holds(samples_of_edge(whole, spacing, places[node], count), sample)
   }
 
-  edges_are_alike(piece, whole, places, node)
   if count > 0 {
     edge_is_shared(piece, whole, places, spacing, node, count - 1, sample)
     prove every distance: F64 {
@@ -162,26 +144,7 @@ proof fn edge_is_shared(
     } by {
       walks_agree(piece, whole, places, node, distance, 1 << 64)
     }
-
-    (ours, theirs) = (
-      sample_at_step(piece, spacing, node, count),
-      sample_at_step(whole, spacing, places[node], count),
-    )
-    prove ours.size == 0 or identical(ours, theirs)
-    either_holds(samples_of_edge(piece, spacing, node, count - 1), ours, sample)
-    either_holds(samples_of_edge(whole, spacing, places[node], count - 1), theirs, sample)
   }
-}
-
-proof fn edges_are_alike(piece: Tree, whole: Tree, places: [Size], node: Int) {
-  require is_piece_of(piece, whole, places),
-    0 <= node < places.size,
-    piece.parents[node] is not none
-
-  spec ours = edge_to(piece, node)
-
-  claim ours.parent < places.size and places[ours.parent] != places[node]
-  claim identical(edge_to(whole, places[node]), Edge { ..ours, parent: places[ours.parent] })
 }
 
 // A walk that ends inside the piece ends at the same place in the whole.
@@ -201,7 +164,6 @@ proof fn walks_agree(
   }
 
   if max_edges > 0 and piece.parents[node] is some(parent) {
-    edges_are_alike(piece, whole, places, node)
     walks_agree(piece, whole, places, parent, distance - edge_to(piece, node).length, max_edges - 1)
   }
 }

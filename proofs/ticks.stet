@@ -13,8 +13,6 @@ proof fn ticks_keep_order(a: F32, b: F32) {
   require -query_limit <= a <= b <= query_limit
 
   claim ticks(a) <= ticks(b)
-
-  prove a * ticks_per_reach <= b * ticks_per_reach
 }
 
 // Rounding puts two coordinates less than two ticks farther apart than they are.
@@ -27,26 +25,11 @@ proof fn ticks_are_close(own: F32, other: F32) {
   cases own >= 0.0, other >= 0.0
 }
 
+// The padding takes at least three ticks off a gap, whether or not it wraps round.
 proof fn padding_covers_a_place(low: Ticks, inside: Ticks, high: Ticks, other: Ticks) {
   require low <= inside <= high
 
   claim Span.of_ticks(low, high).gap(i16.wrap(other)) <= max((Int(inside) - other).abs() - 3, 0)
-}
-
-proof fn padding_covers_a_span(
-  low: Ticks,
-  inside: Ticks,
-  high: Ticks,
-  other_low: Ticks,
-  other: Ticks,
-  other_high: Ticks,
-) {
-  require low <= inside <= high, other_low <= other <= other_high
-
-  spec others = Span.of_ticks(other_low, other_high)
-
-  claim Span.of_ticks(low, high).widened(others).gap(others.center)
-    <= max((Int(inside) - other).abs() - 3, 0)
 }
 
 // The squared distance along one axis, in the unit of a squared gap, less a little for rounding.
@@ -96,6 +79,8 @@ proof fn place_gap_is_low(low: F32, own: F32, high: F32, other: F32) {
 
   ticks_keep_order(low, own)
   ticks_keep_order(own, high)
+
+  // Rounding adds up to two ticks, and the padding takes off three.
   padding_covers_a_place(ticks(low), ticks(own), ticks(high), ticks(other))
   axis_gap_is_low(Span.of(low, high), i16.wrap(ticks(other)), own, other)
 }
@@ -119,14 +104,6 @@ proof fn span_gap_is_low(
   ticks_keep_order(own, high)
   ticks_keep_order(other_low, other)
   ticks_keep_order(other, other_high)
-  padding_covers_a_span(
-    ticks(low),
-    ticks(own),
-    ticks(high),
-    ticks(other_low),
-    ticks(other),
-    ticks(other_high),
-  )
   axis_gap_is_low(Span.of(low, high).widened(others), others.center, own, other)
 }
 
@@ -137,12 +114,6 @@ proof fn gaps_add_up(box: Cuboid, place: Place, own: Vec3<F32>, other: Vec3<F32>
   require F64(box.z.squared_gap(place.z)) <= axis_share(own.z, other.z)
 
   claim is_low(box.squared_gap_to(place), own, other)
-
-  (x, y, z) = (box.x.squared_gap(place.x), box.y.squared_gap(place.y), box.z.squared_gap(place.z))
-  prove box.squared_gap_to(place) <= Int(x) + y + z
-  prove F64(box.squared_gap_to(place)) <= (F64(x) + F64(y) + F64(z)) * 1.000_000_01
-  prove F64(x) + F64(y) + F64(z)
-    <= axis_share(own.x, other.x) + axis_share(own.y, other.y) + axis_share(own.z, other.z)
 }
 
 // The gap from a box to a place is no more than the distance from any point in the box.

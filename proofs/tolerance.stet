@@ -94,8 +94,6 @@ proof fn nearly_perfect_is_perfect(cosine: F32, apart: Vec3<F32>) {
   require F64(apart.x).abs() <= 3.2e-4, F64(apart.y).abs() <= 3.2e-4, F64(apart.z).abs() <= 3.2e-4
 
   claim similarity_at(cosine.mul_add(cosine, -squared_length(apart))) == 1.0
-
-  prove cosine.mul_add(cosine, -squared_length(apart)) * rounding_allowance >= 1.0
 }
 
 spec fn is_close(fast: F32, exact: F64) -> Bool {
