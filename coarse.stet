@@ -98,6 +98,8 @@ pub inline fn Cuboids.of(boxes: Boxes) -> Cuboids {
 }
 
 pub inline fn Cuboids.at(self, lane: Int) -> Cuboid {
+  require 0 <= lane < lanes
+
   Cuboid {
     x: Span { center: @centers[0][lane], radius: @radii[0][lane] },
     y: Span { center: @centers[1][lane], radius: @radii[1][lane] },

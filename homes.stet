@@ -65,7 +65,19 @@ fn contenders(fragment: Shape, examples: [Example], min_score: Score) -> List<Ho
     }
   }
 
-  found.flatten()
+  // A home that's in any batch is in the whole list.
+  homes = found.flatten()
+  prove every batch in found {
+    every home in batch {
+      any other in homes { identical(other, home) }
+    }
+  }
+
+  prove if skips_safely_among(fragment, examples) {
+    every at in order { is_accounted_for(fragment, examples[at], min_score, homes) }
+  }
+
+  homes
 }
 
 // Returns the examples' indexes, with those of each type together and in order.

@@ -42,6 +42,10 @@ pub fn find_mirror_partners(
   // Scoring doesn't read a shape's tree, which is most of its memory.
   images = parallel.map(left, shape => take shape.mirrored(midline).cloud)
   check_settings(left, right)
+
+  // The claims are about whole mirror images, whose clouds these are.
+  prove every at, image in images { identical(image, ours[at]) }
+  prove identical(images, ours)
   pair_up(borrow_each(images), clouds_of(right), rule)
 }
 

@@ -48,7 +48,11 @@ pub inline fn Vectors.filled_by(make: fn(Int) -> Vec3<F32>) -> Vectors {
   all
 }
 
-pub inline fn Vectors.at(self, lane: Int) -> Vec3<F32> { vec3(@x[lane], @y[lane], @z[lane]) }
+pub inline fn Vectors.at(self, lane: Int) -> Vec3<F32> {
+  require 0 <= lane < lanes
+
+  vec3(@x[lane], @y[lane], @z[lane])
+}
 
 pub inline fn Vectors.shifted(self, shift: Vec3<F32>) -> Vectors {
   Vectors.filled_by(lane => @at(lane) + shift)
@@ -125,6 +129,8 @@ pub inline fn Boxes.filled_by(count: Int, make: fn(Int) -> Bounds) -> Boxes {
 }
 
 pub inline fn Boxes.at(self, lane: Int) -> Bounds {
+  require 0 <= lane < lanes
+
   Bounds { low: @low.at(lane), high: @high.at(lane) }
 }
 
@@ -162,6 +168,8 @@ pub inline fn greatest_of_each(row_at: fn(Int) -> Row) -> Row {
 // Keeps the greater of each two lanes that are `step` apart: a's in the lower, and b's in the
 // upper.
 inline fn merged(a: Row, b: Row, step: Int) -> Row {
+  require 0 < step < lanes
+
   kept = row_of(k => if (k & step) == 0 { a[k] } else { b[k] })
   swapped = row_of(k => if (k & step) == 0 { a[k ^ step] } else { b[k ^ step] })
   row_of(k => greater(kept[k], swapped[k]))
