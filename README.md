@@ -50,7 +50,7 @@ demo/main.stet is a fuller program to start from: `stet build demo/main.stet -o 
 | `find_homes(fragment, examples, min_score)` | Ranks the known types by their best example, down to `min_score` (0.3). |
 | `find_unmatched_branches(neuron, reference, min_score)` | Returns each branch of which half, or an unbroken stretch as long as the reach, scores under `min_score` (0.3). |
 
-`Settings` has the `spacing` between points (1), the `reach` at which twigs stop scoring (10), and `max_points` (a million). The lengths are in the tracing's own unit, so for nanometers pass `Settings { spacing: 1_000.0, reach: 10_000.0 }`. Shapes with different spacings or reaches can't be compared.
+`Settings` has the `spacing` between points (1), the `reach` at which twigs stop scoring (10), and `max_points` (a million). The lengths are in the tracing's own unit, so for nanometers pass `Settings { spacing: 1_000.0, reach: 10_000.0 }`. `max_points` also limits the work of resampling, so a tracing with thousands of nodes heaped within a spacing may be refused as `too_tangled`. Shapes with different spacings or reaches can't be compared.
 
 ## The score
 Two points have a *fit* of cos²(angle) − (distance / reach)². Each point of the query takes the target's point with the best fit as its counterpart, and scores that fit squared, or 0 if it's negative. The score is the mean along the query's cable. A parallel twig at half the reach scores 0.56, as does one in the same place at 30°. The idea is NBLAST's, but the numbers aren't comparable with its scores.
@@ -75,22 +75,43 @@ To repeat that, build and run bench/make_brain.stet, which writes 370 MB to tmp/
 | 4,000 points each | 0.09 ms | 6 ms |
 | 40,000 points each | 2.5 ms | 560 ms |
 
-The search is tuned for a reach of a few spacings to a few dozen. With a reach that takes in the whole neuron, it compares nearly every pair of points.
+The search is tuned for a reach of a few spacings to a few dozen. With a reach that takes in the whole neuron, it compares nearly every pair of points. So does a tracing whose points are all heaped within a reach: one score of a million such points took 35 s. Lower `max_points` if you don't trust your files.
 
 A shape takes about 110 bytes for each node, if it has about as many points as nodes, and three quarters of that is its `tree`. So move shapes into `Example`s, as with `for shape in take shapes`, if you don't need copies. `find_mirror_partners` needs another 30 bytes for each point of the left side while it runs.
 
 ## What's proved
-These hold for every call that returns.
-- `find_partners` gives nobody two partners, and fails just when a left and a right shape have different spacings or reaches.
-- `find_homes` lists no type twice, and its homes are in order of the scores that it reports, best first.
-- A reported branch's `nodes` are a path from parent to child in the nodes that were given to `Tree`, by their own identifiers. Mirroring keeps each node's identifier and parent. Which branches are reported, and their `look_at`, are only tested.
-- Every Tree has unique identifiers, finite coordinates and no missing parent.
+These hold for every call that returns. Here a *score* is what `score` returns.
+
+**Partners and homes, given one fact about the search.** The fact is that skipping work is safe: the search's first ceiling isn't below a pair's score, and asked for a score down to some floor, it gives exactly that score, or nothing if it's below the floor. That's `skips_safely` in search.stet. **It's only tested, and the proof stops there.** For shapes of which it's true:
+- `find_partners` returns exactly the pairs that meet the margin rule, with their scores. So does `find_mirror_partners`, for the left shapes' mirror images.
+- `find_homes` lists just the types that have a good enough example, each with its best example's score.
+
+**Partners and homes, whatever the search does.**
+- Nobody has two partners. No type is listed twice, and homes are in order of the scores that they report.
+- These calls, `score` and `find_unmatched_branches` fail just when spacings or reaches differ, or a mirror image can't be made.
+
+**Unmatched branches.** `find_unmatched_branches` reports exactly the branches that meet its rule, once each, with the most unmatched cable first. Each is a whole branch, by the identifiers that were given to `Tree`, and `look_at` is one of its own nodes, at the end of an edge that has an unmatched point. This starts from the similarity that the search gives each point, which is only tested.
+
+**Trees and points.**
+- `Tree` accepts a tracing just when its identifiers are unique, its coordinates are finite, no parent is missing and there's no loop. Each branch runs from a root or a fork to the next fork or tip, and every edge is in one.
+- Mirroring keeps each node's identifier and parent. It moves the node along the plane's normal, so that the plane is halfway between the two places, to within 0.001. That's for coordinates of up to a billion, and for a normal from 1e-20 to 1e20 long.
+- Each point has some cable and a unit direction, and is on an edge of a branch of its own tree.
+- Each point of a piece that's cut from a neuron at its nodes is also a point of the whole neuron, with exactly the same place and direction.
+
+**The search's arithmetic, for one pair of points.** These are lemmas about the functions that the search calls. They suppose that each point is within its cloud's greatest width, and in the boxes around it. That, finding each point's best pair, and adding up the results are only tested.
+- If two clouds are in reach of each other, no ceiling that's worked out from the pair's boxes is below its similarity. That includes the 16-bit boxes and their padding.
+- The similarity in F32s is within 0.001 of the one in F64s, for points up to 100 reaches apart. A point that two neurons share scores exactly 1. Both are for coordinates of up to 1e20 and a reach from 1e-15 to 1e15.
+
+**Panics and hangs.** Every loop ends, and no index, sum or conversion in the package can fail. `read_swc` never panics, whatever the text. Two things about rounding are checked at run time, and would panic: that the points' shares of the cable add up to about 1, and that the search doesn't drop a score at a floor of 0. Memory and stack aren't covered, though the one recursion is only logarithmically deep.
+
+`stet add` still counts those 2 panics, 1 guard and 3 loops, from a check that doesn't use all of the claims. `stet prove deps` proves the guard and the loops.
 
 ## What's only tested
-- `find_partners` and `find_mirror_partners` return exactly the pairs that meet the rule, with their scores. `find_homes` lists each type that has a good enough example, with its best example's score. They drop a score as soon as it's too low to matter, and the tests compare their answers with scoring every pair in full.
-- Scores, and each point's share in them, are within 0.001 of the plain version in support/plain.stet, which compares every pair of the same resampled points in F64s. For neurons of ordinary width the tests ask for 0.00001.
-- A cut piece scores 1, and a home with more twigs never scores lower, beyond rounding.
-- Resampling and reading SWC, which give exactly what the plain versions in support/ do.
-- Refusing a loop of parents, and accepting every sound tracing.
+- That skipping is safe, at floors on both sides of a score, and with a searcher that holds anything. test/brain.stet also compares partners and homes with scoring every pair in full.
+- Whole scores, and each point's share in them, are within 0.001 of the plain version in support/plain.stet, which compares every pair of the same resampled points in F64s. For neurons of ordinary width the tests ask for 0.00001.
+- A cut piece's whole score is 1, and a home with more twigs never scores lower, beyond rounding.
+- Reading SWC, resampling and unmatched branches give exactly what the plain versions in support/ do. That's what checks the amount of cable that a point stands for, and that `look_at` is in the longest stretch.
+- The order of partners and of ties, and which node or line a refusal names.
+- That a tracing which would take minutes to resample is refused in about a second.
 
-Indexes inside the search, the resampling and the reader are checked at run time. All the test data is made up, so check the default margin and thresholds on pairs that you already know.
+All the test data is made up, so check the default margin and thresholds on pairs that you already know.

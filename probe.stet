@@ -91,6 +91,7 @@ pub spec fn Prober.is_aimed_at(self, target: Cloud) -> Bool {
 
 pub spec fn Prober.holds(self, probe: Probe) -> Bool { probe.first <= probe.end <= @used }
 
+// This only grows until the prober is cleared, so a probe that it holds stays held.
 pub spec fn Prober.count(self) -> Int { @used }
 
 pub fn Prober.new() -> Prober { Prober {} }
