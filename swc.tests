@@ -9,6 +9,11 @@ test "comments, blank lines, tabs, CR LF and further columns are accepted" {
   ]
 }
 
+test "a line that ends with a lone CR doesn't swallow the ones after it" {
+  nodes = parse("1 0 0 0 0 1 -1\n2 0 5 0 0 1 1\r3 0 9 0 0 1 2\r# a tip\r4 0 9 9 0 1 3\r")
+  expect nodes.map(node => node.id) == [1, 2, 3, 4]
+}
+
 test "an identifier is kept exactly, even if it's too long for a float" {
   nodes = parse("720575940621039145.000 0 0 0 0 1 -1.0\n0 0 1 0 0 1 720575940621039145")
   expect nodes.map(node => node.id) == [720_575_940_621_039_145, 0]
