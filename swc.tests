@@ -122,6 +122,26 @@ test "generated files are read as the plain version reads them, to the bit" (siz
   expect agrees(text)
 }
 
+test "every node that's written is read back, and a bad line is named, however lines end" (
+  ids: List<u32>,
+) {
+  var text = "", nodes = List<Node>(), line_count = 0
+  for id in ids {
+    node = Node { id, position: vec3(F64(id) / 8.0, -1.5, 2.0), parent: Size.of(Sim.below(9) - 1) }
+    nodes.push(node)
+
+    columns = "{id} 3 {node.position.x} -1.5 2 0.25 {node.parent else -1}"
+    note = sim.one_of(["", "", " ", " 7 7", " # 9 0 0 0 0 1 -1"])
+    for line in List.filled(Sim.below(2), sim.one_of([" ", "# a note"])) + ["{columns}{note}"] {
+      text.add(line + sim.one_of(["\n", "\r\n", "\r"]))
+      line_count += 1
+    }
+  }
+
+  expect parse(text) == nodes
+  expect parse("{text}bad") fails SwcError(e) and e.line == line_count + 1
+}
+
 test "usual lines don't need the slow way" {
   lines = "12 3 -130.335 40.161 120.411 0.25 11\r\n13\t3\t-130\t4e1\t120.5\t0.25\t12\n"
   var nodes = List<Node>()
