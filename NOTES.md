@@ -21,6 +21,6 @@
 - A tracing is refused as too tangled if resampling would walk back over more than 100 edges for each of its nodes and each of `max_points`. An ordinary one walks over a few for each node. It takes thousands of nodes heaped within a spacing, or coordinates too large to tell a spacing apart.
 - A branch that's too short to get a point counts for nothing in a score, and is never reported.
 - A tracing may be in several pieces, and they're scored as one neuron.
-- In SWC, any negative parent marks a root, a negative identifier is refused, and the type, the radius and any further columns are ignored.
+- In SWC, a line ends with LF, CR LF or CR, any negative parent marks a root, a negative identifier is refused, and the type, the radius and any further columns are ignored.
 - Partners come in the left side's order, homes that tie in their examples' order, and branches with the most unmatched cable first.
 - A `Plane` that isn't finite or whose normal has no direction, a length that isn't positive, and a margin or threshold outside 0 to 1 are a caller's mistakes, and panic where they're made.

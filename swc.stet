@@ -12,7 +12,8 @@ SwcError is Shown {
   }
 }
 
-// Returns the nodes in the order of their lines. A # starts a comment.
+// Returns the nodes in the order of their lines, which end with LF, CR LF or CR. A # starts a
+// comment.
 pub fn parse(text: Str) -> List<Node> fails SwcError {
   claim never panics
   claim terminates
@@ -31,12 +32,21 @@ pub fn parse(text: Str) -> List<Node> fails SwcError {
     if at == body.size { return nodes }
 
     // Anything else is read the slow way, which alone decides what's refused.
-    (whole, _) = body[at..].cut('\n')
-    (content, _) = whole.cut('#')
+    end = at + (body[at..].find_in(line_ends) else body.size - at)
+    (content, _) = body[at..end].cut('#')
     if not content.is_blank() { nodes.push(parse_node(content) else fail SwcError { line }) }
-    at = min(at + whole.size + 1, body.size)
+    at = if end == body.size { end } else { next_line(body, end) }
     line += 1
   }
+}
+
+const line_ends = ascii_set("\n\r")
+
+// Returns where the next line starts, given where this one ends.
+inline fn next_line(text: [u8], end: Size) -> Size {
+  require end < text.size
+
+  if text[end] == '\r' and text.get(end + 1) == '\n' { end + 2 } else { end + 1 }
 }
 
 const shortest_line = "1 0 0 0 0 1 2\n"
@@ -53,18 +63,18 @@ simd fn parse_usual_lines(text: [u8], start: Size, edit nodes: List<Node>) -> Si
   require start <= text.size
 
   claim start <= result <= text.size
-  claim result == start or text[result - 1] == '\n'
+  claim result == start or text[result - 1] is '\n' | '\r'
   claim 0 <= nodes.size - old nodes.size <= result - start
 
   var at = start
   while at + window_size + margin <= text.size {
     window = text[at..at + window_size + margin]
-    size = masks.first_set_bit(masks.bitmask_x64(k => (window[k] == '\n') | (window[k] == '#')))
-    if size == window_size or window[size] != '\n' { break }
-
-    blanks = masks.bitmask_x64(
-      k => (window[k] == ' ') | (window[k] == '\t') | (window[k] == '\r') | (window[k] == 12)
+    size = masks.first_set_bit(
+      masks.bitmask_x64(k => (window[k] == '\n') | (window[k] == '\r') | (window[k] == '#'))
     )
+    if size == window_size or window[size] is not '\n' | '\r' { break }
+
+    blanks = masks.bitmask_x64(k => (window[k] == ' ') | (window[k] == '\t') | (window[k] == 12))
     filled = ~blanks & ((u64(1) << size) - 1)
     var columns = Columns {
       window,
@@ -82,7 +92,7 @@ simd fn parse_usual_lines(text: [u8], start: Size, edit nodes: List<Node>) -> Si
     parent = columns.next_int() else break
 
     nodes.push(Node { id, position: vec3(x, y, z), parent })
-    at += size + 1
+    at = next_line(text, at + size)
   }
 
   at

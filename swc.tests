@@ -116,7 +116,10 @@ test "generated files are read as the plain version reads them, to the bit" (siz
       any_digits(10),
     ]
     if Sim.below(8) == 7 { columns[Sim.below(7)] = sim.one_of(odd_columns) }
-    text.add(columns.join(sim.one_of([" ", "\t", "  "])) + sim.one_of(["\n", "\r\n", " \n\n"]))
+    text.add(
+      columns.join(sim.one_of([" ", "\t", "  "]))
+        + sim.one_of(["\n", "\r\n", " \n\n", "\r", "\r\r\n"])
+    )
   }
 
   expect agrees(text)

@@ -7,7 +7,8 @@ import ../tree { Node }
 // Returns the nodes in the order of their lines. A # starts a comment.
 pub fn parse(text: Str) -> List<Node> fails SwcError {
   var nodes = List<Node>()
-  for index, line in text.trim_prefix("\u{feff}").lines() {
+  body = text.trim_prefix("\u{feff}").replace("\r\n", "\n").replace("\r", "\n")
+  for index, line in body.lines() {
     (content, _) = line.cut('#')
     if content.is_blank() { continue }
     node = parse_node(content) else fail SwcError { line: index + 1 }
