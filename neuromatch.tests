@@ -40,6 +40,19 @@ test "a score is the share of the query's cable, however finely it's traced" {
   expect score(shape(fine + elsewhere), shape(fine)).is_near(0.75, 1e-6)
 }
 
+test "a trunk counts for all its cable, however many tiny hairs divide it into branches" {
+  trunk = List.filled_by(301, id => {
+    Node { id, position: vec3(F64(id) / 10.0, 0.5, 0.5), parent: Size.of(id - 1) }
+  })
+
+  hairs = trunk.map(node => {
+    Node { id: 500 + node.id, position: node.position + 1e-9, parent: node.id }
+  })
+
+  elsewhere = twig(vec3(0.0, 50.0, 0.0), vec3(10.0, 50.0, 0.0), 1_000)
+  expect score(shape(trunk + hairs + elsewhere), shape(trunk)).is_near(0.75, 1e-6)
+}
+
 test "scores match the plain version" (seed: u16, size: u8, other_size: u8, bend: u8) {
   query = shape(grow(seed, origin, 10 + Int(size)))
   target = shape(vary(grow(seed + Int(bend % 2), origin, 10 + Int(other_size)), 1, F64(bend % 9)))
