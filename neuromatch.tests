@@ -1,3 +1,4 @@
+import random
 import sim
 import vectors { vec3 }
 import ./support/plain
@@ -51,6 +52,25 @@ test "a trunk counts for all its cable, however many tiny hairs divide it into b
 
   elsewhere = twig(vec3(0.0, 50.0, 0.0), vec3(10.0, 50.0, 0.0), 1_000)
   expect score(shape(trunk + hairs + elsewhere), shape(trunk)).is_near(0.75, 1e-6)
+}
+
+fn cable_of(nodes: [Node]) -> F64 {
+  positions = Map.of(nodes, node => (node.id, node.position))
+  nodes.sum(node => (node.position - positions[node.parent else node.id]).length())
+}
+
+test "a score is the share of the traced cable that matches, however it branches" (
+  seed: u16,
+  step: u8,
+) {
+  var arbor = grow(seed, origin, 400, step: [0.05, 0.1, 0.3, 0.6, 2.5][step % 5])
+  var rng = random.new(seed)
+  rng.shuffle(edit arbor)
+  home = shape(arbor) catch ShapeError.too_short { return }
+
+  elsewhere = twig(vec3(0.0, 900.0, 0.0), vec3(20.0, 900.0, 0.0))
+  share = cable_of(arbor) / cable_of(arbor + elsewhere)
+  expect score(shape(arbor + elsewhere), home).is_near(share, 1e-6)
 }
 
 test "scores match the plain version" (seed: u16, size: u8, other_size: u8, bend: u8) {
