@@ -19,7 +19,7 @@
 - A tracing that gives no point is refused. That's one with no cable a spacing from its root, and possibly a finely traced one that's only a little longer.
 - A tracing that's over 2,000 reaches wide is refused, since the search's F32s couldn't keep rule 1.
 - A tracing is refused as too tangled if resampling would walk back over more than 100 edges for each of its nodes and each of `max_points`. An ordinary one walks over a few for each node. It takes thousands of nodes heaped within a spacing, or coordinates too large to tell a spacing apart.
-- A branch that's too short to get a point counts for nothing in a score, and is never reported.
+- A branch that's too short to get a point is never reported. In a score, its cable counts toward a point nearby in the same piece of the tracing. A piece that has no point counts for nothing.
 - A tracing may be in several pieces, and they're scored as one neuron.
 - In SWC, a line ends with LF, CR LF or CR, any negative parent marks a root, a negative identifier is refused, and the type, the radius and any further columns are ignored.
 - Partners come in the left side's order, homes that tie in their examples' order, and branches with the most unmatched cable first.

@@ -53,7 +53,7 @@ demo/main.stet is a fuller program to start from: `stet build demo/main.stet -o 
 `Settings` has the `spacing` between points (1), the `reach` at which twigs stop scoring (10), and `max_points` (a million). The lengths are in the tracing's own unit, so for nanometers pass `Settings { spacing: 1_000.0, reach: 10_000.0 }`. `max_points` also limits the work of resampling, so a tracing with thousands of nodes heaped within a spacing may be refused as `too_tangled`. Shapes with different spacings or reaches can't be compared.
 
 ## The score
-Two points have a *fit* of cos²(angle) − (distance / reach)². Each point of the query takes the target's point with the best fit as its counterpart, and scores that fit squared, or 0 if it's negative. The score is the mean along the query's cable. A parallel twig at half the reach scores 0.56, as does one in the same place at 30°. The idea is NBLAST's, but the numbers aren't comparable with its scores.
+Two points have a *fit* of cos²(angle) − (distance / reach)². Each point of the query takes the target's point with the best fit as its counterpart, and scores that fit squared, or 0 if it's negative. The score is the mean along the query's cable, in which a point counts for its `cable` and its `adopted_cable`. A parallel twig at half the reach scores 0.56, as does one in the same place at 30°. The idea is NBLAST's, but the numbers aren't comparable with its scores.
 
 A score only goes one way, so the parts that a fragment lacks never count against it. A piece that's cut from a neuron at its nodes scores exactly 1 against it. If the piece is traced again, or from its other end, its points fall in other places. That usually costs a few hundredths, and more in a piece of only a few points.
 

@@ -73,7 +73,7 @@ pub simd fn Cloud.of(points: [Point], reach: Length) -> Cloud? {
   if not (high - low).max_abs_component() / reach <= max_width_in_reaches { return none }
 
   middle = low.mix(high, 0.5)
-  cable = points.sum(point => point.cable)
+  cable = points.sum(cable_of)
   var blocks = List<Block>(), point_shares = List<Row>()
   blocks.reserve_exact(points.size.ceil_div(lanes))
   point_shares.reserve_exact(points.size.ceil_div(lanes))
@@ -123,6 +123,8 @@ pub simd fn Cloud.of(points: [Point], reach: Length) -> Cloud? {
   }
 }
 
+inline fn cable_of(point: Point) -> F64 { point.cable + point.adopted_cable }
+
 pub inline fn in_reaches(position: Position, origin: Position, reach: Length) -> Vec3<F32> {
   ((position - origin) / reach).to_f32()
 }
@@ -147,7 +149,7 @@ inline fn WideBlock.of(points: [Point], members: [u64]) -> WideBlock {
     direction = point.direction.to_f32()
     (x[k], y[k], z[k]) = (point.position.x, point.position.y, point.position.z)
     (directions.x[k], directions.y[k], directions.z[k]) = (direction.x, direction.y, direction.z)
-    cables[k] = if k < members.size { point.cable } else { 0.0 }
+    cables[k] = if k < members.size { cable_of(point) } else { 0.0 }
   }
 
   WideBlock { x, y, z, cables, directions }

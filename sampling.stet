@@ -5,7 +5,7 @@
 // points of a piece that's cut from a neuron a subset of the whole neuron's points, so that
 // resampling can't penalize a fragment for the parts it lacks.
 
-part proofs/pieces
+part adoption, proofs/pieces
 
 import vectors { Vec3 }
 import ./cloud
@@ -17,10 +17,11 @@ pub type Length = F64 where it.is_finite() and it > 0.0
 
 pub data Point {
   position: Position,
-  direction: Vec3<F64>,  // a unit vector, whose sign doesn't matter
-  cable: F64,            // the length of cable that this point stands for
-  branch: Size,          // an index into the tree's branches
-  node: Size,            // the index of the node that this point's edge leads to
+  direction: Vec3<F64>,      // a unit vector, whose sign doesn't matter
+  cable: F64,                // the length of its own branch that this point stands for
+  branch: Size,              // an index into the tree's branches
+  node: Size,                // the index of the node that this point's edge leads to
+  adopted_cable: F64 = 0.0,  // what it also stands for, of branches nearby that have no point
 }
 
 pub type ShapeError = too_short | too_many_points | too_wide | too_tangled
@@ -58,6 +59,7 @@ pub simd fn resample(tree: Tree, spacing: Length, max_points: Size) -> List<Poin
 
   edges = edges_of(tree)
   var points = List<Point>(), walks_left = walk_allowance * (tree.nodes.size + max_points)
+  var bare = List<BareBranch>()
   points.reserve(min(edges.size, max_points))
   for branch, path in tree.branches {
     spec earlier = samples_of_branches(tree, spacing, branch)
@@ -138,8 +140,14 @@ pub simd fn resample(tree: Tree, spacing: Length, max_points: Size) -> List<Poin
       if points.size > max_points { fail :too_many_points }
     }
 
-    if points.size > first_point { points[points.size - 1].cable += cable }
+    if points.size > first_point {
+      points[points.size - 1].cable += cable
+    } else {
+      bare.push(BareBranch { start: path[0], cable })
+    }
   }
+
+  adopt(bare, edges, edit points)
 
   // In a loop of their own, the square roots and divisions overlap.
   spec raw = points

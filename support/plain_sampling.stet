@@ -5,7 +5,7 @@ import ../tree { Position, Tree }
 // Returns the points of each branch in turn, or none if there would be more than max_points. A
 // branch that's much shorter than the spacing may get no point.
 pub fn resample(tree: Tree, spacing: Length, max_points: Size) -> List<Point>? {
-  var points = List<Point>()
+  var points = List<Point>(), bare = List<(Size, F64)>()
   for branch, path in tree.branches {
     first_point = points.size
     var cable = 0.0  // what no point stands for yet
@@ -37,10 +37,37 @@ pub fn resample(tree: Tree, spacing: Length, max_points: Size) -> List<Point>? {
       if points.size > max_points { return none }
     }
 
-    if points.size > first_point { points[points.size - 1].cable += cable }
+    if points.size > first_point {
+      points[points.size - 1].cable += cable
+    } else {
+      bare.push((path[0], cable))
+    }
+  }
+
+  for (start, cable) in bare {
+    if adopter(tree, points, start) is some(at) { points[at].adopted_cable += cable }
   }
 
   points
+}
+
+// Returns the last point on a node's edge, or else the first that comes next along the cable, or
+// else the parent's adopter.
+fn adopter(tree: Tree, points: [Point], start: Size) -> Int? {
+  with_points = Set.of(points.map(point => point.node))
+  var node: Size = start
+  loop {
+    if with_points.has(node) { return points.find_last_where(point => point.node == node) }
+    for at, point in points {
+      var behind = tree.parents[point.node]
+      while behind is some(passed) and not with_points.has(passed) {
+        if passed == node { return at }
+        behind = tree.parents[passed]
+      }
+    }
+
+    node = try tree.parents[node]
+  }
 }
 
 // A vector that's very long or very short is scaled first, since its square would lose digits.
