@@ -163,3 +163,16 @@ test "a perfect score is kept at a floor of 1, however its shares round" (seed: 
   var searcher = Searcher()
   expect rough_ceiling(whole, whole) >= 1.0 and searcher.score(whole, whole, 1.0) == 1.0
 }
+
+test "a heap isn't kept on a list for each patch of the query at once" {
+  set_time_limit(120s)
+
+  // No point has a counterpart, so no group can be ruled out.
+  (along, across) = (vec3(0.0, 1.0, 0.0), vec3(0.0, 0.0, 1.0))
+  query = packed(scatter(1, 16 * patch_size, 3.0).map(point => Point { ..point, direction: along }))
+  heap = packed(scatter(2, 400 * 256, 3.0).map(point => Point { ..point, direction: across }))
+
+  var searcher = Searcher()
+  expect searcher.score(query, heap, 0.0) == 0.0
+  expect searcher.nearby.size < 16 * 400
+}
