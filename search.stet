@@ -55,6 +55,11 @@ pub type Searcher {
   prober: Prober,
 }
 
+// The list of what's in reach grows with the sum of the clouds' sizes, and not with their product.
+spec fn max_nearby(query: Cloud, target: Cloud) -> Int {
+  256 * query.patches.size + 2 * target.block_boxes.size
+}
+
 pub fn Searcher.new() -> Searcher { Searcher { prober: Prober() } }
 
 // Returns the mean similarity of the query's points, weighted by their cable.
@@ -157,6 +162,8 @@ pub fn Searcher.score(edit self, query: Cloud, target: Cloud, floor: F64) -> Sco
     is_answer(result, full_score(query, target), floor)
   }
 
+  claim @nearby.size <= max(old @nearby.size, max_nearby(query, target))
+
   @search(query, target, floor)
 }
 
@@ -242,6 +249,7 @@ pub simd fn similarities(query: Cloud, target: Cloud) -> List<F32> {
 // been taken from it, or may give up with none as soon as nothing is.
 simd fn Searcher.list_tasks(edit self, pair: Pair, allowed: F64) -> F64? {
   claim every task in @listed { task.is_in(pair, @nearby) }
+  claim @nearby.size <= max(old @nearby.size, max_nearby(pair.query, pair.target))
 
   @listed.clear()
 
