@@ -173,10 +173,29 @@ simd fn Searcher.search(edit self, query: Cloud, target: Cloud, floor: F64) -> S
   pair = Pair { query, target, shift: query.shift_to(target) }
 
   // This is how far the ceiling is above the floor.
-  var spare = try @list_tasks(pair, 1.0 + ceiling_allowance - floor)
-  @sort_tasks()
-
+  var spare = 1.0 + ceiling_allowance - floor
   var matched: Weight = 0, next: Size = 0
+  while next < query.patches.size {
+    decreases query.patches.size - next
+
+    (next, spare) = @list_tasks(pair, next, spare)
+    if spare < 0.0 { return none }
+    @sort_tasks()
+    (found, left) = try @do_tasks(pair, spare)
+    (matched, spare) = (add_weights(matched, found), left)
+  }
+
+  score = Score.of(F64(matched) / F64(query.weight)) else cloud.bad_shares()
+  if score >= floor { score } else { none }
+}
+
+// Does the last two stages. It returns the weight that the tasks match and what's left of
+// `allowed`, or gives up with none as soon as nothing is.
+inline fn Searcher.do_tasks(edit self, pair: Pair, allowed: F64) -> (Weight, F64)? {
+  proved require every task in @tasks { task.is_in(pair, @nearby) }
+
+  (query, target) = (pair.query, pair.target)
+  var spare = allowed, matched: Weight = 0, next: Size = 0
   while next < @tasks.size {
     invariant every task in @tasks { task.is_in(pair, @nearby) }
     decreases @tasks.size - next
@@ -218,8 +237,7 @@ simd fn Searcher.search(edit self, query: Cloud, target: Cloud, floor: F64) -> S
     }
   }
 
-  score = Score.of(F64(matched) / F64(query.weight)) else cloud.bad_shares()
-  if score >= floor { score } else { none }
+  (matched, spare)
 }
 
 // Returns the similarity of each of the query's points, in the order in which they were packed.
@@ -231,39 +249,50 @@ pub simd fn similarities(query: Cloud, target: Cloud) -> List<F32> {
 
   pair = Pair { query, target, shift: query.shift_to(target) }
   var all = List.filled(query.blocks.size * lanes, F32(0)), searcher = Searcher()
-  _ = searcher.list_tasks(pair, F64.infinity())
-  for task in searcher.listed {
-    searcher.prober.clear()
-    started = searcher.prober.start(pair, task.patch, searcher.nearby[task.first..task.end])
-    fits = searcher.prober.finish(pair, started)
-    edit found = all.chunk_up_to(task.patch, patch_size)
-    for block in 0..found.size / lanes {
-      found.chunk(block, lanes).copy_from(row_of(k => similarity(fits[block][k])))
+  var next: Size = 0
+  while next < query.patches.size {
+    decreases query.patches.size - next
+
+    next = searcher.list_tasks(pair, next, F64.infinity()).0
+    for task in searcher.listed {
+      searcher.prober.clear()
+      started = searcher.prober.start(pair, task.patch, searcher.nearby[task.first..task.end])
+      fits = searcher.prober.finish(pair, started)
+      edit found = all.chunk_up_to(task.patch, patch_size)
+      for block in 0..found.size / lanes {
+        found.chunk(block, lanes).copy_from(row_of(k => similarity(fits[block][k])))
+      }
     }
   }
 
   all
 }
 
-// Does the second stage. It returns what's left of `allowed` once the patches' certain losses have
-// been taken from it, or may give up with none as soon as nothing is.
-simd fn Searcher.list_tasks(edit self, pair: Pair, allowed: F64) -> F64? {
+// Does the second stage, for the patches from `start` on. It returns the patch that it stopped
+// before, and what's left of `allowed` once the certain losses so far have been taken from it. It
+// stops early if nothing is, or if the list is full, which takes a heap with no good counterparts.
+simd fn Searcher.list_tasks(edit self, pair: Pair, start: Size, allowed: F64) -> (Size, F64) {
+  proved require start < pair.query.patches.size
+
+  claim start < result.0 <= pair.query.patches.size
   claim every task in @listed { task.is_in(pair, @nearby) }
   claim @nearby.size <= max(old @nearby.size, max_nearby(pair.query, pair.target))
 
   @listed.clear()
 
   // This also keeps out a shift that's infinite, which could make an empty box look near.
-  target = pair.target
+  (target, count) = (pair.target, pair.query.patches.size)
   whole = pair.query.bounds.shifted(pair.shift)
-  if not whole.squared_gap(target.bounds) < greatest_fit { return allowed - 1.0 }
+  if not whole.squared_gap(target.bounds) < greatest_fit { return (count, allowed - 1.0) }
   prefetch_in_reach(target, whole)
 
   var spare = allowed, end: Size = 0
-  for at, patch in pair.query.patches {
+  for at in start..count {
+    invariant end <= max_groups * count
     invariant end <= @nearby.size and every k in 0..end { @nearby[k].is_in(target) }
     invariant every task in @listed { task.patch < at and task.first <= task.end <= end }
 
+    patch = pair.query.patches[at]
     room = end + target.block_boxes.size
     if @nearby.size < room {
       @nearby.grow_to(2 * room, NearBlocks { group: 0, blocks: 0 })
@@ -316,10 +345,10 @@ simd fn Searcher.list_tasks(edit self, pair: Pair, allowed: F64) -> F64? {
       @listed.push(Task { patch: at, ceiling, crowding: min(crowding, max_crowding), first, end })
     }
 
-    if spare < 0.0 { return none }
+    if spare < 0.0 or end > max_groups * count { return (at + 1, spare) }
   }
 
-  spare
+  (count, spare)
 }
 
 // Returns a bit for each group in a row of the target's that's in reach.

@@ -176,3 +176,22 @@ test "a heap isn't kept on a list for each patch of the query at once" {
   expect searcher.score(query, heap, 0.0) == 0.0
   expect searcher.nearby.size < 16 * 400
 }
+
+test "a search whose list fills up carries on to the same answers" {
+  set_time_limit(120s)
+
+  // Each patch has a point with no counterpart, and so keeps every group.
+  heap = scatter(1, (2 * max_groups + 4) * 256, 3.0)
+    .map(point => Point { ..point, direction: vec3(0.0, 0.0, 1.0) })
+  var query = scatter(2, 5 * patch_size, 4.0)
+  for at in 0..query.size by 4 { query[at].direction = vec3(0.0, 1.0, 0.0) }
+
+  (from, to) = (packed(query), packed(heap))
+  var searcher = Searcher()
+  expect searcher.list_tasks(Pair { query: from, target: to, shift: from.shift_to(to) }, 0, 1.0).0
+    < 5
+
+  exact = mean_similarity(from, to)
+  expect agrees(query, heap) and searcher.score(from, to, exact) == exact
+  expect searcher.score(from, to, exact.nextafter(2.0)) is none
+}
