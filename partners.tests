@@ -75,6 +75,22 @@ test "mirror partners are refused for mixed settings, or an image that overflows
   expect find_mirror_partners([rail(0.0)], [rail(0.0)], far) fails TreeError.not_finite(1)
 }
 
+// Returns a straight twig with a node every tenth of a spacing.
+fn fine_twig(start: Position, direction: Position, edge_count: Size) -> List<Node> {
+  List.filled_by(edge_count + 1, id => {
+    Node { id, position: start + direction * (F64(id) / 10.0), parent: Size.of(id - 1) }
+  })
+}
+
+test "a speck whose mirror image gets no point doesn't keep the others from their partners" {
+  speck = Shape(Tree(fine_twig(vec3(0.95, 0.5, 0.5), vec3(1.0, 0.0, 0.0), 11)))
+  plane = Plane { point: vec3(200.25, 0.0, 0.0) }
+  expect speck.mirrored(plane) fails ShapeError.too_short
+
+  found = find_mirror_partners([speck, rail(50.0)], [rail(50.0).mirrored(plane)], plane)
+  expect indexes(found) == [(1, 0)]
+}
+
 type Heights = List<u8> where it.size <= 5
 
 test "partners are just the pairs that the rule describes" (
