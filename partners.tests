@@ -1,5 +1,6 @@
+import random
 import vectors { vec3 }
-import ./support/synthetic { grow, moved, twig, vary }
+import ./support/synthetic { any_direction, grow, moved, twig, vary }
 
 const midline = Plane { point: vec3(200.0, 0.0, 0.0) }
 
@@ -89,6 +90,23 @@ test "a speck whose mirror image gets no point doesn't keep the others from thei
 
   found = find_mirror_partners([speck, rail(50.0)], [rail(50.0).mirrored(plane)], plane)
   expect indexes(found) == [(1, 0)]
+}
+
+test "whatever shapes are accepted, each that has a mirror twin finds it, in any plane" (
+  seed: u16,
+) {
+  var rng = random.new(seed)
+  plane = Plane { point: any_direction(edit rng) * 50.0, normal: any_direction(edit rng) }
+  var left = List<Shape>(), right = List<Shape>(), expected = List<(Int, Int)>()
+  for at in 0..30 {
+    start = vec3(F64(at) * 30.0, 0.0, 0.0) + any_direction(edit rng)
+    traced = Tree(fine_twig(start, any_direction(edit rng), 10 + rng.below(20)))
+    left.push(Shape(traced) catch ShapeError.too_short { continue })
+    right.push(Shape(traced.mirrored(plane)) catch ShapeError.too_short { continue })
+    expected.push((left.size - 1, right.size - 1))
+  }
+
+  expect indexes(find_mirror_partners(left, right, plane)) == expected
 }
 
 type Heights = List<u8> where it.size <= 5
