@@ -17,6 +17,7 @@
 
 ## Other rules
 - A tracing that gives no point is refused. That's one with no cable a spacing from its root, and possibly a finely traced one that's only a little longer.
+- Such a speck's mirror image may give no point, though the speck does. Then `mirrored` fails, but `find_mirror_partners` carries on, and the speck is nobody's partner or rival.
 - A tracing that's over 2,000 reaches wide is refused, since the search's F32s couldn't keep rule 1.
 - A tracing is refused as too tangled if resampling would walk back over more than 100 edges for each of its nodes and each of `max_points`. An ordinary one walks over a few for each node. It takes thousands of nodes heaped within a spacing, or coordinates too large to tell a spacing apart.
 - A branch that's too short to get a point is never reported. In a score, its cable counts toward a point nearby in the same piece of the tracing. A piece that has no point counts for nothing.

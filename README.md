@@ -83,12 +83,12 @@ A shape takes about 110 bytes for each node, if it has about as many points as n
 These hold for every call that returns. Here a *score* is what `score` returns.
 
 **Partners and homes, given one fact about the search.** The fact is that skipping work is safe: the search's first ceiling isn't below a pair's score, and asked for a score down to some floor, it gives exactly that score, or nothing if it's below the floor. That's `skips_safely` in search.stet. **It's only tested, and the proof stops there.** For shapes of which it's true:
-- `find_partners` returns exactly the pairs that meet the margin rule, with their scores. So does `find_mirror_partners`, for the left shapes' mirror images.
+- `find_partners` returns exactly the pairs that meet the margin rule, with their scores. So does `find_mirror_partners`, for those of the left shapes' mirror images that get a point.
 - `find_homes` lists just the types that have a good enough example, each with its best example's score.
 
 **Partners and homes, whatever the search does.**
 - Nobody has two partners. No type is listed twice, and homes are in order of the scores that they report.
-- These calls, `score` and `find_unmatched_branches` fail just when spacings or reaches differ, or a mirror image can't be made.
+- These calls, `score` and `find_unmatched_branches` fail just when spacings or reaches differ, or a mirror image is refused for something other than being too short.
 
 **Unmatched branches.** `find_unmatched_branches` reports exactly the branches that meet its rule, once each, with the most unmatched cable first. Each is a whole branch, by the identifiers that were given to `Tree`, and `look_at` is one of its own nodes, at the end of an edge that has an unmatched point. This starts from the similarity that the search gives each point, which is only tested.
 
