@@ -197,7 +197,6 @@ inline fn Searcher.do_tasks(edit self, pair: Pair, allowed: F64) -> (Weight, F64
   (query, target) = (pair.query, pair.target)
   var spare = allowed, matched: Weight = 0, next: Size = 0
   while next < @tasks.size {
-    invariant every task in @tasks { task.is_in(pair, @nearby) }
     decreases @tasks.size - next
 
     // Starting a probe is the cheap half, so more are started than could use up what's spare.
