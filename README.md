@@ -57,6 +57,8 @@ Two points have a *fit* of cos²(angle) − (distance / reach)². Each point of 
 
 A score only goes one way, so the parts that a fragment lacks never count against it. A piece that's cut from a neuron at its nodes scores exactly 1 against it. If the piece is traced again, or from its other end, its points fall in other places. That usually costs a few hundredths, and more in a piece of only a few points.
 
+Partners have to prefer each other both ways, and a whole neuron scores an incomplete one only for what's there. So an incomplete neuron can miss its partner, or lose it to a whole rival that's less alike. Use `find_homes` for fragments.
+
 ## Speed
 These times are for made-up neurons, on 4 cores of an EPYC with AVX-512. With AVX2 the whole brain takes about a third longer.
 
@@ -75,7 +77,7 @@ To repeat that, build and run bench/make_brain.stet, which writes 370 MB to tmp/
 | 4,000 points each | 0.09 ms | 6 ms |
 | 40,000 points each | 2.5 ms | 560 ms |
 
-The search is tuned for a reach of a few spacings to a few dozen. With a reach that takes in the whole neuron, it compares nearly every pair of points. So does a tracing whose points are all heaped within a reach: one score of a million such points took 35 s. Lower `max_points` if you don't trust your files.
+The search is tuned for a reach of a few spacings to a few dozen. With a reach that takes in the whole neuron, it compares nearly every pair of points. So does a tracing whose points are all heaped within a reach: one score of a million such points took about 100 s, when none had a counterpart. Lower `max_points` if you don't trust your files.
 
 A shape takes about 110 bytes for each node, if it has about as many points as nodes, and three quarters of that is its `tree`. So move shapes into `Example`s, as with `for shape in take shapes`, if you don't need copies. `find_mirror_partners` needs another 30 bytes for each point of the left side while it runs.
 
@@ -95,14 +97,14 @@ These hold for every call that returns. Here a *score* is what `score` returns.
 **Trees and points.**
 - `Tree` accepts a tracing just when its identifiers are unique, its coordinates are finite, no parent is missing and there's no loop. Each branch runs from a root or a fork to the next fork or tip, and every edge is in one.
 - Mirroring keeps each node's identifier and parent. It moves the node along the plane's normal, so that the plane is halfway between the two places, to within 0.001. That's for coordinates of up to a billion, and for a normal from 1e-20 to 1e20 long.
-- Each point has some cable and a unit direction, and is on an edge of a branch of its own tree.
+- Each point has some cable and a unit direction, and its `branch` and `node` name an edge of its own tree. Its place needn't be on that edge, since it's halfway between the two ends of a spacing of cable.
 - Each point of a piece that's cut from a neuron at its nodes is also a point of the whole neuron, with exactly the same place and direction.
 
 **The search's arithmetic, for one pair of points.** These are lemmas about the functions that the search calls. They suppose that each point is within its cloud's greatest width, and in the boxes around it. That, finding each point's best pair, and adding up the results are only tested.
 - If two clouds are in reach of each other, no ceiling that's worked out from the pair's boxes is below its similarity. That includes the 16-bit boxes and their padding.
 - The similarity in F32s is within 0.001 of the one in F64s, for points up to 100 reaches apart. A point that two neurons share scores exactly 1. Both are for coordinates of up to 1e20 and a reach from 1e-15 to 1e15.
 
-**Panics and hangs.** Every loop ends, and no index, sum or conversion in the package can fail. `read_swc` never panics, whatever the text. Two things about rounding are checked at run time, and would panic: that the points' shares of the cable add up to about 1, and that the search doesn't drop a score at a floor of 0. Memory and stack aren't covered, though the one recursion is only logarithmically deep.
+**Panics and hangs.** Every loop ends, and no index, sum or conversion in the package can fail. `read_swc` never panics, whatever the text. Two things about rounding are checked at run time, and would panic: that the points' shares of the cable add up to about 1, and that the search doesn't drop a score at a floor of 0. The search's list of what's in reach grows with the sum of two neurons' sizes, and not their product. Other memory and the stack aren't covered, though the one recursion is only logarithmically deep.
 
 `stet add` still counts those 2 panics, 1 guard and 3 loops, from a check that doesn't use all of the claims. `stet prove deps` proves the guard and the loops.
 
@@ -111,6 +113,8 @@ These hold for every call that returns. Here a *score* is what `score` returns.
 - Whole scores, and each point's share in them, are within 0.001 of the plain version in support/plain.stet, which compares every pair of the same resampled points in F64s. For neurons of ordinary width the tests ask for 0.00001.
 - A cut piece's whole score is 1, and a home with more twigs never scores lower, beyond rounding.
 - Reading SWC, resampling and unmatched branches give exactly what the plain versions in support/ do. That's what checks the amount of cable that a point stands for, and that `look_at` is in the longest stretch.
+- Every node that's written as SWC is read back, and a score weighs all the cable that was traced, but for a piece with no point.
+- Which tracings `Shape` and `mirrored` accept. The claims would still hold if they refused every one.
 - The order of partners and of ties, and which node or line a refusal names.
 - That a tracing which would take minutes to resample is refused in about a second.
 

@@ -9,7 +9,7 @@ pub data PartnerRule {
   // above 0.
   margin: Score = 0.1,
   // The least that the higher of the pair's two scores may be. The lower one isn't held to this,
-  // since it's low whenever one of the two is incomplete.
+  // since it's low whenever one of the two is incomplete. It does still have to lead by the margin.
   min_score: Score = 0.3,
 }
 

@@ -61,6 +61,13 @@ test "an incomplete neuron isn't held to the score of the parts it lacks" {
   expect find_partners([whole], [stub]).size == 1
 }
 
+// NOTES.md asks the owner whether this is what's wanted.
+test "an incomplete neuron still has to be preferred by the margin, and can lose to a whole rival" {
+  whole = rail(0.0, 100.0)
+  expect find_partners([rail(0.0, 4.0)], [whole]).is_empty()
+  expect indexes(find_partners([rail(0.0, 50.0), rail(4.0, 100.0)], [whole])) == [(1, 0)]
+}
+
 test "an empty side has no partners, and mixed settings are refused" {
   expect find_partners([], [rail(0.0)]).is_empty() and find_partners([rail(0.0)], []).is_empty()
 
