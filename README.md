@@ -106,13 +106,13 @@ These hold for every call that returns. Here a *score* is what `score` returns.
 
 **Panics and hangs.** Every loop ends, and no index, sum or conversion in the package can fail. `read_swc` never panics, whatever the text. Two things about rounding are checked at run time, and would panic: that the points' shares of the cable add up to about 1, and that the search doesn't drop a score at a floor of 0. The search's list of what's in reach grows with the sum of two neurons' sizes, and not their product. Other memory and the stack aren't covered, though the one recursion is only logarithmically deep.
 
-`stet add` still counts those 2 panics, 1 guard and 3 loops, from a check that doesn't use all of the claims. `stet prove deps` proves the guard and the loops.
+`stet add` still counts those 2 panics, 1 guard and 7 loops, from a check that doesn't use all of the claims. `stet prove deps` proves the guard and the loops.
 
 ## What's only tested
 - That skipping is safe, at floors on both sides of a score, and with a searcher that holds anything. test/brain.stet also compares partners and homes with scoring every pair in full.
 - Whole scores, and each point's share in them, are within 0.001 of the plain version in support/plain.stet, which compares every pair of the same resampled points in F64s. For neurons of ordinary width the tests ask for 0.00001.
 - A cut piece's whole score is 1, and a home with more twigs never scores lower, beyond rounding.
-- Reading SWC, resampling and unmatched branches give exactly what the plain versions in support/ do. That's what checks the amount of cable that a point stands for, and that `look_at` is in the longest stretch.
+- Reading SWC, resampling, with its limits, and unmatched branches give exactly what the plain versions in support/ do. That's what checks the amount of cable that a point stands for, and that `look_at` is in the longest stretch.
 - Every node that's written as SWC is read back, and a score weighs all the cable that was traced, but for a piece with no point.
 - Which tracings `Shape` and `mirrored` accept. The claims would still hold if they refused every one.
 - The order of partners and of ties, and which node or line a refusal names.

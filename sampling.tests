@@ -8,9 +8,16 @@ const origin = vec3(0.0, 0.0, 0.0)
 
 fn points_of(nodes: [Node]) -> List<Point> { resample(Tree(nodes), 1.0, 10_000) }
 
-// Returns none for too many points, as the plain version does.
-fn resampled(nodes: [Node], spacing: Length, max_points: Size) -> List<Point>? {
-  resample(Tree(nodes), spacing, max_points) catch ShapeError.too_many_points { none }
+type Outcome = points(List<Point>) | refused(ShapeError)
+
+fn resampled(nodes: [Node], spacing: Length, max_points: Size) -> Outcome {
+  tree = Tree(nodes)
+  :points(resample(tree, spacing, max_points) catch e { return :refused(e) })
+}
+
+fn plainly_resampled(nodes: [Node], spacing: Length, max_points: Size) -> Outcome {
+  tree = Tree(nodes)
+  :points(plain_sampling.resample(tree, spacing, max_points) catch e { return :refused(e) })
 }
 
 fn chain(positions: [Position]) -> List<Node> {
@@ -98,7 +105,7 @@ test "the points are exactly the plain version's, in any order and at any scale"
   var nodes = moved(grow(seed, origin, 80, step: step_for(seed)), at => at * scale)
   var rng = random.new(seed)
   rng.shuffle(edit nodes)
-  expect resampled(nodes, scale, 1_000) == plain_sampling.resample(Tree(nodes), scale, 1_000)
+  expect resampled(nodes, scale, 1_000) == plainly_resampled(nodes, scale, 1_000)
 }
 
 test "the points are exactly the plain version's on a lattice, where lengths tie" (
@@ -112,5 +119,16 @@ test "the points are exactly the plain version's on a lattice, where lengths tie
     nodes.push(Node { id: nodes.size, position: from.position + step, parent: from.id })
   }
 
-  expect resampled(nodes, 1.0, max_points) == plain_sampling.resample(Tree(nodes), 1.0, max_points)
+  expect resampled(nodes, 1.0, max_points) == plainly_resampled(nodes, 1.0, max_points)
+}
+
+test "twigs on a chain of repeated nodes are too tangled just when the plain version says so" {
+  count = each(399, 400)
+  var nodes = chain(List.filled(count, origin))
+  for at in 0..count {
+    nodes.push(Node { id: count + at, position: vec3(-0.5, 0.0, 0.0), parent: at })
+  }
+
+  expected: Outcome = if count == 399 { :points([]) } else { :refused(:too_tangled) }
+  expect resampled(nodes, 1.0, 0) == expected and plainly_resampled(nodes, 1.0, 0) == expected
 }

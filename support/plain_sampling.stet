@@ -1,11 +1,11 @@
 // The plain version of resampling, for the tests. It shares no code with the one that it checks.
-import ../sampling { Length, Point }
+import ../sampling { Length, Point, ShapeError }
 import ../tree { Position, Tree }
 
-// Returns the points of each branch in turn, or none if there would be more than max_points. A
-// branch that's much shorter than the spacing may get no point.
-pub fn resample(tree: Tree, spacing: Length, max_points: Size) -> List<Point>? {
-  var points = List<Point>(), bare = List<(Size, F64)>()
+// Returns the points of each branch in turn. A branch that's much shorter than the spacing may get
+// no point.
+pub fn resample(tree: Tree, spacing: Length, max_points: Size) -> List<Point> fails ShapeError {
+  var points = List<Point>(), bare = List<(Size, F64)>(), walked = 0
   for branch, path in tree.branches {
     first_point = points.size
     var cable = 0.0  // what no point stands for yet
@@ -21,20 +21,22 @@ pub fn resample(tree: Tree, spacing: Length, max_points: Size) -> List<Point>? {
         continue
       }
 
-      steps = try (length / spacing).ceil().to_int(0, max_points + 1)
+      steps = (length / spacing).ceil().to_int(0, max_points + 1) else fail :too_many_points
       for step in 1..=steps {
         stride = length / F64(steps)
         cable += stride
         head = start.mix(end, F64(step) / F64(steps))
+        behind = walk_back(tree, node, stride * F64(steps - step) + spacing, edit walked)
+        if walked > 100 * (tree.nodes.size + max_points) { fail :too_tangled }
 
         // There's no direction just after a root, or where the cable doubles back exactly.
-        tail = walk_back(tree, node, stride * F64(steps - step) + spacing) else continue
+        tail = behind else continue
         direction = direction_of(head - tail) else continue
         points.push(Point { position: tail.mix(head, 0.5), direction, cable, branch, node })
         cable = 0.0
       }
 
-      if points.size > max_points { return none }
+      if points.size > max_points { fail :too_many_points }
     }
 
     if points.size > first_point {
@@ -81,10 +83,11 @@ fn grid_cell(position: Position, spacing: Length) -> Position {
 }
 
 // Returns the place that's a distance along the cable from a node toward its root, or none if the
-// root is nearer than that.
-fn walk_back(tree: Tree, node: Size, distance: F64) -> Position? {
+// root is nearer than that. It counts the edges that it walks over.
+fn walk_back(tree: Tree, node: Size, distance: F64, edit walked: Int) -> Position? {
   var at: Size = node, left = distance
   while tree.parents[at] is some(parent) {
+    walked += 1
     here = tree.nodes[at].position
     there = tree.nodes[parent].position
     length = (there - here).length()
