@@ -2,9 +2,6 @@
 
 ## Open questions
 - **Does "a fragment is never penalized" apply to partners too?** Here it applies to the fragment's own scores, homes and unmatched branches, but not to being chosen as a partner. Each neuron ranks the other side by its own one-way score, and a whole neuron scores an incomplete one by how much of it is there. So an exact half of a neuron (0.55) loses it to a whole rival 4 µm away (0.71), which is declared the partner, and an exact 4% of it gets no partner even with no rival. The alternative is to rank by the higher of a pair's two scores. But then any scrap that lies on a neuron could beat its true partner.
-- **Is the "nearest counterpart" nearest by position alone?** Here it's nearest by position and direction together. By position alone, a twig that a fragment lacks could cross its path, take the place of the parallel twig beside it, and lower the fragment's score, which SPEC.md forbids. The scores therefore aren't NBLAST's.
-- **What are the tolerance, the margin and the scales?** SPEC.md gives no numbers. The tolerance is 0.001 on a score from 0 to 1. The rest are options, whose defaults suit a fly's brain in micrometers but haven't been fitted to real tracings.
-- **Should a tracing be refused if it's slow to score?** Here it isn't. A score's time can grow with the square of the points when they're all within a reach of each other, and only `max_points` limits that. At its default, the slowest score found takes about 100 s. The alternative is to refuse a tracing with too many points within a reach, which would also refuse some real ones if the reach is long.
 
 ## Rules that must always hold
 1. A score is within 0.001 of what the plain version gives, which compares every pair of points.
@@ -16,6 +13,9 @@
 7. No SWC text makes the package panic or hang, though a heap can be slow to score.
 
 ## Other rules
+- A point's nearest counterpart is nearest by position and direction together. By position alone, a twig that a fragment lacks could cross its path, take the place of the parallel twig beside it, and lower the fragment's score.
+- The margin and the scales are options, with the defaults that README.md gives. The tolerance is fixed.
+- A tracing isn't refused for being slow to score. `max_points` is the limit.
 - A tracing that gives no point is refused. That's one with no cable a spacing from its root, and possibly a finely traced one that's only a little longer.
 - A finely traced speck, a spacing or two long, may give a point when its mirror image doesn't. Then `mirrored` fails, but `find_mirror_partners` carries on, and the speck is nobody's partner or rival.
 - A tracing that's over 2,000 reaches wide is refused, since the search's F32s couldn't keep rule 1.
