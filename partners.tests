@@ -17,6 +17,28 @@ fn indexes(found: [Partners]) -> List<(Int, Int)> {
   found.map(pair => (Int(pair.left), Int(pair.right)))
 }
 
+// Describes each pair and its scores. Swapping the sides has to give the same pairs, and so does
+// starting from the left side's mirror image.
+fn pairs_of(left: [Shape], right: [Shape], rule: PartnerRule = PartnerRule {}) -> List<Text> {
+  found = find_partners(left, right, rule)
+
+  swapped = find_partners(right, left, rule).map(pair => Partners {
+    left: pair.right,
+    right: pair.left,
+    left_score: pair.right_score,
+    right_score: pair.left_score,
+  })
+
+  expect swapped.sorted_by(pair => pair.left) == found
+
+  images = left.map(shape => Shape(Tree(moved(shape.tree.nodes, at => vec3(-at.x, at.y, at.z)))))
+  expect find_mirror_partners(images, right, Plane { point: vec3(0.0, 0.0, 0.0) }, rule) == found
+
+  found.map(pair => {
+    "{pair.left} with {pair.right}: {pair.left_score.to_fixed(2)} {pair.right_score.to_fixed(2)}"
+  })
+}
+
 test clear_favorite {
   [], 0.0                 => none
   [0.25, 0.75, 0.5], 0.25 => 1
@@ -59,6 +81,16 @@ test "an incomplete neuron isn't held to the score of the parts it lacks" {
   [pair] = find_partners([stub], [whole]) else panic("expected one pair")
   expect pair.left_score == 1.0 and pair.right_score < 0.2
   expect find_partners([whole], [stub]).size == 1
+}
+
+test "an exact half of a neuron is its partner, and not a whole neuron that runs nearby" {
+  expect pairs_of([rail(0.0, 50.0), rail(4.0, 100.0)], [rail(0.0, 100.0)])
+    == ["0 with 0: 1.00 0.55"]
+}
+
+test "neighbors that are cut short on opposite sides each find their own partner" {
+  expect pairs_of([rail(0.0, 100.0), rail(4.0, 50.0)], [rail(0.0, 50.0), rail(4.0, 100.0)])
+    == ["0 with 0: 0.55 1.00", "1 with 1: 1.00 0.55"]
 }
 
 // NOTES.md asks the owner whether this is what's wanted.
