@@ -2,7 +2,7 @@ import random
 import sim
 import vectors { vec3 }
 import ./support/plain
-import ./support/synthetic { cut_out, grow, moved, twig, vary }
+import ./support/synthetic { cable_of, cut_out, grow, moved, twig, vary }
 
 const origin = vec3(0.0, 0.0, 0.0)
 
@@ -52,11 +52,6 @@ test "a trunk counts for all its cable, however many tiny hairs divide it into b
 
   elsewhere = twig(vec3(0.0, 50.0, 0.0), vec3(10.0, 50.0, 0.0), 1_000)
   expect score(shape(trunk + hairs + elsewhere), shape(trunk)).is_near(0.75, 1e-6)
-}
-
-fn cable_of(nodes: [Node]) -> F64 {
-  positions = Map.of(nodes, node => (node.id, node.position))
-  nodes.sum(node => (node.position - positions[node.parent else node.id]).length())
 }
 
 test "a score is the share of the traced cable that matches, however it branches" (

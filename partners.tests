@@ -1,6 +1,6 @@
 import random
 import vectors { vec3 }
-import ./support/synthetic { any_direction, grow, moved, twig, vary }
+import ./support/synthetic { any_direction, cable_of, cut_out, grow, moved, twig, vary }
 
 const midline = Plane { point: vec3(200.0, 0.0, 0.0) }
 
@@ -91,6 +91,28 @@ test "an exact half of a neuron is its partner, and not a whole neuron that runs
 test "neighbors that are cut short on opposite sides each find their own partner" {
   expect pairs_of([rail(0.0, 100.0), rail(4.0, 50.0)], [rail(0.0, 50.0), rail(4.0, 100.0)])
     == ["0 with 0: 0.55 1.00", "1 with 1: 1.00 0.55"]
+}
+
+test "a neuron is never paired with a lookalike if a large piece of it is on the other side" (
+  seed: u16,
+) {
+  var rng = random.new(seed)
+  whole = grow(seed, vec3(100.0, 0.0, 0.0), 200, step: 0.3 + rng.float())
+  piece = cut_out(whole[..rng.between(30, 200)], seed, rng.below(10), 0.01)
+  if cable_of(piece) < 0.101 * cable_of(whole) { return }
+
+  var others = List.filled_by(rng.between(1, 3), at => vary(whole, at, 6.0 * rng.float()))
+  place = rng.below(others.size + 1)
+  others.insert(place, piece)
+
+  (mine, theirs) = ([Shape(Tree(whole))], others.map(nodes => Shape(Tree(nodes))))
+  rule = PartnerRule { margin: F64(rng.below(4)) / 20.0, min_score: rng.float() }
+  expect find_partners(mine, theirs, rule).all(pair => pair.right == place)
+  expect find_partners(theirs, mine, rule).all(pair => pair.left == place)
+  expect find_mirror_partners([across(whole)], theirs, midline, rule)
+    .all(pair => pair.right == place)
+  expect find_mirror_partners(others.map(across), mine, midline, rule)
+    .all(pair => pair.left == place)
 }
 
 // NOTES.md asks the owner whether this is what's wanted.

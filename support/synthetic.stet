@@ -61,3 +61,9 @@ pub fn vary(nodes: [Node], seed: Int, amount: F64) -> List<Node> {
 pub fn moved(nodes: [Node], place: fn(Position) -> Position) -> List<Node> {
   nodes.map(node => Node { ..node, position: place(node.position) })
 }
+
+// Returns the traced length.
+pub fn cable_of(nodes: [Node]) -> F64 {
+  positions = Map.of(nodes, node => (node.id, node.position))
+  nodes.sum(node => (node.position - positions[node.parent else node.id]).length())
+}
