@@ -1,16 +1,17 @@
 # Notes
 
 ## Open questions
-- **Does "a fragment is never penalized" apply to partners too?** Here it applies to the fragment's own scores, homes and unmatched branches, but not to being chosen as a partner. Each neuron ranks the other side by its own one-way score, and a whole neuron scores an incomplete one by how much of it is there. So an exact half of a neuron (0.55) loses it to a whole rival 4 µm away (0.71), which is declared the partner, and an exact 4% of it gets no partner even with no rival. The alternative is to rank by the higher of a pair's two scores. But then any scrap that lies on a neuron could beat its true partner.
+None.
 
 ## Rules that must always hold
 1. A score is within 0.001 of what the plain version gives, which compares every pair of points.
 2. A reported branch is a whole branch of my tracing, named by my own node identifiers.
-3. Two neurons are partners only if each prefers the other to every rival by the margin, so nobody has two partners and a tie pairs nobody.
+3. Two neurons are partners only if each ranks the other above every rival, and above 0, by the margin, so nobody has two partners and a tie pairs nobody.
 4. A fragment is never penalized for the parts it lacks: a piece cut from a neuron at its nodes scores 1 against it, and a home never scores lower for having more twigs.
 5. A broken tracing is refused, with the node or line at fault, and never scored.
-6. Skipping work never changes an answer: partners and homes are those that scoring every pair in full would give, with exactly the scores that `score` returns.
+6. Skipping work never changes an answer: partners and homes are those that scoring every pair in full would give, both ways for partners, with exactly the scores that `score` returns.
 7. No SWC text makes the package panic or hang, though a heap can be slow to score.
+8. If the other side has a piece that's cut from my neuron at its nodes, with more than the least share of its cable, my neuron is never paired with anything else.
 
 ## Other rules
 - A point's nearest counterpart is nearest by position and direction together. By position alone, a twig that a fragment lacks could cross its path, take the place of the parallel twig beside it, and lower the fragment's score.
@@ -21,7 +22,8 @@
 - A tracing that's over 2,000 reaches wide is refused, since the search's F32s couldn't keep rule 1.
 - A tracing is refused as too tangled if resampling would walk back over more than 100 edges for each of its nodes and each of `max_points`. An ordinary one walks over a few for each node. It takes thousands of nodes heaped within a spacing, or coordinates too large to tell a spacing apart.
 - A branch that's too short to get a point is never reported. In a score, its cable counts toward a point nearby in the same piece of the tracing. A piece that has no point counts for nothing.
+- Rounding may decide a candidate whose cable is right on the least share. In `find_mirror_partners`, a left neuron's cable is its mirror image's.
 - A tracing may be in several pieces, and they're scored as one neuron.
 - In SWC, a line ends with LF, CR LF or CR, any negative parent marks a root, a negative identifier is refused, and the type, the radius and any further columns are ignored.
 - Partners come in the left side's order, homes that tie in their examples' order, and branches with the most unmatched cable first.
-- A `Plane` that isn't finite or whose normal has no direction, a length that isn't positive, and a margin or threshold outside 0 to 1 are a caller's mistakes, and panic where they're made.
+- A `Plane` that isn't finite or whose normal has no direction, a length that isn't positive, and a margin, least share or threshold outside 0 to 1 are a caller's mistakes, and panic where they're made.

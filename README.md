@@ -45,7 +45,7 @@ demo/main.stet is a fuller program to start from: `stet build demo/main.stet -o 
 | `Shape(tree, settings)` | Resamples and indexes it. Do this once for each neuron. |
 | `shape.mirrored(plane)`, `shape.points()` | Returns its mirror image, or its resampled points. |
 | `score(query, target)` | Says from 0 to 1 how well the target accounts for the query. |
-| `find_mirror_partners(left, right, midline, rule)` | Returns the pairs in which each scores the other at least `margin` (0.1) above every rival and above 0, and one of the two scores is at least `min_score` (0.3). |
+| `find_mirror_partners(left, right, midline, rule)` | Returns the pairs in which each ranks the other at least `margin` (0.1) above every rival and above 0, and one of the two scores is at least `min_score` (0.3). |
 | `find_partners(left, right, rule)` | Does the same with no mirroring. Use it if a plane isn't good enough, and you've registered one side onto the other yourself. |
 | `find_homes(fragment, examples, min_score)` | Ranks the known types by their best example, down to `min_score` (0.3). |
 | `find_unmatched_branches(neuron, reference, min_score)` | Returns each branch of which half, or an unbroken stretch as long as the reach, scores under `min_score` (0.3). |
@@ -57,7 +57,14 @@ Two points have a *fit* of cos²(angle) − (distance / reach)². Each point of 
 
 A score only goes one way, so the parts that a fragment lacks never count against it. A piece that's cut from a neuron at its nodes scores exactly 1 against it. If the piece is traced again, or from its other end, its points fall in other places. That usually costs a few hundredths, and more in a piece of only a few points.
 
-Partners have to prefer each other both ways, and a whole neuron scores an incomplete one only for what's there. So an incomplete neuron can miss its partner, or lose it to a whole rival that's less alike. Use `find_homes` for fragments.
+## Partners
+A neuron *ranks* each candidate on the other side by the higher of the pair's two scores, so a neuron that's cut short isn't penalized for it. A tie pairs nobody, and a pair reports both of its one-way scores.
+
+The exception is a candidate with less than `least_share` (0.1) of the chooser's cable, which is ranked by the chooser's own score for it. That keeps debris that lies on a neuron from blocking its true partner. At 0 there's no exception. A neuron's cable is its traced length, less any piece that gets no point.
+
+Shapes alone can't tell a very incomplete neuron from debris, which has two consequences:
+- **A neuron with less than a tenth of its partner's cable can miss it,** or lose it to a whole rival that's less alike. Lower `least_share`, or use `find_homes` for such fragments.
+- **A large piece of a neuron, listed beside that neuron, can keep it from being paired.** The piece ranks about as high as the whole, and the shapes can't say which is the partner. Join the two into one tracing, leave the piece out, or raise `least_share`.
 
 ## Speed
 These times are for made-up neurons, on 4 cores of an EPYC with AVX-512. With AVX2 the whole brain takes about a third longer.
@@ -85,7 +92,7 @@ A shape takes about 110 bytes for each node, if it has about as many points as n
 These hold for every call that returns. Here a *score* is what `score` returns.
 
 **Partners and homes, given one fact about the search.** The fact is that skipping work is safe: the search's first ceiling isn't below a pair's score, and asked for a score down to some floor, it gives exactly that score, or nothing if it's below the floor. That's `skips_safely` in search.stet. **It's only tested, and the proof stops there.** For shapes of which it's true:
-- `find_partners` returns exactly the pairs that meet the margin rule, with their scores. So does `find_mirror_partners`, for those of the left shapes' mirror images that get a point.
+- `find_partners` returns exactly the pairs that meet the rule above, with their scores. So does `find_mirror_partners`, for those of the left shapes' mirror images that get a point.
 - `find_homes` lists just the types that have a good enough example, each with its best example's score.
 
 **Partners and homes, whatever the search does.**

@@ -42,6 +42,7 @@ pub type Cloud {
   pub readonly reach: Length,
   pub readonly middle: Position,
   pub readonly bounds: Bounds,
+  pub readonly cable: F64,  // the length that all the points stand for
   pub readonly weight: Weight,
   pub readonly blocks: List<Block>,
   pub readonly patches: List<Patch>,
@@ -113,6 +114,7 @@ pub simd fn Cloud.of(points: [Point], reach: Length) -> Cloud? {
     reach,
     middle,
     bounds,
+    cable,
     weight,
     blocks,
     block_boxes: block_boxes.map(Cuboids.of),

@@ -4,13 +4,20 @@ part of neuromatch
 
 import parallel
 
+// A part of a neuron's cable, from none to all of it.
+pub type Share = F64 where 0.0 <= it <= 1.0
+
+// A neuron *ranks* each candidate on the other side by the higher of the pair's two scores, so that
+// neither is penalized for the parts it lacks.
 pub data PartnerRule {
-  // How far each partner's score for the other has to be above its score for any rival, and
-  // above 0.
+  // How far each partner has to rank the other above any rival, and above 0.
   margin: Score = 0.1,
   // The least that the higher of the pair's two scores may be. The lower one isn't held to this,
-  // since it's low whenever one of the two is incomplete. It does still have to lead by the margin.
+  // since it's low whenever one of the two is incomplete.
   min_score: Score = 0.3,
+  // A candidate with less than this share of the chooser's cable is ranked by the chooser's own
+  // score for it. Otherwise any debris that lies on a neuron would block its true partner.
+  least_share: Share = 0.1,
 }
 
 pub data Partners {
@@ -161,7 +168,7 @@ fn partner_of(left: [read Cloud], right: [read Cloud], at: Size, rule: PartnerRu
   claim if result is some(pair) {
     pair.left == at
       and pair.right < right.size
-      and clear_favorite(deciding_scores(right[pair.right], left, rule.margin), rule.margin) == at
+      and clear_favorite(deciding_ranks(right[pair.right], left, rule), rule.margin) == at
   }
 
   claim if skips_safely_between(left, right) and result is some(pair) {
@@ -176,37 +183,40 @@ fn partner_of(left: [read Cloud], right: [read Cloud], at: Size, rule: PartnerRu
     }
   }
 
-  left_scores = deciding_scores(left[at], right, rule.margin)
+  left_ranks = deciding_ranks(left[at], right, rule)
   prove if skips_safely_between(left, right) {
-    decides_alike(left_scores, all_scores(left[at], right), rule.margin)
+    decides_alike(left_ranks, all_ranks(left[at], right, rule), rule.margin)
   }
 
-  choice = try clear_favorite(left_scores, rule.margin)
+  choice = try clear_favorite(left_ranks, rule.margin)
 
-  right_scores = deciding_scores(right[choice], left, rule.margin)
+  right_ranks = deciding_ranks(right[choice], left, rule)
   prove if skips_safely_between(left, right) {
-    decides_alike(right_scores, all_scores(right[choice], left), rule.margin)
+    decides_alike(right_ranks, all_ranks(right[choice], left, rule), rule.margin)
   }
 
-  if clear_favorite(right_scores, rule.margin) != at { return none }
+  if clear_favorite(right_ranks, rule.margin) != at { return none }
 
-  (left_score, right_score) = (left_scores[choice], right_scores[at])
+  left_score = search.mean_similarity(left[at], right[choice])
+  right_score = search.mean_similarity(right[choice], left[at])
   if left_score < rule.min_score and right_score < rule.min_score { return none }
   Partners { left: at, right: choice, left_score, right_score }
 }
 
-// Returns the chooser's score for each candidate, or 0 where that leaves the clear favorite, or the
+// Returns the chooser's rank for each candidate, or 0 where that leaves the clear favorite, or the
 // lack of one, as it is.
-fn deciding_scores(chooser: Cloud, candidates: [read Cloud], margin: Score) -> List<Score> {
-  spec exact = all_scores(chooser, candidates)
-  spec is_safe = every other in candidates { search.skips_safely(chooser, other) }
+fn deciding_ranks(chooser: Cloud, candidates: [read Cloud], rule: PartnerRule) -> List<Score> {
+  spec exact = all_ranks(chooser, candidates, rule)
+  spec is_safe = every other in candidates { skips_safely_both_ways(chooser, other) }
 
   proved require every other in candidates { other.reach == chooser.reach }
 
   claim result.size == candidates.size
-  claim if is_safe { decides_alike(result, exact, margin) }
+  claim if is_safe { decides_alike(result, exact, rule.margin) }
 
-  // The sooner the favorite is found, the less is needed of the other scores.
+  margin = rule.margin
+
+  // The sooner the favorite is found, the less is needed of the other ranks.
   var order = List.filled_by(candidates.size, at => (chooser.unlikeness(candidates[at]), at))
   spec unsorted = order
   order.sort_by_int(entry => entry.0)
@@ -214,38 +224,37 @@ fn deciding_scores(chooser: Cloud, candidates: [read Cloud], margin: Score) -> L
     unsorted[k].1 == k and any entry in order { entry.1 == k }
   }
 
-  var scores = List<Score>.filled(candidates.size, 0.0), searcher = search.Searcher()
+  var ranks = List<Score>.filled(candidates.size, 0.0), searcher = search.Searcher()
   var best: Score = 0.0, second: Score = 0.0
   spec var best_at = -1
   spec var second_at = -1
   for place, (_, at) in order {
-    invariant scores.size == candidates.size
-    invariant every k in place..order.size { scores[order[k].1] == 0.0 }
-    invariant are_top_two(scores, best, best_at, second, second_at)
+    invariant ranks.size == candidates.size
+    invariant every k in place..order.size { ranks[order[k].1] == 0.0 }
+    invariant are_top_two(ranks, best, best_at, second, second_at)
     invariant if is_safe {
       every k in 0..place {
-        is_known(scores[order[k].1], exact[order[k].1], best, second, margin)
+        is_known(ranks[order[k].1], exact[order[k].1], best, second, margin)
       }
     }
 
     if order.get(place + 4) is some((_, later)) { search.prefetch_groups(candidates[later]) }
 
-    // Once the best has a close rival, only a higher score can change anything.
+    // Once the best has a close rival, only a higher rank can change anything.
     floor = if leads(best, second, margin) { lowest_close_rival(best, margin) } else { best }
-    prove if exact[at] < floor { is_known(scores[at], exact[at], best, second, margin) } by {
-      below_floor_is_known(scores[at], exact[at], best, second, margin)
+    prove if exact[at] < floor { is_known(ranks[at], exact[at], best, second, margin) } by {
+      below_floor_is_known(ranks[at], exact[at], best, second, margin)
     }
 
-    if search.rough_ceiling(chooser, candidates[at]) < floor { continue }
-    found = searcher.score(chooser, candidates[at], floor) else continue
-    scores[at] = found
+    found = rank_down_to(floor, chooser, candidates[at], rule, edit searcher) else continue
+    ranks[at] = found
     prove if is_safe { identical(found, exact[at]) }
-    prove every k in 0..scores.size {
-      if is_known(scores[k], exact[k], best, second, margin) {
-        is_known(scores[k], exact[k], max(best, found), max(second, min(best, found)), margin)
+    prove every k in 0..ranks.size {
+      if is_known(ranks[k], exact[k], best, second, margin) {
+        is_known(ranks[k], exact[k], max(best, found), max(second, min(best, found)), margin)
       }
     } by {
-      stays_known(scores[k], exact[k], best, second, found, margin)
+      stays_known(ranks[k], exact[k], best, second, found, margin)
     }
 
     spec second_at = if found > best { best_at } else if found > second { at } else { second_at }
@@ -254,20 +263,56 @@ fn deciding_scores(chooser: Cloud, candidates: [read Cloud], margin: Score) -> L
   }
 
   prove if is_safe {
-    every k in 0..scores.size { is_known(scores[k], exact[k], best, second, margin) }
+    every k in 0..ranks.size { is_known(ranks[k], exact[k], best, second, margin) }
   }
 
   proof if is_safe {
-    known_scores_decide(scores, exact, best, best_at, second, second_at, margin)
+    known_ranks_decide(ranks, exact, best, best_at, second, second_at, margin)
   }
 
-  scores
+  ranks
+}
+
+// Returns the chooser's rank for the candidate, or none if that's below the floor.
+fn rank_down_to(
+  floor: F64,
+  chooser: Cloud,
+  candidate: Cloud,
+  rule: PartnerRule,
+  edit searcher: search.Searcher,
+) -> Score? {
+  proved require chooser.reach == candidate.reach and -2.0 <= floor <= 2.0
+
+  claim if skips_safely_both_ways(chooser, candidate) {
+    search.is_answer(result, rank(chooser, candidate, rule), floor)
+  }
+
+  own = score_down_to(floor, chooser, candidate, edit searcher)
+  if candidate.cable < rule.least_share * chooser.cable { return own }
+
+  // The candidate's score only matters if it's the higher one.
+  score_down_to(own else floor, candidate, chooser, edit searcher) else own
+}
+
+fn score_down_to(
+  floor: F64,
+  query: Cloud,
+  target: Cloud,
+  edit searcher: search.Searcher,
+) -> Score? {
+  proved require query.reach == target.reach and -2.0 <= floor <= 2.0
+
+  claim if search.skips_safely(query, target) {
+    search.is_answer(result, full_score(query, target), floor)
+  }
+
+  if search.rough_ceiling(query, target) < floor { return none }
+  searcher.score(query, target, floor)
 }
 
 spec fn decides_alike(kept: [Score], exact: [Score], margin: Score) -> Bool {
   kept.size == exact.size and every choice in 0..kept.size {
     stands_out(kept, choice, margin) == stands_out(exact, choice, margin)
-      and if stands_out(exact, choice, margin) { identical(kept[choice], exact[choice]) }
   }
 }
 
@@ -312,19 +357,24 @@ spec fn stands_out(scores: [Score], choice: Int, margin: Score) -> Bool {
     }
 }
 
-spec fn prefers(chooser: Cloud, candidates: [Cloud], choice: Int, margin: Score) -> Bool {
-  stands_out(all_scores(chooser, candidates), choice, margin)
+spec fn prefers(chooser: Cloud, candidates: [Cloud], choice: Int, rule: PartnerRule) -> Bool {
+  stands_out(all_ranks(chooser, candidates, rule), choice, rule.margin)
 }
 
-spec fn all_scores(chooser: Cloud, candidates: [Cloud]) -> [Score] {
-  candidates.map(other => full_score(chooser, other))
+spec fn all_ranks(chooser: Cloud, candidates: [Cloud], rule: PartnerRule) -> [Score] {
+  candidates.map(other => rank(chooser, other, rule))
+}
+
+spec fn rank(chooser: Cloud, candidate: Cloud, rule: PartnerRule) -> Score {
+  (own, theirs) = (full_score(chooser, candidate), full_score(candidate, chooser))
+  if candidate.cable < rule.least_share * chooser.cable or own > theirs { own } else { theirs }
 }
 
 spec fn are_partners(left: [Cloud], right: [Cloud], i: Int, j: Int, rule: PartnerRule) -> Bool {
   0 <= i < left.size
     and 0 <= j < right.size
-    and prefers(left[i], right, j, rule.margin)
-    and prefers(right[j], left, i, rule.margin)
+    and prefers(left[i], right, j, rule)
+    and prefers(right[j], left, i, rule)
     and (full_score(left[i], right[j]) >= rule.min_score
       or full_score(right[j], left[i]) >= rule.min_score)
 }
@@ -337,10 +387,12 @@ spec fn have_one_reach(left: [Cloud], right: [Cloud]) -> Bool {
 
 spec fn skips_safely_between(left: [Cloud], right: [Cloud]) -> Bool {
   every one in left {
-    every other in right {
-      search.skips_safely(one, other) and search.skips_safely(other, one)
-    }
+    every other in right { skips_safely_both_ways(one, other) }
   }
+}
+
+spec fn skips_safely_both_ways(one: Cloud, other: Cloud) -> Bool {
+  search.skips_safely(one, other) and search.skips_safely(other, one)
 }
 
 // Each pair meets the rule, and has its true scores.

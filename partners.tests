@@ -115,11 +115,35 @@ test "a neuron is never paired with a lookalike if a large piece of it is on the
     .all(pair => pair.left == place)
 }
 
-// NOTES.md asks the owner whether this is what's wanted.
-test "an incomplete neuron still has to be preferred by the margin, and can lose to a whole rival" {
-  whole = rail(0.0, 100.0)
-  expect find_partners([rail(0.0, 4.0)], [whole]).is_empty()
-  expect indexes(find_partners([rail(0.0, 50.0), rail(4.0, 100.0)], [whole])) == [(1, 0)]
+test "debris that lies on a neuron doesn't block its partner, unless the least share is 0" {
+  (left, right) = ([rail(1.0, 100.0), rail(0.0, 5.0)], [rail(0.0, 100.0)])
+  expect pairs_of(left, right) == ["0 with 0: 0.98 0.98"]
+  expect pairs_of(left, right, PartnerRule { least_share: 0.0 }).is_empty()
+}
+
+test "a whole twin and an exact half are a tie, unless the least share is over a half" {
+  (left, right) = ([rail(0.0, 100.0), rail(0.0, 50.0)], [rail(0.0, 100.0)])
+  expect pairs_of(left, right).is_empty()
+  expect pairs_of(left, right, PartnerRule { margin: 0.0 }).is_empty()
+  expect pairs_of(left, right, PartnerRule { least_share: 0.6 }) == ["0 with 0: 1.00 1.00"]
+}
+
+test "a piece with under the least share has to lead by the whole neuron's score for it" {
+  (left, right) = ([rail(0.0, 4.0)], [rail(0.0, 100.0)])
+  expect pairs_of(left, right).is_empty()
+  expect pairs_of(left, right, PartnerRule { least_share: 0.0 }) == ["0 with 0: 1.00 0.09"]
+}
+
+test "a piece beats a whole rival with just over a tenth of the cable, and not with just under" {
+  (rival, right) = (rail(4.0, 100.0), [rail(0.0, 100.0)])
+  expect pairs_of([rail(0.0, 11.0), rival], right) == ["0 with 0: 1.00 0.16"]
+  expect pairs_of([rail(0.0, 9.0), rival], right) == ["1 with 0: 0.71 0.71"]
+}
+
+test "the higher of an incomplete pair's scores is held to the minimum score" {
+  (left, right) = ([rail(7.0, 50.0)], [rail(0.0, 100.0)])
+  expect pairs_of(left, right).is_empty()
+  expect pairs_of(left, right, PartnerRule { min_score: 0.25 }) == ["0 with 0: 0.26 0.14"]
 }
 
 test "an empty side has no partners, and mixed settings are refused" {
@@ -170,28 +194,39 @@ test "whatever shapes are accepted, each that has a mirror twin finds it, in any
   expect indexes(find_mirror_partners(left, right, plane)) == expected
 }
 
+fn plain_rank(chooser: Shape, candidate: Shape, least_share: F64) -> F64 {
+  own = score(chooser, candidate)
+  is_debris = cable_of(candidate.tree.nodes) < least_share * cable_of(chooser.tree.nodes)
+  if is_debris { own } else { max(own, score(candidate, chooser)) }
+}
+
 type Heights = List<u8> where it.size <= 5
 
 test "partners are just the pairs that the rule describes" (
   lefts: Heights,
   rights: Heights,
   gap: u8,
+  share: u8,
 ) {
   left = lefts.map(height => rail(F64(height % 16), 2.0 + F64(height / 32)))
   right = rights.map(height => rail(F64(height % 16), 2.0 + F64(height / 32)))
-  rule = PartnerRule { margin: F64(gap % 6) / 10.0 }
+
+  // No ratio of two of those lengths is right on one of these shares, where rounding would decide.
+  least_share = [0.0, 0.1, 0.35, 0.55, 0.7, 0.99][share % 6]
+  rule = PartnerRule { margin: F64(gap % 6) / 10.0, least_share }
 
   var expected = List<Partners>()
   for i, one in left {
     for j, other in right {
       (there, back) = (score(one, other), score(other, one))
-      var gaps: List<F64> = [there, back]
+      (ours, theirs) = (plain_rank(one, other, least_share), plain_rank(other, one, least_share))
+      var gaps: List<F64> = [ours, theirs]
       for k, rival in right {
-        if k != j { gaps.push(there - score(one, rival)) }
+        if k != j { gaps.push(ours - plain_rank(one, rival, least_share)) }
       }
 
       for k, rival in left {
-        if k != i { gaps.push(back - score(other, rival)) }
+        if k != i { gaps.push(theirs - plain_rank(other, rival, least_share)) }
       }
 
       if gaps.all(lead => lead > 0.0 and lead >= rule.margin) and max(there, back) >= 0.3 {

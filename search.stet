@@ -88,7 +88,7 @@ pub spec fn skips_safely(query: Cloud, target: Cloud) -> Bool {
     }
 }
 
-spec fn is_answer(found: Score?, exact: Score, floor: F64) -> Bool {
+pub spec fn is_answer(found: Score?, exact: Score, floor: F64) -> Bool {
   match found {
     some(score) => identical(score, exact) and exact >= floor
     none => exact < floor

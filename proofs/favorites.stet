@@ -1,8 +1,8 @@
-// Why the scores that deciding_scores skips can't change the favorite.
+// Why the ranks that deciding_ranks skips can't change the favorite.
 
 part of neuromatch
 
-// A position of -1 stands for having no partner, which scores 0.
+// A position of -1 stands for having no partner, which ranks 0.
 spec fn are_top_two(
   scores: [Score],
   best: Score,
@@ -22,7 +22,7 @@ spec fn are_top_two(
     and every k in 0..scores.size { k == best_at or scores[k] <= second }
 }
 
-// A score is either exact, or too low to stop the best from standing out.
+// A rank is either exact, or too low to stop the best from standing out.
 spec fn is_known(kept: Score, exact: Score, best: Score, second: Score, margin: Score) -> Bool {
   identical(kept, exact)
     or (kept == 0.0
@@ -59,7 +59,7 @@ proof fn stays_known(
   prove if found <= best { best - second >= best - max(second, min(best, found)) }
 }
 
-proof fn known_scores_decide(
+proof fn known_ranks_decide(
   kept: [Score],
   exact: [Score],
   best: Score,

@@ -7,6 +7,7 @@ import ../support/brain
 import ../support/plain
 import ../support/plain_sampling
 import ../support/plain_swc
+import ../support/synthetic { cable_of }
 
 const per_side = 60
 const midline = Plane { point: vec3(0.0, 0.0, 0.0) }
@@ -24,8 +25,16 @@ fn load(text: Str) -> Shape {
   shape
 }
 
-fn all_scores(queries: [Shape], targets: [Shape]) -> List<List<F64>> {
-  parallel.map(queries, query => targets.map(target => F64(score(query, target))))
+// Returns each chooser's rank for each candidate.
+fn all_ranks(choosers: [Shape], candidates: [Shape], least_share: F64) -> List<List<F64>> {
+  cables = candidates.map(candidate => cable_of(candidate.tree.nodes))
+  parallel.map(choosers, chooser => {
+    limit = least_share * cable_of(chooser.tree.nodes)
+    List.filled_by(candidates.size, at => {
+      own = F64(score(chooser, candidates[at]))
+      if cables[at] < limit { own } else { max(own, score(candidates[at], chooser)) }
+    })
+  })
 }
 
 fn stands_out(scores: [F64], choice: Int, margin: F64) -> Bool {
@@ -35,19 +44,15 @@ fn stands_out(scores: [F64], choice: Int, margin: F64) -> Bool {
 
 fn check_partners(left: [Shape], right: [Shape]) {
   images = left.map(shape => shape.mirrored(midline))
-  (there, back) = (all_scores(images, right), all_scores(right, images))
+  (ours, theirs) = (all_ranks(images, right, 0.1), all_ranks(right, images, 0.1))
   for margin in [0.0, 0.1, 0.2, 0.3, 0.4] {
     var expected = List<Partners>()
     for i in 0..left.size {
       for j in 0..right.size {
-        is_mutual = stands_out(there[i], j, margin) and stands_out(back[j], i, margin)
-        if is_mutual and max(there[i][j], back[j][i]) >= 0.3 {
-          expected.push(Partners {
-            left: i,
-            right: j,
-            left_score: there[i][j],
-            right_score: back[j][i],
-          })
+        if not (stands_out(ours[i], j, margin) and stands_out(theirs[j], i, margin)) { continue }
+        (left_score, right_score) = (score(images[i], right[j]), score(right[j], images[i]))
+        if max(left_score, right_score) >= 0.3 {
+          expected.push(Partners { left: i, right: j, left_score, right_score })
         }
       }
     }
