@@ -93,6 +93,7 @@ These hold for every call that returns. Here a *score* is what `score` returns.
 
 **Partners and homes, given one fact about the search.** The fact is that skipping work is safe: the search's first ceiling isn't below a pair's score, and asked for a score down to some floor, it gives exactly that score, or nothing if it's below the floor. That's `skips_safely` in search.stet. **It's only tested, and the proof stops there.** For shapes of which it's true:
 - `find_partners` returns exactly the pairs that meet the rule above, with their scores. So does `find_mirror_partners`, for those of the left shapes' mirror images that get a point.
+- If something on the other side scores exactly 1 against a neuron, and has more than the least share of its cable, that neuron is never paired with anything else. That a cut piece scores 1, and that a shape's cable is its traced length, are only tested.
 - `find_homes` lists just the types that have a good enough example, each with its best example's score.
 
 **Partners and homes, whatever the search does.**

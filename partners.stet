@@ -43,6 +43,7 @@ pub fn find_mirror_partners(
     any pairs: List<Partners> {
       meet_the_rule(pairs, ours, theirs, rule)
         and leave_no_pair_out(pairs, ours, theirs, rule)
+        and pass_over_no_piece(pairs, ours, theirs, rule.least_share)
         and are_renumbered(result, pairs, kept)
     }
   }
@@ -70,6 +71,7 @@ pub fn find_mirror_partners(
   prove every k, image in clouds { identical(image, ours[k]) }
   prove identical(clouds, ours)
   found = pair_up(clouds, clouds_of(right), rule)
+  proof pieces_are_not_passed_over(found, ours, theirs, rule)
   named = found.map(pair => Partners { ..pair, left: places[pair.left] })
   prove are_renumbered(named, found, kept)
   named
@@ -104,11 +106,17 @@ pub fn find_partners(
     meet_the_rule(result, ours, theirs, rule) and leave_no_pair_out(result, ours, theirs, rule)
   }
 
+  claim if succeeds and skips_safely_between(ours, theirs) {
+    pass_over_no_piece(result, ours, theirs, rule.least_share)
+  }
+
   claim if succeeds { give_nobody_two_partners(result) }
   claim fails == have_mixed_settings(left, right)
 
   check_settings(left, right)
-  pair_up(clouds_of(left), clouds_of(right), rule)
+  found = pair_up(clouds_of(left), clouds_of(right), rule)
+  proof pieces_are_not_passed_over(found, ours, theirs, rule)
+  found
 }
 
 fn check_settings(left: [Shape], right: [Shape]) fails MixedSettings {
@@ -417,6 +425,25 @@ spec fn leave_no_pair_out(
       }
     }
   }
+}
+
+// Nobody is paired with anything else if a large piece of it is on the other side.
+spec fn pass_over_no_piece(pairs: [Partners], left: [Cloud], right: [Cloud], share: Share) -> Bool {
+  every pair in pairs {
+    pair.left < left.size
+      and pair.right < right.size
+      and has_no_other_piece(left[pair.left], right, pair.right, share)
+      and has_no_other_piece(right[pair.right], left, pair.left, share)
+  }
+}
+
+spec fn has_no_other_piece(neuron: Cloud, others: [Cloud], partner: Int, share: Share) -> Bool {
+  every at, other in others { at == partner or not is_piece(other, neuron, share) }
+}
+
+// The neuron accounts for all of the piece, which has more than a share of its cable.
+spec fn is_piece(piece: Cloud, neuron: Cloud, share: Share) -> Bool {
+  full_score(piece, neuron) == 1.0 and piece.cable > share * neuron.cable
 }
 
 spec fn give_nobody_two_partners(pairs: [Partners]) -> Bool {

@@ -1,4 +1,5 @@
-// Why the ranks that deciding_ranks skips can't change the favorite.
+// Why the ranks that deciding_ranks skips can't change the favorite, and why nothing is
+// preferred to a large piece.
 
 part of neuromatch
 
@@ -79,5 +80,41 @@ proof fn known_ranks_decide(
 
   prove every choice in 0..kept.size {
     stands_out(exact, choice, margin) == (choice == best_at and leads(best, second, margin))
+  }
+}
+
+proof fn pieces_are_not_passed_over(
+  pairs: [Partners],
+  left: [Cloud],
+  right: [Cloud],
+  rule: PartnerRule,
+) {
+  claim if meet_the_rule(pairs, left, right, rule) {
+    pass_over_no_piece(pairs, left, right, rule.least_share)
+  }
+
+  prove every pair in pairs {
+    if are_partners(left, right, pair.left, pair.right, rule) {
+      has_no_other_piece(left[pair.left], right, pair.right, rule.least_share)
+        and has_no_other_piece(right[pair.right], left, pair.left, rule.least_share)
+    }
+  } by {
+    nothing_beats_a_piece(left[pair.left], right, pair.right, rule)
+    nothing_beats_a_piece(right[pair.right], left, pair.left, rule)
+  }
+}
+
+proof fn nothing_beats_a_piece(
+  chooser: Cloud,
+  candidates: [Cloud],
+  choice: Int,
+  rule: PartnerRule,
+) {
+  require prefers(chooser, candidates, choice, rule)
+
+  claim has_no_other_piece(chooser, candidates, choice, rule.least_share)
+
+  prove every k, other in candidates {
+    if is_piece(other, chooser, rule.least_share) { all_ranks(chooser, candidates, rule)[k] == 1.0 }
   }
 }
