@@ -1,7 +1,7 @@
 # Notes
 
 ## Open questions
-None.
+- **Is it enough that rule 8 is exact only for a piece that's cut at the neuron's nodes?** One that's cut between nodes gets its points in other places, and can score just under 1. It then loses to a rival that ranks higher by the margin. So at a margin of 0, a whole twin beats the first 50.5 µm of a straight 100 µm, though it ties with the first 50. At a margin of 0.01 both are ties. The alternative is to count close ranks as tied whatever the margin.
 
 ## Rules that must always hold
 1. A score is within 0.001 of what the plain version gives, which compares every pair of points.

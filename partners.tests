@@ -140,10 +140,33 @@ test "a piece beats a whole rival with just over a tenth of the cable, and not w
   expect pairs_of([rail(0.0, 9.0), rival], right) == ["1 with 0: 0.71 0.71"]
 }
 
+test "the least share is of the traced length, less any piece that gets no point" (
+  seed: u16,
+  step: u8,
+) {
+  whole = grow(seed, vec3(0.0, 0.0, 0.0), 400, step: [0.1, 0.3, 0.6, 2.5][step % 4])
+  piece = whole[..50 + step / 4]
+  speck = twig(vec3(0.0, 9.0, 0.0), vec3(0.9, 9.0, 0.0))
+  (left, right) = ([Shape(Tree(piece + speck))], [Shape(Tree(whole + speck))])
+
+  // At this margin, only a rank of 1 will do.
+  share = cable_of(piece) / cable_of(whole)
+  expect find_partners(left, right, PartnerRule { margin: 1.0, least_share: share - 1e-9 }).size
+    == 1
+  expect find_partners(left, right, PartnerRule { margin: 1.0, least_share: share + 1e-9 })
+    .is_empty()
+}
+
 test "the higher of an incomplete pair's scores is held to the minimum score" {
   (left, right) = ([rail(7.0, 50.0)], [rail(0.0, 100.0)])
   expect pairs_of(left, right).is_empty()
   expect pairs_of(left, right, PartnerRule { min_score: 0.25 }) == ["0 with 0: 0.26 0.14"]
+}
+
+test "a piece that's cut between nodes scores just under 1, so it takes a margin to tie with a twin" {
+  (left, right) = ([rail(0.0, 100.0), rail(0.0, 50.5)], [rail(0.0, 100.0)])
+  expect pairs_of(left, right, PartnerRule { margin: 0.01 }).is_empty()
+  expect pairs_of(left, right, PartnerRule { margin: 0.0 }) == ["0 with 0: 1.00 1.00"]
 }
 
 test "an empty side has no partners, and mixed settings are refused" {
