@@ -117,7 +117,7 @@ These hold for every call that returns. Here a *score* is what `score` returns.
 `stet add` still counts those 2 panics, 1 guard and 7 loops, from a check that doesn't use all of the claims. `stet prove deps` proves the guard and the loops.
 
 ## What's only tested
-- That skipping is safe, at floors on both sides of a score, and with a searcher that holds anything. test/brain.stet also compares partners and homes with scoring every pair in full.
+- That skipping is safe, at floors on both sides of a score, and with a searcher that holds anything. test/brain.stet also compares partners and homes with scoring every pair in full, and does partners again with three tracings in ten cut short.
 - Whole scores, and each point's share in them, are within 0.001 of the plain version in support/plain.stet, which compares every pair of the same resampled points in F64s. For neurons of ordinary width the tests ask for 0.00001.
 - A cut piece's whole score is 1, and a home with more twigs never scores lower, beyond rounding.
 - Reading SWC, resampling, with its limits, and unmatched branches give exactly what the plain versions in support/ do. That's what checks the amount of cable that a point stands for, and that `look_at` is in the longest stretch.

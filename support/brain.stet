@@ -13,7 +13,7 @@ const side = vec3(250.0, 250.0, 150.0)
 const node_spacing = 0.6
 
 // Everything that's drawn at random has a stream of its own, so neurons can be made in any order.
-type Stream = region | tract | cell_type | neuron | partner | fragment
+type Stream = region | tract | cell_type | neuron | partner | fragment | cut
 
 fn draws(stream: Stream, number: Int) -> Rng { random.stream(Int(stream), number) }
 
@@ -59,6 +59,14 @@ pub fn left_neuron(number: Size, usual_size: Size = 3_000) -> List<Node> {
   }
 
   moved(nodes, at => vec3(-at.x, at.y, at.z))
+}
+
+// Returns the tracing, or three times in ten just its first part, of any size down to a fiftieth.
+pub fn sometimes_cut_short(nodes: [Node], number: Size) -> List<Node> {
+  var rng = draws(:cut, number)
+  nodes.first_items(
+    if rng.chance(0.3) { rng.between(nodes.size / 50, nodes.size) } else { nodes.size }
+  )
 }
 
 // Returns a connected piece of 50 to 500 nodes from one of the right side's neurons, as it would be

@@ -1,6 +1,6 @@
 // Checks the searches that skip scores against scoring every pair, on a crowded brain whose neurons
 // are of a real size.
-import neuromatch { Example, Home, PartnerRule, Partners, Plane, Shape, score }
+import neuromatch { Example, Home, PartnerRule, Partners, Plane, Shape, Tree, score }
 import parallel
 import vectors { vec3 }
 import ../support/brain
@@ -25,6 +25,10 @@ fn load(text: Str) -> Shape {
   shape
 }
 
+fn cut_short(shape: Shape, number: Size) -> Shape {
+  Shape(Tree(brain.sometimes_cut_short(shape.tree.nodes, number)))
+}
+
 // Returns each chooser's rank for each candidate.
 fn all_ranks(choosers: [Shape], candidates: [Shape], least_share: F64) -> List<List<F64>> {
   cables = candidates.map(candidate => cable_of(candidate.tree.nodes))
@@ -42,9 +46,9 @@ fn stands_out(scores: [F64], choice: Int, margin: F64) -> Bool {
   rivals.all(rival => scores[choice] > rival and scores[choice] - rival >= margin)
 }
 
-fn check_partners(left: [Shape], right: [Shape]) {
+fn check_partners(left: [Shape], right: [Shape], least_share: F64) {
   images = left.map(shape => shape.mirrored(midline))
-  (ours, theirs) = (all_ranks(images, right, 0.1), all_ranks(right, images, 0.1))
+  (ours, theirs) = (all_ranks(images, right, least_share), all_ranks(right, images, least_share))
   for margin in [0.0, 0.1, 0.2, 0.3, 0.4] {
     var expected = List<Partners>()
     for i in 0..left.size {
@@ -57,9 +61,10 @@ fn check_partners(left: [Shape], right: [Shape]) {
       }
     }
 
-    found = neuromatch.find_mirror_partners(left, right, midline, PartnerRule { margin })
+    found =
+      neuromatch.find_mirror_partners(left, right, midline, PartnerRule { margin, least_share })
     confirm(found == expected, "the partners at a margin of {margin} are the rule's")
-    Console.print("{found.size} pairs at a margin of {margin}")
+    Console.print("{found.size} pairs at a margin of {margin} and a least share of {least_share}")
   }
 }
 
@@ -91,7 +96,11 @@ fn main() {
   // Ten neurons on each side have no partner.
   left = parallel.filled_by(per_side, at => load(brain.swc_text(brain.left_neuron(at + 10))))
   right = parallel.filled_by(per_side, at => load(brain.swc_text(brain.right_neuron(at))))
-  check_partners(left, right)
+  check_partners(left, right, 0.1)
+
+  cut_left = List.filled_by(per_side, at => cut_short(left[at], at))
+  cut_right = List.filled_by(per_side, at => cut_short(right[at], per_side + at))
+  for least_share in [0.0, 0.1, 0.5] { check_partners(cut_left, cut_right, least_share) }
 
   // Each neuron is given three times, so that a type has ties and fills more than a batch.
   examples = List.filled_by(3 * per_side, at => Example {
