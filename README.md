@@ -72,19 +72,21 @@ These times are for made-up neurons, on 4 cores of an EPYC with AVX-512. With AV
 | A whole brain, with 9 million nodes | Time |
 |-|-|
 | Reading 2,000 neurons and 5,000 fragments from SWC files, and making their shapes | 0.3 s |
-| Mirror partners among 1,000 by 1,000 neurons that crowd into 20 regions | 0.4 s |
+| Mirror partners among 1,000 by 1,000 neurons that crowd into 20 regions | 1.0 s |
 | Each pair's unmatched branches, both ways | 0.2 s |
-| Homes for 5,000 fragments among 1,000 neurons | 1.4 s |
-| All of it, with a peak of 1.2 GB | 2.3 s |
+| Homes for 5,000 fragments among 1,000 neurons | 1.7 s |
+| All of it, with a peak of 1.2 GB | 3.3 s |
 
-To repeat that, build and run bench/make_brain.stet, which writes 370 MB to tmp/brain, and then bench/whole_brain.stet. The calls that find partners and homes use every core. The others use one, so bench/whole_brain.stet makes them from `parallel.map` or `cores.map`.
+Partners take about as long with three tracings in ten cut short, and 2.3 s if no neuron has one.
+
+To repeat the table, build and run bench/make_brain.stet, which writes 370 MB to tmp/brain, and then bench/whole_brain.stet. The calls that find partners and homes use every core. The others use one, so bench/whole_brain.stet makes them from `parallel.map` or `cores.map`.
 
 | One score of two overlapping neurons (bench/main.stet) | Time | Plain version |
 |-|-|-|
 | 4,000 points each | 0.09 ms | 6 ms |
 | 40,000 points each | 2.5 ms | 560 ms |
 
-The search is tuned for a reach of a few spacings to a few dozen. With a reach that takes in the whole neuron, it compares nearly every pair of points. So does a tracing whose points are all heaped within a reach: one score of a million such points took about 100 s, when none had a counterpart. Lower `max_points` if you don't trust your files.
+The search is tuned for a reach of a few spacings to a few dozen. With a reach that takes in the whole neuron, it compares nearly every pair of points. So does a tracing whose points are all heaped within a reach: one score of a million such points took about 100 s, when none had a counterpart. Pairing two such heaps can take as long as six scores. Lower `max_points` if you don't trust your files.
 
 A shape takes about 110 bytes for each node, if it has about as many points as nodes, and three quarters of that is its `tree`. So move shapes into `Example`s, as with `for shape in take shapes`, if you don't need copies. `find_mirror_partners` needs another 30 bytes for each point of the left side while it runs.
 
