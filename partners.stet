@@ -237,7 +237,6 @@ fn deciding_ranks(chooser: Cloud, candidates: [read Cloud], rule: PartnerRule) -
   spec var best_at = -1
   spec var second_at = -1
   for place, (_, at) in order {
-    invariant ranks.size == candidates.size
     invariant every k in place..order.size { ranks[order[k].1] == 0.0 }
     invariant are_top_two(ranks, best, best_at, second, second_at)
     invariant if is_safe {
@@ -256,7 +255,6 @@ fn deciding_ranks(chooser: Cloud, candidates: [read Cloud], rule: PartnerRule) -
 
     found = rank_down_to(floor, chooser, candidates[at], rule, edit searcher) else continue
     ranks[at] = found
-    prove if is_safe { identical(found, exact[at]) }
     prove every k in 0..ranks.size {
       if is_known(ranks[k], exact[k], best, second, margin) {
         is_known(ranks[k], exact[k], max(best, found), max(second, min(best, found)), margin)
