@@ -100,6 +100,7 @@ proof fn pieces_are_not_passed_over(
     }
   } by {
     nothing_beats_a_piece(left[pair.left], right, pair.right, rule)
+
     // The same goes for the right side.
     nothing_beats_a_piece(right[pair.right], left, pair.left, rule)
   }

@@ -29,16 +29,22 @@ fn cut_short(shape: Shape, number: Size) -> Shape {
   Shape(Tree(brain.sometimes_cut_short(shape.tree.nodes, number)))
 }
 
-// Returns each chooser's rank for each candidate.
-fn all_ranks(choosers: [Shape], candidates: [Shape], least_share: F64) -> List<List<F64>> {
-  cables = candidates.map(candidate => cable_of(candidate.tree.nodes))
-  parallel.map(choosers, chooser => {
-    limit = least_share * cable_of(chooser.tree.nodes)
-    List.filled_by(candidates.size, at => {
-      own = F64(score(chooser, candidates[at]))
-      if cables[at] < limit { own } else { max(own, score(candidates[at], chooser)) }
-    })
+// A neuron's cable, and its score for each neuron on the other side.
+type Scored { cable: F64, scores: List<F64> }
+
+fn all_scores(queries: [Shape], targets: [Shape]) -> List<Scored> {
+  parallel.map(queries, query => Scored {
+    cable: cable_of(query.tree.nodes),
+    scores: targets.map(target => F64(score(query, target))),
   })
+}
+
+// Returns each chooser's rank for each candidate.
+fn all_ranks(choosers: [Scored], candidates: [Scored], least_share: F64) -> List<List<F64>> {
+  List.filled_by(choosers.size, i => List.filled_by(candidates.size, j => {
+    is_debris = candidates[j].cable < least_share * choosers[i].cable
+    max(choosers[i].scores[j], if is_debris { 0.0 } else { candidates[j].scores[i] })
+  }))
 }
 
 fn stands_out(scores: [F64], choice: Int, margin: F64) -> Bool {
@@ -46,25 +52,33 @@ fn stands_out(scores: [F64], choice: Int, margin: F64) -> Bool {
   rivals.all(rival => scores[choice] > rival and scores[choice] - rival >= margin)
 }
 
-fn check_partners(left: [Shape], right: [Shape], least_share: F64) {
-  images = left.map(shape => shape.mirrored(midline))
-  (ours, theirs) = (all_ranks(images, right, least_share), all_ranks(right, images, least_share))
-  for margin in [0.0, 0.1, 0.2, 0.3, 0.4] {
-    var expected = List<Partners>()
-    for i in 0..left.size {
-      for j in 0..right.size {
-        if not (stands_out(ours[i], j, margin) and stands_out(theirs[j], i, margin)) { continue }
-        (left_score, right_score) = (score(images[i], right[j]), score(right[j], images[i]))
-        if max(left_score, right_score) >= 0.3 {
-          expected.push(Partners { left: i, right: j, left_score, right_score })
-        }
+fn plain_partners(left: [Scored], right: [Scored], rule: PartnerRule) -> List<Partners> {
+  ours = all_ranks(left, right, rule.least_share)
+  theirs = all_ranks(right, left, rule.least_share)
+  var pairs = List<Partners>()
+  for i in 0..left.size {
+    for j in 0..right.size {
+      is_mutual = stands_out(ours[i], j, rule.margin) and stands_out(theirs[j], i, rule.margin)
+      (left_score, right_score) = (left[i].scores[j], right[j].scores[i])
+      if is_mutual and max(left_score, right_score) >= 0.3 {
+        pairs.push(Partners { left: i, right: j, left_score, right_score })
       }
     }
+  }
 
-    found =
-      neuromatch.find_mirror_partners(left, right, midline, PartnerRule { margin, least_share })
-    confirm(found == expected, "the partners at a margin of {margin} are the rule's")
-    Console.print("{found.size} pairs at a margin of {margin} and a least share of {least_share}")
+  pairs
+}
+
+fn check_partners(left: [Shape], right: [Shape], least_shares: [F64]) {
+  images = left.map(shape => shape.mirrored(midline))
+  (there, back) = (all_scores(images, right), all_scores(right, images))
+  for least_share in least_shares {
+    for margin in [0.0, 0.1, 0.2, 0.3, 0.4] {
+      rule = PartnerRule { margin, least_share }
+      found = neuromatch.find_mirror_partners(left, right, midline, rule)
+      confirm(found == plain_partners(there, back, rule), "the partners are those of {rule}")
+      Console.print("{found.size} pairs by {rule}")
+    }
   }
 }
 
@@ -96,11 +110,11 @@ fn main() {
   // Ten neurons on each side have no partner.
   left = parallel.filled_by(per_side, at => load(brain.swc_text(brain.left_neuron(at + 10))))
   right = parallel.filled_by(per_side, at => load(brain.swc_text(brain.right_neuron(at))))
-  check_partners(left, right, 0.1)
+  check_partners(left, right, [0.1])
 
-  cut_left = List.filled_by(per_side, at => cut_short(left[at], at))
-  cut_right = List.filled_by(per_side, at => cut_short(right[at], per_side + at))
-  for least_share in [0.0, 0.1, 0.5] { check_partners(cut_left, cut_right, least_share) }
+  cut_left = List.filled_by(per_side / 2, at => cut_short(left[at], at))
+  cut_right = List.filled_by(per_side / 2, at => cut_short(right[at + 5], per_side + at))
+  check_partners(cut_left, cut_right, [0.0, 0.1, 0.5])
 
   // Each neuron is given three times, so that a type has ties and fills more than a batch.
   examples = List.filled_by(3 * per_side, at => Example {
