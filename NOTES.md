@@ -1,7 +1,7 @@
 # Notes
 
 ## Open questions
-- **Is it enough that rule 8 is exact only for a piece that's cut at the neuron's nodes?** One that's cut between nodes gets its points in other places, and can score just under 1. It then loses to a rival that ranks higher by the margin. So at a margin of 0, a whole twin beats the first 50.5 µm of a straight 100 µm, though it ties with the first 50. At a margin of 0.01 both are ties. The alternative is to count close ranks as tied whatever the margin.
+- **Is it enough that swapping the sides is exact only without mirroring (rule 11)?** `find_mirror_groups` mirrors the left side, as partners do, so a swap mirrors the other neurons. A fine tracing and its mirror image get their points in slightly different places, so a rank that's very near the margin can go the other way, and a speck may get no point. The alternative is to score both mirrorings, which would change the ranks, and so break rule 10 or change the partners.
 
 ## Rules that must always hold
 1. A score is within 0.001 of what the plain version gives, which compares every pair of points.
@@ -9,20 +9,24 @@
 3. Two neurons are partners only if each ranks the other above every rival, and above 0, by the margin, so nobody has two partners and a tie pairs nobody.
 4. A fragment is never penalized for the parts it lacks: a piece cut from a neuron at its nodes scores 1 against it, and a home never scores lower for having more twigs.
 5. A broken tracing is refused, with the node or line at fault, and never scored.
-6. Skipping work never changes an answer: partners and homes are those that scoring every pair in full would give, both ways for partners, with exactly the scores that `score` returns.
+6. Skipping work never changes an answer: partners, homes, groups, verdicts and shortlists are those that scoring every pair in full would give, both ways for all but homes, with exactly the scores that `score` returns.
 7. No SWC text makes the package panic or hang, though a heap can be slow to score.
 8. If the other side has a piece that's cut from my neuron at its nodes, with more than the least share of its cable, my neuron is never paired with anything else.
+9. Nobody is in two groups, and each member ranks its best candidate, which is in its group, above every outsider by the margin.
+10. The groups with one neuron on each side are exactly the partners, under the same rule.
+11. Reordering the lists or swapping the sides never changes who's grouped with whom.
 
 ## Other rules
 - A point's nearest counterpart is nearest by position and direction together. By position alone, a twig that a fragment lacks could cross its path, take the place of the parallel twig beside it, and lower the fragment's score.
+- Close ranks don't become ties. A piece that's cut between nodes can score just under 1, so at a margin of 0 it loses to a whole twin.
 - The margin and the scales are options, with the defaults that README.md gives. The tolerance is fixed.
 - A tracing isn't refused for being slow to score. `max_points` is the limit.
 - A tracing that gives no point is refused. That's one with no cable a spacing from its root, and possibly a finely traced one that's only a little longer.
-- A finely traced speck, a spacing or two long, may give a point when its mirror image doesn't. Then `mirrored` fails, but `find_mirror_partners` carries on, and the speck is nobody's partner or rival.
+- A finely traced speck, a spacing or two long, may give a point when its mirror image doesn't. Then `mirrored` fails, but `find_mirror_partners` and `find_mirror_groups` carry on. The speck is nobody's partner or rival, has no match, and is on no shortlist.
 - A tracing that's over 2,000 reaches wide is refused, since the search's F32s couldn't keep rule 1.
 - A tracing is refused as too tangled if resampling would walk back over more than 100 edges for each of its nodes and each of `max_points`. An ordinary one walks over a few for each node. It takes thousands of nodes heaped within a spacing, or coordinates too large to tell a spacing apart.
 - A branch that's too short to get a point is never reported. In a score, its cable counts toward a point nearby in the same piece of the tracing. A piece that has no point counts for nothing.
-- Rounding may decide a candidate whose cable is right on the least share. In `find_mirror_partners`, a left neuron's cable is its mirror image's.
+- Rounding may decide a candidate whose cable is right on the least share. With mirroring, a left neuron's cable and scores are its mirror image's.
 - A tracing may be in several pieces, and they're scored as one neuron.
 - In SWC, a line ends with LF, CR LF or CR, any negative parent marks a root, a negative identifier is refused, and the type, the radius and any further columns are ignored.
 - Partners come in the left side's order, homes that tie in their examples' order, and branches with the most unmatched cable first.
