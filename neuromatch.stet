@@ -4,7 +4,7 @@ pub module
 must only panic explicitly
 must terminate
 
-part homes, partners, unmatched, proofs/favorites, proofs/tallies
+part homes, partners, shortlists, unmatched, proofs/favorites, proofs/tallies
 
 import ./cloud { Cloud }
 import ./directions

@@ -223,29 +223,22 @@ fn deciding_ranks(chooser: Cloud, candidates: [read Cloud], rule: PartnerRule) -
   claim if is_safe { decides_alike(result, exact, rule.margin) }
 
   margin = rule.margin
-
-  // The sooner the favorite is found, the less is needed of the other ranks.
-  var order = List.filled_by(candidates.size, at => (chooser.unlikeness(candidates[at]), at))
-  spec unsorted = order
-  order.sort_by_int(entry => entry.0)
-  prove every k in 0..candidates.size {
-    unsorted[k].1 == k and any entry in order { entry.1 == k }
-  }
+  order = likeliest_first(chooser, candidates)
 
   var ranks = List<Score>.filled(candidates.size, 0.0), searcher = search.Searcher()
   var best: Score = 0.0, second: Score = 0.0
   spec var best_at = -1
   spec var second_at = -1
-  for place, (_, at) in order {
-    invariant every k in place..order.size { ranks[order[k].1] == 0.0 }
+  for place, at in order {
+    invariant every k in place..order.size { ranks[order[k]] == 0.0 }
     invariant are_top_two(ranks, best, best_at, second, second_at)
     invariant if is_safe {
       every k in 0..place {
-        is_known(ranks[order[k].1], exact[order[k].1], best, second, margin)
+        is_known(ranks[order[k]], exact[order[k]], best, second, margin)
       }
     }
 
-    if order.get(place + 4) is some((_, later)) { search.prefetch_groups(candidates[later]) }
+    if order.get(place + 4) is some(later) { search.prefetch_groups(candidates[later]) }
 
     // Once the best has a close rival, only a higher rank can change anything.
     floor = if leads(best, second, margin) { lowest_close_rival(best, margin) } else { best }
@@ -277,6 +270,21 @@ fn deciding_ranks(chooser: Cloud, candidates: [read Cloud], rule: PartnerRule) -
   }
 
   ranks
+}
+
+// Returns the candidates' indexes. The sooner the best is found, the less is needed of the others.
+fn likeliest_first(chooser: Cloud, candidates: [read Cloud]) -> List<Size> {
+  proved require every other in candidates { other.reach == chooser.reach }
+
+  claim every at in result { at < candidates.size }
+  claim every at in 0..candidates.size { result.has(at) }
+  claim every j in 0..result.size {
+    every i in 0..j { result[i] != result[j] }
+  }
+
+  var order = List.filled_by(candidates.size, at => (chooser.unlikeness(candidates[at]), Size(at)))
+  order.sort_by_int(entry => entry.0)
+  order.map(entry => entry.1)
 }
 
 // Returns the chooser's rank for the candidate, or none if that's below the floor.
