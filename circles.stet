@@ -3,8 +3,22 @@
 //
 // The package `graph` could find them, but its components come with no proof.
 
+// Circles are numbered in the order of their lowest nodes.
+pub data Circles {
+  count: Size,
+  numbers: List<Size?>,  // each node's circle, if it's in one
+}
+
+pub fn find(links: [List<Size>]) -> Circles {
+  proved require are_nodes(links)
+
+  firsts = first_members(links)
+  heads = List.filled_by(links.size, node => Size(node)).filter(node => firsts[node] == node)
+  Circles { count: heads.size, numbers: firsts.map(first => heads.find(try first)) }
+}
+
 // Returns, for each node, the lowest node of its circle, or none if it isn't in one.
-pub fn first_members(links: [List<Size>]) -> List<Size?> {
+fn first_members(links: [List<Size>]) -> List<Size?> {
   proved require are_nodes(links)
 
   claim result.size == links.size

@@ -4,8 +4,9 @@ pub module
 must only panic explicitly
 must terminate
 
-part homes, partners, shortlists, unmatched, proofs/favorites, proofs/tallies
+part groups, homes, partners, shortlists, unmatched, proofs/favorites, proofs/tallies
 
+import ./circles
 import ./cloud { Cloud }
 import ./directions
 import ./neighbors

@@ -1,0 +1,114 @@
+import vectors { vec3 }
+import ./support/synthetic { twig }
+
+// "50 at 4" in the ticket's cases is `cell(4.0, 50.0)`.
+fn cell(height: F64, length: F64 = 100.0) -> Shape {
+  Shape(Tree(twig(vec3(0.0, height, 0.0), vec3(length, height, 0.0))))
+}
+
+fn cells(heights: [F64]) -> List<Shape> { heights.map(height => cell(height)) }
+
+// Swapping the sides has to give the same groups, and those of one a side have to be the partners.
+fn grouping_of(left: [Shape], right: [Shape], rule: PartnerRule = PartnerRule {}) -> Grouping {
+  found = find_groups(left, right, rule)
+
+  swapped = find_groups(right, left, rule).groups
+    .map(group => Group { left: group.right, right: group.left })
+
+  expect swapped.sorted_by(group => group.left[0]) == found.groups
+
+  pairs =
+    find_partners(left, right, rule).map(pair => Group { left: [pair.left], right: [pair.right] })
+
+  expect found.groups.filter(group => group.left.size == 1 and group.right.size == 1) == pairs
+  found
+}
+
+fn Grouping.members(self) -> List<Text> { @groups.map(group => "{group.left} {group.right}") }
+
+fn Grouping.verdicts(self) -> List<Verdict> { (@left + @right).map(one => one.verdict) }
+
+fn Standing.ranks(self) -> List<Text> {
+  @shortlist.map(entry => "{entry.index}: {entry.rank.to_fixed(2)}")
+}
+
+test "sisters that block each other as partners are a group" {
+  found = grouping_of(cells([0.0, 1.0, 50.0]), cells([50.0, 2.0, 0.0]))
+  expect found.members() == ["[0, 1] [1, 2]", "[2] [0]"]
+  expect found.verdicts()
+    == [:member(0), :member(0), :member(1), :member(1), :member(0), :member(0)]
+  expect found.left[0].ranks() == ["2: 1.00", "1: 0.92"]
+  expect found.right[1].ranks() == ["1: 0.98", "0: 0.92"]
+}
+
+test "a whole twin and an exact half are one group, whose scores say which is incomplete" {
+  (left, right) = ([cell(0.0), cell(0.0, 50.0)], [cell(0.0)])
+  found = grouping_of(left, right, PartnerRule { margin: each(0.1, 0.0) })
+  expect found.members() == ["[0, 1] [0]"]
+  expect found.right[0].ranks() == ["0: 1.00", "1: 1.00"]
+
+  half = found.right[0].shortlist[1]
+  expect half.own_score.to_fixed(2) == "0.55" and half.their_score == 1.0
+
+  stricter = grouping_of(left, right, PartnerRule { least_share: 0.6 })
+  expect stricter.members() == ["[0] [0]"] and stricter.left[1].verdict == :leans(0)
+}
+
+test "a worse match and debris lean toward a group, and a wide margin lets only the match in" {
+  (left, right) = ([cell(0.0), cell(4.0), cell(0.0, 5.0)], [cell(0.0)])
+  found = grouping_of(left, right)
+  expect found.members() == ["[0] [0]"]
+  expect found.verdicts() == [:member(0), :leans(0), :leans(0), :member(0)]
+  expect found.left[1].ranks() == ["0: 0.71"] and found.left[2].ranks() == ["0: 1.00"]
+
+  wider = grouping_of(left, right, PartnerRule { margin: 0.35 })
+  expect wider.members() == ["[0, 1] [0]"] and wider.left[2].verdict == :leans(0)
+}
+
+test "a neuron between two groups doesn't join them" {
+  found = grouping_of(cells([0.0, 10.0, 5.0]), cells([0.0, 10.0]))
+  expect found.members() == ["[0] [0]", "[1] [1]"]
+  expect found.left[2].verdict == :unsettled and found.left[2].ranks() == ["0: 0.56", "1: 0.56"]
+}
+
+test "a chain of shortlists is one group" {
+  found = grouping_of(cells([0.0, 4.0, 8.0]), cells([2.0, 6.0]))
+  expect found.members() == ["[0, 1, 2] [0, 1]"]
+  expect found.left[0].ranks() == ["0: 0.92"] and found.left[2].ranks() == ["1: 0.92"]
+}
+
+test "two that list each other aren't a group if one also lists a member of another" {
+  found = grouping_of(cells([0.0, 3.0]), cells([-3.0, 3.0]))
+  expect found.members() == ["[1] [1]"]
+  expect found.verdicts() == [:unsettled, :member(0), :unsettled, :member(0)]
+  expect found.left[0].ranks() == ["0: 0.83", "1: 0.83"] and found.right[0].ranks() == ["0: 0.83"]
+}
+
+test "there's no group if one of those gathered has no match" {
+  (left, right) = (cells([0.0]), cells([6.5, -7.0]))
+  found = grouping_of(left, right)
+  expect found.groups.is_empty() and found.verdicts() == [:unsettled, :unsettled, :no_match]
+  expect found.left[0].ranks() == ["0: 0.33", "1: 0.26"] and found.right[1].shortlist.is_empty()
+  expect grouping_of(left, right, PartnerRule { min_score: 0.25 }).members() == ["[0] [0, 1]"]
+}
+
+test "a piece with under the least share is in a group only if the whole neuron lists it" {
+  (left, right) = ([cell(0.0, 4.0)], [cell(0.0)])
+  found = grouping_of(left, right)
+  expect found.groups.is_empty() and found.verdicts() == [:unsettled, :no_match]
+  expect found.left[0].ranks() == ["0: 1.00"]
+
+  looser = grouping_of(left, right, PartnerRule { margin: 0.05 })
+  expect looser.members() == ["[0] [0]"] and looser.right[0].ranks() == ["0: 0.09"]
+}
+
+test "nobody has a match on an empty side" {
+  found = grouping_of([cell(0.0, 4.0)], [])
+  expect found.groups.is_empty() and found.verdicts() == [:no_match]
+  expect grouping_of([], []) == Grouping { groups: [], left: [], right: [] }
+}
+
+test "groups are refused for mixed settings" {
+  other = Shape(cell(0.0).tree, Settings { reach: 5.0 })
+  expect find_groups([cell(0.0)], [cell(0.0), other]) fails MixedSettings {}
+}
