@@ -23,6 +23,33 @@ pub data Grouping {
   right: List<Standing>,  // and of the right side's
 }
 
+// Mirrors the left side in the midline, and then finds the groups. A speck whose mirror image is
+// too short to get a point has no match, and is on nobody's shortlist.
+pub fn find_mirror_groups(
+  left: [Shape],
+  right: [Shape],
+  midline: Plane,
+  rule: PartnerRule = PartnerRule {},
+) -> Grouping fails TreeError | ShapeError | MixedSettings {
+  images = parallel.map(left, shape => image_of(shape, midline))
+  check_settings(left, right)
+
+  (places, clouds) = those_present(images)
+  group_up(clouds, clouds_of(right), rule).with_left_at(places, left.size)
+}
+
+// Names each left neuron by its place in a list of `count`. Those in other places have no match.
+fn Grouping.with_left_at(take self, places: [Size], count: Size) -> Grouping {
+  for edit group in @groups { group.left = group.left.map(at => places[at]) }
+  for edit standing in @right {
+    for edit entry in standing.shortlist { entry.index = places[entry.index] }
+  }
+
+  var left = List.filled(count, Standing { verdict: :no_match, shortlist: [] })
+  for at, standing in take @left { left[places[at]] = standing }
+  Grouping { groups: @groups, left, right: @right }
+}
+
 // Finds the groups between two lists that are already in one space, by the same ranks as partners.
 // Those with one neuron on each side are the partners.
 pub fn find_groups(left: [Shape], right: [Shape], rule: PartnerRule = PartnerRule {}) -> Grouping

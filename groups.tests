@@ -1,5 +1,5 @@
 import vectors { vec3 }
-import ./support/synthetic { twig }
+import ./support/synthetic { moved, twig }
 
 // "50 at 4" in the ticket's cases is `cell(4.0, 50.0)`.
 fn cell(height: F64, length: F64 = 100.0) -> Shape {
@@ -8,9 +8,17 @@ fn cell(height: F64, length: F64 = 100.0) -> Shape {
 
 fn cells(heights: [F64]) -> List<Shape> { heights.map(height => cell(height)) }
 
-// Swapping the sides has to give the same groups, and those of one a side have to be the partners.
+const midline = Plane { point: vec3(0.0, 0.0, 0.0) }
+
+fn across(shape: Shape) -> Shape {
+  Shape(Tree(moved(shape.tree.nodes, at => vec3(-at.x, at.y, at.z))))
+}
+
+// Starting from the left side's mirror image has to give the same, and swapping the sides the same
+// groups. Those with one neuron on each side have to be the partners.
 fn grouping_of(left: [Shape], right: [Shape], rule: PartnerRule = PartnerRule {}) -> Grouping {
   found = find_groups(left, right, rule)
+  expect find_mirror_groups(left.map(across), right, midline, rule) == found
 
   swapped = find_groups(right, left, rule).groups
     .map(group => Group { left: group.right, right: group.left })
@@ -111,4 +119,42 @@ test "nobody has a match on an empty side" {
 test "groups are refused for mixed settings" {
   other = Shape(cell(0.0).tree, Settings { reach: 5.0 })
   expect find_groups([cell(0.0)], [cell(0.0), other]) fails MixedSettings {}
+}
+
+test "mirror groups are refused for mixed settings, or an image that overflows" {
+  other = Shape(cell(0.0).tree, Settings { spacing: 2.0 })
+  expect find_mirror_groups([other], [cell(0.0)], midline) fails MixedSettings {}
+
+  far = Plane { point: vec3(1e308, 0.0, 0.0) }
+  expect find_mirror_groups([cell(0.0)], [cell(0.0)], far) fails TreeError.not_finite(1)
+}
+
+const off_grid = Plane { point: vec3(200.25, 0.0, 0.0) }
+
+// This gets a point, but its mirror image in `off_grid` doesn't.
+fn speck() -> Shape {
+  Shape(Tree(List.filled_by(12, id => {
+    Node { id, position: vec3(0.95 + F64(id) / 10.0, 0.5, 0.5), parent: Size.of(id - 1) }
+  })))
+}
+
+test "a speck whose mirror image gets no point has no match, and the others keep their indexes" {
+  expect speck().mirrored(off_grid) fails ShapeError.too_short
+
+  left = [speck(), cell(0.0), speck(), cell(1.0), cell(4.0), speck()]
+  right = [cell(0.0).mirrored(off_grid)]
+  found = find_mirror_groups(left, right, off_grid, PartnerRule { least_share: 0.0 })
+  expect found.members() == ["[1, 3] [0]"]
+  expect found.verdicts()
+    == [:no_match, :member(0), :no_match, :member(0), :leans(0), :no_match, :member(0)]
+  expect found.left[0].shortlist.is_empty() and found.left[4].ranks() == ["0: 0.71"]
+  expect found.right[0].ranks() == ["1: 1.00", "3: 0.98"]
+}
+
+// This is the open question in NOTES.md.
+test "swapping the sides mirrors the other neurons, so a speck can then be a member" {
+  (left, right) = ([speck()], [cell(0.0).mirrored(off_grid)])
+  rule = PartnerRule { least_share: 0.0 }
+  expect find_mirror_groups(left, right, off_grid, rule).groups.is_empty()
+  expect find_mirror_groups(right, left, off_grid, rule).members() == ["[0] [0]"]
 }
