@@ -1,5 +1,8 @@
+import random { Rng }
 import vectors { vec3 }
-import ./support/synthetic { moved, twig }
+import ./support/plain_groups
+import ./support/plain_ranks { all_scores }
+import ./support/synthetic { cable_of, cut_out, grow, moved, twig, vary }
 
 // "50 at 4" in the ticket's cases is `cell(4.0, 50.0)`.
 fn cell(height: F64, length: F64 = 100.0) -> Shape {
@@ -157,4 +160,63 @@ test "swapping the sides mirrors the other neurons, so a speck can then be a mem
   rule = PartnerRule { least_share: 0.0 }
   expect find_mirror_groups(left, right, off_grid, rule).groups.is_empty()
   expect find_mirror_groups(right, left, off_grid, rule).members() == ["[0] [0]"]
+}
+
+// Few heights and lengths are used, so that there are many ties.
+fn any_cells(edit rng: Rng) -> List<Shape> {
+  List.filled_by(
+    rng.below(8),
+    _ => cell(F64(rng.below(24)), [2.0, 3.0, 7.0, 8.0, 9.0][rng.below(5)]),
+  )
+}
+
+// No ratio of two of those lengths is right on one of these shares, where rounding would decide.
+fn any_rule(edit rng: Rng) -> PartnerRule {
+  PartnerRule {
+    margin: [0.0, 0.02, 0.1, 0.1, 0.2, 0.5, 1.0][rng.below(7)],
+    min_score: [0.0, 0.3, 0.3, 0.8, 1.0][rng.below(5)],
+    least_share: [0.0, 0.1, 0.35, 0.55, 0.99][rng.below(5)],
+  }
+}
+
+test "groups, verdicts and shortlists are those of scoring every pair in full" (seed: u32) {
+  var rng = random.new(seed)
+  for _ in 0..5 {
+    (left, right, rule) = (any_cells(edit rng), any_cells(edit rng), any_rule(edit rng))
+    expect grouping_of(left, right, rule)
+      == plain_groups.find(all_scores(left, right), all_scores(right, left), rule)
+  }
+}
+
+fn any_order(count: Size, edit rng: Rng) -> List<Size> {
+  var order = List.filled_by(count, at => Size(at))
+  rng.shuffle(edit order)
+  order
+}
+
+test "reordering the lists never changes who's grouped with whom" (seed: u32) {
+  var rng = random.new(seed)
+  (left, right, rule) = (any_cells(edit rng), any_cells(edit rng), any_rule(edit rng))
+  (ours, theirs) = (any_order(left.size, edit rng), any_order(right.size, edit rng))
+
+  reordered = find_groups(ours.map(at => left[at]), theirs.map(at => right[at]), rule)
+  groups = reordered.groups.map(group => Group {
+    left: group.left.map(at => ours[at]).sorted(),
+    right: group.right.map(at => theirs[at]).sorted(),
+  })
+
+  expect groups.sorted_by(group => group.left[0]) == find_groups(left, right, rule).groups
+}
+
+test "a neuron is never grouped without a large piece of it that's on the other side" (seed: u16) {
+  var rng = random.new(seed)
+  whole = grow(seed, vec3(100.0, 0.0, 0.0), 200, step: 0.3 + rng.float())
+  piece = cut_out(whole[..rng.between(30, 200)], seed, rng.below(10), 0.01)
+  if cable_of(piece) < 0.101 * cable_of(whole) { return }
+
+  others = [piece] + List.filled_by(rng.between(1, 3), at => vary(whole, at, 4.0 * rng.float()))
+  rule = PartnerRule { ..any_rule(edit rng), least_share: 0.1 }
+  found = find_groups([Shape(Tree(whole))], others.map(nodes => Shape(Tree(nodes))), rule)
+  expect found.groups.all(group => group.right.has(0))
+  expect found.left[0].shortlist[0].index == 0
 }

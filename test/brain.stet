@@ -5,9 +5,10 @@ import parallel
 import vectors { vec3 }
 import ../support/brain
 import ../support/plain
+import ../support/plain_groups
+import ../support/plain_ranks { Scored, all_ranks, all_scores }
 import ../support/plain_sampling
 import ../support/plain_swc
-import ../support/synthetic { cable_of }
 
 const per_side = 60
 const midline = Plane { point: vec3(0.0, 0.0, 0.0) }
@@ -27,24 +28,6 @@ fn load(text: Str) -> Shape {
 
 fn cut_short(shape: Shape, number: Size) -> Shape {
   Shape(Tree(brain.sometimes_cut_short(shape.tree.nodes, number)))
-}
-
-// A neuron's cable, and its score for each neuron on the other side.
-type Scored { cable: F64, scores: List<F64> }
-
-fn all_scores(queries: [Shape], targets: [Shape]) -> List<Scored> {
-  parallel.map(queries, query => Scored {
-    cable: cable_of(query.tree.nodes),
-    scores: targets.map(target => F64(score(query, target))),
-  })
-}
-
-// Returns each chooser's rank for each candidate.
-fn all_ranks(choosers: [Scored], candidates: [Scored], least_share: F64) -> List<List<F64>> {
-  List.filled_by(choosers.size, i => List.filled_by(candidates.size, j => {
-    is_debris = candidates[j].cable < least_share * choosers[i].cable
-    max(choosers[i].scores[j], if is_debris { 0.0 } else { candidates[j].scores[i] })
-  }))
 }
 
 fn stands_out(scores: [F64], choice: Int, margin: F64) -> Bool {
@@ -69,7 +52,7 @@ fn plain_partners(left: [Scored], right: [Scored], rule: PartnerRule) -> List<Pa
   pairs
 }
 
-fn check_partners(left: [Shape], right: [Shape], least_shares: [F64]) {
+fn check_partners_and_groups(left: [Shape], right: [Shape], least_shares: [F64]) {
   images = left.map(shape => shape.mirrored(midline))
   (there, back) = (all_scores(images, right), all_scores(right, images))
   for least_share in least_shares {
@@ -77,7 +60,10 @@ fn check_partners(left: [Shape], right: [Shape], least_shares: [F64]) {
       rule = PartnerRule { margin, least_share }
       found = neuromatch.find_mirror_partners(left, right, midline, rule)
       confirm(found == plain_partners(there, back, rule), "the partners are those of {rule}")
-      Console.print("{found.size} pairs by {rule}")
+
+      grouping = neuromatch.find_mirror_groups(left, right, midline, rule)
+      confirm(grouping == plain_groups.find(there, back, rule), "the groups are those of {rule}")
+      Console.print("{found.size} pairs and {grouping.groups.size} groups by {rule}")
     }
   }
 }
@@ -110,11 +96,11 @@ fn main() {
   // Ten neurons on each side have no partner.
   left = parallel.filled_by(per_side, at => load(brain.swc_text(brain.left_neuron(at + 10))))
   right = parallel.filled_by(per_side, at => load(brain.swc_text(brain.right_neuron(at))))
-  check_partners(left, right, [0.1])
+  check_partners_and_groups(left, right, [0.1])
 
   cut_left = List.filled_by(per_side / 2, at => cut_short(left[at], at))
   cut_right = List.filled_by(per_side / 2, at => cut_short(right[at + 5], per_side + at))
-  check_partners(cut_left, cut_right, [0.0, 0.1, 0.5])
+  check_partners_and_groups(cut_left, cut_right, [0.0, 0.1, 0.5])
 
   // Each neuron is given three times, so that a type has ties and fills more than a batch.
   examples = List.filled_by(3 * per_side, at => Example {
