@@ -13,7 +13,7 @@ const side = vec3(250.0, 250.0, 150.0)
 const node_spacing = 0.6
 
 // Everything that's drawn at random has a stream of its own, so neurons can be made in any order.
-type Stream = region | tract | cell_type | neuron | partner | fragment | cut
+type Stream = region | tract | cell_type | neuron | partner | fragment | cut | sister
 
 fn draws(stream: Stream, number: Int) -> Rng { random.stream(Int(stream), number) }
 
@@ -59,6 +59,19 @@ pub fn left_neuron(number: Size, usual_size: Size = 3_000) -> List<Node> {
   }
 
   moved(nodes, at => vec3(-at.x, at.y, at.z))
+}
+
+pub type Side = left | right
+
+// Returns a type's cells on one side: the same neuron, bent in a different way each time. There are
+// one to seven, unless a count is given.
+pub fn sisters(cell_type: Size, of_side: Side, count: Size? = none) -> List<List<Node>> {
+  var rng = draws(:sister, 2 * cell_type + Int(of_side))
+  nodes = right_neuron(cell_type * neurons_per_type)
+  List.filled_by(count else rng.between(1, 7), _ => {
+    bent = vary(nodes, rng.below(1 << 30), 1.2)
+    if of_side == :left { moved(bent, at => vec3(-at.x, at.y, at.z)) } else { bent }
+  })
 }
 
 // Returns the tracing, or three times in ten just its first part, of any size down to a fiftieth.
