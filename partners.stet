@@ -302,10 +302,14 @@ fn rank_down_to(
   }
 
   own = score_down_to(floor, chooser, candidate, edit searcher)
-  if candidate.cable < rule.least_share * chooser.cable { return own }
+  if has_under_least_share(candidate, chooser, rule) { return own }
 
   // The candidate's score only matters if it's the higher one.
   score_down_to(own else floor, candidate, chooser, edit searcher) else own
+}
+
+fn has_under_least_share(candidate: Cloud, chooser: Cloud, rule: PartnerRule) -> Bool {
+  candidate.cable < rule.least_share * chooser.cable
 }
 
 fn score_down_to(
