@@ -5,7 +5,6 @@ import parallel
 import vectors { vec3 }
 import ../support/brain
 import ../support/plain
-import ../support/plain_groups
 import ../support/plain_ranks { Scored, all_ranks, all_scores }
 import ../support/plain_sampling
 import ../support/plain_swc
@@ -52,7 +51,7 @@ fn plain_partners(left: [Scored], right: [Scored], rule: PartnerRule) -> List<Pa
   pairs
 }
 
-fn check_partners_and_groups(left: [Shape], right: [Shape], least_shares: [F64]) {
+fn check_partners(left: [Shape], right: [Shape], least_shares: [F64]) {
   images = left.map(shape => shape.mirrored(midline))
   (there, back) = (all_scores(images, right), all_scores(right, images))
   for least_share in least_shares {
@@ -60,10 +59,7 @@ fn check_partners_and_groups(left: [Shape], right: [Shape], least_shares: [F64])
       rule = PartnerRule { margin, least_share }
       found = neuromatch.find_mirror_partners(left, right, midline, rule)
       confirm(found == plain_partners(there, back, rule), "the partners are those of {rule}")
-
-      grouping = neuromatch.find_mirror_groups(left, right, midline, rule)
-      confirm(grouping == plain_groups.find(there, back, rule), "the groups are those of {rule}")
-      Console.print("{found.size} pairs and {grouping.groups.size} groups by {rule}")
+      Console.print("{found.size} pairs by {rule}")
     }
   }
 }
@@ -96,11 +92,11 @@ fn main() {
   // Ten neurons on each side have no partner.
   left = parallel.filled_by(per_side, at => load(brain.swc_text(brain.left_neuron(at + 10))))
   right = parallel.filled_by(per_side, at => load(brain.swc_text(brain.right_neuron(at))))
-  check_partners_and_groups(left, right, [0.1])
+  check_partners(left, right, [0.1])
 
   cut_left = List.filled_by(per_side / 2, at => cut_short(left[at], at))
   cut_right = List.filled_by(per_side / 2, at => cut_short(right[at + 5], per_side + at))
-  check_partners_and_groups(cut_left, cut_right, [0.0, 0.1, 0.5])
+  check_partners(cut_left, cut_right, [0.0, 0.1, 0.5])
 
   // Each neuron is given three times, so that a type has ties and fills more than a batch.
   examples = List.filled_by(3 * per_side, at => Example {

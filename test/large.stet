@@ -38,6 +38,7 @@ fn main() {
   right = Shape(Tree(moved(vary(coil[..999_000] + stray, 1, 1.0), at => vec3(-at.x, at.y, at.z))))
   midline = Plane { point: vec3(0.0, 0.0, 0.0) }
   confirm(neuromatch.find_mirror_partners([left], [right], midline).size == 1, "the coils pair up")
+  confirm(neuromatch.find_mirror_groups([left], [right], midline).groups.size == 1, "they group")
 
   unmatched = neuromatch.find_unmatched_branches(right.mirrored(midline), left)
   confirm(unmatched.map(branch => branch.nodes) == [[500_000, 2_000_000]], "the stray is found")
