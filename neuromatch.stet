@@ -4,7 +4,7 @@ pub module
 must only panic explicitly
 must terminate
 
-part groups, homes, partners, shortlists, unmatched, proofs/favorites, proofs/tallies
+part groups, homes, partners, shortlists, unmatched, proofs/favorites, proofs/leads, proofs/tallies
 
 import ./circles
 import ./cloud { Cloud }
