@@ -40,6 +40,15 @@ pub fn find_mirror_groups(
 
 // Names each left neuron by its place in a list of `count`. Those in other places have no match.
 fn Grouping.with_left_at(take self, places: [Size], count: Size) -> Grouping {
+  proved require places.size == @left.size and every at in places { at < count }
+  proved require every group in @groups {
+    every at in group.left { at < places.size }
+  }
+
+  proved require every standing in @right {
+    every entry in standing.shortlist { entry.index < places.size }
+  }
+
   for edit group in @groups { group.left = group.left.map(at => places[at]) }
   for edit standing in @right {
     for edit entry in standing.shortlist { entry.index = places[entry.index] }
@@ -54,6 +63,14 @@ fn Grouping.with_left_at(take self, places: [Size], count: Size) -> Grouping {
 // Those with one neuron on each side are the partners.
 pub fn find_groups(left: [Shape], right: [Shape], rule: PartnerRule = PartnerRule {}) -> Grouping
     fails MixedSettings {
+  spec ours = left.map(shape => shape.cloud)
+  spec theirs = right.map(shape => shape.cloud)
+
+  claim if succeeds { follows_its_shortlists(result) }
+  claim if succeeds and skips_safely_between(ours, theirs) {
+    has_true_shortlists(result, ours, theirs, rule)
+  }
+
   claim fails == have_mixed_settings(left, right)
 
   check_settings(left, right)
@@ -63,43 +80,188 @@ pub fn find_groups(left: [Shape], right: [Shape], rule: PartnerRule = PartnerRul
 fn group_up(left: [read Cloud], right: [read Cloud], rule: PartnerRule) -> Grouping {
   proved require have_one_reach(left, right)
 
+  claim result.left.size == left.size and result.right.size == right.size
+  claim follows_its_shortlists(result)
+  claim if skips_safely_between(left, right) { has_true_shortlists(result, left, right, rule) }
+
   ours = parallel.filled_by(left.size, at => shortlist_of(left[at], right, rule))
   theirs = parallel.filled_by(right.size, at => shortlist_of(right[at], left, rule))
   grouped(ours, theirs)
 }
 
 fn grouped(left: [List<Candidate>], right: [List<Candidate>]) -> Grouping {
-  // The left neurons are numbered first, so a circle's lowest node is its first left member.
-  links = left.map(shortlist => shortlist.map(entry => Size(left.size + entry.index)))
-    + right.map(shortlist => shortlist.map(entry => entry.index))
+  proved require are_below(left, right.size) and are_below(right, left.size)
 
-  found = circles.find(links)
-  (ours, theirs) = (found.numbers[..left.size], found.numbers[left.size..])
-  Grouping {
-    groups: List.filled_by(found.count, number => Group {
+  claim have_shortlists(result.left, left) and have_shortlists(result.right, right)
+  claim follows_its_shortlists(result)
+
+  links = links_of(left, right)
+  circled = circles.find(links)
+  (ours, theirs) = (circled.numbers[..left.size], circled.numbers[left.size..])
+  found = Grouping {
+    groups: List.filled_by(circled.count, number => Group {
       left: members_of(number, ours),
       right: members_of(number, theirs),
     }),
-    left: List.filled_by(left.size, at => standing_of(ours[at], left[at], theirs)),
-    right: List.filled_by(right.size, at => standing_of(theirs[at], right[at], ours)),
+    left: standings_of(left, ours, theirs),
+    right: standings_of(right, theirs, ours),
   }
+
+  prove are_links_of(found, links)
+  prove every number, group in found.groups {
+    are_places_of(group.left, number, ours) and are_places_of(group.right, number, theirs)
+  }
+
+  prove has_right_verdicts(found.left, found.right) and has_right_verdicts(found.right, found.left)
+  prove has_right_members(found)
+  prove are_its_groups(found, circled)
+  found
+}
+
+// The left neurons are numbered first, so a circle's lowest node is its first left member.
+fn links_of(left: [List<Candidate>], right: [List<Candidate>]) -> List<List<Size>> {
+  proved require are_below(left, right.size) and are_below(right, left.size)
+
+  claim result.size == left.size + right.size and circles.are_nodes(result)
+  claim every at, shortlist in left { are_targets(result[at], shortlist, left.size) }
+  claim every at, shortlist in right { are_targets(result[left.size + at], shortlist, 0) }
+
+  left.map(shortlist => shortlist.map(entry => Size(left.size + entry.index)))
+    + right.map(shortlist => shortlist.map(entry => entry.index))
 }
 
 fn members_of(group: Size, numbers: [Size?]) -> List<Size> {
+  claim are_places_of(result, group, numbers)
+
   List.filled_by(numbers.size, at => Size(at)).filter(at => numbers[at] == group)
 }
 
-// Takes a neuron's group, if it has one, and that of each neuron on the other side.
-fn standing_of(group: Size?, shortlist: [Candidate], others: [Size?]) -> Standing {
-  proved require every entry in shortlist { entry.index < others.size }
+// Takes the group, if any, of each neuron on this side and on the other.
+fn standings_of(shortlists: [List<Candidate>], ours: [Size?], theirs: [Size?]) -> List<Standing> {
+  proved require ours.size == shortlists.size and are_below(shortlists, theirs.size)
 
-  Standing { verdict: verdict_of(group, shortlist.map(entry => others[entry.index])), shortlist }
+  claim have_shortlists(result, shortlists)
+  claim identical(groups_in(result), ours)
+  claim every standing in result {
+    is_right_verdict(standing.verdict, standing.shortlist, theirs)
+  }
+
+  List.filled_by(shortlists.size, at => Standing {
+    verdict: verdict_of(ours[at], shortlists[at], theirs),
+    shortlist: shortlists[at],
+  })
 }
 
-// Takes a neuron's group, if it has one, and that of each neuron on its shortlist.
-fn verdict_of(group: Size?, listed: [Size?]) -> Verdict {
+fn verdict_of(group: Size?, shortlist: [Candidate], theirs: [Size?]) -> Verdict {
+  proved require every entry in shortlist { entry.index < theirs.size }
+
+  claim result.group() == group and is_right_verdict(result, shortlist, theirs)
+
   if group is some(number) { return :member(number) }
-  if listed.is_empty() { return :no_match }
-  if listed[0] is some(number) and listed.all(other => other == number) { return :leans(number) }
-  :unsettled
+  best = shortlist.first() else return :no_match
+  number = theirs[best.index] else return :unsettled
+  if shortlist.all(entry => theirs[entry.index] == number) { :leans(number) } else { :unsettled }
+}
+
+spec fn has_true_shortlists(
+  found: Grouping,
+  left: [Cloud],
+  right: [Cloud],
+  rule: PartnerRule,
+) -> Bool {
+  found.left.size == left.size
+    and found.right.size == right.size
+    and (every at, standing in found.left {
+      is_shortlist(standing.shortlist, left[at], right, rule)
+    })
+    and every at, standing in found.right {
+      is_shortlist(standing.shortlist, right[at], left, rule)
+    }
+}
+
+// The groups and the verdicts are just those that the shortlists call for.
+spec fn follows_its_shortlists(found: Grouping) -> Bool {
+  has_right_verdicts(found.left, found.right)
+    and has_right_verdicts(found.right, found.left)
+    and has_right_members(found)
+    and any links: List<List<Size>> {
+      any circled: circles.Circles {
+        are_links_of(found, links)
+          and circles.are_circles_of(circled, links)
+          and are_its_groups(found, circled)
+      }
+    }
+}
+
+// Each neuron is a node, from the left side's first on, with links to those on its shortlist.
+spec fn are_links_of(found: Grouping, links: [List<Size>]) -> Bool {
+  count = found.left.size
+  links.size == count + found.right.size
+    and (every at, standing in found.left { are_targets(links[at], standing.shortlist, count) })
+    and every at, standing in found.right { are_targets(links[count + at], standing.shortlist, 0) }
+}
+
+spec fn are_targets(targets: [Size], shortlist: [Candidate], first: Int) -> Bool {
+  targets.size == shortlist.size
+    and every k, entry in shortlist { targets[k] == first + entry.index }
+}
+
+spec fn are_its_groups(found: Grouping, circled: circles.Circles) -> Bool {
+  circled.count == found.groups.size
+    and circled.numbers == groups_in(found.left) + groups_in(found.right)
+}
+
+// Each group lists just the neurons whose verdicts say that they're its members.
+spec fn has_right_members(found: Grouping) -> Bool {
+  every number, group in found.groups {
+    are_places_of(group.left, number, groups_in(found.left))
+      and are_places_of(group.right, number, groups_in(found.right))
+  }
+}
+
+spec fn are_places_of(members: [Size], group: Int, numbers: [Size?]) -> Bool {
+  (every at in members { at < numbers.size })
+    and (every at, number in numbers { members.has(at) == (number == group) })
+    and every j in 0..members.size {
+      every i in 0..j { members[i] < members[j] }
+    }
+}
+
+spec fn has_right_verdicts(ours: [Standing], theirs: [Standing]) -> Bool {
+  every standing in ours {
+    is_right_verdict(standing.verdict, standing.shortlist, groups_in(theirs))
+  }
+}
+
+// Who's a member is up to the circles, so this only tells the other three apart.
+spec fn is_right_verdict(verdict: Verdict, shortlist: [Candidate], theirs: [Size?]) -> Bool {
+  (every entry in shortlist { entry.index < theirs.size }) and match verdict {
+    :member(_) => true
+    :leans(number) => shortlist.size > 0 and are_all_in(number, shortlist, theirs)
+    :no_match => shortlist.size == 0
+    :unsettled => every number: Size { not are_all_in(number, shortlist, theirs) }
+  }
+}
+
+spec fn are_all_in(group: Size, shortlist: [Candidate], theirs: [Size?]) -> Bool {
+  every entry in shortlist { entry.index < theirs.size and theirs[entry.index] == group }
+}
+
+spec fn groups_in(standings: [Standing]) -> [Size?] {
+  standings.map(standing => standing.verdict.group())
+}
+
+spec fn Verdict.group(self) -> Size? {
+  if self is :member(number) { number } else { none }
+}
+
+spec fn have_shortlists(standings: [Standing], shortlists: [List<Candidate>]) -> Bool {
+  standings.size == shortlists.size
+    and every at, standing in standings { identical(standing.shortlist, shortlists[at]) }
+}
+
+spec fn are_below(shortlists: [List<Candidate>], count: Int) -> Bool {
+  every shortlist in shortlists {
+    every entry in shortlist { entry.index < count }
+  }
 }
