@@ -66,9 +66,12 @@ pub fn find_groups(left: [Shape], right: [Shape], rule: PartnerRule = PartnerRul
   spec ours = left.map(shape => shape.cloud)
   spec theirs = right.map(shape => shape.cloud)
 
-  claim if succeeds { follows_its_shortlists(result) }
+  claim if succeeds {
+    follows_its_shortlists(result) and puts_nobody_in_two_groups(result)
+  }
+
   claim if succeeds and skips_safely_between(ours, theirs) {
-    has_true_shortlists(result, ours, theirs, rule)
+    keeps_the_group_rules(result, ours, theirs, rule)
   }
 
   claim fails == have_mixed_settings(left, right)
@@ -81,12 +84,15 @@ fn group_up(left: [read Cloud], right: [read Cloud], rule: PartnerRule) -> Group
   proved require have_one_reach(left, right)
 
   claim result.left.size == left.size and result.right.size == right.size
-  claim follows_its_shortlists(result)
-  claim if skips_safely_between(left, right) { has_true_shortlists(result, left, right, rule) }
+  claim follows_its_shortlists(result) and puts_nobody_in_two_groups(result)
+  claim if skips_safely_between(left, right) { keeps_the_group_rules(result, left, right, rule) }
 
   ours = parallel.filled_by(left.size, at => shortlist_of(left[at], right, rule))
   theirs = parallel.filled_by(right.size, at => shortlist_of(right[at], left, rule))
-  grouped(ours, theirs)
+  found = grouped(ours, theirs)
+  prove if skips_safely_between(left, right) { has_true_shortlists(found, left, right, rule) }
+  proof group_rules_follow(found, left, right, rule)
+  found
 }
 
 fn grouped(left: [List<Candidate>], right: [List<Candidate>]) -> Grouping {
@@ -163,6 +169,58 @@ fn verdict_of(group: Size?, shortlist: [Candidate], theirs: [Size?]) -> Verdict 
   if shortlist.all(entry => theirs[entry.index] == number) { :leans(number) } else { :unsettled }
 }
 
+spec fn puts_nobody_in_two_groups(found: Grouping) -> Bool {
+  every j in 0..found.groups.size {
+    every i in 0..j {
+      (every at in found.groups[i].left { not found.groups[j].left.has(at) })
+        and every at in found.groups[i].right { not found.groups[j].right.has(at) }
+    }
+  }
+}
+
+spec fn keeps_the_group_rules(
+  found: Grouping,
+  left: [Cloud],
+  right: [Cloud],
+  rule: PartnerRule,
+) -> Bool {
+  has_true_shortlists(found, left, right, rule)
+    and (every group in found.groups {
+      (every at in group.left {
+        at < left.size and belongs_with(left[at], group.right, right, rule)
+      })
+        and every at in group.right {
+          at < right.size and belongs_with(right[at], group.left, left, rule)
+        }
+    })
+    and every i in 0..left.size {
+      every j in 0..right.size {
+        has_pair(found, i, j) == are_partners(left, right, i, j, rule)
+      }
+    }
+}
+
+// The neuron's best candidate is a member, and leads every outsider by the margin. No outsider is a
+// large piece of it.
+spec fn belongs_with(neuron: Cloud, members: [Size], others: [Cloud], rule: PartnerRule) -> Bool {
+  ranks = all_ranks(neuron, others, rule)
+  any best in members {
+    best < others.size and every at, other in others {
+      ranks[at] <= ranks[best]
+        and (members.has(at)
+          or (ranks[best] > ranks[at]
+            and ranks[best] - ranks[at] >= rule.margin
+            and not is_piece(other, neuron, rule.least_share)))
+    }
+  }
+}
+
+spec fn has_pair(found: Grouping, left: Int, right: Int) -> Bool {
+  any group in found.groups { is_only(left, group.left) and is_only(right, group.right) }
+}
+
+spec fn is_only(neuron: Int, members: [Size]) -> Bool { members.size == 1 and members[0] == neuron }
+
 spec fn has_true_shortlists(
   found: Grouping,
   left: [Cloud],
@@ -185,12 +243,15 @@ spec fn follows_its_shortlists(found: Grouping) -> Bool {
     and has_right_verdicts(found.right, found.left)
     and has_right_members(found)
     and any links: List<List<Size>> {
-      any circled: circles.Circles {
-        are_links_of(found, links)
-          and circles.are_circles_of(circled, links)
-          and are_its_groups(found, circled)
-      }
+      any circled: circles.Circles { is_made_from(found, links, circled) }
     }
+}
+
+spec fn is_made_from(found: Grouping, links: [List<Size>], circled: circles.Circles) -> Bool {
+  are_links_of(found, links)
+    and circles.are_nodes(links)
+    and circles.are_circles_of(circled, links)
+    and are_its_groups(found, circled)
 }
 
 // Each neuron is a node, from the left side's first on, with links to those on its shortlist.

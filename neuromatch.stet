@@ -4,7 +4,15 @@ pub module
 must only panic explicitly
 must terminate
 
-part groups, homes, partners, shortlists, unmatched, proofs/favorites, proofs/leads, proofs/tallies
+part groups
+part homes
+part partners
+part shortlists
+part unmatched
+part proofs/favorites
+part proofs/leads
+part proofs/members
+part proofs/tallies
 
 import ./circles
 import ./cloud { Cloud }

@@ -49,13 +49,13 @@ spec fn is_gathered_freely(
     }
 }
 
-pub proof fn leads_to_itself(links: [List<Size>], node: Int) {
+proof fn leads_to_itself(links: [List<Size>], node: Int) {
   require 0 <= node < links.size
 
   claim leads_to(links, node, node)
 }
 
-pub proof fn leads_on(links: [List<Size>], from: Int, via: Int, link: Int) {
+proof fn leads_on(links: [List<Size>], from: Int, via: Int, link: Int) {
   require are_nodes(links),
     leads_to(links, from, via),
     0 <= via < links.size,
@@ -70,7 +70,7 @@ proof fn leads_through(links: [List<Size>], from: Int, via: Int, to: Int) {
   claim leads_to(links, from, to)
 }
 
-pub proof fn stays_inside(links: [List<Size>], marks: List<Bool>, from: Int, to: Int) {
+proof fn stays_inside(links: [List<Size>], marks: List<Bool>, from: Int, to: Int) {
   require is_closed(links, marks), 0 <= from < marks.size, marks[from], leads_to(links, from, to)
 
   claim 0 <= to < marks.size and marks[to]
@@ -170,4 +170,48 @@ proof fn circle_has_no_exit(links: [List<Size>], node: Int, other: Int) {
     leads_through(links, node, other, third)
     leads_through(links, third, node, other)
   }
+}
+
+pub proof fn links_stay_in_circles(links: [List<Size>], found: Circles) {
+  require are_nodes(links), are_circles_of(found, links)
+
+  claim every node in 0..links.size {
+    if found.numbers[node] is some(number) {
+      links[node].size > 0 and every next in links[node] { found.numbers[next] == number }
+    }
+  }
+
+  prove every node in 0..links.size {
+    every link in 0..links[node].size { leads_to(links, node, links[node][link]) }
+  } by {
+    leads_to_itself(links, node)
+    leads_on(links, node, node, link)
+  }
+}
+
+pub proof fn two_make_a_circle(links: [List<Size>], found: Circles, one: Int, other: Int) {
+  require are_nodes(links),
+    are_circles_of(found, links),
+    0 <= one < links.size,
+    0 <= other < links.size
+  require links[one].size > 0, every next in links[one] { next == other }
+  require links[other].size > 0, every next in links[other] { next == one }
+
+  claim found.numbers[one] is some(number)
+    and number < found.count
+    and every node in 0..links.size {
+      (found.numbers[node] == number) == (node == one or node == other)
+    }
+
+  leads_to_itself(links, one)
+  leads_to_itself(links, other)
+  leads_on(links, one, one, 0)
+  leads_on(links, other, other, 0)
+  prove every node in 0..links.size {
+    if leads_to(links, one, node) { node == one or node == other }
+  } by {
+    stays_inside(links, range_list(0, links.size).map(at => at == one or at == other), one, node)
+  }
+
+  prove is_in_circle(links, one)
 }
