@@ -31,32 +31,73 @@ pub fn find_mirror_groups(
   midline: Plane,
   rule: PartnerRule = PartnerRule {},
 ) -> Grouping fails TreeError | ShapeError | MixedSettings {
+  spec kept = places_with_images(left, midline)
+  spec ours = kept.map(at => (try_mirror(left[at], midline) else left[at]).cloud)
+  spec theirs = right.map(shape => shape.cloud)
+
+  claim if succeeds {
+    any found: Grouping {
+      follows_its_shortlists(found)
+        and puts_nobody_in_two_groups(found)
+        and (if skips_safely_between(ours, theirs) {
+          keeps_the_group_rules(found, ours, theirs, rule)
+        })
+        and is_renumbered(result, found, kept, left.size)
+    }
+  }
+
+  // It fails just when find_mirror_partners does.
+  claim if succeeds {
+    not have_mixed_settings(left, right)
+      and every shape in left { image_of(shape, midline) returns _ }
+  }
+
+  claim if not have_mixed_settings(left, right)
+      and every shape in left { image_of(shape, midline) returns _ } {
+    succeeds
+  }
+
   images = parallel.map(left, shape => image_of(shape, midline))
   check_settings(left, right)
 
   (places, clouds) = those_present(images)
-  group_up(clouds, clouds_of(right), rule).with_left_at(places, left.size)
+  prove every at, image in images { (image is none) == (try_mirror(left[at], midline) is none) }
+  prove places == kept
+  prove every k, image in clouds { identical(image, ours[k]) }
+  prove identical(clouds, ours)
+  found = group_up(clouds, clouds_of(right), rule)
+  named = found.with_left_at(places, left.size)
+  prove is_renumbered(named, found, kept, left.size)
+  named
 }
 
 // Names each left neuron by its place in a list of `count`. Those in other places have no match.
-fn Grouping.with_left_at(take self, places: [Size], count: Size) -> Grouping {
+fn Grouping.with_left_at(self, places: [Size], count: Size) -> Grouping {
   proved require places.size == @left.size and every at in places { at < count }
-  proved require every group in @groups {
-    every at in group.left { at < places.size }
+  proved require every j in 0..places.size {
+    every i in 0..j { places[i] < places[j] }
   }
 
-  proved require every standing in @right {
-    every entry in standing.shortlist { entry.index < places.size }
-  }
+  proved require has_right_members(self) and has_right_verdicts(@right, @left)
 
-  for edit group in @groups { group.left = group.left.map(at => places[at]) }
-  for edit standing in @right {
-    for edit entry in standing.shortlist { entry.index = places[entry.index] }
-  }
+  claim is_renumbered(result, self, places, count)
 
   var left = List.filled(count, Standing { verdict: :no_match, shortlist: [] })
-  for at, standing in take @left { left[places[at]] = standing }
-  Grouping { groups: @groups, left, right: @right }
+  for at, standing in @left {
+    invariant left.size == count and every k in 0..at { identical(left[places[k]], @left[k]) }
+    invariant every place in 0..count { places.has(place) or is_left_out(left[place]) }
+
+    left[places[at]] = standing
+  }
+
+  Grouping {
+    groups: @groups.map(group => Group { ..group, left: group.left.map(at => places[at]) }),
+    left,
+    right: @right.map(standing => Standing {
+      verdict: standing.verdict,
+      shortlist: standing.shortlist.map(entry => Candidate { ..entry, index: places[entry.index] }),
+    }),
+  }
 }
 
 // Finds the groups between two lists that are already in one space, by the same ranks as partners.
@@ -325,4 +366,39 @@ spec fn are_below(shortlists: [List<Candidate>], count: Int) -> Bool {
   every shortlist in shortlists {
     every entry in shortlist { entry.index < count }
   }
+}
+
+// The groupings are the same, but for each left neuron being named by its place in the whole list.
+spec fn is_renumbered(named: Grouping, found: Grouping, places: [Int], count: Int) -> Bool {
+  named.groups.size == found.groups.size
+    and (every number, group in found.groups {
+      identical(named.groups[number].right, group.right)
+        and are_placed(named.groups[number].left, group.left, places)
+    })
+    and named.left.size == count
+    and places.size == found.left.size
+    and (every k, at in places { 0 <= at < count and identical(named.left[at], found.left[k]) })
+    and (every at, standing in named.left { places.has(at) or is_left_out(standing) })
+    and named.right.size == found.right.size
+    and every at, standing in found.right {
+      named.right[at].verdict == standing.verdict
+        and are_renamed(named.right[at].shortlist, standing.shortlist, places)
+    }
+}
+
+spec fn are_placed(named: [Size], members: [Size], places: [Int]) -> Bool {
+  named.size == members.size
+    and every k, at in members { at < places.size and named[k] == places[at] }
+}
+
+spec fn are_renamed(named: [Candidate], entries: [Candidate], places: [Int]) -> Bool {
+  named.size == entries.size and every k, entry in entries {
+    entry.index < places.size
+      and named[k].index == places[entry.index]
+      and identical(named[k], Candidate { ..entry, index: named[k].index })
+  }
+}
+
+spec fn is_left_out(standing: Standing) -> Bool {
+  standing.verdict is :no_match and standing.shortlist.size == 0
 }
