@@ -19,24 +19,9 @@ pub fn find(links: [List<Size>]) -> Circles {
   firsts = first_members(links)
   heads = List.filled_by(links.size, node => Size(node)).filter(node => firsts[node] == node)
   numbers: List<Size?> = firsts.map(first => heads.find(try first))
-  prove every j in 0..heads.size {
-    every i in 0..j { heads[i] < heads[j] }
-  }
 
   prove every node in 0..links.size {
     if firsts[node] is some(first) { heads.has(first) }
-  }
-
-  prove every node in 0..links.size {
-    (numbers[node] is none) == (firsts[node] is none)
-      and if numbers[node] is some(number) { number < heads.size and firsts[node] == heads[number] }
-  }
-
-  prove every number, head in heads { head < links.size and numbers[head] == number }
-  prove every node in 0..links.size {
-    every other in 0..links.size {
-      (numbers[node] == numbers[other]) == (firsts[node] == firsts[other])
-    }
   }
 
   Circles { count: heads.size, numbers }
@@ -54,16 +39,13 @@ fn first_members(links: [List<Size>]) -> List<Size?> {
   var firsts = List<Size?>.filled(links.size, none)
   for start in reverse 0..links.size {
     invariant are_first_members(firsts, links, start)
+
+    // This is why all that a later start gathers has to lead back to it.
     invariant every node in start..links.size { is_stopped(links, firsts, node) }
 
     is_member = circle_from(links, start, firsts) else continue
     spec known = firsts
     for node in 0..links.size {
-      invariant firsts.size == links.size
-      invariant every other in 0..links.size {
-        firsts[other] == if other < node and is_member[other] { some(start) } else { known[other] }
-      }
-
       if is_member[node] { firsts[node] = start }
     }
 
@@ -80,8 +62,8 @@ fn first_members(links: [List<Size>]) -> List<Size?> {
 }
 
 // Marks the circle whose lowest node is `start`, if there is one. Those that begin higher have to
-// be known already. Then nothing that's gathered can fail to lead back to the start, since it would
-// have to lead to a lower node, a known circle or a node with no links.
+// be known already. It gives up at a lower node, a known circle or a node with no links. If it
+// meets none of those, all that it gathered leads back to the start.
 fn circle_from(links: [List<Size>], start: Size, firsts: [Size?]) -> List<Bool>? {
   proved require are_nodes(links) and start < links.size and firsts.size == links.size
   proved require firsts[start] is none

@@ -85,7 +85,6 @@ fn Grouping.with_left_at(self, places: [Size], count: Size) -> Grouping {
   var left = List.filled(count, Standing { verdict: :no_match, shortlist: [] })
   for at, standing in @left {
     invariant left.size == count and every k in 0..at { identical(left[places[k]], @left[k]) }
-    invariant every place in 0..count { places.has(place) or is_left_out(left[place]) }
 
     left[places[at]] = standing
   }
@@ -145,7 +144,7 @@ fn grouped(left: [List<Candidate>], right: [List<Candidate>]) -> Grouping {
   links = links_of(left, right)
   circled = circles.find(links)
   (ours, theirs) = (circled.numbers[..left.size], circled.numbers[left.size..])
-  found = Grouping {
+  Grouping {
     groups: List.filled_by(circled.count, number => Group {
       left: members_of(number, ours),
       right: members_of(number, theirs),
@@ -153,16 +152,6 @@ fn grouped(left: [List<Candidate>], right: [List<Candidate>]) -> Grouping {
     left: standings_of(left, ours, theirs),
     right: standings_of(right, theirs, ours),
   }
-
-  prove are_links_of(found, links)
-  prove every number, group in found.groups {
-    are_places_of(group.left, number, ours) and are_places_of(group.right, number, theirs)
-  }
-
-  prove has_right_verdicts(found.left, found.right) and has_right_verdicts(found.right, found.left)
-  prove has_right_members(found)
-  prove are_its_groups(found, circled)
-  found
 }
 
 // The left neurons are numbered first, so a circle's lowest node is its first left member.

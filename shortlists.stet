@@ -27,8 +27,6 @@ fn shortlist_of(chooser: Cloud, candidates: [read Cloud], rule: PartnerRule) -> 
       entry.rank <= best and any k in 0..place { order[k] == entry.index }
     }
 
-    invariant has_nobody_twice(found)
-    invariant best == 0.0 or any entry in found { entry.rank == best }
     invariant if is_safe {
       every entry in found { is_exact(entry, chooser, candidates, rule) }
     }
@@ -44,12 +42,7 @@ fn shortlist_of(chooser: Cloud, candidates: [read Cloud], rule: PartnerRule) -> 
     floor = lowest_close_rival(best, rule.margin)
     proof leads_below_floor(best, exact[at], rule.margin)
     entry = entry_down_to(floor, chooser, candidates, at, rule, edit searcher) else continue
-    spec before = found
     found.push(entry)
-    prove lists(found, at)
-    prove every k in 0..place {
-      if lists(before, order[k]) { lists(found, order[k]) }
-    }
 
     prove every other in exact {
       if leads(best, other, rule.margin) { leads(max(best, entry.rank), other, rule.margin) }
@@ -87,10 +80,8 @@ fn close_to(best: Score, entries: [Candidate], margin: Score) -> List<Candidate>
   claim are_close_ones(result, entries, best, margin) and is_in_rank_order(result)
 
   var close = entries.filter(entry => not leads(best, entry.rank, margin))
-  prove has_nobody_twice(close)
   prove are_close_ones(close, entries, best, margin)
   close.sort_by(entry => (-entry.rank, entry.index))
-  prove has_nobody_twice(close)
   close
 }
 

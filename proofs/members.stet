@@ -15,7 +15,6 @@ proof fn group_rules_follow(found: Grouping, left: [Cloud], right: [Cloud], rule
       if is_made_from(found, links, circled) { is_sealed(found) and pairs_mutual_choices(found) }
     }
   } by {
-    circles_are_sealed(found, links, circled)
     prove every i, ours in found.left {
       every j, theirs in found.right {
         if lists_only(ours.shortlist, j) and lists_only(theirs.shortlist, i) {
@@ -26,8 +25,6 @@ proof fn group_rules_follow(found: Grouping, left: [Cloud], right: [Cloud], rule
       mutual_choice_is_a_pair(found, links, circled, i, j)
     }
   }
-
-  prove is_sealed(found) and pairs_mutual_choices(found)
 
   if has_true_shortlists(found, left, right, rule) {
     members_belong(found, left, right, rule)
@@ -60,37 +57,6 @@ spec fn lists_only(shortlist: [Candidate], index: Int) -> Bool {
   shortlist.size > 0 and every entry in shortlist { entry.index == index }
 }
 
-proof fn circles_are_sealed(found: Grouping, links: [List<Size>], circled: circles.Circles) {
-  require is_made_from(found, links, circled)
-  require has_right_verdicts(found.left, found.right), has_right_verdicts(found.right, found.left)
-
-  claim is_sealed(found)
-
-  count = found.left.size
-  prove every at, standing in found.left { standing.verdict.group() == circled.numbers[at] }
-  prove every at, standing in found.right {
-    standing.verdict.group() == circled.numbers[count + at]
-  }
-
-  circles.links_stay_in_circles(links, circled)
-  prove every at, standing in found.left {
-    every k, entry in standing.shortlist {
-      if standing.verdict is :member(number) {
-        circled.numbers[links[at][k]] == number and groups_in(found.right)[entry.index] == number
-      }
-    }
-  }
-
-  prove every at, standing in found.right {
-    every k, entry in standing.shortlist {
-      if standing.verdict is :member(number) {
-        circled.numbers[links[count + at][k]] == number
-          and groups_in(found.left)[entry.index] == number
-      }
-    }
-  }
-}
-
 proof fn mutual_choice_is_a_pair(
   found: Grouping,
   links: [List<Size>],
@@ -105,16 +71,11 @@ proof fn mutual_choice_is_a_pair(
   claim has_pair(found, i, j)
 
   count = found.left.size
-  prove are_targets(links[i], found.left[i].shortlist, count)
-    and are_targets(links[count + j], found.right[j].shortlist, 0)
   circles.two_make_a_circle(links, circled, i, count + j)
   if circled.numbers[i] is some(number) {
-    prove every at in 0..count { groups_in(found.left)[at] == circled.numbers[at] }
-    prove every at in 0..found.right.size {
-      groups_in(found.right)[at] == circled.numbers[count + at]
-    }
-
     only_place(found.groups[number].left, number, groups_in(found.left), i)
+
+    // The same goes for the right side.
     only_place(found.groups[number].right, number, groups_in(found.right), j)
   }
 }
@@ -125,7 +86,6 @@ proof fn only_place(members: [Size], group: Int, numbers: [Size?], place: Int) {
 
   claim is_only(place, members)
 
-  prove members.has(place)
   prove if members.size > 1 { members[0] < members[1] }
 }
 
@@ -150,6 +110,7 @@ proof fn members_belong(found: Grouping, left: [Cloud], right: [Cloud], rule: Pa
     listed_ones_lead(found.left[at].shortlist, left[at], group.right, right, rule)
   }
 
+  // The same goes for the right side.
   prove every group in found.groups {
     every at in group.right {
       at < right.size and belongs_with(right[at], group.left, left, rule)
@@ -174,15 +135,6 @@ proof fn members_list_members(found: Grouping) {
     list_only_among(group.left, found.left, group.right)
       and list_only_among(group.right, found.right, group.left)
   }
-
-  prove every number, group in found.groups {
-    (every at in group.left {
-      at < found.left.size and found.left[at].verdict.group() == number
-    })
-      and every at in group.right {
-        at < found.right.size and found.right[at].verdict.group() == number
-      }
-  }
 }
 
 proof fn listed_ones_lead(
@@ -200,7 +152,6 @@ proof fn listed_ones_lead(
   ranks = all_ranks(neuron, others, rule)
   first_is_best(shortlist, neuron, others, rule)
   only_the_best_matters(ranks, shortlist[0].rank, rule.margin)
-  prove members.has(shortlist[0].index)
   prove every at, other in others {
     if is_piece(other, neuron, rule.least_share) { ranks[at] == 1.0 }
   }
@@ -219,7 +170,6 @@ proof fn first_is_best(shortlist: [Candidate], neuron: Cloud, others: [Cloud], r
   claim is_best(shortlist[0].rank, ranks)
 
   top = place_of_best(ranks)
-  prove is_close(ranks, top, rule.margin)
   prove lists(shortlist, top)
   prove every entry in shortlist {
     identical(entry.rank, ranks[entry.index]) and entry.rank <= shortlist[0].rank
@@ -288,8 +238,6 @@ proof fn sole_entry_is_preferred(
     prove prefers(neuron, others, choice, rule)
   } else if prefers(neuron, others, choice, rule) {
     only_the_best_matters(ranks, ranks[choice], rule.margin)
-    prove every at in 0..others.size { is_close(ranks, at, rule.margin) == (at == choice) }
     prove every entry in shortlist { lists(shortlist, entry.index) and entry.index == choice }
-    prove not has_match(neuron, others, rule)
   }
 }

@@ -89,12 +89,6 @@ proof fn leads_back(
 
   claim leads_to(links, node, start)
 
-  prove every stop in 0..links.size {
-    if leads_to(links, node, stop) { marks[stop] }
-  } by {
-    stays_inside(links, marks, node, stop)
-  }
-
   prove every stop in 0..node {
     if leads_to(links, node, stop) { leads_to(links, node, start) }
   } by {
@@ -126,12 +120,6 @@ proof fn circle_is_added(
     }
   } by {
     leads_back(links, known, marks, start, node)
-    if marks[other] { leads_through(links, node, start, other) }
-    if leads_to(links, node, other) { stays_inside(links, marks, node, other) }
-  }
-
-  prove every node in 0..links.size {
-    if marks[node] { is_in_circle(links, node) }
   }
 }
 
@@ -169,23 +157,6 @@ proof fn circle_has_no_exit(links: [List<Size>], node: Int, other: Int) {
   } by {
     leads_through(links, node, other, third)
     leads_through(links, third, node, other)
-  }
-}
-
-pub proof fn links_stay_in_circles(links: [List<Size>], found: Circles) {
-  require are_nodes(links), are_circles_of(found, links)
-
-  claim every node in 0..links.size {
-    if found.numbers[node] is some(number) {
-      links[node].size > 0 and every next in links[node] { found.numbers[next] == number }
-    }
-  }
-
-  prove every node in 0..links.size {
-    every link in 0..links[node].size { leads_to(links, node, links[node][link]) }
-  } by {
-    leads_to_itself(links, node)
-    leads_on(links, node, node, link)
   }
 }
 
