@@ -1,7 +1,7 @@
 # Notes
 
 ## Open questions
-- **Is it enough that swapping the sides is exact only without mirroring (rule 11)?** `find_mirror_groups` mirrors the left side, as partners do, so a swap mirrors the other neurons. A fine tracing and its mirror image get their points in slightly different places, so a rank that's very near the margin can go the other way, and a speck may get no point. The alternative is to score both mirrorings, which would change the ranks, and so break rule 10 or change the partners.
+- **Is it enough that swapping the sides is exact only without mirroring (rule 11)?** `find_mirror_groups` mirrors the left side, as partners do, so a swap mirrors the other neurons. A fine tracing and its mirror image get their points in slightly different places, so a score can move by about 0.01, a lead that's near the margin can go the other way, and a speck may get no point. The alternative is to score both mirrorings, which would change the ranks, and so break rule 10 or change the partners.
 
 ## Rules that must always hold
 1. A score is within 0.001 of what the plain version gives, which compares every pair of points.

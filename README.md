@@ -1,5 +1,5 @@
 # neuromatch
-A Stet package that compares traced neurons by the position and direction of their twigs. It finds mirror partners, likely types for incomplete fragments, and the branches that fail to match, which may be tracing mistakes.
+A Stet package that compares traced neurons by the position and direction of their twigs. It finds mirror partners, groups of sister cells, likely types for incomplete fragments, and the branches that fail to match, which may be tracing mistakes.
 
 ## Using it
 Add this folder to your program with `stet add DIR lab/neuromatch`. This program compares two SWC files, in micrometers, from a brain whose midline is at x = 200:
@@ -47,6 +47,7 @@ demo/main.stet is a fuller program to start from: `stet build demo/main.stet -o 
 | `score(query, target)` | Says from 0 to 1 how well the target accounts for the query. |
 | `find_mirror_partners(left, right, midline, rule)` | Returns the pairs in which each ranks the other at least `margin` (0.1) above every rival and above 0, and one of the two scores is at least `min_score` (0.3). |
 | `find_partners(left, right, rule)` | Does the same with no mirroring. Use it if a plane isn't good enough, and you've registered one side onto the other yourself. |
+| `find_mirror_groups(left, right, midline, rule)`, `find_groups(left, right, rule)` | Returns the groups of sister cells that match each other, with mirroring or without, and each neuron's shortlist and verdict. |
 | `find_homes(fragment, examples, min_score)` | Ranks the known types by their best example, down to `min_score` (0.3). |
 | `find_unmatched_branches(neuron, reference, min_score)` | Returns each branch of which half, or an unbroken stretch as long as the reach, scores under `min_score` (0.3). |
 
@@ -66,6 +67,55 @@ Shapes alone can't tell a very incomplete neuron from debris, which has two cons
 - **A neuron with less than a tenth of its partner's cable can miss it,** or lose it to a whole rival that's less alike. Lower `least_share`, or use `find_homes` for such fragments.
 - **A large piece of a neuron, listed beside that neuron, can keep it from being paired.** The piece ranks about as high as the whole, and the shapes can't say which is the partner. Join the two into one tracing, leave the piece out, or raise `least_share`.
 
+## Groups
+Alike cells on one side block each other as partners. `find_mirror_groups` and `find_groups` match them as groups instead, by the same ranks and the same rule:
+
+```stet
+import lab/neuromatch { Shape }
+
+// A straight cell, 100 long.
+fn cell(y: Int) -> Shape {
+  Shape(neuromatch.read_swc("1 0 0 {y} 0 1 -1\n2 0 100 {y} 0 1 1"))
+}
+
+fn main() {
+  found = neuromatch.find_groups([0, 1, 2, 6, 90].map(cell), [0, 2].map(cell))
+  for group in found.groups { Console.print("left {group.left} match right {group.right}") }
+
+  for at, standing in found.left {
+    if standing.verdict is :member(_) { continue }
+    Console.print("left {at}: {standing.verdict}")
+    for entry in standing.shortlist {
+      Console.print("  right {entry.index} ranks {entry.rank.to_fixed(2)}")
+    }
+  }
+}
+```
+
+It prints:
+
+    left [0, 1, 2] match right [0, 1]
+    left 3: leans(0)
+      right 1 ranks 0.71
+    left 4: no_match
+
+A neuron's *shortlist* has its best-ranked candidate, and every candidate that the best doesn't lead by the margin. A tie is never a lead. It's empty if the best doesn't lead 0 by the margin, or if no pair on it has a score of at least `min_score`. It's best first, with equal ranks in index order. Each entry has the candidate's `index`, its `rank`, the neuron's `own_score` for it, and the candidate's `their_score` for the neuron. The one that scores higher is likely the incomplete one.
+
+Start at a neuron that has a shortlist, and gather those on it, then those on theirs, until nobody is new. They're a *group* if starting from any of them gathers the same neurons. Its sides may differ in number, and the groups with one on each side are the partners. Members are in rising order, and groups in the order of their first left members.
+
+The result's `left` and `right` give every neuron's shortlist and verdict:
+
+| Verdict | Meaning |
+|-|-|
+| `member(n)` | It's in group n. |
+| `leans(n)` | It isn't a member, but everyone on its shortlist is in group n. |
+| `no_match` | Its shortlist is empty. That includes a speck whose mirror image gets no point. |
+| `unsettled` | Any other. Its shortlist spans two groups, or has someone who's in none. |
+
+**Shapes can't say which sister is which, and a group needn't be one type.** Types that are alike within the margin may come out as one group. So may types that share a tract with a neuron that's cut short in it.
+
+Swapping the sides of `find_mirror_groups` mirrors the other neurons. If their nodes are under half a spacing apart, that can move a score, by up to 0.01 in made-up neurons, and so change a group that only just holds. It can also decide whether a speck gets a point. To avoid that, mirror one side yourself and use `find_groups`.
+
 ## Speed
 These times are for made-up neurons, on 4 cores of an EPYC with AVX-512. With AVX2 the whole brain takes about a third longer.
 
@@ -79,7 +129,17 @@ These times are for made-up neurons, on 4 cores of an EPYC with AVX-512. With AV
 
 Partners take about as long with three tracings in ten cut short, and 2.3 s if no neuron has one.
 
-To repeat the table, build and run bench/make_brain.stet, which writes 370 MB to tmp/brain, and then bench/whole_brain.stet. The calls that find partners and homes use every core. The others use one, so bench/whole_brain.stet makes them from `parallel.map` or `cores.map`.
+To repeat the table, build and run bench/make_brain.stet, which writes 370 MB to tmp/brain, and then bench/whole_brain.stet. The calls that find partners, groups and homes use every core. The others use one, so bench/whole_brain.stet makes them from `parallel.map` or `cores.map`.
+
+| Mirror groups (bench/sisters.stet) | Time |
+|-|-|
+| A whole brain of 1,000 by 1,000 neurons and 8 million nodes, with one to seven cells of each type a side | 1.0 s |
+| The same, with three tracings in ten cut short | 0.9 s |
+| The same, if the two sides have no type in common | 10 s |
+| One type with 100 cells a side, of 3,000 nodes each | 0.6 s |
+| One type with 300 cells a side | 5.4 s |
+
+Each entry of a shortlist takes two full scores, and 32 bytes in the result. So one type's time and memory grow with the square of its number of cells, and 1,000 a side take about a minute. A wide margin makes shortlists long too, and so does having only poor matches.
 
 | One score of two overlapping neurons (bench/main.stet) | Time | Plain version |
 |-|-|-|
@@ -93,13 +153,15 @@ A shape takes about 110 bytes for each node, if it has about as many points as n
 ## What's proved
 These hold for every call that returns. Here a *score* is what `score` returns.
 
-**Partners and homes, given one fact about the search.** The fact is that skipping work is safe: the search's first ceiling isn't below a pair's score, and asked for a score down to some floor, it gives exactly that score, or nothing if it's below the floor. That's `skips_safely` in search.stet. **It's only tested, and the proof stops there.** For shapes of which it's true:
+**Partners, groups and homes, given one fact about the search.** The fact is that skipping work is safe: the search's first ceiling isn't below a pair's score, and asked for a score down to some floor, it gives exactly that score, or nothing if it's below the floor. That's `skips_safely` in search.stet. **It's only tested, and the proof stops there.** For shapes of which it's true:
 - `find_partners` returns exactly the pairs that meet the rule above, with their scores. So does `find_mirror_partners`, for those of the left shapes' mirror images that get a point.
 - If something on the other side scores exactly 1 against a neuron, and has more than the least share of its cable, that neuron is never paired with anything else. That a cut piece scores 1, and that a shape's cable is its traced length, are only tested.
+- `find_groups` gives each neuron exactly the shortlist described above, in order, with its ranks and scores. Each member's best candidate is in its group, and leads every outsider by the margin. The groups with one neuron on each side are exactly the partners. Nobody is grouped without something on the other side that scores exactly 1 against it and has more than the least share of its cable. All that holds for `find_mirror_groups` too, among the mirror images that get a point.
 - `find_homes` lists just the types that have a good enough example, each with its best example's score.
 
-**Partners and homes, whatever the search does.**
+**Partners, groups and homes, whatever the search does.**
 - Nobody has two partners. No type is listed twice, and homes are in order of the scores that they report.
+- The groups and the verdicts are exactly those that the reported shortlists call for, with members in rising order. Nobody is in two groups. A speck whose mirror image gets no point has no match, and is on no shortlist.
 - These calls, `score` and `find_unmatched_branches` fail just when spacings or reaches differ, or a mirror image is refused for something other than being too short.
 
 **Unmatched branches.** `find_unmatched_branches` reports exactly the branches that meet its rule, once each, with the most unmatched cable first. Each is a whole branch, by the identifiers that were given to `Tree`, and `look_at` is one of its own nodes, at the end of an edge that has an unmatched point. This starts from the similarity that the search gives each point, which is only tested.
@@ -116,16 +178,17 @@ These hold for every call that returns. Here a *score* is what `score` returns.
 
 **Panics and hangs.** Every loop ends, and no index, sum or conversion in the package can fail. `read_swc` never panics, whatever the text. Two things about rounding are checked at run time, and would panic: that the points' shares of the cable add up to about 1, and that the search doesn't drop a score at a floor of 0. The search's list of what's in reach grows with the sum of two neurons' sizes, and not their product. Other memory and the stack aren't covered, though the one recursion is only logarithmically deep.
 
-`stet add` still counts those 2 panics, 1 guard and 7 loops, from a check that doesn't use all of the claims. `stet prove deps` proves the guard and the loops.
+`stet add` still counts those 2 panics, 1 guard and 8 loops, from a check that doesn't use all of the claims. `stet prove deps` proves the guard and the loops.
 
 ## What's only tested
-- That skipping is safe, at floors on both sides of a score, and with a searcher that holds anything. test/brain.stet also compares partners and homes with scoring every pair in full, and does partners again with three tracings in ten cut short.
+- That skipping is safe, at floors on both sides of a score, and with a searcher that holds anything. test/brain.stet also compares partners and homes with scoring every pair in full, and does partners again with three tracings in ten cut short. test/sisters.stet does so for groups, verdicts and shortlists.
+- Reordering the lists, or swapping the sides of `find_groups`, doesn't change who's grouped with whom.
 - Whole scores, and each point's share in them, are within 0.001 of the plain version in support/plain.stet, which compares every pair of the same resampled points in F64s. For neurons of ordinary width the tests ask for 0.00001.
 - A cut piece's whole score is 1, and a home with more twigs never scores lower, beyond rounding.
 - Reading SWC, resampling, with its limits, and unmatched branches give exactly what the plain versions in support/ do. That's what checks the amount of cable that a point stands for, and that `look_at` is in the longest stretch.
 - Every node that's written as SWC is read back, and a score weighs all the cable that was traced, but for a piece with no point.
 - Which tracings `Shape` and `mirrored` accept. The claims would still hold if they refused every one.
-- The order of partners and of ties, and which node or line a refusal names.
+- The order of partners, of groups and of tied homes and branches, and which node or line a refusal names.
 - That a tracing which would take minutes to resample is refused in about a second.
 
 All the test data is made up, so check the default margin and thresholds on pairs that you already know.
