@@ -1,7 +1,7 @@
 # Notes
 
 ## Open questions
-- **Is it enough that swapping the sides is exact only without mirroring (rule 11)?** `find_mirror_groups` mirrors the left side, as partners do, so a swap mirrors the other neurons. A fine tracing and its mirror image get their points in slightly different places, so a score can move by about 0.01, a lead that's near the margin can go the other way, and a speck may get no point. The alternative is to score both mirrorings, which would change the ranks, and so break rule 10 or change the partners.
+None.
 
 ## Rules that must always hold
 1. A score is within 0.001 of what the plain version gives, which compares every pair of points.
@@ -14,7 +14,9 @@
 8. If the other side has a piece that's cut from my neuron at its nodes, with more than the least share of its cable, my neuron is never paired with anything else.
 9. Nobody is in two groups, and each member ranks its best candidate, which is in its group, above every outsider by the margin.
 10. The groups with one neuron on each side are exactly the partners, under the same rule.
-11. Reordering the lists or swapping the sides never changes who's grouped with whom.
+11. Reordering the lists never changes who's grouped with whom. Without mirroring, nor does swapping the sides.
+12. A stub never counts for or against its own neuron's score, and is never reported as unmatched.
+13. With a stub length of 0, there are no stubs, and the setting changes no answer.
 
 ## Other rules
 - A point's nearest counterpart is nearest by position and direction together. By position alone, a twig that a fragment lacks could cross its path, take the place of the parallel twig beside it, and lower the fragment's score.
@@ -26,8 +28,11 @@
 - A tracing that's over 2,000 reaches wide is refused, since the search's F32s couldn't keep rule 1.
 - A tracing is refused as too tangled if resampling would walk back over more than 100 edges for each of its nodes and each of `max_points`. An ordinary one walks over a few for each node. It takes thousands of nodes heaped within a spacing, or coordinates too large to tell a spacing apart.
 - A branch that's too short to get a point is never reported. In a score, its cable counts toward a point nearby in the same piece of the tracing. A piece that has no point counts for nothing.
-- Rounding may decide a candidate whose cable is right on the least share. With mirroring, a left neuron's cable and scores are its mirror image's.
+- Rounding may decide a candidate whose cable is right on the least share, and a branch whose cable is right on the stub length. With mirroring, a left neuron's cable and scores are its mirror image's.
+- A neuron's stubs are still counterparts for other neurons' twigs. Otherwise a piece that ends in one, with the rest of that fork cut away, would break rule 4.
+- A tracing has "nothing to score" without its stubs if all of its points are on them. That goes by the whole tracing, and not by each piece. If only stubs have points in one piece of several, that piece counts for nothing in a score, but still counts toward the least share.
+- A mirror image has the stubs of the tracing as it was given, however its lengths round. It has none if they'd leave it nothing to score.
 - A tracing may be in several pieces, and they're scored as one neuron.
 - In SWC, a line ends with LF, CR LF or CR, any negative parent marks a root, a negative identifier is refused, and the type, the radius and any further columns are ignored.
 - Partners come in the left side's order, homes that tie in their examples' order, and branches with the most unmatched cable first.
-- A `Plane` that isn't finite or whose normal has no direction, a length that isn't positive, and a margin, least share or threshold outside 0 to 1 are a caller's mistakes, and panic where they're made.
+- A `Plane` that isn't finite or whose normal has no direction, a spacing or reach that isn't positive, a stub length that's negative, a length that isn't finite, and a margin, least share or threshold outside 0 to 1 are a caller's mistakes, and panic where they're made.
