@@ -76,7 +76,7 @@ spec fn is_chain(parents: [Size?], path: [Size]) -> Bool {
     and every k in 1..path.size { parents[path[k]] == path[k - 1] }
 }
 
-spec fn child_count(parents: [Size?], at: Int) -> Int { parents.count(parent => parent == at) }
+pub spec fn child_count(parents: [Size?], at: Int) -> Int { parents.count(parent => parent == at) }
 
 // The path runs from a root or a fork to the next fork or tip.
 spec fn is_whole(parents: [Size?], path: [Size]) -> Bool {
@@ -388,7 +388,7 @@ fn find_branches(parents: [Size?], ranks: ProofOnly<List<i128>>) -> List<List<Si
 }
 
 // A count stops at 2, which marks a fork.
-fn count_children(parents: [Size?]) -> List<u8> {
+pub fn count_children(parents: [Size?]) -> List<u8> {
   proved require are_in_range(parents)
 
   claim result.size == parents.size
