@@ -42,13 +42,13 @@ pub type Cloud {
   pub readonly reach: Length,
   pub readonly middle: Position,
   pub readonly bounds: Bounds,
-  pub readonly cable: F64,  // the length that all the points stand for
+  pub readonly cable: F64,  // the length that all the points stand for, scored or not
   pub readonly weight: Weight,
   pub readonly blocks: List<Block>,
   pub readonly patches: List<Patch>,
   pub readonly block_boxes: List<Cuboids>,
   pub readonly group_boxes: List<Boxes>,
-  // Each point's and each group's share of the cable.
+  // Each point's and each group's share of the cable that's scored.
   pub readonly point_shares: List<Row>,
   pub readonly group_shares: List<Row>,
 }
@@ -74,7 +74,12 @@ pub simd fn Cloud.of(points: [Point], reach: Length) -> Cloud? {
   if not (high - low).max_abs_component() / reach <= max_width_in_reaches { return none }
 
   middle = low.mix(high, 0.5)
-  cable = points.sum(cable_of)
+  var cable = 0.0, scored_cable = 0.0
+  for point in points {
+    cable += point.cable + point.adopted_cable
+    scored_cable += point.scored_cable
+  }
+
   var blocks = List<Block>(), point_shares = List<Row>()
   blocks.reserve_exact(points.size.ceil_div(lanes))
   point_shares.reserve_exact(points.size.ceil_div(lanes))
@@ -91,7 +96,7 @@ pub simd fn Cloud.of(points: [Point], reach: Length) -> Cloud? {
       directions: wide.directions,
     })
 
-    point_shares.push(row_of(k => F32(wide.cables[k] / cable)))
+    point_shares.push(row_of(k => F32(wide.cables[k] / scored_cable)))
     weight = add_weights(weight, total_weight(point_shares[at]))
   }
 
@@ -125,8 +130,6 @@ pub simd fn Cloud.of(points: [Point], reach: Length) -> Cloud? {
   }
 }
 
-inline fn cable_of(point: Point) -> F64 { point.cable + point.adopted_cable }
-
 pub inline fn in_reaches(position: Position, origin: Position, reach: Length) -> Vec3<F32> {
   ((position - origin) / reach).to_f32()
 }
@@ -151,7 +154,7 @@ inline fn WideBlock.of(points: [Point], members: [u64]) -> WideBlock {
     direction = point.direction.to_f32()
     (x[k], y[k], z[k]) = (point.position.x, point.position.y, point.position.z)
     (directions.x[k], directions.y[k], directions.z[k]) = (direction.x, direction.y, direction.z)
-    cables[k] = if k < members.size { cable_of(point) } else { 0.0 }
+    cables[k] = if k < members.size { point.scored_cable } else { 0.0 }
   }
 
   WideBlock { x, y, z, cables, directions }

@@ -22,6 +22,7 @@ pub data Point {
   branch: Size,              // an index into the tree's branches
   node: Size,                // the index of the node that this point's edge leads to
   adopted_cable: F64 = 0.0,  // what it also stands for, of branches nearby that have no point
+  scored_cable: F64 = 0.0,   // what it counts for in its own neuron's score
 }
 
 pub type ShapeError = too_short | too_many_points | too_wide | too_tangled
@@ -151,7 +152,10 @@ pub simd fn resample(tree: Tree, spacing: Length, max_points: Size) -> List<Poin
 
   // In a loop of their own, the square roots and divisions overlap.
   spec raw = points
-  for edit point in points { point.direction = unit(point.direction) }
+  for edit point in points {
+    point.direction = unit(point.direction)
+    point.scored_cable = point.cable + point.adopted_cable
+  }
 
   points
 }

@@ -10,9 +10,10 @@ fn scatter(seed: Int, count: Size, width: F64) -> List<Point> {
   List.filled_by(count, _ => Point {
     position: vec3(rng.float(), rng.float(), rng.float()) * width,
     direction: vec3(rng.normal(), rng.normal(), rng.normal()).normalize_or_zero(),
-    cable: 0.5 + rng.float(),
+    cable: 1.0,
     branch: 0,
     node: 0,
+    scored_cable: 0.5 + rng.float(),
   })
 }
 
@@ -99,6 +100,22 @@ test "skipping is safe at any floor, whatever the searcher was left holding" (
   for floor in [exact, 2.0, exact.nextafter(2.0), -2.0, F64(gap) / 255.0, 1.0, 0.0] {
     expect searcher.score(query, target, floor) == if exact >= floor { exact } else { none }
   }
+}
+
+test "skipping is safe when points, or whole patches, count for nothing" (seed: u16, edge: u8) {
+  var points = scatter(seed, 400, 40.0)
+  for edit point in points[1..] {
+    if point.position.x < F64(edge % 45) or point.direction.x > 0.5 { point.scored_cable = 0.0 }
+  }
+
+  others = scatter(Int(seed) + 1, 100, 25.0)
+  (query, target) = (packed(points), packed(others))
+  exact = mean_similarity(query, target)
+  expect agrees(points, others) and rough_ceiling(query, target) >= exact
+
+  var searcher = Searcher()
+  expect searcher.score(query, target, exact) == exact
+  expect searcher.score(query, target, exact.nextafter(2.0)) is none
 }
 
 test "a score that's exactly at the floor is kept, even if its ceilings have no slack" (gap: u16) {

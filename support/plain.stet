@@ -14,6 +14,6 @@ pub fn similarity(point: Point, targets: [Point], reach: F64) -> F64 {
 }
 
 pub fn score(points: [Point], targets: [Point], reach: F64) -> F64 {
-  points.sum(point => (point.cable + point.adopted_cable) * similarity(point, targets, reach))
-    / points.sum(point => point.cable + point.adopted_cable)
+  points.sum(point => point.scored_cable * similarity(point, targets, reach))
+    / points.sum(point => point.scored_cable)
 }

@@ -50,7 +50,7 @@ pub fn resample(tree: Tree, spacing: Length, max_points: Size) -> List<Point> fa
     if adopter(tree, points, start) is some(at) { points[at].adopted_cable += cable }
   }
 
-  points
+  points.map(point => Point { ..point, scored_cable: point.cable + point.adopted_cable })
 }
 
 // Returns the last point on a node's edge, or else the first that comes next along the cable, or
