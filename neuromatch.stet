@@ -21,6 +21,7 @@ import ./neighbors
 import ./rows
 import ./sampling
 import ./search { full_score }
+import ./stubs
 import ./swc
 import ./tree
 
@@ -31,6 +32,7 @@ pub type TreeError = tree.TreeError
 pub type Plane = tree.Plane
 pub type SwcError = swc.SwcError
 pub type Length = sampling.Length
+pub type StubLength = stubs.StubLength
 pub type Point = sampling.Point
 pub type ShapeError = sampling.ShapeError
 
@@ -43,25 +45,44 @@ pub const tolerance = 0.001
 
 // The lengths are in the tracing's own unit, and their defaults suit micrometers.
 pub data Settings {
-  spacing: Length = 1.0,         // the usual distance between points
-  reach: Length = 10.0,          // twigs that are this far apart score nothing
-  max_points: Size = 1_000_000,  // stops a tracing in the wrong unit from filling the memory
+  spacing: Length = 1.0,          // the usual distance between points
+  reach: Length = 10.0,           // twigs that are this far apart score nothing
+  stub_length: StubLength = 0.0,  // a branch from a fork to a tip is ignored if it's shorter
+  max_points: Size = 1_000_000,   // stops a tracing in the wrong unit from filling the memory
 }
 
-// Two shapes can only be compared if they were made with the same spacing and reach.
+// Two shapes can only be compared if they were made with the same spacing, reach and stub length.
 pub data MixedSettings {}
 
 MixedSettings is Shown {
-  fn text(self) -> Text { "the shapes were made with different spacings or reaches" }
+  fn text(self) -> Text {
+    "the shapes were made with different spacings, reaches or stub lengths"
+  }
 }
 
 // A neuron that's ready to be compared. Make it once, and compare it as often as you like.
-pub type Shape { pub readonly tree: Tree, pub readonly settings: Settings, cloud: Cloud }
+pub type Shape {
+  pub readonly tree: Tree,
+  pub readonly settings: Settings,
+  is_stub: List<Bool>,  // for each of the tree's branches
+  cloud: Cloud,
+}
+  claim @is_stub.size == @tree.branches.size
   claim @cloud.reach == @settings.reach
-  claim try_resample(@tree, @settings) is some(points) and is_cloud_of(@cloud, points)
+  claim try_resample(@tree, @settings, @is_stub) is some(points) and is_cloud_of(@cloud, points)
 
-fn try_resample(traced: Tree, settings: Settings) -> List<Point>? {
-  sampling.resample(traced, settings.spacing, settings.max_points) catch _ { none }
+fn try_resample(traced: Tree, settings: Settings, is_stub: [Bool]) -> List<Point>? {
+  require is_stub.size == traced.branches.size
+
+  var points = sampling.resample(traced, settings.spacing, settings.max_points) catch _ {
+    return none
+  }
+
+  stubs.ignore(traced, is_stub, settings.spacing, settings.max_points, edit points) catch _ {
+    return none
+  }
+
+  points
 }
 
 spec fn is_cloud_of(packed: Cloud, points: [Point]) -> Bool {
@@ -84,11 +105,24 @@ pub fn Shape.new(take traced: Tree, settings: Settings = Settings {}) -> Shape f
 
   claim never panics except [cloud.bad_shares, "deep recursion"]
 
-  points = sampling.resample(traced, settings.spacing, settings.max_points)
+  is_stub = stubs.find(traced, settings.stub_length)
+  Shape.with_stubs(traced, settings, is_stub)
+}
+
+fn Shape.with_stubs(take traced: Tree, settings: Settings, take is_stub: List<Bool>) -> Shape
+    fails ShapeError {
+  require is_stub.size == traced.branches.size
+
+  var points = sampling.resample(traced, settings.spacing, settings.max_points)
   if points.size > neighbors.max_count { fail :too_many_points }
   if points.is_empty() { fail :too_short }
+
+  // If ignoring its stubs would leave a tracing nothing to score, it has none.
+  if points.all(point => is_stub[point.branch]) { is_stub.fill(false) }
+  stubs.ignore(traced, is_stub, settings.spacing, settings.max_points, edit points)
+
   packed = Cloud.of(points, settings.reach) else fail :too_wide
-  Shape { tree: traced, settings, cloud: packed }
+  Shape { tree: traced, settings, is_stub, cloud: packed }
 }
 
 // Returns the resampled points, branch by branch. To save memory, they're worked out on each call.
@@ -101,7 +135,7 @@ pub fn Shape.points(self) -> List<Point> {
   claim never panics
 
   // This can't fail, since it didn't when the shape was made.
-  try_resample(@tree, @settings) else never
+  try_resample(@tree, @settings, @is_stub) else never
 }
 
 // Returns the shape of the neuron's mirror image, whose nodes have the same identifiers.
@@ -114,7 +148,8 @@ pub fn Shape.mirrored(self, plane: Plane) -> Shape fails TreeError | ShapeError 
   claim if succeeds { identical(result.settings, @settings) }
   claim never panics except [cloud.bad_shares, "deep recursion"]
 
-  Shape(@tree.mirrored(plane), @settings)
+  // The stubs aren't found again, since mirroring can round a branch's cable past the stub length.
+  Shape.with_stubs(@tree.mirrored(plane), @settings, @is_stub)
 }
 
 // Says how well the target accounts for the query's twigs. This only goes one way: parts of the
@@ -132,5 +167,7 @@ pub fn score(query: Shape, target: Shape) -> Score fails MixedSettings {
 spec fn score_of(query: Shape, target: Shape) -> Score { full_score(query.cloud, target.cloud) }
 
 fn Shape.is_comparable(self, other: Shape) -> Bool {
-  @settings.spacing == other.settings.spacing and @settings.reach == other.settings.reach
+  @settings.spacing == other.settings.spacing
+    and @settings.reach == other.settings.reach
+    and @settings.stub_length == other.settings.stub_length
 }

@@ -465,7 +465,9 @@ spec fn give_nobody_two_partners(pairs: [Partners]) -> Bool {
 spec fn have_mixed_settings(left: [Shape], right: [Shape]) -> Bool {
   any one in left {
     any other in right {
-      one.settings.spacing != other.settings.spacing or one.settings.reach != other.settings.reach
+      one.settings.spacing != other.settings.spacing
+        or one.settings.reach != other.settings.reach
+        or one.settings.stub_length != other.settings.stub_length
     }
   }
 }

@@ -1,7 +1,10 @@
 import random
 import vectors { vec3 }
+import ./neuromatch { Example, MixedSettings, Plane, Settings, Shape, score }
+import ./support/plain
+import ./support/plain_sampling
 import ./support/plain_stubs
-import ./support/synthetic { grow, twig }
+import ./support/synthetic { any_direction, bristling, grow, twig, vary }
 import ./tree { Node }
 
 const origin = vec3(0.0, 0.0, 0.0)
@@ -63,4 +66,95 @@ test "the stubs are the plain version's, whatever order the nodes come in" (seed
 test "a stub length is finite, and isn't negative" {
   expect StubLength.of(each(-1.0, -5e-324, F64.infinity(), F64.nan())) is none
   expect StubLength.of(0.0) == 0.0
+}
+
+fn shape(nodes: [Node], stub_length: StubLength) -> Shape {
+  Shape(Tree(nodes), Settings { stub_length })
+}
+
+fn rounded_score(nodes: [Node], reference: [Node], stub_length: StubLength) -> Text {
+  score(shape(nodes, stub_length), shape(reference, stub_length)).to_fixed(2)
+}
+
+test "a stub counts neither against its neuron's score nor for it" {
+  nodes = trunk() + [node(5, 30.0, 4.0, 0.0, 2)]
+  expect rounded_score(nodes, trunk(), each(0.0, 4.0)) == "0.96"
+  expect rounded_score(nodes, trunk(), 5.0) == "1.00"
+
+  edge = twig(vec3(30.0, 0.0, 0.0), vec3(30.0, 40.0, 0.0))
+  expect rounded_score(nodes, edge, 0.0) == "0.04" and rounded_score(nodes, edge, 5.0) == "0.00"
+}
+
+test "a longer branch still counts" {
+  nodes = trunk() + [node(5, 30.0, 4.0, 0.0, 2), node(6, 60.0, 20.0, 0.0, 3)]
+  expect rounded_score(nodes, trunk(), 0.0) == "0.81"
+  expect rounded_score(nodes, trunk(), 5.0) == "0.83"
+}
+
+test "a tracing that's all stubs has none" {
+  vee = [node(1, 50.0, 0.0, 0.0, none), node(2, 53.0, 0.0, 0.0, 1), node(3, 50.0, 3.0, 0.0, 1)]
+  expect rounded_score(vee, trunk(), each(0.0, 5.0)) == "0.50"
+}
+
+test "nor has one whose other cable is too short to get a point" {
+  stem = twig(vec3(49.5, 0.0, 0.0), vec3(50.0, 0.0, 0.0))
+  nodes = stem + [node(3, 53.0, 0.0, 0.0, 2), node(4, 50.0, 3.0, 0.0, 2)]
+  expect shape(nodes, 5.0).points() == shape(nodes, 0.0).points()
+}
+
+test "a piece that's all stubs is ignored if another piece can be scored" {
+  vee = [node(5, 0.0, 50.0, 0.0, none), node(6, 3.0, 50.0, 0.0, 5), node(7, 0.0, 53.0, 0.0, 5)]
+  expect score(shape(trunk() + vee, 5.0), shape(trunk(), 5.0)) == 1.0
+}
+
+// Returns a neuron with many hairs, traced finely or coarsely, with its nodes in any order.
+fn any_hairy(seed: u16) -> List<Node> {
+  step = [0.1, 0.3, 0.6, 2.5][seed % 4]
+  var nodes = bristling(grow(seed, origin, 120, step), seed, 0.3, 3.0), rng = random.new(seed)
+  rng.shuffle(edit nodes)
+  nodes
+}
+
+test "a score is the plain version's, of the tracing without its stubs" (seed: u16, length: u8) {
+  (nodes, stub_length) = (any_hairy(seed), F64(length % 20) * 0.37)
+  other = vary(bristling(grow(seed, origin, 60), Int(seed) + 1, 0.3, 3.0), seed, 2.0)
+  var points = plain_sampling.resample(Tree(plain_stubs.without(nodes, stub_length)), 1.0, 9_999)
+  if points.is_empty() { points = plain_sampling.resample(Tree(nodes), 1.0, 9_999) }
+
+  expected = plain.score(points, plain_sampling.resample(Tree(other), 1.0, 9_999), 10.0)
+  expect score(shape(nodes, stub_length), shape(other, stub_length)).is_near(expected, 1e-5)
+}
+
+test "a mirror image keeps the setting, and its stubs however their lengths round" (seed: u16) {
+  var rng = random.new(seed)
+  plane = Plane { point: any_direction(edit rng) * 50.0, normal: any_direction(edit rng) }
+  nodes = trunk() + [node(5, 30.0, 4.0, 0.0, 2)]
+  (stub_length, expected) = each((4.0, "0.96"), (F64(4).nextafter(5.0), "1.00"))
+  image = shape(nodes, stub_length).mirrored(plane)
+  expect image.settings.stub_length == stub_length
+  expect score(image, shape(trunk(), stub_length).mirrored(plane)).to_fixed(2) == expected
+}
+
+test "a mirror image whose only points are on stubs has none" {
+  // The stem gets a point where it crosses the grid at x = 2, and its mirror image gets none.
+  stem = List.filled_by(12, id => node(id, 0.95 + F64(id) / 10.0, 0.5, 0.5, Size.of(id - 1)))
+  nodes = stem + [node(20, 2.05, 3.5, 0.5, 11), node(21, 2.05, 0.5, 3.5, 11)]
+  plane = Plane { point: vec3(200.25, 0.0, 0.0) }
+  expect shape(nodes, 5.0).points().count(point => point.scored_cable > 0.0) == 1
+  expect shape(nodes, 5.0).mirrored(plane).points() == shape(nodes, 0.0).mirrored(plane).points()
+}
+
+test "shapes with different stub lengths can't be compared" {
+  (one, other) = (shape(trunk(), 5.0), shape(trunk(), 0.0))
+  midline = Plane { point: origin }
+  expect score(one, other) fails MixedSettings {}
+  expect neuromatch.find_partners([one], [other]) fails MixedSettings {}
+  expect neuromatch.find_mirror_partners([one], [other], midline) fails MixedSettings {}
+  expect neuromatch.find_groups([one], [other]) fails MixedSettings {}
+  expect neuromatch.find_mirror_groups([one], [other], midline) fails MixedSettings {}
+  expect neuromatch.find_homes(one, [
+    Example { cell_type: "", shape: other },
+  ]) fails MixedSettings {}
+  expect neuromatch.find_unmatched_branches(one, other) fails MixedSettings {}
+  expect "{MixedSettings {}}".contains("stub lengths")
 }

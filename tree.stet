@@ -414,6 +414,21 @@ pub fn Tree.branch_ids(self, branch: Size) -> List<Int> {
   @branches[branch].map(at => @nodes[at].id)
 }
 
+// Returns the tracing without some of its branches. Their nodes stay, as lone roots, so that every
+// node keeps its index.
+pub fn cut_off(tree: Tree, is_cut: [Bool]) -> Tree {
+  require is_cut.size == tree.branches.size
+
+  var nodes = copy tree.nodes
+  for branch, path in tree.branches {
+    if not is_cut[branch] { continue }
+    for at in path[1..] { nodes[at].parent = none }
+  }
+
+  // This can't fail, since it has the same nodes and no new edge.
+  Tree(nodes) catch _ { never }
+}
+
 // A plane, such as a brain's midline. The normal may have any length but 0.
 pub data Plane { point: Position, normal: Vec3<F64> = vec3(1.0, 0.0, 0.0) }
   where point.is_finite() and well_scaled(normal) is not none

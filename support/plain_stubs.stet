@@ -28,3 +28,9 @@ pub fn ids(nodes: [Node], stub_length: F64) -> Set<Int> {
 
   found
 }
+
+// Returns the tracing as it would be if its stubs had never been traced.
+pub fn without(nodes: [Node], stub_length: F64) -> List<Node> {
+  on_stubs = ids(nodes, stub_length)
+  nodes.filter(node => not on_stubs.has(node.id))
+}

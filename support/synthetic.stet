@@ -58,6 +58,18 @@ pub fn vary(nodes: [Node], seed: Int, amount: F64) -> List<Node> {
   )
 }
 
+// Adds a straight hair, up to `length` long, to each node with some chance.
+pub fn bristling(nodes: [Node], seed: Int, chance: F64, length: F64) -> List<Node> {
+  var rng = random.new(seed), all = copy nodes
+  for node in nodes {
+    if not rng.chance(chance) { continue }
+    position = node.position + any_direction(edit rng) * (length * rng.float())
+    all.push(Node { id: -1 - node.id, position, parent: node.id })
+  }
+
+  all
+}
+
 pub fn moved(nodes: [Node], place: fn(Position) -> Position) -> List<Node> {
   nodes.map(node => Node { ..node, position: place(node.position) })
 }
