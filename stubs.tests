@@ -93,7 +93,9 @@ test "a longer branch still counts" {
 
 test "a tracing that's all stubs has none" {
   vee = [node(1, 50.0, 0.0, 0.0, none), node(2, 53.0, 0.0, 0.0, 1), node(3, 50.0, 3.0, 0.0, 1)]
-  expect rounded_score(vee, trunk(), each(0.0, 5.0)) == "0.50"
+  stub_length = each(0.0, 5.0)
+  expect rounded_score(vee, trunk(), stub_length) == "0.50"
+  expect unmatched(vee, stub_length) == [[1, 3]]
 }
 
 test "nor has one whose other cable is too short to get a point" {
@@ -157,4 +159,42 @@ test "shapes with different stub lengths can't be compared" {
   ]) fails MixedSettings {}
   expect neuromatch.find_unmatched_branches(one, other) fails MixedSettings {}
   expect "{MixedSettings {}}".contains("stub lengths")
+}
+
+fn unmatched(nodes: [Node], stub_length: StubLength) -> List<List<Int>> {
+  neuromatch.find_unmatched_branches(shape(nodes, stub_length), shape(trunk(), stub_length))
+    .map(branch => branch.nodes)
+}
+
+test "a stub isn't reported as unmatched, and a longer branch is" {
+  nodes = trunk() + [node(5, 30.0, 4.0, 0.0, 2)]
+  expect unmatched(nodes, each(0.0, 4.0)) == [[2, 5]] and unmatched(nodes, 5.0).is_empty()
+
+  more = nodes + [node(6, 60.0, 20.0, 0.0, 3)]
+  expect unmatched(more, 0.0) == [[3, 6], [2, 5]] and unmatched(more, 5.0) == [[3, 6]]
+}
+
+test "a bent branch is scored and reported until all its cable is under the stub length" {
+  bent = trunk() + [node(5, 30.0, 3.0, 0.0, 2), node(6, 30.0, 3.0, 3.0, 5)]
+  expect rounded_score(bent, trunk(), 5.0) == "0.94" and unmatched(bent, 5.0) == [[2, 5, 6]]
+  expect rounded_score(bent, trunk(), 7.0) == "1.00" and unmatched(bent, 7.0).is_empty()
+}
+
+test "the stem of a tuft of stubs is scored and reported" {
+  tuft = [node(5, 30.0, 3.0, 0.0, 2), node(6, 30.0, 3.0, 2.0, 5), node(7, 30.0, 3.0, -2.0, 5)]
+  expect rounded_score(trunk() + tuft, trunk(), 5.0) == "0.97"
+  expect unmatched(trunk() + tuft, 5.0) == [[2, 5]]
+}
+
+test "the other branches are reported just as they are at 0" (seed: u16, length: u8) {
+  (nodes, stub_length) = (any_hairy(seed), F64(length % 20) * 0.37)
+  other = vary(grow(seed, origin, 40), seed, 2.0)
+  var on_stubs = plain_stubs.ids(nodes, stub_length)
+  if shape(nodes, 0.0).points().all(point => on_stubs.has(nodes[point.node].id)) {
+    on_stubs = Set()
+  }
+
+  all = neuromatch.find_unmatched_branches(shape(nodes, 0.0), shape(other, 0.0))
+  expect neuromatch.find_unmatched_branches(shape(nodes, stub_length), shape(other, stub_length))
+    == all.filter(branch => not on_stubs.has(branch.nodes[1]))
 }

@@ -13,7 +13,7 @@ pub data UnmatchedBranch {
 // Returns the branches that may be tracing mistakes, with the most unmatched cable first. A point
 // is unmatched if it scores less than min_score. A branch is reported if at least half of it is
 // unmatched, or if an unbroken stretch as long as the reach is, as when a tracing runs on past the
-// real tip.
+// real tip. A stub is never reported.
 pub fn find_unmatched_branches(
   neuron: Shape,
   reference: Shape,
@@ -47,7 +47,7 @@ pub fn find_unmatched_branches(
   found
 }
 
-// One of a neuron's points, and whether it has a good counterpart.
+// One of a neuron's points, and whether it has a good counterpart. One on a stub needs none.
 type Mark { branch: Size, node: Size, cable: F64, is_matched: Bool }
 
 // The similarities are in the order in which the points were packed.
@@ -63,7 +63,8 @@ fn mark_points(neuron: Shape, similarities: [F32], min_score: Score) -> List<Mar
       and mark.node == given[at].node
       and identical(mark.cable, given[at].cable)
       and any place in 0..packed.size {
-        packed[place] == at and mark.is_matched == (similarities[place] >= min_score)
+        packed[place] == at
+          and mark.is_matched == (neuron.is_stub[mark.branch] or similarities[place] >= min_score)
       }
   }
 
@@ -83,7 +84,7 @@ fn mark_points(neuron: Shape, similarities: [F32], min_score: Score) -> List<Mar
 
   List.filled_by(points.size, at => {
     Point { branch, node, cable, .. } = points[at]
-    Mark { branch, node, cable, is_matched: is_matched[at] }
+    Mark { branch, node, cable, is_matched: is_matched[at] or neuron.is_stub[branch] }
   })
 }
 
