@@ -190,3 +190,20 @@ test "odd SWC text is refused, or keeps the rules in every call" (size: u8) {
   expect find_homes(one, [Example { cell_type: "", shape: other }], found)[0].score == found
   _ = find_unmatched_branches(one, other)
 }
+
+fn refusal(traced: Tree, settings: Settings) -> ShapeError? {
+  _ = Shape(traced, settings) catch e { return e }
+  none
+}
+
+test "the stub length never gets an odd tracing refused, or changes its cable" (size: u8) {
+  scale = sim.one_of([1.0, 1.0, 1.0, 1e-9, 1e-162, 1e153])
+  usual = Settings { spacing: scale, reach: 10.0 * scale, max_points: sim.one_of([5, 20, 300]) }
+  settings = Settings { ..usual, stub_length: scale * sim.one_of([1e-9, 1.0, 3.0, 8.0, 1e100]) }
+  traced = read_swc(any_odd_tracing(2 + size % 10))
+  expect refusal(traced, settings) == refusal(traced, usual)
+
+  one = Shape(traced, settings) catch ShapeError(_) { return }
+  expect one.cloud.cable == Shape(traced, usual).cloud.cable
+  expect score(one, one) == 1.0 and find_unmatched_branches(one, one, 1.0).is_empty()
+}

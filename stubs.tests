@@ -1,11 +1,11 @@
 import random
 import vectors { vec3 }
-import ./neuromatch { Example, MixedSettings, Plane, Settings, Shape, score }
+import ./neuromatch { Example, Group, MixedSettings, PartnerRule, Plane, Settings, Shape, score }
 import ./support/plain
 import ./support/plain_sampling
 import ./support/plain_stubs
-import ./support/synthetic { any_direction, bristling, grow, twig, vary }
-import ./tree { Node }
+import ./support/synthetic { any_direction, bristling, cut_out, grow, moved, twig, vary }
+import ./tree { Node, Position }
 
 const origin = vec3(0.0, 0.0, 0.0)
 
@@ -197,4 +197,80 @@ test "the other branches are reported just as they are at 0" (seed: u16, length:
   all = neuromatch.find_unmatched_branches(shape(nodes, 0.0), shape(other, 0.0))
   expect neuromatch.find_unmatched_branches(shape(nodes, stub_length), shape(other, stub_length))
     == all.filter(branch => not on_stubs.has(branch.nodes[1]))
+}
+
+fn comb(tooth: Position = vec3(0.0, 4.0, 0.0)) -> List<Node> {
+  back = List.filled_by(11, id => node(id, F64(id) * 10.0, 0.0, 0.0, Size.of(id - 1)))
+  back
+    + back[1..10].map(at => Node { id: 100 + at.id, position: at.position + tooth, parent: at.id })
+}
+
+test "combs whose teeth point different ways are partners once the teeth are stubs" {
+  stub_length = each(0.0, 5.0)
+  left = [shape(comb(), stub_length)]
+  right = [comb(vec3(0.0, 0.0, 4.0)), moved(trunk(), at => at - vec3(0.0, 0.0, 3.0))].map(
+    nodes => shape(nodes, stub_length)
+  )
+
+  (pairs, found) = (neuromatch.find_partners(left, right), neuromatch.find_groups(left, right))
+  if stub_length == 0.0 {
+    expect pairs.is_empty() and found.groups == [Group { left: [0], right: [0, 1] }]
+  } else {
+    expect pairs == [neuromatch.Partners { left: 0, right: 0, left_score: 1.0, right_score: 1.0 }]
+    expect found.groups == [Group { left: [0], right: [0] }]
+    expect found.right[1].verdict == :leans(0)
+    expect found.right[1].shortlist.map(entry => entry.rank.to_fixed(2)) == ["0.83"]
+  }
+
+  across = [shape(moved(comb(), at => vec3(-at.x, at.y, at.z)), stub_length)]
+  expect neuromatch.find_mirror_partners(across, right, Plane { point: origin }) == pairs
+  expect neuromatch.find_mirror_groups(across, right, Plane { point: origin }) == found
+}
+
+fn homes_of_comb(stub_length: StubLength) -> List<F64> {
+  examples = [Example { cell_type: "trunk", shape: shape(trunk(), stub_length) }]
+  neuromatch.find_homes(shape(comb(), stub_length), examples, 0.8).map(home => F64(home.score))
+}
+
+test "a comb finds its home once its teeth are stubs" {
+  expect homes_of_comb(0.0).is_empty() and homes_of_comb(5.0) == [1.0]
+}
+
+test "the least share goes by a neuron's cable with its stubs" {
+  // The comb has 136 of cable, or 100 without its teeth, and its piece has 20.
+  (whole, piece) = (shape(comb(), 5.0), shape(comb()[..3], 5.0))
+  (least_share, pair_count) = each((0.14, 0), (0.15, 1))
+  rule = PartnerRule { least_share }
+  expect neuromatch.find_partners([whole], [whole, piece], rule).size == pair_count
+
+  // A candidate's own stubs count too. This piece has 24 with its tooth.
+  toothed = shape(comb()[..3] + [comb()[11]], 5.0)
+  expect neuromatch.find_partners([whole], [whole, toothed], rule).is_empty()
+}
+
+test "a piece that ends in one of its neuron's stubs still scores 1 against it" {
+  piece = [node(1, 10.0, 0.0, 0.0, none), node(101, 10.0, 4.0, 0.0, 1)]
+  expect rounded_score(piece, comb(), 5.0) == "1.00"
+}
+
+test "a cut piece scores 1 at any stub length, and none of it is blamed" (seed: u16, length: u8) {
+  step = [0.1, 0.3, 0.6, 2.5][seed % 4]
+  nodes = bristling(grow(seed, origin, 150, step), seed, 0.3, 3.0)
+  stub_length = F64(length % 40) * 0.37
+  piece = shape(cut_out(nodes, seed, seed % 15, 0.05), stub_length) catch ShapeError.too_short {
+    return
+  }
+
+  whole = shape(nodes, stub_length)
+  expect score(piece, whole) == 1.0
+  expect neuromatch.find_unmatched_branches(piece, whole, 1.0).is_empty()
+}
+
+test "hairs along a fine tracing don't move its score, wherever they are" (seed: u16) {
+  bare = grow(seed, origin, 800, 0.1)[..100]
+  reference = shape(vary(bare[..50], seed, 2.0), 2.0)
+
+  // No hair is near the tip, where it would make a stub of what's beyond it.
+  hairy = bristling(bare[..75], seed, 0.3, 2.0) + bare[75..]
+  expect score(shape(hairy, 2.0), reference).is_near(score(shape(bare, 2.0), reference), 1e-5)
 }
