@@ -1,8 +1,8 @@
 // Runs the largest neurons that the default settings allow through each call.
-import neuromatch { Example, Node, Plane, Shape, ShapeError, Tree }
+import neuromatch { Example, Node, Plane, Settings, Shape, ShapeError, Tree }
 import vectors { vec3 }
 import ../support/plain
-import ../support/synthetic { cut_out, grow, moved, vary }
+import ../support/synthetic { bristling, cut_out, grow, moved, vary }
 
 fn confirm(holds: Bool, what: Str) {
   if not holds { panic("expected that {what}") }
@@ -16,6 +16,24 @@ fn zigzag(from: F64, to: F64) -> Text {
 fn is_too_tangled(text: Str) -> Bool {
   _ = Shape(neuromatch.read_swc(text)) catch ShapeError.too_tangled { return true }
   false
+}
+
+// The coil gets nearly half a million hairs, which have two in five of its points.
+fn check_stubs(coil: [Node], midline: Plane) {
+  settings = Settings { stub_length: 5.0 }
+  left = Shape(Tree(bristling(coil, 1, 0.8, 1.2)), settings)
+  confirm(left.points().size > 950_000, "the hairy coil has nearly the most points allowed")
+
+  twin = moved(bristling(coil, 2, 0.8, 1.2), at => vec3(-at.x, at.y, at.z))
+  right = Shape(Tree(twin), settings)
+  [pair] = neuromatch.find_mirror_partners([left], [right], midline) else panic("expected a pair")
+  confirm(pair.left_score == 1.0 and pair.right_score == 1.0, "the hairs cost nothing")
+  confirm(neuromatch.find_mirror_groups([left], [right], midline).groups.size == 1, "they group")
+
+  image = right.mirrored(midline)
+  confirm(neuromatch.find_unmatched_branches(image, left).is_empty(), "no hair is reported")
+  homes = neuromatch.find_homes(image, [Example { cell_type: "coil", shape: left }], 1.0)
+  confirm(homes.size == 1, "a hairy coil finds its home")
 }
 
 fn main() {
@@ -42,6 +60,8 @@ fn main() {
 
   unmatched = neuromatch.find_unmatched_branches(right.mirrored(midline), left)
   confirm(unmatched.map(branch => branch.nodes) == [[500_000, 2_000_000]], "the stray is found")
+
+  check_stubs(coil[..580_000], midline)
 
   // A bush is far denser than a coil, so fewer of its points can be skipped.
   nodes = grow(1, vec3(0.0, 0.0, 0.0), 100_000)

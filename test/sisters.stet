@@ -1,11 +1,11 @@
 // Checks groups against scoring every pair, on sister cells of a real size, and then finds groups
 // that have many members.
-import neuromatch { PartnerRule, Plane, Shape, Tree }
+import neuromatch { PartnerRule, Plane, Settings, Shape, Tree }
 import vectors { vec3 }
 import ../support/brain { Side }
 import ../support/plain_groups
 import ../support/plain_ranks { all_scores }
-import ../support/synthetic { twig }
+import ../support/synthetic { bristling, twig }
 
 const midline = Plane { point: vec3(0.0, 0.0, 0.0) }
 
@@ -18,6 +18,14 @@ fn cells_of(side: Side, first_type: Size) -> List<Shape> {
   cells = List.filled_by(5, at => brain.sisters(first_type + at, side)).flatten()
   List.filled_by(cells.size, at => {
     Shape(Tree(brain.sometimes_cut_short(cells[at], 2 * at + Int(side))))
+  })
+}
+
+// Gives each cell a hair for every 5 µm of cable, and has them ignored.
+fn with_stubs(cells: [Shape], side: Side) -> List<Shape> {
+  List.filled_by(cells.size, at => {
+    nodes = bristling(cells[at].tree.nodes, 2 * at + Int(side), 0.12, 3.0)
+    Shape(Tree(nodes), Settings { stub_length: 3.0 })
   })
 }
 
@@ -45,7 +53,9 @@ fn are_one_group(left: [Shape], right: [Shape]) -> Bool {
 
 fn main() {
   // One type on each side is missing from the other.
-  check_groups(cells_of(:left, 7), cells_of(:right, 8))
+  (left, right) = (cells_of(:left, 7), cells_of(:right, 8))
+  check_groups(left, right)
+  check_groups(with_stubs(left, :left), with_stubs(right, :right))
 
   sisters = List.filled_by(300, at => stub(F64(at) / 300.0))
   confirm(are_one_group(sisters, sisters), "hundreds of cells that all list each other are a group")
