@@ -68,6 +68,7 @@ pub type Shape {
   cloud: Cloud,
 }
   claim @is_stub.size == @tree.branches.size
+  claim if @settings.stub_length == 0.0 { not @is_stub.has(true) }
   claim @cloud.reach == @settings.reach
   claim try_resample(@tree, @settings, @is_stub) is some(points) and is_cloud_of(@cloud, points)
 
@@ -91,6 +92,17 @@ spec fn is_cloud_of(packed: Cloud, points: [Point]) -> Bool {
     and identical(Cloud.of(points, packed.reach), some(packed))
 }
 
+// Its stubs are just those branches, or it has none if all of its points are on them.
+spec fn Shape.has_the_stubs(self, is_short: [Bool]) -> Bool {
+  is_short.size == @is_stub.size
+    and try_resample(@tree, @settings, @is_stub) is some(points)
+    and if any point in points { point.branch < is_short.size and not is_short[point.branch] } {
+      @is_stub == is_short
+    } else {
+      not @is_stub.has(true)
+    }
+}
+
 // Reads and checks the text of an SWC file.
 pub fn read_swc(text: Str) -> Tree fails SwcError | TreeError {
   claim never panics
@@ -103,6 +115,14 @@ pub fn Shape.new(take traced: Tree, settings: Settings = Settings {}) -> Shape f
     identical(result.tree, old traced) and identical(result.settings, settings)
   }
 
+  claim if succeeds {
+    result.has_the_stubs(
+      result.tree.branches.map(
+        path => stubs.is_short_side_branch(result.tree, path, settings.stub_length)
+      )
+    )
+  }
+
   claim never panics except [cloud.bad_shares, "deep recursion"]
 
   is_stub = stubs.find(traced, settings.stub_length)
@@ -112,6 +132,14 @@ pub fn Shape.new(take traced: Tree, settings: Settings = Settings {}) -> Shape f
 fn Shape.with_stubs(take traced: Tree, settings: Settings, take is_stub: List<Bool>) -> Shape
     fails ShapeError {
   require is_stub.size == traced.branches.size
+  proved require if settings.stub_length == 0.0 { not is_stub.has(true) }
+
+  claim if succeeds {
+    identical(result.tree, old traced) and identical(result.settings, settings)
+  }
+
+  claim if succeeds { result.has_the_stubs(old is_stub) }
+  claim never panics except [cloud.bad_shares, "deep recursion"]
 
   var points = sampling.resample(traced, settings.spacing, settings.max_points)
   if points.size > neighbors.max_count { fail :too_many_points }
@@ -132,6 +160,12 @@ pub fn Shape.points(self) -> List<Point> {
     directions.is_unit(point.direction) and sampling.is_on(@tree, point)
   }
 
+  claim stubs.count_for_nothing(@is_stub, result)
+  claim if sampling.resample(@tree, @settings.spacing, @settings.max_points) returns whole {
+    stubs.differ_only_in_scored_cable(result, whole)
+      and if not @is_stub.has(true) { identical(result, whole) }
+  }
+
   claim never panics
 
   // This can't fail, since it didn't when the shape was made.
@@ -145,7 +179,10 @@ pub fn Shape.mirrored(self, plane: Plane) -> Shape fails TreeError | ShapeError 
     tree.are_mirror_images(result.tree.nodes, @tree.nodes, plane)
   }
 
-  claim if succeeds { identical(result.settings, @settings) }
+  claim if succeeds {
+    identical(result.settings, @settings) and result.has_the_stubs(@is_stub)
+  }
+
   claim never panics except [cloud.bad_shares, "deep recursion"]
 
   // The stubs aren't found again, since mirroring can round a branch's cable past the stub length.

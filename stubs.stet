@@ -11,6 +11,13 @@ pub type StubLength = F64 where it.is_finite() and it >= 0.0
 
 // Says of each branch whether it runs from a fork to a tip with less cable than the stub length.
 pub fn find(traced: Tree, stub_length: StubLength) -> List<Bool> {
+  claim result.size == traced.branches.size
+  claim every branch, path in traced.branches {
+    result[branch] == is_short_side_branch(traced, path, stub_length)
+  }
+
+  claim if stub_length == 0.0 { not result.has(true) }
+
   if stub_length == 0.0 { return List.filled(traced.branches.size, false) }
 
   child_counts = tree.count_children(traced.parents)
@@ -22,8 +29,14 @@ pub fn find(traced: Tree, stub_length: StubLength) -> List<Bool> {
 }
 
 fn cable_of(traced: Tree, path: [Size]) -> F64 {
+  proved require path.size > 0 and every at in path { at < traced.nodes.size }
+
+  claim identical(result, cable_along(traced, path, path.size - 1))
+
   var cable = 0.0
   for k in 1..path.size {
+    invariant identical(cable, cable_along(traced, path, k - 1))
+
     cable += (traced.nodes[path[k]].position - traced.nodes[path[k - 1]].position).length()
   }
 
@@ -40,8 +53,13 @@ pub fn ignore(
   max_points: Size,
   edit points: List<Point>,
 ) fails ShapeError {
-  require is_stub.size == traced.branches.size
-  proved require every point in points { point.node < traced.nodes.size }
+  proved require is_stub.size == traced.branches.size
+  proved require every point in points { sampling.is_on(traced, point) }
+
+  claim differ_only_in_scored_cable(points, old points)
+  claim if succeeds { count_for_nothing(is_stub, points) }
+  claim if not is_stub.has(true) { succeeds and identical(points, old points) }
+  claim never panics
 
   if not is_stub.has(true) { return }
 
@@ -58,4 +76,34 @@ pub fn ignore(
       next_on_edge[point.node] += 1
     }
   }
+}
+
+pub spec fn differ_only_in_scored_cable(points: [Point], others: [Point]) -> Bool {
+  points.size == others.size and every at, point in points {
+    identical(point, Point { ..others[at], scored_cable: point.scored_cable })
+  }
+}
+
+pub spec fn count_for_nothing(is_stub: [Bool], points: [Point]) -> Bool {
+  every point in points {
+    point.branch < is_stub.size and if is_stub[point.branch] { point.scored_cable == 0.0 }
+  }
+}
+
+pub spec fn is_short_side_branch(traced: Tree, path: [Size], stub_length: F64) -> Bool {
+  path.size >= 2
+    and tree.child_count(traced.parents, path[0]) >= 2
+    and tree.child_count(traced.parents, path[path.size - 1]) == 0
+    and cable_along(traced, path, path.size - 1) < stub_length
+}
+
+// Adds up the lengths of a path's first `count` edges.
+spec fn cable_along(traced: Tree, path: [Size], count: Int) -> F64 {
+  claim not result < 0.0
+
+  if not 0 < count < path.size { return 0.0 }
+
+  start = traced.nodes.get(path[count - 1]) else return 0.0
+  end = traced.nodes.get(path[count]) else return 0.0
+  cable_along(traced, path, count - 1) + (end.position - start.position).length()
 }

@@ -417,16 +417,61 @@ pub fn Tree.branch_ids(self, branch: Size) -> List<Int> {
 // Returns the tracing without some of its branches. Their nodes stay, as lone roots, so that every
 // node keeps its index.
 pub fn cut_off(tree: Tree, is_cut: [Bool]) -> Tree {
-  require is_cut.size == tree.branches.size
+  proved require is_cut.size == tree.branches.size
 
-  var nodes = copy tree.nodes
-  for branch, path in tree.branches {
-    if not is_cut[branch] { continue }
-    for at in path[1..] { nodes[at].parent = none }
+  claim result.nodes.size == tree.nodes.size
+  claim every branch, path in tree.branches {
+    if is_cut[branch] {
+      every k in 1..path.size { result.parents[path[k]] is none }
+    }
   }
 
-  // This can't fail, since it has the same nodes and no new edge.
-  Tree(nodes) catch _ { never }
+  claim never panics
+
+  var nodes = copy tree.nodes, parents = copy tree.parents
+  for branch, path in tree.branches {
+    invariant has_only_lost_edges(tree, nodes, parents)
+    invariant every earlier in 0..branch {
+      if is_cut[earlier] {
+        has_no_edge(parents, tree.branches[earlier], tree.branches[earlier].size)
+      }
+    }
+
+    if not is_cut[branch] { continue }
+    for k in 1..path.size {
+      invariant has_only_lost_edges(tree, nodes, parents) and has_no_edge(parents, path, k)
+      invariant every earlier in 0..branch {
+        if is_cut[earlier] {
+          has_no_edge(parents, tree.branches[earlier], tree.branches[earlier].size)
+        }
+      }
+
+      (nodes[path[k]].parent, parents[path[k]]) = (none, none)
+    }
+  }
+
+  // Losing edges can't make a loop.
+  prove every ranks: List<i128> {
+    if are_ranks(tree.parents, ranks) { are_ranks(parents, ranks) }
+  }
+
+  ranks = check_for_loops(parents) catch _ { never }
+  branches = find_branches(parents, ranks)
+  Tree { nodes, parents, branches }
+}
+
+spec fn has_only_lost_edges(tree: Tree, nodes: [Node], parents: [Size?]) -> Bool {
+  nodes.size == tree.nodes.size and parents.size == nodes.size and every at, node in nodes {
+    node.id == tree.nodes[at].id
+      and identical(node.position, tree.nodes[at].position)
+      and ((parents[at] is none and node.parent is none)
+        or (parents[at] == tree.parents[at] and node.parent == tree.nodes[at].parent))
+  }
+}
+
+// Of a path's first `count` nodes, none after its start has a parent.
+spec fn has_no_edge(parents: [Size?], path: [Size], count: Int) -> Bool {
+  count <= path.size and every k in 1..count { path[k] < parents.size and parents[path[k]] is none }
 }
 
 // A plane, such as a brain's midline. The normal may have any length but 0.

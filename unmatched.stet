@@ -30,6 +30,15 @@ pub fn find_unmatched_branches(
     are_the_suspects(result, neuron.tree, marks, neuron.settings.reach)
   }
 
+  // What's reported is no stub.
+  claim if succeeds {
+    every report in result {
+      any branch in 0..neuron.tree.branches.size {
+        describes(report, neuron.tree, marks, branch) and not neuron.is_stub[branch]
+      }
+    }
+  }
+
   claim if succeeds { is_worst_first(result) }
   claim never panics except ["deep recursion"]
 
