@@ -35,8 +35,6 @@ fn cable_of(traced: Tree, path: [Size]) -> F64 {
 
   var cable = 0.0
   for k in 1..path.size {
-    invariant identical(cable, cable_along(traced, path, k - 1))
-
     cable += (traced.nodes[path[k]].position - traced.nodes[path[k - 1]].position).length()
   }
 

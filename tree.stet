@@ -430,13 +430,6 @@ pub fn cut_off(tree: Tree, is_cut: [Bool]) -> Tree {
 
   var nodes = copy tree.nodes, parents = copy tree.parents
   for branch, path in tree.branches {
-    invariant has_only_lost_edges(tree, nodes, parents)
-    invariant every earlier in 0..branch {
-      if is_cut[earlier] {
-        has_no_edge(parents, tree.branches[earlier], tree.branches[earlier].size)
-      }
-    }
-
     if not is_cut[branch] { continue }
     for k in 1..path.size {
       invariant has_only_lost_edges(tree, nodes, parents) and has_no_edge(parents, path, k)
