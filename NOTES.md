@@ -29,8 +29,7 @@ None.
 - A tracing is refused as too tangled if resampling would walk back over more than 100 edges for each of its nodes and each of `max_points`. An ordinary one walks over a few for each node. It takes thousands of nodes heaped within a spacing, or coordinates too large to tell a spacing apart.
 - A branch that's too short to get a point is never reported. In a score, its cable counts toward a point nearby in the same piece of the tracing. A piece that has no point counts for nothing.
 - Rounding may decide a candidate whose cable is right on the least share, and a branch whose cable is right on the stub length. With mirroring, a left neuron's cable and scores are its mirror image's.
-- A neuron's stubs are still counterparts for other neurons' twigs. Otherwise a piece that ends in one, with the rest of that fork cut away, would break rule 4.
-- A tracing has "nothing to score" without its stubs if all of its points are on them. That goes by the whole tracing, and not by each piece. If only stubs have points in one piece of several, that piece counts for nothing in a score, but still counts toward the least share.
+- Whether ignoring stubs would leave nothing to score goes by the whole tracing, and not by each piece. If only stubs have points in one piece of several, that piece counts for nothing in a score, but still counts toward the least share.
 - A mirror image has the stubs of the tracing as it was given, however its lengths round. It has none if they'd leave it nothing to score.
 - A tracing may be in several pieces, and they're scored as one neuron.
 - In SWC, a line ends with LF, CR LF or CR, any negative parent marks a root, a negative identifier is refused, and the type, the radius and any further columns are ignored.

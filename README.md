@@ -49,19 +49,32 @@ demo/main.stet is a fuller program to start from: `stet build demo/main.stet -o 
 | `find_partners(left, right, rule)` | Does the same with no mirroring. Use it if a plane isn't good enough, and you've registered one side onto the other yourself. |
 | `find_mirror_groups(left, right, midline, rule)`, `find_groups(left, right, rule)` | Returns the groups of sister cells that match each other, with mirroring or without, and each neuron's shortlist and verdict. |
 | `find_homes(fragment, examples, min_score)` | Ranks the known types by their best example, down to `min_score` (0.3). |
-| `find_unmatched_branches(neuron, reference, min_score)` | Returns each branch of which half, or an unbroken stretch as long as the reach, scores under `min_score` (0.3). |
+| `find_unmatched_branches(neuron, reference, min_score)` | Returns each branch of which half, or an unbroken stretch as long as the reach, scores under `min_score` (0.3). It leaves out stubs. |
 
-`Settings` has the `spacing` between points (1), the `reach` at which twigs stop scoring (10), and `max_points` (a million). The lengths are in the tracing's own unit, so for nanometers pass `Settings { spacing: 1_000.0, reach: 10_000.0 }`. `max_points` also limits the work of resampling, so a tracing with thousands of nodes heaped within a spacing may be refused as `too_tangled`. Shapes with different spacings or reaches can't be compared.
+`Settings` has the `spacing` between points (1), the `reach` at which twigs stop scoring (10), the `stub_length` under which side branches are ignored (0), and `max_points` (a million). The lengths are in the tracing's own unit, so for nanometers pass `Settings { spacing: 1_000.0, reach: 10_000.0 }`. `max_points` also limits the work of resampling, so a tracing with thousands of nodes heaped within a spacing may be refused as `too_tangled`. A mirror image keeps the settings. Shapes with different spacings, reaches or stub lengths can't be compared.
 
 ## The score
-Two points have a *fit* of cos²(angle) − (distance / reach)². Each point of the query takes the target's point with the best fit as its counterpart, and scores that fit squared, or 0 if it's negative. The score is the mean along the query's cable, in which a point counts for its `cable` and its `adopted_cable`. A parallel twig at half the reach scores 0.56, as does one in the same place at 30°. The idea is NBLAST's, but the numbers aren't comparable with its scores.
+Two points have a *fit* of cos²(angle) − (distance / reach)². Each point of the query takes the target's point with the best fit as its counterpart, and scores that fit squared, or 0 if it's negative. The score is the mean along the query's cable, in which a point counts for its `scored_cable`. If the tracing has no stubs, that's its `cable` and its `adopted_cable`. A parallel twig at half the reach scores 0.56, as does one in the same place at 30°. The idea is NBLAST's, but the numbers aren't comparable with its scores.
 
 A score only goes one way, so the parts that a fragment lacks never count against it. A piece that's cut from a neuron at its nodes scores exactly 1 against it. If the piece is traced again, or from its other end, its points fall in other places. That usually costs a few hundredths, and more in a piece of only a few points.
+
+## Stubs
+Finely traced neurons bristle with tiny side branches, which never fall in the same places on two cells. To ignore them, give every shape the same stub length, as in `Shape(tree, Settings { stub_length: 5.0 })`. The default of 0 ignores nothing. One that's negative or isn't finite panics.
+
+A *stub* is a branch from a fork to a tip that has less cable than the stub length. A fork is any node with two or more children, which may be a root. Stubs are decided once, on the tracing as you gave it, so a branch doesn't become one because those beyond it are.
+- **A neuron scores as it would if its stubs had never been traced.** Partners, groups and homes go by those scores.
+- **A stub is never reported as unmatched.** The other branches are reported just as they are at 0. They still end at every fork, so a stray twig that has stubs of its own is reported in several parts.
+- **A target's stubs are still counterparts** for the query's twigs. A piece that's cut from a neuron may end in one of them, and it still scores 1.
+- **The least share goes by a neuron's cable with its stubs.**
+
+If all of a tracing's points are on stubs, ignoring them would leave nothing to score, so it has none. The setting never gets a tracing refused, and a stub's points still count toward `max_points`.
+
+The end of a real twig is a stub too, if it's within the stub length of the twig's last fork. So keep the stub length near that of the noise.
 
 ## Partners
 A neuron *ranks* each candidate on the other side by the higher of the pair's two scores, so a neuron that's cut short isn't penalized for it. A tie pairs nobody, and a pair reports both of its one-way scores.
 
-The exception is a candidate with less than `least_share` (0.1) of the chooser's cable, which is ranked by the chooser's own score for it. That keeps debris that lies on a neuron from blocking its true partner. At 0 there's no exception. A neuron's cable is its traced length, less any piece that gets no point.
+The exception is a candidate with less than `least_share` (0.1) of the chooser's cable, which is ranked by the chooser's own score for it. That keeps debris that lies on a neuron from blocking its true partner. At 0 there's no exception. A neuron's cable is its traced length, with its stubs, less any piece that gets no point.
 
 Shapes alone can't tell a very incomplete neuron from debris, which has two consequences:
 - **A neuron with less than a tenth of its partner's cable can miss it,** or lose it to a whole rival that's less alike. Lower `least_share`, or use `find_homes` for such fragments.
@@ -129,6 +142,8 @@ These times are for made-up neurons, on 4 cores of an EPYC with AVX-512. With AV
 
 Partners take about as long with three tracings in ten cut short, and 2.3 s if no neuron has one.
 
+A tracing that has stubs is resampled twice. bench/stubs.stet gives that brain's neurons a hair for every 5 µm of cable. At a stub length of 3, their shapes take about a quarter longer than at 0, unmatched branches half as long again, and partners no longer.
+
 To repeat the table, build and run bench/make_brain.stet, which writes 370 MB to tmp/brain, and then bench/whole_brain.stet. The calls that find partners, groups and homes use every core. The others use one, so bench/whole_brain.stet makes them from `parallel.map` or `cores.map`.
 
 | Mirror groups (bench/sisters.stet) | Time |
@@ -162,9 +177,14 @@ These hold for every call that returns. Here a *score* is what `score` returns.
 **Partners, groups and homes, whatever the search does.**
 - Nobody has two partners. No type is listed twice, and homes are in order of the scores that they report.
 - The groups and the verdicts are exactly those that the reported shortlists call for, with members in rising order. Nobody is in two groups. A speck whose mirror image gets no point has no match, and is on no shortlist.
-- These calls, `score` and `find_unmatched_branches` fail just when spacings or reaches differ, or a mirror image is refused for something other than being too short.
+- These calls, `score` and `find_unmatched_branches` fail just when spacings, reaches or stub lengths differ, or a mirror image is refused for something other than being too short.
 
-**Unmatched branches.** `find_unmatched_branches` reports exactly the branches that meet its rule, once each, with the most unmatched cable first. Each is a whole branch, by the identifiers that were given to `Tree`, and `look_at` is one of its own nodes, at the end of an edge that has an unmatched point. This starts from the similarity that the search gives each point, which is only tested.
+**Unmatched branches.** `find_unmatched_branches` reports exactly the branches that meet its rule, once each, with the most unmatched cable first. Each is a whole branch, by the identifiers that were given to `Tree`, and `look_at` is one of its own nodes, at the end of an edge that has an unmatched point. None is a stub. This starts from the similarity that the search gives each point, which is only tested.
+
+**Stubs.**
+- A shape's stubs are exactly its branches from a fork to a tip whose edges add up to less than the stub length, or none if all of its points are on those. A mirror image has the same settings and the same stubs, with the same exception.
+- Each point on a stub has a `scored_cable` of 0. What the other points count for, and that a score goes by `scored_cable`, are only tested.
+- The stub length changes nothing in a shape's points but their `scored_cable`. At 0 there are no stubs, and it doesn't change that either.
 
 **Trees and points.**
 - `Tree` accepts a tracing just when its identifiers are unique, its coordinates are finite, no parent is missing and there's no loop. Each branch runs from a root or a fork to the next fork or tip, and every edge is in one.
@@ -181,12 +201,13 @@ These hold for every call that returns. Here a *score* is what `score` returns.
 `stet add` still counts those 2 panics, 1 guard and 8 loops, from a check that doesn't use all of the claims. `stet prove deps` proves the guard and the loops.
 
 ## What's only tested
-- That skipping is safe, at floors on both sides of a score, and with a searcher that holds anything. test/brain.stet also compares partners and homes with scoring every pair in full, and does partners again with three tracings in ten cut short. test/sisters.stet does so for groups, verdicts and shortlists.
+- That skipping is safe, at floors on both sides of a score, and with a searcher that holds anything. test/brain.stet also compares partners and homes with scoring every pair in full, and does partners again with three tracings in ten cut short. test/sisters.stet does so for groups, verdicts and shortlists, with stubs and without.
 - Reordering the lists, or swapping the sides of `find_groups`, doesn't change who's grouped with whom.
 - Whole scores, and each point's share in them, are within 0.001 of the plain version in support/plain.stet, which compares every pair of the same resampled points in F64s. For neurons of ordinary width the tests ask for 0.00001.
-- A cut piece's whole score is 1, and a home with more twigs never scores lower, beyond rounding.
+- With stubs, a score is the plain version's for the query without them, against the whole target. The stub length changes neither a neuron's cable nor whether it's refused.
+- A cut piece's whole score is 1, at any stub length, and a home with more twigs never scores lower, beyond rounding.
 - Reading SWC, resampling, with its limits, and unmatched branches give exactly what the plain versions in support/ do. That's what checks the amount of cable that a point stands for, and that `look_at` is in the longest stretch.
-- Every node that's written as SWC is read back, and a score weighs all the cable that was traced, but for a piece with no point.
+- Every node that's written as SWC is read back, and a score weighs all the cable that was traced, but for stubs and any piece with no point.
 - Which tracings `Shape` and `mirrored` accept. The claims would still hold if they refused every one.
 - The order of partners, of groups and of tied homes and branches, and which node or line a refusal names.
 - That a tracing which would take minutes to resample is refused in about a second.
