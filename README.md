@@ -166,42 +166,49 @@ The search is tuned for a reach of a few spacings to a few dozen. With a reach t
 A shape takes about 110 bytes for each node, if it has about as many points as nodes, and three quarters of that is its `tree`. So move shapes into `Example`s, as with `for shape in take shapes`, if you don't need copies. `find_mirror_partners` needs another 30 bytes for each point of the left side while it runs.
 
 ## What's proved
-These hold for every call that returns. Here a *score* is what `score` returns.
+These hold for every call that returns. Here a *score* is whatever `score` returns. **That a score follows the formula above is only tested.** So is the amount of cable that each point stands for, which scores, the least share and unmatched branches all go by.
 
-**Partners, groups and homes, given one fact about the search.** The fact is that skipping work is safe: the search's first ceiling isn't below a pair's score, and asked for a score down to some floor, it gives exactly that score, or nothing if it's below the floor. That's `skips_safely` in search.stet. **It's only tested, and the proof stops there.** For shapes of which it's true:
-- `find_partners` returns exactly the pairs that meet the rule above, with their scores. So does `find_mirror_partners`, for those of the left shapes' mirror images that get a point.
-- If something on the other side scores exactly 1 against a neuron, and has more than the least share of its cable, that neuron is never paired with anything else. That a cut piece scores 1, and that a shape's cable is its traced length, are only tested.
-- `find_groups` gives each neuron exactly the shortlist described above, in order, with its ranks and scores. Each member's best candidate is in its group, and leads every outsider by the margin. The groups with one neuron on each side are exactly the partners. Nobody is grouped without something on the other side that scores exactly 1 against it and has more than the least share of its cable. All that holds for `find_mirror_groups` too, among the mirror images that get a point.
+**Partners, groups and homes, if the search skips safely.** To save time, the search gives up on a pair once its score is sure to be too low to matter. **That this never loses or changes a score that matters is only tested** (it's `skips_safely` in search.stet). Given that:
+- `find_partners` returns exactly the pairs that meet the rule above, with their scores.
+- `find_groups` gives each neuron exactly the shortlist described above, in order, with its ranks and scores. Each member's best candidate is in its group, and leads every outsider by the margin. The groups with one neuron on each side are exactly the partners.
+- Suppose that a candidate scores exactly 1 against a neuron, and has more than the least share of its cable. Then the neuron is never paired with anything else, and any group that it's in includes that candidate. That a piece cut from the neuron does score 1 is only tested.
+- The same goes for `find_mirror_partners` and `find_mirror_groups`, with the left side's mirror images. They leave out any image that's too short to get a point.
 - `find_homes` lists just the types that have a good enough example, each with its best example's score.
 
 **Partners, groups and homes, whatever the search does.**
 - Nobody has two partners. No type is listed twice, and homes are in order of the scores that they report.
 - The groups and the verdicts are exactly those that the reported shortlists call for, with members in rising order. Nobody is in two groups. A speck whose mirror image gets no point has no match, and is on no shortlist.
-- These calls, `score` and `find_unmatched_branches` fail just when spacings, reaches or stub lengths differ, or a mirror image is refused for something other than being too short.
+- These calls, `score` and `find_unmatched_branches` fail just when spacings, reaches or stub lengths differ. The two that mirror also fail if any one mirror image is refused, unless that's for being too short.
 
-**Unmatched branches.** `find_unmatched_branches` reports exactly the branches that meet its rule, once each, with the most unmatched cable first. Each is a whole branch, by the identifiers that were given to `Tree`, and `look_at` is one of its own nodes, at the end of an edge that has an unmatched point. None is a stub. This starts from the similarity that the search gives each point, which is only tested.
+**Unmatched branches.** Given each point's score, which is only tested:
+- `find_unmatched_branches` reports exactly the branches whose points meet its rule, once each, with the most unmatched cable first. A branch of under about two spacings may get no point, and then it's never reported.
+- Each is a whole branch, by the identifiers that were given to `Tree`, and none is a stub. `look_at` is one of its own nodes, at the end of an edge that has an unmatched point.
 
 **Stubs.**
-- A shape's stubs are exactly its branches from a fork to a tip whose edges add up to less than the stub length, or none if all of its points are on those. A mirror image has the same settings and the same stubs, with the same exception.
-- Each point on a stub has a `scored_cable` of 0. What the other points count for, and that a score goes by `scored_cable`, are only tested.
-- The stub length changes nothing in a shape's points but their `scored_cable`. At 0 there are no stubs, and it doesn't change that either.
+- A shape's stubs are exactly its branches from a fork to a tip that have less cable than the stub length. If all of its points are on those, it has none.
+- A mirror image has the same settings and the same stubs, or none if all of its own points are on them.
+- Each point on a stub has a `scored_cable` of 0. That the neuron then scores as if it had no stubs is only tested.
+- The stub length changes nothing in a shape's points but their `scored_cable`. At 0 there are no stubs, and the points are left just as they were resampled.
 
 **Trees and points.**
 - `Tree` accepts a tracing just when its identifiers are unique, its coordinates are finite, no parent is missing and there's no loop. Each branch runs from a root or a fork to the next fork or tip, and every edge is in one.
 - Mirroring keeps each node's identifier and parent. It moves the node along the plane's normal, so that the plane is halfway between the two places, to within 0.001. That's for coordinates of up to a billion, and for a normal from 1e-20 to 1e20 long.
 - Each point has some cable and a unit direction, and its `branch` and `node` name an edge of its own tree. Its place needn't be on that edge, since it's halfway between the two ends of a spacing of cable.
-- Each point of a piece that's cut from a neuron at its nodes is also a point of the whole neuron, with exactly the same place and direction.
+- Each point of a piece that's cut from a neuron at its nodes is also a point of the whole neuron, with exactly the same place and direction. That doesn't cover a piece that's then rooted at another node.
 
-**The search's arithmetic, for one pair of points.** These are lemmas about the functions that the search calls. They suppose that each point is within its cloud's greatest width, and in the boxes around it. That, finding each point's best pair, and adding up the results are only tested.
-- If two clouds are in reach of each other, no ceiling that's worked out from the pair's boxes is below its similarity. That includes the 16-bit boxes and their padding.
-- The similarity in F32s is within 0.001 of the one in F64s, for points up to 100 reaches apart. A point that two neurons share scores exactly 1. Both are for coordinates of up to 1e20 and a reach from 1e-15 to 1e15.
+**The search's arithmetic, for one pair of points.** These suppose that neither neuron is over 2,000 reaches wide, and that each point is inside the boxes that the search keeps around it. That, finding each point's counterpart, and adding up the results are only tested.
+- For neurons in reach of each other, no estimate that the search makes from those boxes is below what the pair scores.
+- The search's F32s give the pair a score within 0.001 of what F64s would, for points up to 100 reaches apart. A point that two neurons share scores exactly 1. Both are for coordinates of up to 1e20 and a reach from 1e-15 to 1e15.
 
-**Panics and hangs.** Every loop ends, and no index, sum or conversion in the package can fail. `read_swc` never panics, whatever the text. Two things about rounding are checked at run time, and would panic: that the points' shares of the cable add up to about 1, and that the search doesn't drop a score at a floor of 0. The search's list of what's in reach grows with the sum of two neurons' sizes, and not their product. Other memory and the stack aren't covered, though the one recursion is only logarithmically deep.
+**Panics and hangs.**
+- Every loop ends, and no index, sum or conversion in the package can fail. `read_swc` never panics, whatever the text. A bad argument, such as a negative stub length or a margin over 1, does panic.
+- Two things about rounding are checked at run time, and would panic: that the points' shares of the cable add up to about 1, and that the search doesn't give up on a score that it was asked for in full.
+- The search's list of what's in reach grows with the sum of two neurons' sizes, and not their product. Other memory and the stack aren't covered, though the one recursion is only logarithmically deep.
 
-`stet add` still counts those 2 panics, 1 guard and 8 loops, from a check that doesn't use all of the claims. `stet prove deps` proves the guard and the loops.
+`stet add` warns of those 2 panics, and also of 1 guard and 8 loops, since its check doesn't use all of the claims. `stet prove deps` proves the guard and the loops.
 
 ## What's only tested
-- That skipping is safe, at floors on both sides of a score, and with a searcher that holds anything. test/brain.stet also compares partners and homes with scoring every pair in full, and does partners again with three tracings in ten cut short. test/sisters.stet does so for groups, verdicts and shortlists, with stubs and without.
+- That the search skips safely, with cutoffs on both sides of a score, and whatever it searched before. test/brain.stet also compares partners and homes with scoring every pair in full, and does partners again with three tracings in ten cut short. test/sisters.stet does so for groups, verdicts and shortlists, with stubs and without.
 - Reordering the lists, or swapping the sides of `find_groups`, doesn't change who's grouped with whom.
 - Whole scores, and each point's share in them, are within 0.001 of the plain version in support/plain.stet, which compares every pair of the same resampled points in F64s. For neurons of ordinary width the tests ask for 0.00001.
 - With stubs, a score is the plain version's for the query without them, against the whole target. The stub length changes neither a neuron's cable nor whether it's refused.
