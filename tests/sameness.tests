@@ -1,7 +1,8 @@
 // The same neuron gets the same answers, however its lines are ordered.
 import neuromatch { Example, Node, Position, Settings, Shape, Tree, score }
+import random { Rng }
 import vectors { vec3 }
-import ../support/synthetic { twig }
+import ../support/synthetic { any_direction, twig }
 
 const origin = vec3(0.0, 0.0, 0.0)
 
@@ -27,6 +28,52 @@ fn comb(gap: F64, tooth: F64, edges_per_tooth: Int = 1) -> List<Node> {
   }
 
   nodes
+}
+
+// Returns a small, bushy tracing in one piece or a few. Half of them are on voxels, where lengths
+// tie with each other and with the settings, and where the cable often doubles back exactly.
+fn any_tracing(edit rng: Rng, spacing: F64) -> List<Node> {
+  step = [0.1, 0.25, 0.5, 0.5, 1.0, 1.0, 2.0, 5.0][rng.below(8)] * spacing
+  is_on_voxels = rng.chance(0.5)
+  size = rng.between(2, 60)
+
+  // The first edge keeps it from being a speck.
+  var nodes = twig(origin, vec3(F64(rng.between(2, 4)) * spacing, 0.0, 0.0), 0)
+  while nodes.size < size {
+    var from = nodes[if rng.chance(0.3) { 0 } else { rng.below(nodes.size) }]
+    if rng.chance(0.1) {
+      from = Node { id: nodes.size, position: from.position + vec3(0.0, step, 0.0) }
+      nodes.push(from)
+    }
+
+    var move = origin
+    for k in 0..rng.between(1, 12) {
+      if k == 0 or rng.chance(0.4) {
+        move = if is_on_voxels { any_neighbor(edit rng) } else { any_direction(edit rng) }
+      }
+
+      length = if is_on_voxels { step } else { step * (0.5 + rng.float()) }
+      from = Node { id: nodes.size, position: from.position + move * length, parent: from.id }
+      nodes.push(from)
+    }
+  }
+
+  nodes
+}
+
+fn any_neighbor(edit rng: Rng) -> Position {
+  var move = [0.0; 3]
+  for _ in 0..[1, 1, 1, 2, 3][rng.below(5)] { move[rng.below(3)] = [-1.0, 1.0][rng.below(2)] }
+  vec3(move[0], move[1], move[2])
+}
+
+fn any_settings(edit rng: Rng) -> Settings {
+  spacing = [1.0, 1.0, 5.0][rng.below(3)]
+  Settings {
+    spacing,
+    reach: [2.0, 4.0, 10.0][rng.below(3)] * spacing,
+    stub_length: [0.0, 0.0, 0.5, 1.0, 2.0][rng.below(5)] * spacing,
+  }
 }
 
 // All that the package says of one neuron against another.
@@ -71,4 +118,17 @@ test "a root with three children gets the same answers in all 24 orders of its l
 test "a comb gets the same answers whether its back is listed first or each tooth follows its node" {
   nodes = comb(0.25, 1.0)
   expect_the_same(answers(nodes.sorted_by(given => given.id), trunk()), answers(nodes, trunk()))
+}
+
+test "any tracing gets the same answers with its lines in any order" (seed: u16) {
+  var rng = random.new(seed)
+  for _ in 0..10 {
+    settings = any_settings(edit rng)
+    var nodes = any_tracing(edit rng, settings.spacing)
+    var reference = any_tracing(edit rng, settings.spacing)
+    given = answers(nodes, reference, settings)
+    rng.shuffle(edit nodes)
+    rng.shuffle(edit reference)
+    expect_the_same(answers(nodes, reference, settings), given)
+  }
 }
