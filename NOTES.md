@@ -27,11 +27,11 @@ None.
 - A finely traced speck, a spacing or two long, may give a point when its mirror image doesn't. Then `mirrored` fails, but `find_mirror_partners` and `find_mirror_groups` carry on. The speck is nobody's partner or rival, has no match, and is on no shortlist.
 - A tracing that's over 2,000 reaches wide is refused, since the search's F32s couldn't keep rule 1.
 - A tracing is refused as too tangled if resampling would walk back over more than 100 edges for each of its nodes and each of `max_points`. An ordinary one walks over a few for each node. It takes thousands of nodes heaped within a spacing, or coordinates too large to tell a spacing apart.
-- A branch that's too short to get a point is never reported. In a score, its cable counts toward a point nearby in the same piece of the tracing. A piece that has no point counts for nothing.
+- A branch that's too short to get a point is never reported. In a score, its cable is shared among the points of the same piece of the tracing, in proportion to their own. A piece that has no point counts for nothing.
 - Rounding may decide a candidate whose cable is right on the least share, and a branch whose cable is right on the stub length. With mirroring, a left neuron's cable and scores are its mirror image's.
 - Whether ignoring stubs would leave nothing to score goes by the whole tracing, and not by each piece. If only stubs have points in one piece of several, that piece counts for nothing in a score, but still counts toward the least share.
 - A mirror image has the stubs of the tracing as it was given, however its lengths round. It has none if they'd leave it nothing to score.
 - A tracing may be in several pieces, and they're scored as one neuron.
 - In SWC, a line ends with LF, CR LF or CR, any negative parent marks a root, a negative identifier is refused, and the type, the radius and any further columns are ignored.
-- Partners come in the left side's order, homes that tie in their examples' order, and branches with the most unmatched cable first.
+- Partners come in the left side's order, homes that tie in their examples' order, and branches with the most unmatched cable first, and then by their last nodes' identifiers.
 - A `Plane` that isn't finite or whose normal has no direction, a spacing or reach that isn't positive, a stub length that's negative, a length that isn't finite, and a margin, least share or threshold outside 0 to 1 are a caller's mistakes, and panic where they're made.

@@ -1,16 +1,17 @@
 // A branch that's much shorter than the spacing may get no point, and a trunk with many small twigs
-// is mostly made of such branches. So that their cable still counts, points nearby adopt it.
+// is mostly made of such branches. So that their cable still counts, the points of the same piece
+// of the tracing adopt it.
 
 part of sampling
 
 // A branch that has no point, by its first node.
 type BareBranch { start: Size, cable: F64 }
 
-// The point that adopts the bare branches that start at a node.
-type Adopter = unknown | nobody | point(Size)
+// The cable in one piece of a tracing.
+type Piece { of_points: F64 = 0.0, to_adopt: F64 = 0.0 }
 
-// A node's adopter is the last point on its own edge, or else the first that comes next along the
-// cable, or else its parent's. So there's none only in a piece of the tracing that has no point.
+// Each point adopts in proportion to its own cable. To pick one point nearby would take a choice
+// among a root's children, and nothing but the order of their lines can always tell those apart.
 fn adopt(bare: [BareBranch], edges: [Edge], edit points: List<Point>) {
   proved require every edge in edges { edge.parent < edges.size }
   proved require every point in points { point.node < edges.size }
@@ -23,42 +24,39 @@ fn adopt(bare: [BareBranch], edges: [Edge], edit points: List<Point>) {
 
   if bare.is_empty() { return }
 
-  var adopters = List<Adopter>.filled(edges.size, :unknown)
-  for at, point in points { adopters[point.node] = :point(at) }
-  for at, point in points {
-    var node = edges[point.node].parent
-    while adopters[node] is :unknown {
-      decreases adopters.count(adopter => adopter is :unknown)
-
-      adopters[node] = :point(at)
-      node = edges[node].parent
-    }
-  }
-
-  for branch in bare {
-    if inherit(edit adopters, edges, branch.start) is :point(at) {
-      points[at].adopted_cable += branch.cable
-    }
+  roots = roots_of(edges)
+  var pieces = List.filled(edges.size, Piece {})
+  for branch in bare { pieces[roots[branch.start]].to_adopt += branch.cable }
+  for point in points { pieces[roots[point.node]].of_points += point.cable }
+  for edit point in points {
+    piece = pieces[roots[point.node]]
+    point.adopted_cable = piece.to_adopt * (point.cable / piece.of_points)
   }
 }
 
-// Returns the first known adopter on the way to the root. It's passed on to the nodes on the way,
-// so that none is walked over twice.
-fn inherit(edit adopters: [Adopter], edges: [Edge], start: Size) -> Adopter {
-  proved require start < edges.size and adopters.size == edges.size
+// Returns each node's root. A walk toward it stops at any node that has been seen, so none is
+// walked over twice. A root is its own parent, so a walk that gets there stops too.
+fn roots_of(edges: [Edge]) -> List<Size> {
   proved require every edge in edges { edge.parent < edges.size }
 
-  // A root is its own parent, so a walk that gets there stops at its own mark.
-  var passed = List<Size>(), node: Size = start
-  while adopters[node] is :unknown {
-    decreases adopters.count(adopter => adopter is :unknown)
+  claim result.size == edges.size and every root in result { root < edges.size }
 
-    adopters[node] = :nobody
-    passed.push(node)
-    node = edges[node].parent
+  var roots = List.filled_by(edges.size, node => Size(node))
+  var is_seen = List.filled(edges.size, false), passed = List<Size>()
+  for start in 0..edges.size {
+    var node: Size = start
+    passed.clear()
+    while not is_seen[node] {
+      decreases is_seen.count(seen => not seen)
+
+      is_seen[node] = true
+      passed.push(node)
+      node = edges[node].parent
+    }
+
+    root = roots[node]
+    for at in passed { roots[at] = root }
   }
 
-  found = adopters[node]
-  for at in passed { adopters[at] = found }
-  found
+  roots
 }

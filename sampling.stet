@@ -21,7 +21,7 @@ pub data Point {
   cable: F64,                // the length of its own branch that this point stands for
   branch: Size,              // an index into the tree's branches
   node: Size,                // the index of the node that this point's edge leads to
-  adopted_cable: F64 = 0.0,  // what it also stands for, of branches nearby that have no point
+  adopted_cable: F64 = 0.0,  // what it also stands for, of its piece's branches that have no point
   scored_cable: F64 = 0.0,   // what it counts for in its own neuron's score
 }
 

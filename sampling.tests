@@ -59,15 +59,16 @@ test "no cable is made up between the pieces of a tracing" {
   expect points.map(point => (point.branch, point.node)) == [(0, 1), (0, 1), (1, 3), (1, 3)]
 }
 
-test "the cable of a branch with no point goes to a point beside it, and never to another piece" {
+test "the cable of a branch with no point is shared among the points of its own piece" {
   trunk = chain(List.filled_by(5, at => vec3(F64(at), 0.0, 0.0)))
   hairs = [(0, 0.125), (2, 0.25)].map(((at, length)) => {
     Node { id: 10 + at, position: vec3(F64(at), length, 0.0), parent: at }
   })
 
   speck = twig(vec3(0.0, 0.0, 0.5), vec3(0.25, 0.0, 0.5), 20)
-  expect points_of(trunk + hairs + speck).map(point => point.adopted_cable)
-    == [0.125, 0.25, 0.0, 0.0]
+  other = twig(vec3(0.0, 0.0, 0.25), vec3(1.0, 0.0, 0.25), 30)
+  expect points_of(trunk + hairs + speck + other).map(point => point.adopted_cable)
+    == List.filled(4, 0.375 / 4.0) + [0.0]
 }
 
 test "the limit on points is exact, and a huge edge is refused at once" {

@@ -52,6 +52,9 @@ pub fn find_unmatched_branches(
 
   var found =
     suspects(neuron.tree, mark_points(neuron, similarities, min_score), neuron.settings.reach)
+
+  // Ties go by their identifiers, and not by the order of the tracing's lines.
+  found.sort_by(branch => branch.nodes[branch.nodes.size - 1])
   found.sort_by(branch => -branch.unmatched_cable)
   found
 }

@@ -46,30 +46,23 @@ pub fn resample(tree: Tree, spacing: Length, max_points: Size) -> List<Point> fa
     }
   }
 
-  for (start, cable) in bare {
-    if adopter(tree, points, start) is some(at) { points[at].adopted_cable += cable }
+  var to_adopt = Map<Size, F64>(), of_points = Map<Size, F64>()  // by each piece's root
+  for (start, cable) in bare { to_adopt.get_or_insert(root_of(tree, start), 0.0) += cable }
+  for point in points {
+    of_points.get_or_insert(root_of(tree, point.node), 0.0) += point.cable
   }
 
-  points.map(point => Point { ..point, scored_cable: point.cable + point.adopted_cable })
+  points.map(point => {
+    root = root_of(tree, point.node)
+    adopted_cable = (to_adopt.get(root) else 0.0) * (point.cable / of_points[root])
+    Point { ..point, adopted_cable, scored_cable: point.cable + adopted_cable }
+  })
 }
 
-// Returns the last point on a node's edge, or else the first that comes next along the cable, or
-// else the parent's adopter.
-fn adopter(tree: Tree, points: [Point], start: Size) -> Int? {
-  with_points = Set.of(points.map(point => point.node))
-  var node: Size = start
-  loop {
-    if with_points.has(node) { return points.find_last_where(point => point.node == node) }
-    for at, point in points {
-      var behind = tree.parents[point.node]
-      while behind is some(passed) and not with_points.has(passed) {
-        if passed == node { return at }
-        behind = tree.parents[passed]
-      }
-    }
-
-    node = try tree.parents[node]
-  }
+fn root_of(tree: Tree, node: Size) -> Size {
+  var at = node
+  while tree.parents[at] is some(parent) { at = parent }
+  at
 }
 
 // A vector that's very long or very short is scaled first, since its square would lose digits.

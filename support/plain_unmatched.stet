@@ -31,7 +31,7 @@ pub fn reports(nodes: [Node], points: [Point], is_matched: [Bool], reach: F64) -
     }
   }
 
-  found.sorted_by(report => -report.unmatched_cable)
+  found.sorted_by(report => (-report.unmatched_cable, report.nodes[report.nodes.size - 1]))
 }
 
 // Returns each branch's identifiers, in the order in which their far ends were given.

@@ -83,7 +83,7 @@ fn main() {
   confirm(is_too_tangled(zigzag(4e21, 4e21 + 524_288.0)), "edges too far out to divide are refused")
 
   // The odd nodes are a stalk that gets no point, and the even ones are hairs on it. Walking back
-  // from each hair to its adopter would take many minutes.
+  // from each hair to its root would take many minutes.
   stalk = List.filled_by(1_000_000, id => {
     Node { id, position: vec3(2.25, F64(id) * 1e-7, 0.0), parent: id / 2 * 2 - 1 }
   })
