@@ -1,8 +1,8 @@
-// The same neuron gets the same answers, however its lines are ordered.
+// The same neuron gets the same answers, however its lines are ordered and wherever it is.
 import neuromatch { Example, Node, Position, Settings, Shape, Tree, score }
 import random { Rng }
 import vectors { vec3 }
-import ../support/synthetic { any_direction, twig }
+import ../support/synthetic { any_direction, moved, twig }
 
 const origin = vec3(0.0, 0.0, 0.0)
 
@@ -130,5 +130,28 @@ test "any tracing gets the same answers with its lines in any order" (seed: u16)
     rng.shuffle(edit nodes)
     rng.shuffle(edit reference)
     expect_the_same(answers(nodes, reference, settings), given)
+  }
+}
+
+// Rounding may reorder branches that have the same unmatched cable, so they're sorted here.
+fn answers_at(offset: Position, nodes: [Node], reference: [Node], settings: Settings) -> Answers {
+  var found =
+    answers(moved(nodes, at => at + offset), moved(reference, at => at + offset), settings)
+  found.unmatched.sort()
+  found
+}
+
+test "a comb gets the same answers wherever it's moved with the trunk" {
+  (nodes, spacing) = each((comb(1.0, 0.9, 3), 1.0), (comb(1.0, 4.0, 2), 5.0))
+  offset = each(vec3(0.0, 0.5, 0.5), vec3(0.0, 2.0, 2.0), origin + 1_000.3)
+  settings = Settings { spacing }
+  given = answers_at(origin, nodes, trunk(), settings)
+  expect_the_same(answers_at(offset, nodes, trunk(), settings), given)
+  expect given.score < 0.7 and given.unmatched.size == 99
+
+  var piece = nodes.filter(kept => 20.0 < kept.position.x < 60.0 or kept.id == 20 or kept.id == 60)
+  piece[0].parent = none
+  for place in [origin, offset] {
+    expect answers_at(place, piece, nodes, settings).score == 1.0
   }
 }
