@@ -155,3 +155,17 @@ test "a comb gets the same answers wherever it's moved with the trunk" {
     expect answers_at(place, piece, nodes, settings).score == 1.0
   }
 }
+
+test "any two tracings get the same answers wherever they're moved together" (seed: u16) {
+  var rng = random.new(seed)
+  for _ in 0..10 {
+    settings = any_settings(edit rng)
+    nodes = any_tracing(edit rng, settings.spacing)
+    reference = any_tracing(edit rng, settings.spacing)
+    offset = any_direction(edit rng) * [0.5, 30.0, 1_000.0, 1e6][rng.below(4)]
+    expect_the_same(
+      answers_at(offset, nodes, reference, settings),
+      answers_at(origin, nodes, reference, settings),
+    )
+  }
+}
