@@ -1,5 +1,6 @@
-// The same neuron gets the same answers, however its lines are ordered and wherever it is.
-import neuromatch { Example, Node, Position, Settings, Shape, Tree, score }
+// The same neuron gets the same answers, however its lines are ordered and wherever it is, and it
+// matches its exact twin.
+import neuromatch { Example, Node, Plane, Position, Settings, Shape, Tree, score }
 import random { Rng }
 import vectors { vec3 }
 import ../support/synthetic { any_direction, moved, twig }
@@ -168,4 +169,52 @@ test "any two tracings get the same answers wherever they're moved together" (se
       answers_at(origin, nodes, reference, settings),
     )
   }
+}
+
+fn expect_a_match(one: Shape, other: Shape) {
+  expect score(one, other) >= 0.99 and score(other, one) >= 0.99
+  expect neuromatch.find_unmatched_branches(one, other) == []
+  expect neuromatch.find_unmatched_branches(other, one) == []
+}
+
+fn expect_twins(left: [Node], right: [Node], midline: Plane, settings: Settings = Settings {}) {
+  (one, other) = (Shape(Tree(left), settings), Shape(Tree(right), settings))
+  expect_a_match(one.mirrored(midline), other)
+  expect_a_match(other.mirrored(midline), one)
+}
+
+// Returns the mirror image, with its coordinates rounded to a thousandth of a spacing.
+fn rounded_twin(nodes: [Node], midline: Plane, spacing: F64 = 1.0) -> List<Node> {
+  moved(Tree(nodes).mirrored(midline).nodes, at => {
+    at.map(coordinate => (coordinate / spacing * 1_000.0).round() / 1_000.0 * spacing)
+  })
+}
+
+test "twins match though a twig is a spacing long" {
+  [left, right] = [(63.1, 64.1), (336.9, 335.9)].map(((x, tip)) => [
+    node(1, x, 0.0, 0.0, none),
+    node(2, x, 10.0, 0.0, 1),
+    node(3, x, 20.0, 0.0, 2),
+    node(4, tip, 10.0, 0.0, 2),
+  ]) else panic("expected two sides")
+
+  expect_twins(left, right, Plane { point: vec3(200.0, 0.0, 0.0) })
+}
+
+test "a staircase matches its twin across a tilted midline" {
+  stairs = List.filled_by(61, id => {
+    node(id, F64(100 + (id + 2) / 3), F64((id + 1) / 3), F64(id / 3), Size.of(id - 1))
+  })
+
+  midline = Plane { point: vec3(200.0, 0.0, 0.0), normal: vec3(1.0, 0.05, 0.0) }
+  expect_twins(stairs, rounded_twin(stairs, midline), midline)
+}
+
+test "combs match though one's teeth are a thousandth of a spacing longer" {
+  (spacing, longer) = each((1.0, 1.001), (5.0, 5.005))
+  settings = Settings { spacing }
+  expect_a_match(
+    Shape(Tree(comb(10.0, spacing)), settings),
+    Shape(Tree(comb(10.0, longer)), settings),
+  )
 }
