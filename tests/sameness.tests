@@ -218,3 +218,38 @@ test "combs match though one's teeth are a thousandth of a spacing longer" {
     Shape(Tree(comb(10.0, longer)), settings),
   )
 }
+
+test "any tracing matches its rounded twin across any midline" (seed: u16) {
+  var rng = random.new(seed)
+  for _ in 0..10 {
+    settings = any_settings(edit rng)
+    nodes = any_tracing(edit rng, settings.spacing)
+    midline = Plane { point: any_direction(edit rng) * 200.0, normal: any_direction(edit rng) }
+    expect_twins(nodes, rounded_twin(nodes, midline, settings.spacing), midline, settings)
+  }
+}
+
+type Twig = on_the_root | on_the_stem | turning_back | hairpin
+
+// Returns a short stem with a twig whose size varies.
+fn stem_with(kind: Twig, size: F64) -> Shape {
+  stem = [node(1, 0.0, 0.0, 0.0, none), node(2, 2.0, 0.0, 0.0, 1), node(3, 4.0, 0.0, 0.0, 2)]
+  Shape(
+    Tree(
+      stem + match kind {
+        :on_the_root => [node(4, 0.0, size, 0.0, 1)]
+        :on_the_stem => [node(4, 2.0, size, 0.0, 2)]
+        :turning_back => [node(4, 2.0, 1.0, 0.0, 2), node(5, 2.0, 1.0 - size, 0.0, 4)]
+        :hairpin => [node(4, 2.0, 1.0, 0.0, 2), node(5, 2.0, 0.51, size, 4)]
+      }
+    )
+  )
+}
+
+// A limit that was only moved off the round numbers would pass the other tests, but not this one.
+test "a twig of any size matches one that's a thousandth of a spacing larger" {
+  kind = each(Twig.all)
+  for size in 0..2_100 {
+    expect_a_match(stem_with(kind, F64(size) / 1_000.0), stem_with(kind, F64(size + 1) / 1_000.0))
+  }
+}
