@@ -1,6 +1,5 @@
-// A branch that's much shorter than the spacing may get no point, and a trunk with many small twigs
-// is mostly made of such branches. So that their cable still counts, the points of the same piece
-// of the tracing adopt it.
+// A branch that's within a spacing of its root may get no point, and nor may one that only doubles
+// back. So that their cable still counts, the points of the same piece of the tracing adopt it.
 
 part of sampling
 

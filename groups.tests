@@ -135,11 +135,7 @@ test "mirror groups are refused for mixed settings, or an image that overflows" 
 const off_grid = Plane { point: vec3(200.25, 0.0, 0.0) }
 
 // This gets a point, but its mirror image in `off_grid` doesn't.
-fn speck() -> Shape {
-  Shape(Tree(List.filled_by(12, id => {
-    Node { id, position: vec3(0.95 + F64(id) / 10.0, 0.5, 0.5), parent: Size.of(id - 1) }
-  })))
-}
+fn speck() -> Shape { Shape(Tree(synthetic.speck())) }
 
 test "a speck whose mirror image gets no point has no match, and the others keep their indexes" {
   expect speck().mirrored(off_grid) fails ShapeError.too_short
@@ -154,7 +150,6 @@ test "a speck whose mirror image gets no point has no match, and the others keep
   expect found.right[0].ranks() == ["1: 1.00", "3: 0.98"]
 }
 
-// This is the open question in NOTES.md.
 test "swapping the sides mirrors the other neurons, so a speck can then be a member" {
   (left, right) = ([speck()], [cell(0.0).mirrored(off_grid)])
   rule = PartnerRule { least_share: 0.0 }

@@ -192,7 +192,7 @@ fn fine_twig(start: Position, direction: Position, edge_count: Size) -> List<Nod
 }
 
 test "a speck whose mirror image gets no point doesn't keep the others from their partners" {
-  speck = Shape(Tree(fine_twig(vec3(0.95, 0.5, 0.5), vec3(1.0, 0.0, 0.0), 11)))
+  speck = Shape(Tree(synthetic.speck()))
   plane = Plane { point: vec3(200.25, 0.0, 0.0) }
   expect speck.mirrored(plane) fails ShapeError.too_short
 

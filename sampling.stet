@@ -3,7 +3,8 @@
 // Where a point falls depends only on its own edge, and its direction only on the one spacing of
 // cable behind it. Neither depends on the distance from a root or a fork. That's what makes the
 // points of a piece that's cut from a neuron a subset of the whole neuron's points, so that
-// resampling can't penalize a fragment for the parts it lacks.
+// resampling can't penalize a fragment for the parts it lacks. Nor may they depend on the origin,
+// so nothing tells the edges of a fine, straight tracing apart, and every one of them gets a point.
 
 part adoption, proofs/pieces
 
@@ -45,7 +46,7 @@ ShapeError is Shown {
 // can make a million tries give one point. So this many edges are allowed for each.
 const walk_allowance = 100
 
-// Returns the points of each branch in turn. A branch that's much shorter than the spacing may get
+// Returns the points of each branch in turn. A branch that's within a spacing of its root may get
 // no point.
 pub simd fn resample(tree: Tree, spacing: Length, max_points: Size) -> List<Point>
     fails ShapeError {
@@ -84,14 +85,6 @@ pub simd fn resample(tree: Tree, spacing: Length, max_points: Size) -> List<Poin
       prove not length < 0.0
       prove identical(edges[node], edge_to(tree, node))
       proof unfold samples_of_path(tree, spacing, path, done + 1)
-
-      // A fine tracing is thinned out by keeping only the edges that cross a fixed grid.
-      if length < spacing / 2.0 and is_in_one_cell(start, end, spacing) {
-        prove length >= 0.0 and step_count(edges[node], spacing) == 0
-        cable += length
-        prove cable >= 0.0
-        continue
-      }
 
       // Most edges take one step, and then none of the divisions is needed.
       spacings = length / spacing
@@ -182,15 +175,6 @@ inline fn edge_to(tree: Tree, node: Int) -> Edge {
   parent = tree.parents[node] else node
   (start, end) = (tree.nodes[parent].position, tree.nodes[node].position)
   Edge { start, end, length: (end - start).length(), parent }
-}
-
-inline fn is_in_one_cell(start: Position, end: Position, spacing: Length) -> Bool {
-  (a, b) = (grid_cell(start, spacing), grid_cell(end, spacing))
-  (a.x == b.x) & (a.y == b.y) & (a.z == b.z)
-}
-
-inline fn grid_cell(position: Position, spacing: Length) -> Position {
-  position.map(coordinate => (coordinate / spacing).floor())
 }
 
 // Adds the point between two places, which takes up the cable. Its direction has yet to be made a

@@ -34,11 +34,11 @@ test "a long edge gets a point in the middle of each spacing" {
   expect points.all(point => point.direction == vec3(0.0, 1.0, 0.0) and point.cable == 1.0)
 }
 
-test "a fine, jagged tracing is thinned out, and its directions are smoothed" {
+test "a fine, jagged tracing gets a point on each edge, and its directions are smoothed" {
   // These are stairs along the diagonal, as from a grid of voxels.
   stairs = List.filled_by(1_001, i => vec3(F64((i + 1) / 2) * 0.04, F64(i / 2) * 0.04 + 0.3, 0.0))
   points = points_of(chain(stairs))
-  expect 35 <= points.size <= 41
+  expect points.size == 976  // all but the 24 edges that end within a spacing of the root
   expect points.all(point => point.direction.dot(vec3(1.0, 1.0, 0.0)) > 1.41)
   expect points.sum(point => point.cable).is_near(40.0, 1e-9)
 }
@@ -61,8 +61,10 @@ test "no cable is made up between the pieces of a tracing" {
 
 test "the cable of a branch with no point is shared among the points of its own piece" {
   trunk = chain(List.filled_by(5, at => vec3(F64(at), 0.0, 0.0)))
-  hairs = [(0, 0.125), (2, 0.25)].map(((at, length)) => {
-    Node { id: 10 + at, position: vec3(F64(at), length, 0.0), parent: at }
+  hairs = [(10, 0.125), (11, 0.25)].map(((id, y)) => Node {
+    id: id,
+    position: vec3(0.0, y, 0.0),
+    parent: 0,
   })
 
   speck = twig(vec3(0.0, 0.0, 0.5), vec3(0.25, 0.0, 0.5), 20)
@@ -79,7 +81,7 @@ test "the limit on points is exact, and a huge edge is refused at once" {
 }
 
 test "a heap of tiny edges is refused once walking back over them takes too long" {
-  // Each edge crosses the grid, and so walks all the way back to the root.
+  // Each edge walks all the way back to the root.
   heap = Tree(chain(List.filled_by(400, at => vec3(F64(at % 2) * 2e-9 - 1e-9, 0.5, 0.5))))
   expect resample(heap, 1.0, 398).is_empty()
   expect resample(heap, 1.0, 397) fails :too_tangled

@@ -138,9 +138,11 @@ test "a mirror image keeps the setting, and its stubs however their lengths roun
 }
 
 test "a mirror image whose only points are on stubs has none" {
-  // The stem gets a point where it crosses the grid at x = 2, and its mirror image gets none.
-  stem = List.filled_by(12, id => node(id, 0.95 + F64(id) / 10.0, 0.5, 0.5, Size.of(id - 1)))
-  nodes = stem + [node(20, 2.05, 3.5, 0.5, 11), node(21, 2.05, 0.5, 3.5, 11)]
+  stem = synthetic.speck()
+  nodes = stem + [(3, vec3(0.0, 3.0, 0.0)), (4, vec3(0.0, 0.0, 3.0))].map(((id, way)) => {
+    Node { id, position: stem[1].position + way, parent: 2 }
+  })
+
   plane = Plane { point: vec3(200.25, 0.0, 0.0) }
   expect shape(nodes, 5.0).points().count(point => point.scored_cable > 0.0) == 1
   expect shape(nodes, 5.0).mirrored(plane).points() == shape(nodes, 0.0).mirrored(plane).points()

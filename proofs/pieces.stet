@@ -216,7 +216,6 @@ spec fn samples_at(tree: Tree, spacing: Length, node: Int) -> [Sample] {
 spec fn step_count(edge: Edge, spacing: Length) -> Int {
   claim 0 <= result <= 1 << 60
 
-  if edge.length < spacing / 2.0 and is_in_one_cell(edge.start, edge.end, spacing) { return 0 }
   if 0.0 < edge.length / spacing <= 1.0 { return 1 }
   steps = (edge.length / spacing).ceil().to_int(0, 1 << 60) else return 0
   if edge.length / F64(steps) > 0.0 { steps } else { 0 }

@@ -2,7 +2,7 @@
 import ../sampling { Length, Point, ShapeError }
 import ../tree { Position, Tree }
 
-// Returns the points of each branch in turn. A branch that's much shorter than the spacing may get
+// Returns the points of each branch in turn. A branch that's within a spacing of its root may get
 // no point.
 pub fn resample(tree: Tree, spacing: Length, max_points: Size) -> List<Point> fails ShapeError {
   var points = List<Point>(), bare = List<(Size, F64)>(), walked = 0
@@ -14,12 +14,6 @@ pub fn resample(tree: Tree, spacing: Length, max_points: Size) -> List<Point> fa
       start = tree.nodes[path[k - 1]].position
       end = tree.nodes[node].position
       length = (end - start).length()
-
-      // A fine tracing is thinned out by keeping only the edges that cross a fixed grid.
-      if length < spacing / 2.0 and grid_cell(start, spacing) == grid_cell(end, spacing) {
-        cable += length
-        continue
-      }
 
       steps = (length / spacing).ceil().to_int(0, max_points + 1) else fail :too_many_points
       for step in 1..=steps {
@@ -69,10 +63,6 @@ fn root_of(tree: Tree, node: Size) -> Size {
 fn direction_of(vector: Position) -> Position? {
   if 1e-40 < vector.length_squared() < 1e40 { return vector.normalize() }
   (vector / vector.max_abs_component()).normalize()
-}
-
-fn grid_cell(position: Position, spacing: Length) -> Position {
-  position.map(coordinate => (coordinate / spacing).floor())
 }
 
 // Returns the place that's a distance along the cable from a node toward its root, or none if the

@@ -2,7 +2,7 @@
 import neuromatch { Example, Node, Plane, Settings, Shape, ShapeError, Tree }
 import vectors { vec3 }
 import ../support/plain
-import ../support/synthetic { bristling, cut_out, grow, moved, vary }
+import ../support/synthetic { bristling, cut_out, grow, moved, twig, vary }
 
 fn confirm(holds: Bool, what: Str) {
   if not holds { panic("expected that {what}") }
@@ -18,7 +18,7 @@ fn is_too_tangled(text: Str) -> Bool {
   false
 }
 
-// The coil gets nearly half a million hairs, which have two in five of its points.
+// The coil gets 400,000 hairs, which have nearly half of its points.
 fn check_stubs(coil: [Node], midline: Plane) {
   settings = Settings { stub_length: 5.0 }
   left = Shape(Tree(bristling(coil, 1, 0.8, 1.2)), settings)
@@ -61,7 +61,7 @@ fn main() {
   unmatched = neuromatch.find_unmatched_branches(right.mirrored(midline), left)
   confirm(unmatched.map(branch => branch.nodes) == [[500_000, 2_000_000]], "the stray is found")
 
-  check_stubs(coil[..580_000], midline)
+  check_stubs(coil[..510_000], midline)
 
   // A bush is far denser than a coil, so fewer of its points can be skipped.
   nodes = grow(1, vec3(0.0, 0.0, 0.0), 100_000)
@@ -82,15 +82,16 @@ fn main() {
   confirm(is_too_tangled(zigzag(-1e-9, 1e-9)), "a heap of tiny edges is refused")
   confirm(is_too_tangled(zigzag(4e21, 4e21 + 524_288.0)), "edges too far out to divide are refused")
 
-  // The odd nodes are a stalk that gets no point, and the even ones are hairs on it. Walking back
-  // from each hair to its root would take many minutes.
+  // The odd nodes are a stalk with no cable, and the even ones are hairs on it. Only the last hair
+  // has any. Walking back from each hair to its root would take many minutes.
   stalk = List.filled_by(1_000_000, id => {
-    Node { id, position: vec3(2.25, F64(id) * 1e-7, 0.0), parent: id / 2 * 2 - 1 }
+    Node { id, position: vec3(0.0, 0.15 * F64(Int(id == 999_998)), 0.0), parent: id / 2 * 2 - 1 }
   })
 
-  comb = Shape(Tree([Node { id: -1, position: vec3(0.0, 0.0, 0.0) }] + stalk))
+  stem = twig(vec3(0.0, 0.0, 0.0), vec3(2.25, 0.0, 0.0), -3)
+  comb = Shape(Tree(stem + [Node { id: -1, position: vec3(0.0, 0.0, 0.0), parent: -3 }] + stalk))
   adopted = comb.points().sum(point => point.adopted_cable)
-  confirm(adopted.is_near(0.15, 1e-6), "every hair's cable is adopted")
+  confirm(adopted.is_near(0.15, 1e-6), "the hair's cable is adopted")
 
   Console.print("passed in {Clock.monotonic() - start}")
 }
