@@ -101,9 +101,7 @@ pub simd fn resample(tree: Tree, spacing: Length, max_points: Size) -> List<Poin
         )
       } else {
         steps = spacings.ceil().to_int(0, max_points + 1) else fail :too_many_points
-        stride = length / F64(steps)
-        prove step_count(edges[node], spacing) == if stride > 0.0 { steps } else { 0 }
-        if not stride > 0.0 { continue }  // The edge is too short to measure, and has no steps.
+        prove step_count(edges[node], spacing) == steps
         spec before = as_samples(points)
         for step in 1..steps + 1 {
           invariant identical(
@@ -113,16 +111,18 @@ pub simd fn resample(tree: Tree, spacing: Length, max_points: Size) -> List<Poin
           invariant first_point <= points.size and cable >= 0.0
           invariant every point in points { is_well_scaled(point.direction) and is_on(tree, point) }
 
+          // Only the last step is short. So an edge that grows past a whole number of spacings
+          // gains a point with almost no cable, on top of one that it had, and its other points
+          // stay.
+          reached = min(F64(step) * spacing, length)
+          stride = reached - F64(step - 1) * spacing
+          if not stride > 0.0 { continue }  // Rounding made one step too many.
+
           cable += stride
           prove cable > 0.0
-          head = start.mix(end, F64(step) / F64(steps))
-          tail = walk_back(
-            proof_only(tree),
-            edges,
-            node,
-            stride * F64(steps - step) + spacing,
-            edit walks_left,
-          )
+          head = start.mix(end, reached / length)
+          tail =
+            walk_back(proof_only(tree), edges, node, length - reached + spacing, edit walks_left)
           add_point(edit points, head, tail, edit cable, branch, node)
           prove identical(
             samples_of_edge(tree, spacing, node, step),

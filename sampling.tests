@@ -34,6 +34,12 @@ test "a long edge gets a point in the middle of each spacing" {
   expect points.all(point => point.direction == vec3(0.0, 1.0, 0.0) and point.cable == 1.0)
 }
 
+test "an edge's last point stands for what's left over, and the others stay where they were" {
+  points = points_of(twig(origin, vec3(0.0, 2.25, 0.0)))
+  expect points.map(point => (point.position.y, point.cable))
+    == [(0.5, 1.0), (1.5, 1.0), (1.75, 0.25)]
+}
+
 test "a fine, jagged tracing gets a point on each edge, and its directions are smoothed" {
   // These are stairs along the diagonal, as from a grid of voxels.
   stairs = List.filled_by(1_001, i => vec3(F64((i + 1) / 2) * 0.04, F64(i / 2) * 0.04 + 0.3, 0.0))

@@ -217,19 +217,20 @@ spec fn step_count(edge: Edge, spacing: Length) -> Int {
   claim 0 <= result <= 1 << 60
 
   if 0.0 < edge.length / spacing <= 1.0 { return 1 }
-  steps = (edge.length / spacing).ceil().to_int(0, 1 << 60) else return 0
-  if edge.length / F64(steps) > 0.0 { steps } else { 0 }
+  (edge.length / spacing).ceil().to_int(0, 1 << 60) else 0
 }
 
 spec fn sample_at_step(tree: Tree, spacing: Length, node: Int, step: Int) -> [Sample] {
   require 0 <= node < tree.nodes.size, 0 < step <= 1 << 60
 
   edge = edge_to(tree, node)
-  steps = step_count(edge, spacing)
+  reached = min(F64(step) * spacing, edge.length)
   (part, distance) = if 0.0 < edge.length / spacing <= 1.0 {
     (1.0, spacing)
+  } else if reached - F64(step - 1) * spacing > 0.0 {
+    (reached / edge.length, edge.length - reached + spacing)
   } else {
-    (F64(step) / F64(steps), edge.length / F64(steps) * F64(steps - step) + spacing)
+    return []
   }
 
   sample_between(edge.start.mix(edge.end, part), place_behind(tree, node, distance, 1 << 64))

@@ -17,10 +17,11 @@ pub fn resample(tree: Tree, spacing: Length, max_points: Size) -> List<Point> fa
 
       steps = (length / spacing).ceil().to_int(0, max_points + 1) else fail :too_many_points
       for step in 1..=steps {
-        stride = length / F64(steps)
-        cable += stride
-        head = start.mix(end, F64(step) / F64(steps))
-        behind = walk_back(tree, node, stride * F64(steps - step) + spacing, edit walked)
+        (from, to) = (F64(step - 1) * spacing, min(F64(step) * spacing, length))
+        if to <= from { continue }
+        cable += to - from
+        head = start.mix(end, to / length)
+        behind = walk_back(tree, node, length - to + spacing, edit walked)
         if walked > 100 * (tree.nodes.size + max_points) { fail :too_tangled }
 
         // There's no direction just after a root, or where the cable doubles back exactly.
