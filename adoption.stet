@@ -1,5 +1,6 @@
 // A branch that's within a spacing of its root may get no point, and nor may one that only doubles
-// back. So that their cable still counts, the points of the same piece of the tracing adopt it.
+// back. So that their cable still counts, the firm points of the same piece of the tracing adopt
+// it, along with that of the points that aren't firm.
 
 part of sampling
 
@@ -7,7 +8,7 @@ part of sampling
 type BareBranch { start: Size, cable: F64 }
 
 // The cable in one piece of a tracing.
-type Piece { of_points: F64 = 0.0, to_adopt: F64 = 0.0 }
+type Piece { firm: F64 = 0.0, to_adopt: F64 = 0.0 }
 
 // Each point adopts in proportion to its own cable. To pick one point nearby would take a choice
 // among a root's children, and nothing but the order of their lines can always tell those apart.
@@ -21,15 +22,20 @@ fn adopt(bare: [BareBranch], edges: [Edge], edit points: List<Point>) {
     identical(point, Point { ..(old points)[at], adopted_cable: point.adopted_cable })
   }
 
-  if bare.is_empty() { return }
+  if bare.is_empty() and points.all(point => point.is_firm) { return }
 
   roots = roots_of(edges)
   var pieces = List.filled(edges.size, Piece {})
   for branch in bare { pieces[roots[branch.start]].to_adopt += branch.cable }
-  for point in points { pieces[roots[point.node]].of_points += point.cable }
+  for point in points {
+    edit piece = pieces[roots[point.node]]
+    if point.is_firm { piece.firm += point.cable } else { piece.to_adopt += point.cable }
+  }
+
   for edit point in points {
+    if not point.is_firm { continue }
     piece = pieces[roots[point.node]]
-    point.adopted_cable = piece.to_adopt * (point.cable / piece.of_points)
+    point.adopted_cable = piece.to_adopt * (point.cable / piece.firm)
   }
 }
 

@@ -76,7 +76,7 @@ pub simd fn Cloud.of(points: [Point], reach: Length) -> Cloud? {
   middle = low.mix(high, 0.5)
   var cable = 0.0, scored_cable = 0.0
   for point in points {
-    cable += point.cable + point.adopted_cable
+    cable += point.counted_cable()
     scored_cable += point.scored_cable
   }
 

@@ -92,11 +92,13 @@ spec fn is_cloud_of(packed: Cloud, points: [Point]) -> Bool {
     and identical(Cloud.of(points, packed.reach), some(packed))
 }
 
-// Its stubs are just those branches, or it has none if all of its points are on them.
+// Its stubs are just those branches, or it has none if all of its firm points are on them.
 spec fn Shape.has_the_stubs(self, is_short: [Bool]) -> Bool {
   is_short.size == @is_stub.size
     and try_resample(@tree, @settings, @is_stub) is some(points)
-    and if any point in points { point.branch < is_short.size and not is_short[point.branch] } {
+    and if any point in points {
+      point.is_firm and point.branch < is_short.size and not is_short[point.branch]
+    } {
       @is_stub == is_short
     } else {
       not @is_stub.has(true)
@@ -143,10 +145,10 @@ fn Shape.with_stubs(take traced: Tree, settings: Settings, take is_stub: List<Bo
 
   var points = sampling.resample(traced, settings.spacing, settings.max_points)
   if points.size > neighbors.max_count { fail :too_many_points }
-  if points.is_empty() { fail :too_short }
+  if not points.any(point => point.is_firm) { fail :too_short }
 
   // If ignoring its stubs would leave a tracing nothing to score, it has none.
-  if points.all(point => is_stub[point.branch]) { is_stub.fill(false) }
+  if points.all(point => is_stub[point.branch] or not point.is_firm) { is_stub.fill(false) }
   stubs.ignore(traced, is_stub, settings.spacing, settings.max_points, edit points)
 
   packed = Cloud.of(points, settings.reach) else fail :too_wide

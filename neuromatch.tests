@@ -89,9 +89,10 @@ test "a piece that's cut from a neuron scores 1 against it" (seed: u16, start: u
 }
 
 test "a neuron scores 1 against itself, even where it doubles back all but exactly" {
-  tip = vec3(0.5, 3e-162, 2e-162)
+  (aside, point_count) = each((3e-162, 1), (0.04, 2))
+  tip = vec3(1.0 - 0.9837 / 2.0, aside, 2e-162)
   hairpin = shape(twig(origin, vec3(1.0, 0.0, 0.0)) + [Node { id: 3, position: tip, parent: 2 }])
-  expect hairpin.points().size == 2 and score(hairpin, hairpin) == 1.0
+  expect hairpin.points().size == point_count and score(hairpin, hairpin) == 1.0
 }
 
 test "a piece that's traced from its other end scores nearly 1" (seed: u16, step: u8) {
@@ -132,7 +133,7 @@ test "the unit doesn't matter, if the settings are in it too" {
 
 test "a tracing that can't be scored is refused" {
   expect shape([]) fails ShapeError.too_short
-  expect shape(twig(origin, vec3(0.9, 0.0, 0.0))) fails ShapeError.too_short
+  expect shape(twig(origin, vec3(each(0.9, 0.99), 0.0, 0.0))) fails ShapeError.too_short
   expect shape(twig(origin, vec3(2e6, 0.0, 0.0))) fails ShapeError.too_many_points
   expect shape(twig(vec3(-1e308, 0.0, 0.0), vec3(1e308, 0.0, 0.0))) fails ShapeError.too_many_points
 

@@ -1,10 +1,15 @@
 // Resamples a tree into points with local directions.
 //
-// Where a point falls depends only on its own edge, and its direction only on the one spacing of
+// Where a point falls depends only on its own edge, and its direction only on about a spacing of
 // cable behind it. Neither depends on the distance from a root or a fork. That's what makes the
 // points of a piece that's cut from a neuron a subset of the whole neuron's points, so that
 // resampling can't penalize a fragment for the parts it lacks. Nor may they depend on the origin,
 // so nothing tells the edges of a fine, straight tracing apart, and every one of them gets a point.
+//
+// A small change to a tracing has to make a small change to its points. But there's no point where
+// there's too little cable behind, or where the cable doubles back, so rounding can take away one
+// that only just exists. Only a point that's *firm*, by being well clear of both limits, counts in
+// its own neuron's answers. The others are there as counterparts for a twin's firm points.
 
 part adoption, proofs/pieces
 
@@ -22,7 +27,8 @@ pub data Point {
   cable: F64,                // the length of its own branch that this point stands for
   branch: Size,              // an index into the tree's branches
   node: Size,                // the index of the node that this point's edge leads to
-  adopted_cable: F64 = 0.0,  // what it also stands for, of its piece's branches that have no point
+  is_firm: Bool = true,      // if not, it's only a counterpart for other neurons' points
+  adopted_cable: F64 = 0.0,  // its share of the cable in its piece that has no firm point
   scored_cable: F64 = 0.0,   // what it counts for in its own neuron's score
 }
 
@@ -40,6 +46,12 @@ ShapeError is Shown {
     }
   }
 }
+
+// These are in spacings. They aren't round numbers, since a tracing on voxels would have lengths
+// right on those, and then moving it could change its points.
+const span = 0.9837         // the cable between a point's two ends, its head and its tail
+const least_chord = 0.0371  // how far apart they have to be to give a direction
+const clearance = 0.0116    // how far a firm point is from either limit
 
 // Each point that's tried walks back over a spacing of cable, which usually comes to an edge or two
 // for each node or point. But a heap of tiny edges can make that quadratic, and huge coordinates
@@ -90,14 +102,12 @@ pub simd fn resample(tree: Tree, spacing: Length, max_points: Size) -> List<Poin
       spacings = length / spacing
       if 0.0 < spacings <= 1.0 {
         prove length > 0.0
-        cable += length
-        prove cable > 0.0
-        tail = walk_back(proof_only(tree), edges, node, spacing, edit walks_left)
-        add_point(edit points, start.mix(end, 1.0), tail, edit cable, branch, node)
+        tail = walk_back(proof_only(tree), edges, node, span * spacing, spacing, edit walks_left)
+        add_point(edit points, start.mix(end, 1.0), tail, spacing, length, edit cable, branch, node)
         prove step_count(edges[node], spacing) == 1
         prove identical(
           samples_of_edge(tree, spacing, node, 1),
-          sample_between(start.mix(end, 1.0), tail),
+          sample_between(start.mix(end, 1.0), tail?.position, spacing),
         )
       } else {
         steps = spacings.ceil().to_int(0, max_points + 1) else fail :too_many_points
@@ -118,15 +128,20 @@ pub simd fn resample(tree: Tree, spacing: Length, max_points: Size) -> List<Poin
           stride = reached - F64(step - 1) * spacing
           if not stride > 0.0 { continue }  // Rounding made one step too many.
 
-          cable += stride
-          prove cable > 0.0
           head = start.mix(end, reached / length)
-          tail =
-            walk_back(proof_only(tree), edges, node, length - reached + spacing, edit walks_left)
-          add_point(edit points, head, tail, edit cable, branch, node)
+          tail = walk_back(
+            proof_only(tree),
+            edges,
+            node,
+            length - reached + span * spacing,
+            spacing,
+            edit walks_left,
+          )
+          add_point(edit points, head, tail, spacing, stride, edit cable, branch, node)
           prove identical(
             samples_of_edge(tree, spacing, node, step),
-            samples_of_edge(tree, spacing, node, step - 1) + sample_between(head, tail),
+            samples_of_edge(tree, spacing, node, step - 1)
+              + sample_between(head, tail?.position, spacing),
           )
         }
       }
@@ -147,10 +162,15 @@ pub simd fn resample(tree: Tree, spacing: Length, max_points: Size) -> List<Poin
   spec raw = points
   for edit point in points {
     point.direction = unit(point.direction)
-    point.scored_cable = point.cable + point.adopted_cable
+    point.scored_cable = point.counted_cable()
   }
 
   points
+}
+
+// Returns its part of the neuron's cable, which is what it counts for if there are no stubs.
+pub inline fn Point.counted_cable(self) -> F64 {
+  if @is_firm { @cable + @adopted_cable } else { 0.0 }
 }
 
 // The point stands for some cable, on an edge of one of the tree's branches.
@@ -177,19 +197,24 @@ inline fn edge_to(tree: Tree, node: Int) -> Edge {
   Edge { start, end, length: (end - start).length(), parent }
 }
 
-// Adds the point between two places, which takes up the cable. Its direction has yet to be made a
-// unit vector.
+// Adds the point between two places, for a step that's `stride` long. A firm one also takes up the
+// cable that no point stands for yet. Its direction has yet to be made a unit vector.
 inline fn add_point(
   edit points: List<Point>,
   head: Position,
-  behind: Position?,
+  behind: Tail?,
+  spacing: Length,
+  stride: F64,
   edit cable: F64,
   branch: Size,
   node: Size,
 ) {
-  proved require cable > 0.0
+  proved require stride > 0.0 and cable >= 0.0
 
-  claim identical(as_samples(points), as_samples(old points) + sample_between(head, behind))
+  claim identical(
+    as_samples(points),
+    as_samples(old points) + sample_between(head, behind?.position, spacing),
+  )
   claim cable >= 0.0 and points.size >= old points.size
   claim every at, point in points {
     if at < old points.size {
@@ -202,13 +227,35 @@ inline fn add_point(
     }
   }
 
-  // There's no direction just after a root, or where the cable doubles back exactly.
-  tail = behind else return
-  direction = well_scaled(head - tail) else return
+  waiting = cable
+  cable += stride
 
-  points.push(Point { position: tail.mix(head, 0.5), direction, cable, branch, node })
-  cable = 0.0
+  // There's no direction just after a root, or where the cable doubles back.
+  tail = behind else return
+  chord = head - tail.position
+  if is_shorter(chord, least_chord * spacing) { return }
+  direction = well_scaled(chord) else return
+
+  is_firm = tail.is_clear_of_root and not is_shorter(chord, (least_chord + clearance) * spacing)
+  position = tail.position.mix(head, 0.5)
+  points.push(Point {
+    position,
+    direction,
+    cable: if is_firm { cable } else { stride },
+    branch,
+    node,
+    is_firm,
+  })
+
+  cable = if is_firm { 0.0 } else { waiting }
 }
+
+inline fn is_shorter(vector: Vec3<F64>, length: F64) -> Bool {
+  vector.length_squared() < length * length
+}
+
+// A point's end that's nearer the root.
+type Tail { position: Position, is_clear_of_root: Bool }
 
 // Returns the place that's a distance along the cable from a node toward its root, or none if the
 // root is nearer than that.
@@ -217,33 +264,41 @@ inline fn walk_back(
   edges: [Edge],
   node: Size,
   distance: F64,
+  spacing: Length,
   edit walks_left: Int,
-) -> Position? fails ShapeError {
+) -> Tail? fails ShapeError {
   proved require node < edges.size and every edge in edges { edge.parent < edges.size }
   proved require edges.size == tree.nodes.size
     and every at, edge in edges { identical(edge, edge_to(tree, at)) }
 
   claim if succeeds {
-    identical(result, place_behind(tree, node, distance, 1 << 64))
+    identical(result?.position, place_behind(tree, node, distance, 1 << 64))
   }
 
   claim never panics
 
-  var at: Size = node, left = distance
+  var at: Size = node, left = distance, found: Position? = none
   while edges[at].parent != at {
     invariant identical(
       place_behind(tree, node, distance, 1 << 64),
-      place_behind(tree, at, left, (1 << 64) - (old walks_left - walks_left)),
+      found else place_behind(tree, at, left, (1 << 64) - (old walks_left - walks_left)),
     )
     decreases walks_left
 
     if walks_left <= 0 { fail :too_tangled }
     walks_left -= 1
     edge = edges[at]
-    if left <= edge.length { return edge.end.mix(edge.start, left / edge.length) }
+    if found is none and left <= edge.length {
+      found = edge.end.mix(edge.start, left / edge.length)
+    }
+
+    if found is some(position) and left + clearance * spacing <= edge.length {
+      return Tail { position, is_clear_of_root: true }
+    }
+
     left -= edge.length
     at = edge.parent
   }
 
-  none
+  Tail { position: try found, is_clear_of_root: false }
 }

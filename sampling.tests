@@ -28,15 +28,18 @@ fn chain(positions: [Position]) -> List<Node> {
   })
 }
 
-test "a long edge gets a point in the middle of each spacing" {
+// A point spans a little less than a spacing, so it's this far ahead of that spacing's middle.
+fn less_lead(coordinate: F64) -> F64 { ((coordinate - 0.008_15) * 1e12).round() / 1e12 }
+
+test "a long edge gets a point near the middle of each spacing" {
   points = points_of(twig(origin, vec3(0.0, 4.0, 0.0)))
-  expect points.map(point => point.position.y) == [0.5, 1.5, 2.5, 3.5]
+  expect points.map(point => less_lead(point.position.y)) == [0.5, 1.5, 2.5, 3.5]
   expect points.all(point => point.direction == vec3(0.0, 1.0, 0.0) and point.cable == 1.0)
 }
 
 test "an edge's last point stands for what's left over, and the others stay where they were" {
   points = points_of(twig(origin, vec3(0.0, 2.25, 0.0)))
-  expect points.map(point => (point.position.y, point.cable))
+  expect points.map(point => (less_lead(point.position.y), point.cable))
     == [(0.5, 1.0), (1.5, 1.0), (1.75, 0.25)]
 }
 
@@ -57,11 +60,26 @@ test "repeated nodes and cable that doubles back give no bad direction" {
   expect points.sum(point => point.cable).is_near(5.5, 1e-12)
 }
 
+test "a point that only just has enough cable behind it isn't firm, and its cable is adopted" {
+  (length, count, firm_count) = each((0.98, 2, 2), (0.99, 3, 2), (0.996, 3, 3))
+  stem = twig(origin, vec3(2.0, 0.0, 0.0))
+  points = points_of(stem + [Node { id: 3, position: vec3(0.0, length, 0.0), parent: 1 }])
+  expect points.size == count and points.count(point => point.is_firm) == firm_count
+  expect points.all(point => point.is_firm == (point.scored_cable > 0.0))
+  expect points.sum(point => point.scored_cable).is_near(2.0 + length, 1e-12)
+}
+
+test "a point that isn't firm leaves the cable behind it for the next" {
+  points = points_of(chain([0.0, 0.75, 0.99, 1.25].map(x => vec3(x, 0.0, 0.0))))
+  expect points.map(point => (point.is_firm, point.cable.to_fixed(9)))
+    == [(false, "0.240000000"), (true, "1.010000000")]
+}
+
 test "no cable is made up between the pieces of a tracing" {
   points = points_of(
     twig(origin, vec3(2.0, 0.0, 0.0)) + twig(vec3(9.0, 0.0, 0.0), vec3(11.0, 0.0, 0.0), 5)
   )
-  expect points.map(point => point.position.x) == [0.5, 1.5, 9.5, 10.5]
+  expect points.map(point => less_lead(point.position.x)) == [0.5, 1.5, 9.5, 10.5]
   expect points.map(point => (point.branch, point.node)) == [(0, 1), (0, 1), (1, 3), (1, 3)]
 }
 

@@ -98,8 +98,8 @@ test "a tracing that's all stubs has none" {
   expect unmatched(vee, stub_length) == [[1, 3]]
 }
 
-test "nor has one whose other cable is too short to get a point" {
-  stem = twig(vec3(49.5, 0.0, 0.0), vec3(50.0, 0.0, 0.0))
+test "nor has one whose other cable is too short to get a firm point" {
+  stem = twig(vec3(each(49.5, 49.01), 0.0, 0.0), vec3(50.0, 0.0, 0.0))
   nodes = stem + [node(3, 53.0, 0.0, 0.0, 2), node(4, 50.0, 3.0, 0.0, 2)]
   expect shape(nodes, 5.0).points() == shape(nodes, 0.0).points()
 }
@@ -121,7 +121,9 @@ test "a score is the plain version's, of the tracing without its stubs" (seed: u
   (nodes, stub_length) = (any_hairy(seed), F64(length % 20) * 0.37)
   other = vary(bristling(grow(seed, origin, 60), Int(seed) + 1, 0.3, 3.0), seed, 2.0)
   var points = plain_sampling.resample(Tree(plain_stubs.without(nodes, stub_length)), 1.0, 9_999)
-  if points.is_empty() { points = plain_sampling.resample(Tree(nodes), 1.0, 9_999) }
+  if not points.any(point => point.is_firm) {
+    points = plain_sampling.resample(Tree(nodes), 1.0, 9_999)
+  }
 
   expected = plain.score(points, plain_sampling.resample(Tree(other), 1.0, 9_999), 10.0)
   expect score(shape(nodes, stub_length), shape(other, stub_length)).is_near(expected, 1e-5)
@@ -192,7 +194,9 @@ test "the other branches are reported just as they are at 0" (seed: u16, length:
   (nodes, stub_length) = (any_hairy(seed), F64(length % 20) * 0.37)
   other = vary(grow(seed, origin, 40), seed, 2.0)
   var on_stubs = plain_stubs.ids(nodes, stub_length)
-  if shape(nodes, 0.0).points().all(point => on_stubs.has(nodes[point.node].id)) {
+  if shape(nodes, 0.0)
+      .points()
+      .all(point => on_stubs.has(nodes[point.node].id) or not point.is_firm) {
     on_stubs = Set()
   }
 

@@ -59,7 +59,8 @@ pub fn find_unmatched_branches(
   found
 }
 
-// One of a neuron's points, and whether it has a good counterpart. One on a stub needs none.
+// One of a neuron's points, and whether it has a good counterpart. One that's on a stub, or isn't
+// firm, needs none.
 type Mark { branch: Size, node: Size, cable: F64, is_matched: Bool }
 
 // The similarities are in the order in which the points were packed.
@@ -76,7 +77,10 @@ fn mark_points(neuron: Shape, similarities: [F32], min_score: Score) -> List<Mar
       and identical(mark.cable, given[at].cable)
       and any place in 0..packed.size {
         packed[place] == at
-          and mark.is_matched == (neuron.is_stub[mark.branch] or similarities[place] >= min_score)
+          and mark.is_matched
+            == (neuron.is_stub[mark.branch]
+              or not given[at].is_firm
+              or similarities[place] >= min_score)
       }
   }
 
@@ -95,8 +99,13 @@ fn mark_points(neuron: Shape, similarities: [F32], min_score: Score) -> List<Mar
   }
 
   List.filled_by(points.size, at => {
-    Point { branch, node, cable, .. } = points[at]
-    Mark { branch, node, cable, is_matched: is_matched[at] or neuron.is_stub[branch] }
+    Point { branch, node, cable, is_firm, .. } = points[at]
+    Mark {
+      branch,
+      node,
+      cable,
+      is_matched: is_matched[at] or neuron.is_stub[branch] or not is_firm,
+    }
   })
 }
 

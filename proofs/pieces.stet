@@ -226,19 +226,24 @@ spec fn sample_at_step(tree: Tree, spacing: Length, node: Int, step: Int) -> [Sa
   edge = edge_to(tree, node)
   reached = min(F64(step) * spacing, edge.length)
   (part, distance) = if 0.0 < edge.length / spacing <= 1.0 {
-    (1.0, spacing)
+    (1.0, span * spacing)
   } else if reached - F64(step - 1) * spacing > 0.0 {
-    (reached / edge.length, edge.length - reached + spacing)
+    (reached / edge.length, edge.length - reached + span * spacing)
   } else {
     return []
   }
 
-  sample_between(edge.start.mix(edge.end, part), place_behind(tree, node, distance, 1 << 64))
+  sample_between(
+    edge.start.mix(edge.end, part),
+    place_behind(tree, node, distance, 1 << 64),
+    spacing,
+  )
 }
 
 // Returns one sample, or none.
-spec fn sample_between(head: Position, behind: Position?) -> [Sample] {
+spec fn sample_between(head: Position, behind: Position?, spacing: Length) -> [Sample] {
   tail = behind else return []
+  if is_shorter(head - tail, least_chord * spacing) { return [] }
   direction = well_scaled(head - tail) else return []
   [Sample { position: tail.mix(head, 0.5), direction }]
 }

@@ -19,16 +19,24 @@ pub fn resample(tree: Tree, spacing: Length, max_points: Size) -> List<Point> fa
       for step in 1..=steps {
         (from, to) = (F64(step - 1) * spacing, min(F64(step) * spacing, length))
         if to <= from { continue }
-        cable += to - from
         head = start.mix(end, to / length)
-        behind = walk_back(tree, node, length - to + spacing, edit walked)
+        distance = length - to + 0.9837 * spacing
+        var uncounted = 0
+        behind = walk_back(tree, node, distance, edit uncounted)
+        is_clear = walk_back(tree, node, distance + 0.0116 * spacing, edit walked) is not none
         if walked > 100 * (tree.nodes.size + max_points) { fail :too_tangled }
 
-        // There's no direction just after a root, or where the cable doubles back exactly.
-        tail = behind else continue
-        direction = direction_of(head - tail) else continue
-        points.push(Point { position: tail.mix(head, 0.5), direction, cable, branch, node })
-        cable = 0.0
+        // There's no direction just after a root, or where the cable doubles back.
+        if behind is some(tail)
+            and ((head - tail) / spacing).length() >= 0.0371
+            and direction_of(head - tail) is some(direction) {
+          is_firm = is_clear and ((head - tail) / spacing).length() >= 0.0487
+          position = tail.mix(head, 0.5)
+          points.push(Point { position, direction, cable: to - from, branch, node, is_firm })
+          if is_firm { points[points.size - 1].cable += replace(edit cable, 0.0) }
+        } else {
+          cable += to - from
+        }
       }
 
       if points.size > max_points { fail :too_many_points }
@@ -41,15 +49,17 @@ pub fn resample(tree: Tree, spacing: Length, max_points: Size) -> List<Point> fa
     }
   }
 
-  var to_adopt = Map<Size, F64>(), of_points = Map<Size, F64>()  // by each piece's root
+  var to_adopt = Map<Size, F64>(), firm = Map<Size, F64>()  // by each piece's root
   for (start, cable) in bare { to_adopt.get_or_insert(root_of(tree, start), 0.0) += cable }
   for point in points {
-    of_points.get_or_insert(root_of(tree, point.node), 0.0) += point.cable
+    edit totals = if point.is_firm { firm } else { to_adopt }
+    totals.get_or_insert(root_of(tree, point.node), 0.0) += point.cable
   }
 
   points.map(point => {
+    if not point.is_firm { return point }
     root = root_of(tree, point.node)
-    adopted_cable = (to_adopt.get(root) else 0.0) * (point.cable / of_points[root])
+    adopted_cable = (to_adopt.get(root) else 0.0) * (point.cable / firm[root])
     Point { ..point, adopted_cable, scored_cable: point.cable + adopted_cable }
   })
 }

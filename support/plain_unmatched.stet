@@ -16,13 +16,14 @@ pub fn reports(nodes: [Node], points: [Point], is_matched: [Bool], reach: F64) -
       if not ids[1..].has(id) { continue }
 
       cable += point.cable
-      if not is_matched[at] {
+      is_unmatched = point.is_firm and not is_matched[at]
+      if is_unmatched {
         unmatched_cable += point.cable
         if not is_in_stretch { stretches.push((id, 0.0)) }
         stretches[stretches.size - 1].1 += point.cable
       }
 
-      is_in_stretch = not is_matched[at]
+      is_in_stretch = is_unmatched
     }
 
     (look_at, longest) = stretches.sorted_by(stretch => -stretch.1).first() else continue

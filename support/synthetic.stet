@@ -80,6 +80,6 @@ pub fn cable_of(nodes: [Node]) -> F64 {
   nodes.sum(node => (node.position - positions[node.parent else node.id]).length())
 }
 
-// Returns a twig that's only just long enough to get a point. Its mirror image in the plane
+// Returns a twig that's only just long enough to get a firm point. Its mirror image in the plane
 // x = 200.25 is rounded to one that isn't.
-pub fn speck() -> List<Node> { twig(vec3(0.0, 0.0, 0.0), vec3(60.0, 11.0, 0.0) / 61.0) }
+pub fn speck() -> List<Node> { twig(vec3(0.4, 0.0, 0.0), vec3(1.3953 + 1e-15, 0.0, 0.0)) }
