@@ -19,7 +19,7 @@ import ./cloud { Cloud }
 import ./directions
 import ./neighbors
 import ./rows
-import ./sampling
+import ./sampling { falls_short }
 import ./search { full_score }
 import ./stubs
 import ./swc

@@ -21,6 +21,10 @@ import ./tree { Position, Tree }
 // A distance, in the same unit as the tracing.
 pub type Length = F64 where it.is_finite() and it > 0.0
 
+// A tracing on voxels has lengths that are right on a limit, and moving it rounds them either way.
+// So a length that's within a ten-millionth of a limit counts as reaching it.
+pub inline fn falls_short(length: F64, limit: F64) -> Bool { length < limit * 0.999_999_9 }
+
 pub data Point {
   position: Position,
   direction: Vec3<F64>,      // a unit vector, whose sign doesn't matter

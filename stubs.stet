@@ -3,7 +3,7 @@
 // A stub counts for nothing in its own neuron's score. But it keeps its points, as counterparts for
 // other neurons. In a piece that's cut from the neuron, the same twig may be no stub, and the piece
 // still has to score 1.
-import ./sampling { Length, Point, ShapeError }
+import ./sampling { Length, Point, ShapeError, falls_short }
 import ./tree { Tree }
 
 // A distance, in the same unit as the tracing. At 0 there are no stubs.
@@ -24,7 +24,7 @@ pub fn find(traced: Tree, stub_length: StubLength) -> List<Bool> {
   traced.branches.map(path => {
     child_counts[path[0]] > 1
       and child_counts[path[path.size - 1]] == 0
-      and cable_of(traced, path) < stub_length
+      and falls_short(cable_of(traced, path), stub_length)
   })
 }
 
@@ -92,7 +92,7 @@ pub spec fn is_short_side_branch(traced: Tree, path: [Size], stub_length: F64) -
   path.size >= 2
     and tree.child_count(traced.parents, path[0]) >= 2
     and tree.child_count(traced.parents, path[path.size - 1]) == 0
-    and cable_along(traced, path, path.size - 1) < stub_length
+    and cable_along(traced, path, path.size - 1) < stub_length * 0.999_999_9
 }
 
 // Adds up the lengths of a path's first `count` edges.

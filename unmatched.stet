@@ -125,7 +125,9 @@ fn suspects(traced: Tree, marks: [Mark], reach: Length) -> List<UnmatchedBranch>
 
     proof tally_decides(tally, marks, branch, reach)
     longest = tally.longest else continue
-    if tally.unmatched_cable < tally.cable / 2.0 and longest.cable < reach { continue }
+    if falls_short(tally.unmatched_cable, tally.cable / 2.0) and falls_short(longest.cable, reach) {
+      continue
+    }
 
     prove traced.has_edge(branch, longest.first_node)
     report = UnmatchedBranch {
@@ -188,6 +190,9 @@ inline fn Tally.plus(self, mark: Mark) -> Tally {
   current.cable += mark.cable
   longest = if @longest is some(earlier) and earlier.cable >= current.cable {
     earlier
+  } else if @longest is some(earlier) and not falls_short(earlier.cable, current.cable) {
+    // Of two that tie, the first is the one to look at.
+    Stretch { ..earlier, cable: current.cable }
   } else {
     current
   }
@@ -234,8 +239,10 @@ spec fn are_the_suspects(
 spec fn is_suspect(marks: [Mark], branch: Int, reach: Length) -> Bool {
   (any mark in marks { mark.branch == branch and not mark.is_matched })
     and (cables_of(marks, branch, marks.size).unmatched
-        >= cables_of(marks, branch, marks.size).all / 2.0
-      or any count in 0..marks.size + 1 { cables_of(marks, branch, count).stretch >= reach })
+        >= cables_of(marks, branch, marks.size).all / 2.0 * 0.999_999_9
+      or any count in 0..marks.size + 1 {
+        cables_of(marks, branch, count).stretch >= reach * 0.999_999_9
+      })
 }
 
 // The report has the whole branch, and `look_at` is one of its nodes whose edge is unmatched.

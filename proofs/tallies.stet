@@ -43,5 +43,6 @@ proof fn tally_decides(tally: Tally, marks: [Mark], branch: Int, reach: Length) 
 
   claim is_suspect(marks, branch, reach)
     == (tally.longest is some(longest)
-      and not (tally.unmatched_cable < tally.cable / 2.0 and longest.cable < reach))
+      and not (falls_short(tally.unmatched_cable, tally.cable / 2.0)
+        and falls_short(longest.cable, reach)))
 }

@@ -18,7 +18,7 @@ pub fn ids(nodes: [Node], stub_length: F64) -> Set<Int> {
       passed.push(node.id)
       cable += (node.position - by_id[parent].position).length()
       if child_counts[parent] >= 2 {
-        if cable < stub_length { found.extend(passed) }
+        if cable < stub_length * (1.0 - 1e-7) { found.extend(passed) }
         break
       }
 

@@ -26,14 +26,17 @@ pub fn reports(nodes: [Node], points: [Point], is_matched: [Bool], reach: F64) -
       is_in_stretch = is_unmatched
     }
 
-    (look_at, longest) = stretches.sorted_by(stretch => -stretch.1).first() else continue
-    if unmatched_cable >= cable / 2.0 or longest >= reach {
+    longest = stretches.map(stretch => stretch.1).max() else continue
+    (look_at, _) = stretches.filter(stretch => reaches(stretch.1, longest))[0]
+    if reaches(unmatched_cable, cable / 2.0) or reaches(longest, reach) {
       found.push(Report { nodes: ids, look_at, cable, unmatched_cable })
     }
   }
 
   found.sorted_by(report => (-report.unmatched_cable, report.nodes[report.nodes.size - 1]))
 }
+
+fn reaches(length: F64, limit: F64) -> Bool { length >= limit * (1.0 - 1e-7) }
 
 // Returns each branch's identifiers, in the order in which their far ends were given.
 fn branches(nodes: [Node]) -> List<List<Int>> {

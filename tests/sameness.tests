@@ -157,6 +157,21 @@ test "a comb gets the same answers wherever it's moved with the trunk" {
   }
 }
 
+test "a length that's right on a limit reaches it, wherever it's moved" {
+  offset = vec3(25.37, 25.37, 25.37) * F64(each(0..40))
+  teeth = answers_at(offset, comb(10.0, 5.0), trunk(), Settings { stub_length: 5.0 })
+  expect teeth.unmatched.size == 9
+
+  overrun = trunk() + [node(3, 100.0, 10.0, 0.0, 2)]
+  expect answers_at(offset, overrun, trunk(), Settings {}).unmatched == [([1, 2, 3], 3)]
+
+  half = twig(origin, vec3(4.0, 0.0, 0.0)) + [node(3, 4.0, 4.0, 0.0, 2)]
+  expect answers_at(offset, half, trunk(), Settings {}).unmatched == [([1, 2, 3], 3)]
+
+  tied = twig(origin, vec3(0.0, 3.0, 0.0)) + [node(3, 2.0, 3.0, 0.0, 2), node(4, 2.0, 3.0, 3.0, 3)]
+  expect answers_at(offset, tied, trunk(), Settings {}).unmatched == [([1, 2, 3, 4], 2)]
+}
+
 test "any two tracings get the same answers wherever they're moved together" (seed: u16) {
   var rng = random.new(seed)
   for _ in 0..10 {
