@@ -191,6 +191,32 @@ test "the stem of a tuft of stubs is scored and reported" {
   expect unmatched(trunk() + tuft, 5.0) == [[2, 5]]
 }
 
+// The reference has two pieces, and the neuron joins them with a false stretch that has a stub.
+fn false_join(length: F64, stub_length: StubLength) -> List<neuromatch.UnmatchedBranch> {
+  reference =
+    twig(origin, vec3(50.0, 0.0, 0.0)) + twig(vec3(50.0, length, 0.0), vec3(100.0, length, 0.0), 3)
+  nodes = [
+    node(1, 0.0, 0.0, 0.0, none),
+    node(2, 50.0, 0.0, 0.0, 1),
+    node(3, 50.0, length / 2.0, 0.0, 2),
+    node(4, 50.0, length, 0.0, 3),
+    node(5, 100.0, length, 0.0, 4),
+    node(6, 50.0, length / 2.0, 2.0, 3),
+  ]
+
+  neuromatch.find_unmatched_branches(shape(nodes, stub_length), shape(reference, stub_length))
+}
+
+test "a stub doesn't hide a false join that's as long as the reach" {
+  expect false_join(16.0, 5.0) == [
+    neuromatch.UnmatchedBranch { nodes: [1, 2, 3], look_at: 3, cable: 58.0, unmatched_cable: 8.0 },
+    neuromatch.UnmatchedBranch { nodes: [3, 4, 5], look_at: 4, cable: 58.0, unmatched_cable: 8.0 },
+  ]
+
+  expect false_join(16.0, 0.0).map(branch => branch.nodes) == [[3, 6]]
+  expect false_join(8.0, 5.0).is_empty()
+}
+
 test "the other branches are reported just as they are at 0" (seed: u16, length: u8) {
   (nodes, stub_length) = (any_hairy(seed), F64(length % 20) * 0.37)
   other = vary(grow(seed, origin, 40), seed, 2.0)
