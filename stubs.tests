@@ -217,6 +217,45 @@ test "a stub doesn't hide a false join that's as long as the reach" {
   expect false_join(8.0, 5.0).is_empty()
 }
 
+// Returns a winding tracing with a few forks, and a reference that lacks parts of it.
+fn any_with_mistakes(seed: u16) -> (List<Node>, List<Node>) {
+  var rng = random.new(seed)
+  nodes = grow(seed, origin, 200, step: [0.2, 0.6, 1.3][seed % 3])
+  var reference = twig(vec3(0.0, 0.0, 900.0), vec3(2.0, 0.0, 900.0)), is_traced = rng.chance(0.5)
+  for given in nodes {
+    if rng.chance(0.07) { is_traced = not is_traced }
+    reference.push(Node { ..given, parent: if is_traced { given.parent } else { none } })
+  }
+
+  (nodes, reference)
+}
+
+test "stubs hide no stretch that the tracing would have without them" (seed: u16, length: u8) {
+  (bare, reference) = any_with_mistakes(seed)
+  var nodes = bristling(bare, seed, [0.05, 0.3][length % 2], 2.0), rng = random.new(seed)
+  rng.shuffle(edit nodes)
+  settings = Settings { reach: 1.0 + F64(length % 3), stub_length: 2.1 }
+  target = Shape(Tree(reference), settings)
+  reports = neuromatch.find_unmatched_branches(Shape(Tree(nodes), settings), target)
+  reported = Set.of(reports.flat_map(branch => copy branch.nodes[1..]))
+
+  // Each point of a long stretch has to be on a branch that's reported.
+  rest = Tree(plain_stubs.without(nodes, settings.stub_length))
+  (points, targets) = (plain_sampling.resample(rest, 1.0, 9_999), target.points())
+  is_unmatched = points.map(point => {
+    point.is_firm and plain.similarity(point, targets, settings.reach) < 0.2999
+  })
+
+  var stretch = List<Point>()
+  for at, point in points {
+    if not is_unmatched[at] or stretch.last()?.branch != point.branch { stretch.clear() }
+    if is_unmatched[at] { stretch.push(point) }
+    if stretch.sum(part => part.cable) >= settings.reach {
+      expect stretch.all(part => reported.has(rest.nodes[part.node].id))
+    }
+  }
+}
+
 test "the other branches are reported just as they are at 0" (seed: u16, length: u8) {
   (nodes, stub_length) = (any_hairy(seed), F64(length % 20) * 0.37)
   other = vary(grow(seed, origin, 40), seed, 2.0)
