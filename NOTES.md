@@ -17,6 +17,9 @@ None.
 11. Reordering the lists never changes who's grouped with whom. Without mirroring, nor does swapping the sides.
 12. A stub never counts for or against its own neuron's score, and is never reported as unmatched.
 13. With a stub length of 0, there are no stubs, and the setting changes no answer.
+14. A neuron scores at least 0.99 against its exact twin, and has nothing unmatched, whichever side is mirrored, and even if its coordinates were rounded to a thousandth of a spacing.
+15. Neither the order of a tracing's lines nor moving all the neurons together changes a score by more than 0.001.
+16. A stub never hides an unmatched stretch that's as long as the reach.
 
 ## Other rules
 - A point's nearest counterpart is nearest by position and direction together. By position alone, a twig that a fragment lacks could cross its path, take the place of the parallel twig beside it, and lower the fragment's score.

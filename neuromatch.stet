@@ -8,6 +8,7 @@ part groups
 part homes
 part partners
 part shortlists
+part stretches
 part unmatched
 part proofs/favorites
 part proofs/leads

@@ -62,11 +62,8 @@ pub fn ignore(
   if not is_stub.has(true) { return }
 
   // This is some of the work that gave the points, under the same limits, so it isn't refused.
-  rest = sampling.resample(tree.cut_off(traced, is_stub), spacing, max_points)
-
-  // An edge has the same points in the rest, in the same order, unless it's a stub's and has none.
-  var next_on_edge = List.filled(traced.nodes.size, rest.size)
-  for at, point in reverse rest { next_on_edge[point.node] = at }
+  rest = points_without(traced, is_stub, spacing, max_points)
+  var next_on_edge = first_on_each_edge(rest, traced.nodes.size)
   for edit point in points {
     point.scored_cable = 0.0
     if rest.get(next_on_edge[point.node]) is some(same) {
@@ -74,6 +71,28 @@ pub fn ignore(
       next_on_edge[point.node] += 1
     }
   }
+}
+
+// An edge has the same points here as in the whole tracing, in the same order, unless it's a stub's
+// and has none.
+pub fn points_without(
+  traced: Tree,
+  is_stub: [Bool],
+  spacing: Length,
+  max_points: Size,
+) -> List<Point> fails ShapeError {
+  proved require is_stub.size == traced.branches.size
+
+  sampling.resample(tree.cut_off(traced, is_stub), spacing, max_points)
+}
+
+// Returns the index of each edge's first point, or the number of points if it has none.
+pub fn first_on_each_edge(points: [Point], node_count: Size) -> List<Int> {
+  proved require every point in points { point.node < node_count }
+
+  var firsts = List.filled(node_count, points.size)
+  for at, point in reverse points { firsts[point.node] = at }
+  firsts
 }
 
 pub spec fn differ_only_in_scored_cable(points: [Point], others: [Point]) -> Bool {

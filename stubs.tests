@@ -4,6 +4,7 @@ import ./neuromatch { Example, Group, MixedSettings, PartnerRule, Plane, Setting
 import ./support/plain
 import ./support/plain_sampling
 import ./support/plain_stubs
+import ./support/plain_unmatched { Report }
 import ./support/synthetic { any_direction, bristling, cut_out, grow, moved, twig, vary }
 import ./tree { Node, Position }
 
@@ -217,6 +218,38 @@ test "a stub doesn't hide a false join that's as long as the reach" {
   expect false_join(8.0, 5.0).is_empty()
 }
 
+test "a fork with two onward branches that aren't stubs still ends a stretch" {
+  reference =
+    twig(origin, vec3(50.0, 0.0, 0.0)) + twig(vec3(50.0, 16.0, 0.0), vec3(100.0, 16.0, 0.0), 3)
+  (side, expected) = each((4.0, 2), (5.0, 1))
+  nodes = [
+    node(1, 0.0, 0.0, 0.0, none),
+    node(2, 50.0, 0.0, 0.0, 1),
+    node(3, 50.0, 8.0, 0.0, 2),
+    node(4, 50.0, 16.0, 0.0, 3),
+    node(5, 100.0, 16.0, 0.0, 4),
+    node(6, 50.0, 8.0, side, 3),
+    node(7, 50.0, 8.0, -1.0, 3),
+  ]
+
+  found = neuromatch.find_unmatched_branches(shape(nodes, 5.0), shape(reference, 5.0))
+  expect found.size == expected and (side < 5.0 or found[0].nodes == [3, 6])
+}
+
+test "a branch that's reported for its part of a long stretch has its node to look at in that part" {
+  nodes = [
+    node(1, 0.0, 0.0, 6.0, none),
+    node(2, 0.0, 0.0, 0.0, 1),
+    node(3, 100.0, 0.0, 0.0, 2),
+    node(4, 100.0, 3.0, 0.0, 3),
+    node(5, 100.0, 10.0, 0.0, 4),
+    node(6, 100.0, 3.0, 1.0, 4),
+  ]
+
+  found = neuromatch.find_unmatched_branches(shape(nodes, 5.0), shape(trunk(), 5.0))
+  expect found.map(branch => (branch.nodes[0], branch.look_at)) == [(1, 4), (4, 5)]
+}
+
 // Returns a winding tracing with a few forks, and a reference that lacks parts of it.
 fn any_with_mistakes(seed: u16) -> (List<Node>, List<Node>) {
   var rng = random.new(seed)
@@ -256,7 +289,35 @@ test "stubs hide no stretch that the tracing would have without them" (seed: u16
   }
 }
 
-test "the other branches are reported just as they are at 0" (seed: u16, length: u8) {
+test "with stubs, the unmatched branches are the plain version's" (seed: u16, length: u8) {
+  (bare, reference) = any_with_mistakes(seed)
+  var nodes = bristling(bare, seed, [0.05, 0.3][length % 2], 2.0), rng = random.new(seed)
+  rng.shuffle(edit nodes)
+  settings = Settings { reach: 1.0 + F64(length % 3), stub_length: F64(length % 7) * 0.37 }
+  (traced, target) = (Shape(Tree(nodes), settings), Shape(Tree(reference), settings))
+  (points, targets) = (traced.points(), target.points())
+  similarities = points.map(point => plain.similarity(point, targets, settings.reach))
+
+  // A point that's within rounding of the threshold may fall on either side.
+  var min_score = 0.3
+  while similarities.any(similarity => similarity.is_near(min_score, 1e-4)) { min_score += 1e-3 }
+
+  found = neuromatch.find_unmatched_branches(traced, target, min_score).map(branch => Report {
+    nodes: branch.nodes,
+    look_at: branch.look_at,
+    cable: branch.cable,
+    unmatched_cable: branch.unmatched_cable,
+  })
+
+  is_matched = similarities.map(similarity => similarity >= min_score)
+  on_stubs = plain_stubs.ids(nodes, settings.stub_length)
+  expect found == plain_unmatched.reports(nodes, points, is_matched, settings.reach, on_stubs)
+}
+
+test "a branch that's reported at 0 is reported just the same, unless it's a stub" (
+  seed: u16,
+  length: u8,
+) {
   (nodes, stub_length) = (any_hairy(seed), F64(length % 20) * 0.37)
   other = vary(grow(seed, origin, 40), seed, 2.0)
   var on_stubs = plain_stubs.ids(nodes, stub_length)
@@ -267,7 +328,8 @@ test "the other branches are reported just as they are at 0" (seed: u16, length:
   }
 
   all = neuromatch.find_unmatched_branches(shape(nodes, 0.0), shape(other, 0.0))
-  expect neuromatch.find_unmatched_branches(shape(nodes, stub_length), shape(other, stub_length))
+  found = neuromatch.find_unmatched_branches(shape(nodes, stub_length), shape(other, stub_length))
+  expect found.filter(branch => all.any(given => given.nodes == branch.nodes))
     == all.filter(branch => not on_stubs.has(branch.nodes[1]))
 }
 

@@ -13,7 +13,8 @@ pub data UnmatchedBranch {
 // Returns the branches that may be tracing mistakes, with the most unmatched cable first. A point
 // is unmatched if it scores less than min_score. A branch is reported if at least half of it is
 // unmatched, or if an unbroken stretch as long as the reach is, as when a tracing runs on past the
-// real tip. A stub is never reported.
+// real tip. A stub is never reported, and doesn't break a stretch: each branch that has part of a
+// long one is reported.
 pub fn find_unmatched_branches(
   neuron: Shape,
   reference: Shape,
@@ -27,7 +28,7 @@ pub fn find_unmatched_branches(
   }
 
   claim if succeeds {
-    are_the_suspects(result, neuron.tree, marks, neuron.settings.reach)
+    are_the_suspects(result, neuron.tree, marks, legs_of(neuron, marks), neuron.settings.reach)
   }
 
   // What's reported is no stub.
@@ -50,8 +51,8 @@ pub fn find_unmatched_branches(
     return []
   }
 
-  var found =
-    suspects(neuron.tree, mark_points(neuron, similarities, min_score), neuron.settings.reach)
+  marked = mark_points(neuron, similarities, min_score)
+  var found = suspects(neuron.tree, marked, legs_of(neuron, marked), neuron.settings.reach)
 
   // Ties go by their identifiers, and not by the order of the tracing's lines.
   found.sort_by(branch => branch.nodes[branch.nodes.size - 1])
@@ -110,29 +111,33 @@ fn mark_points(neuron: Shape, similarities: [F32], min_score: Score) -> List<Mar
 }
 
 // Returns the branches to report, in the tree's order.
-fn suspects(traced: Tree, marks: [Mark], reach: Length) -> List<UnmatchedBranch> {
-  proved require are_on(traced, marks)
+fn suspects(traced: Tree, marks: [Mark], legs: [Leg], reach: Length) -> List<UnmatchedBranch> {
+  proved require are_on(traced, marks) and are_among(marks, legs)
 
-  claim are_the_suspects(result, traced, marks, reach)
+  claim are_the_suspects(result, traced, marks, legs, reach)
   claim every branch in result {
     tree.is_traced_path(traced.nodes, branch.nodes) and branch.unmatched_cable > 0.0
   }
 
   tallies = tally_branches(traced, marks)
+  long_parts = find_long_parts(traced, legs, reach)
   var found = List<UnmatchedBranch>()
   for branch, tally in tallies {
-    invariant found.size == range_list(0, branch).count(k => is_suspect(marks, k, reach))
+    invariant found.size == range_list(0, branch).count(k => is_suspect(marks, legs, k, reach))
 
     proof tally_decides(tally, marks, branch, reach)
     longest = tally.longest else continue
-    if falls_short(tally.unmatched_cable, tally.cable / 2.0) and falls_short(longest.cable, reach) {
-      continue
+    first_node = if falls_short(tally.unmatched_cable, tally.cable / 2.0)
+        and falls_short(longest.cable, reach) {
+      long_parts[branch] else continue
+    } else {
+      longest.first_node
     }
 
-    prove traced.has_edge(branch, longest.first_node)
+    prove traced.has_edge(branch, first_node)
     report = UnmatchedBranch {
       nodes: traced.branch_ids(branch),
-      look_at: traced.nodes[longest.first_node].id,
+      look_at: traced.nodes[first_node].id,
       cable: tally.cable,
       unmatched_cable: tally.unmatched_cable,
     }
@@ -219,24 +224,29 @@ spec fn are_the_suspects(
   reports: [UnmatchedBranch],
   traced: Tree,
   marks: [Mark],
+  legs: [Leg],
   reach: Length,
 ) -> Bool {
   reports.size
-      == range_list(0, traced.branches.size).count(branch => is_suspect(marks, branch, reach))
+      == range_list(0, traced.branches.size).count(branch => is_suspect(marks, legs, branch, reach))
     and (every report in reports {
       any branch in 0..traced.branches.size {
-        is_suspect(marks, branch, reach) and describes(report, traced, marks, branch)
+        is_suspect(marks, legs, branch, reach) and describes(report, traced, marks, branch)
       }
     })
     and every branch in 0..traced.branches.size {
-      if is_suspect(marks, branch, reach) {
+      if is_suspect(marks, legs, branch, reach) {
         any report in reports { describes(report, traced, marks, branch) }
       }
     }
 }
 
+spec fn is_suspect(marks: [Mark], legs: [Leg], branch: Int, reach: Length) -> Bool {
+  is_suspect_alone(marks, branch, reach) or has_long_part(legs, branch, reach)
+}
+
 // Some of the branch is unmatched, and that's either half of it, or has a stretch of a reach.
-spec fn is_suspect(marks: [Mark], branch: Int, reach: Length) -> Bool {
+spec fn is_suspect_alone(marks: [Mark], branch: Int, reach: Length) -> Bool {
   (any mark in marks { mark.branch == branch and not mark.is_matched })
     and (cables_of(marks, branch, marks.size).unmatched
         >= cables_of(marks, branch, marks.size).all / 2.0 * 0.999_999_9

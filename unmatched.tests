@@ -118,5 +118,5 @@ test "the branches are the plain version's" (seed: u16, bend: u8, least: u8) {
   })
 
   is_matched = similarities.map(similarity => similarity >= min_score)
-  expect found == plain_unmatched.reports(nodes, points, is_matched, 10.0)
+  expect found == plain_unmatched.reports(nodes, points, is_matched, 10.0, Set())
 }

@@ -41,7 +41,7 @@ proof fn tally_keeps_up(tally: Tally, marks: [Mark], branch: Int, at: Int) {
 proof fn tally_decides(tally: Tally, marks: [Mark], branch: Int, reach: Length) {
   require is_tally_of(tally, marks, branch, marks.size)
 
-  claim is_suspect(marks, branch, reach)
+  claim is_suspect_alone(marks, branch, reach)
     == (tally.longest is some(longest)
       and not (falls_short(tally.unmatched_cable, tally.cable / 2.0)
         and falls_short(longest.cable, reach)))
