@@ -18,6 +18,30 @@ test "an SWC file is checked as a tree" {
   expect read_swc("20 0 5\n") fails SwcError { line: 1 }
 }
 
+fn with_child(id: Str) -> Text {
+  "1.000000000000000000e+00 0 50 0 0 1 -1.000000000000000000e+00\n"
+    + "{id} 0 50 30 0 1 1.000000000000000000e+00\n"
+}
+
+test "an identifier that has an exponent is reported as the whole number that it equals" {
+  (written, id) = each(
+    ("1.000000000000000000e+05", 100_000),
+    ("1E5", 100_000),
+    ("1e+05", 100_000),
+    ("1000000e-1", 100_000),
+    ("9.007199254740993e+15", 9_007_199_254_740_993),
+  )
+
+  trunk = shape(twig(origin, vec3(100.0, 0.0, 0.0)))
+  found = find_unmatched_branches(Shape(read_swc(with_child(written))), trunk)
+  expect found.map(branch => branch.nodes) == [[1, id]]
+}
+
+test "one that isn't whole, is too large or is negative is refused by its line" {
+  written = each("1.5e+00", "1e-01", "1e+30", "1e+999999999", "-2e+00")
+  expect read_swc(with_child(written)) fails SwcError { line: 2 }
+}
+
 test "a parallel twig scores less as it gets farther away, and nothing beyond the reach" {
   (gap, expected) = each((0.0, 1.0), (1.0, 0.9801), (5.0, 0.5625), (10.0, 0.0), (1e300, 0.0))
   near = shape(twig(origin, vec3(20.0, 0.0, 0.0)))
