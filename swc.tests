@@ -145,6 +145,37 @@ test "every node that's written is read back, and a bad line is named, however l
   expect parse("{text}bad") fails SwcError(e) and e.line == line_count + 1
 }
 
+// Writes some digits with any zeros around them, the point anywhere, and an exponent to make up.
+fn any_spelling(digits: Str) -> Text {
+  trailing = "0".repeat(Sim.below(25))
+  padded = "0".repeat(Sim.below(3)) + digits + trailing
+  point = Sim.below(padded.size + 1)
+  exponent = padded.size - point - trailing.size
+
+  mark = if point < padded.size { "." } else { sim.one_of(["", "."]) }
+  sign = if exponent < 0 { "-" } else { sim.one_of(["", "+"]) }
+  "{padded[..point]}{mark}{padded[point..]}{sim.one_of(["e", "E"])}{sign}"
+    + exponent.abs().zero_pad(Sim.below(4))
+}
+
+test "a whole number is read exactly, however it's written with an exponent" (number: u64) {
+  id = Int(number >> (1 + Sim.below(63)))
+  sign = sim.one_of(["", "+"])
+  nodes = parse("{sign}{any_spelling("{id}")} 0 0 0 0 1 {any_spelling("{id / 7}")}")
+  expect nodes.map(node => (node.id, node.parent else -1)) == [(id, id / 7)]
+  expect parse("1 0 0 0 0 1 -{any_spelling("{id / 7 + 1}")}")[0].parent is none
+
+  // These are a little over a whole number, and over the largest.
+  for bad in [
+    "{id}1e-1",
+    "{id}.{"0".repeat(Sim.below(30))}1e0",
+    any_spelling("{u64(id) + (1 << 63)}"),
+  ] {
+    expect parse("{bad} 0 0 0 0 1 -1") fails SwcError { line: 1 }
+    expect parse("1 0 0 0 0 1 {bad}") fails SwcError { line: 1 }
+  }
+}
+
 test "usual lines don't need the slow way" {
   lines = "12 3 -130.335 40.161 120.411 0.25 11\r\n13\t3\t-130\t4e1\t120.5\t0.25\t12\n"
   var nodes = List<Node>()
