@@ -178,9 +178,37 @@ fn parse_node(line: Str) -> Node? {
   Node { id, position: vec3(x, y, z), parent: if parent < 0 { none } else { parent } }
 }
 
-// Some tools write 12 as 12.000. Reading that as a float would round a long identifier.
+// Some tools write 12 as 12.000 or 1.2e+01. Reading that as a float would round a long identifier.
 fn parse_id(text: Str) -> Int? {
+  (number, exponent) = text.cut_in(exponent_marks)
+  if exponent is some(power) { return parse_scaled(number, power) }
+
   (whole, fraction) = text.cut('.')
   if fraction is some(digits) and digits.bytes.any(digit => digit != '0') { return none }
   whole.to_int()
+}
+
+const exponent_marks = ascii_set("eE")
+
+// Returns the number times ten to the exponent, or none if that isn't whole or is too large.
+fn parse_scaled(number: Str, exponent: Str) -> Int? {
+  (sign, unsigned) = cut_sign(number)
+  (whole, fraction) = unsigned.cut('.')
+  digits = whole + (fraction else "")
+  if not (are_digits(digits) and are_digits(cut_sign(exponent).1)) { return none }
+
+  // Without the zeros at its end, a number that's whole needs no division.
+  significant = digits.trim_end_chars("0")
+  if significant.is_empty() { return 0 }
+  zeros = try (try exponent.to_int()).checked_add(whole.size - significant.size)
+  (try (sign + significant).to_int()).checked_mul(try 10.checked_pow(zeros))
+}
+
+fn cut_sign(text: Str) -> (Str, Str) {
+  if text.strip_prefix("-") is some(rest) { return ("-", rest) }
+  ("", text.strip_prefix("+") else text)
+}
+
+fn are_digits(text: Str) -> Bool {
+  not text.is_empty() and text.bytes.all(byte => byte.is_digit())
 }

@@ -65,6 +65,26 @@ const odd_columns: List<Text> = [
   "-.5",
   "1e3",
   "1.5e-2",
+  "1.50E+1",
+  "-1e0",
+  "-0e0",
+  ".5e1",
+  "e5",
+  ".e5",
+  "1e",
+  "0e+",
+  "1e1e1",
+  "1e1.0",
+  "1e+-1",
+  "+-1e1",
+  "1.2.3e5",
+  "0e99999999999999999999",
+  "1e9223372036854775807",
+  "0.1e-9223372036854775808",
+  "9.223372036854775807e18",
+  "9.223372036854775808e18",
+  "-9.223372036854775808e18",
+  "1e19",
   "1.2.3",
   "1-2",
   "--1.0",

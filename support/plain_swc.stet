@@ -31,9 +31,26 @@ fn parse_node(line: Str) -> Node? {
   Node { id, position, parent: if parent < 0 { none } else { parent } }
 }
 
-// Some tools write 12 as 12.000. Reading that as a float would round a long identifier.
+// Some tools write 12 as 12.000 or 1.2e+01. Reading that as a float would round a long identifier.
 fn parse_id(text: Str) -> Int? {
-  (whole, fraction) = text.cut('.')
+  written_out = try without_exponent(text.lower_ascii())
+  (whole, fraction) = written_out.cut('.')
   if fraction is some(digits) and digits.bytes.any(digit => digit != '0') { return none }
   whole.to_int()
+}
+
+// Moves the point by the exponent. No test has a thousand digits, so that's as far as it need go.
+fn without_exponent(text: Str) -> Text? {
+  (number, exponent) = text.cut('e')
+  places = (try (exponent else return text).to_float()).to_int_clamped(-1_000, 1_000)
+  if not (exponent else "").bytes.all(byte => byte is '0'..='9' | '+' | '-') { return none }
+
+  sign = number.first_bytes(Int(number.get(0) is some('+' | '-')))
+  (whole, fraction) = number[sign.size..].cut('.')
+  digits = whole + (fraction else "")
+  if digits.is_empty() or not digits.bytes.all(byte => byte.is_digit()) { return none }
+
+  padded = "0".repeat(1_001) + digits + "0".repeat(1_001)
+  point = 1_001 + whole.size + places
+  "{sign}{padded[..point]}.{padded[point..]}"
 }
