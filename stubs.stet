@@ -57,6 +57,10 @@ pub fn ignore(
   claim differ_only_in_scored_cable(points, old points)
   claim if succeeds { count_for_nothing(is_stub, points) }
   claim if not is_stub.has(true) { succeeds and identical(points, old points) }
+  claim if succeeds and is_stub.has(true) {
+    points_without(traced, is_stub, spacing, max_points) returns _
+  }
+
   claim never panics
 
   if not is_stub.has(true) { return }
@@ -83,12 +87,29 @@ pub fn points_without(
 ) -> List<Point> fails ShapeError {
   proved require is_stub.size == traced.branches.size
 
+  claim if succeeds {
+    every point in result { point.node < traced.nodes.size }
+  }
+
+  claim if succeeds {
+    every point in result {
+      every branch in 0..is_stub.size {
+        not (is_stub[branch] and traced.has_edge(branch, point.node))
+      }
+    }
+  }
+
   sampling.resample(tree.cut_off(traced, is_stub), spacing, max_points)
 }
 
 // Returns the index of each edge's first point, or the number of points if it has none.
 pub fn first_on_each_edge(points: [Point], node_count: Size) -> List<Int> {
   proved require every point in points { point.node < node_count }
+
+  claim result.size == node_count
+  claim every node, first in result {
+    first == points.size or (0 <= first < points.size and points[first].node == node)
+  }
 
   var firsts = List.filled(node_count, points.size)
   for at, point in reverse points { firsts[point.node] = at }
