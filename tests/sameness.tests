@@ -172,6 +172,15 @@ test "a length that's right on a limit reaches it, wherever it's moved" {
   expect answers_at(offset, tied, trunk(), Settings {}).unmatched == [([1, 2, 3, 4], 2)]
 }
 
+test "a piece that has exactly the least share blocks a partner, wherever they're moved" {
+  offset = vec3(25.37, 25.37, 25.37) * F64(each(0..40))
+  [whole, piece] = [trunk(), twig(origin, vec3(10.0, 0.0, 0.0))].map(nodes => {
+    Shape(Tree(moved(nodes, at => at + offset)))
+  }) else panic("expected two shapes")
+
+  expect neuromatch.find_partners([whole], [whole, piece]).is_empty()
+}
+
 test "any two tracings get the same answers wherever they're moved together" (seed: u16) {
   var rng = random.new(seed)
   for _ in 0..10 {
