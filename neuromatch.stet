@@ -20,7 +20,7 @@ import ./cloud { Cloud }
 import ./directions
 import ./neighbors
 import ./rows
-import ./sampling { falls_short }
+import ./sampling { falls_short, is_under }
 import ./search { full_score }
 import ./stubs
 import ./swc

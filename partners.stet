@@ -309,7 +309,7 @@ fn rank_down_to(
 }
 
 fn has_under_least_share(candidate: Cloud, chooser: Cloud, rule: PartnerRule) -> Bool {
-  candidate.cable < rule.least_share * chooser.cable
+  falls_short(candidate.cable, rule.least_share * chooser.cable)
 }
 
 fn score_down_to(
@@ -385,7 +385,8 @@ spec fn all_ranks(chooser: Cloud, candidates: [Cloud], rule: PartnerRule) -> [Sc
 
 spec fn rank(chooser: Cloud, candidate: Cloud, rule: PartnerRule) -> Score {
   (own, theirs) = (full_score(chooser, candidate), full_score(candidate, chooser))
-  if candidate.cable < rule.least_share * chooser.cable or own > theirs { own } else { theirs }
+  is_small = is_under(candidate.cable, rule.least_share * chooser.cable)
+  if is_small or own > theirs { own } else { theirs }
 }
 
 spec fn are_partners(left: [Cloud], right: [Cloud], i: Int, j: Int, rule: PartnerRule) -> Bool {

@@ -150,7 +150,8 @@ test "the least share is of the traced length, less any piece that gets no point
   (left, right) = ([Shape(Tree(piece + speck))], [Shape(Tree(whole + speck))])
 
   // At this margin, only a rank of 1 will do.
-  share = cable_of(piece) / cable_of(whole)
+  // A piece that's within a ten-millionth of the least share counts as having it.
+  share = cable_of(piece) / cable_of(whole) / (1.0 - 1e-7)
   expect find_partners(left, right, PartnerRule { margin: 1.0, least_share: share - 1e-9 }).size
     == 1
   expect find_partners(left, right, PartnerRule { margin: 1.0, least_share: share + 1e-9 })
@@ -219,7 +220,8 @@ test "whatever shapes are accepted, each that has a mirror twin finds it, in any
 
 fn plain_rank(chooser: Shape, candidate: Shape, least_share: F64) -> F64 {
   own = score(chooser, candidate)
-  is_debris = cable_of(candidate.tree.nodes) < least_share * cable_of(chooser.tree.nodes)
+  is_debris =
+    cable_of(candidate.tree.nodes) < least_share * cable_of(chooser.tree.nodes) * (1.0 - 1e-7)
   if is_debris { own } else { max(own, score(candidate, chooser)) }
 }
 

@@ -113,7 +113,7 @@ spec fn is_long_at(legs: [Leg], at: Int, branch: Int, reach: Length) -> Bool {
 spec fn is_in_long_stretch(legs: [Leg], at: Int, reach: Length) -> Bool {
   opaque
   0 <= at and any last in at..legs.size {
-    not stretch_to(legs, last) < reach * 0.999_999_9 and every k in at..last + 1 {
+    not is_under(stretch_to(legs, last), reach) and every k in at..last + 1 {
       legs[k].unmatched is not none and legs[k].course == legs[at].course
     }
   }

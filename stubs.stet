@@ -3,7 +3,7 @@
 // A stub counts for nothing in its own neuron's score. But it keeps its points, as counterparts for
 // other neurons. In a piece that's cut from the neuron, the same twig may be no stub, and the piece
 // still has to score 1.
-import ./sampling { Length, Point, ShapeError, falls_short }
+import ./sampling { Length, Point, ShapeError, falls_short, is_under }
 import ./tree { Tree }
 
 // A distance, in the same unit as the tracing. At 0 there are no stubs.
@@ -132,7 +132,7 @@ pub spec fn is_short_side_branch(traced: Tree, path: [Size], stub_length: F64) -
   path.size >= 2
     and tree.child_count(traced.parents, path[0]) >= 2
     and tree.child_count(traced.parents, path[path.size - 1]) == 0
-    and cable_along(traced, path, path.size - 1) < stub_length * 0.999_999_9
+    and is_under(cable_along(traced, path, path.size - 1), stub_length)
 }
 
 // Adds up the lengths of a path's first `count` edges.

@@ -134,7 +134,7 @@ test "a mirror image keeps the setting, and its stubs however their lengths roun
   var rng = random.new(seed)
   plane = Plane { point: any_direction(edit rng) * 50.0, normal: any_direction(edit rng) }
   nodes = trunk() + [node(5, 30.0, 4.0, 0.0, 2)]
-  edge = 4.0 / 0.999_999_9  // At this stub length, rounding decides.
+  edge = 4.0 / (1.0 - 1e-7)  // At this stub length, rounding decides.
   (stub_length, expected) = each((4.0, "0.96"), (edge - 2e-15, "0.96"), (edge + 2e-15, "1.00"))
   image = shape(nodes, stub_length).mirrored(plane)
   expect image.settings.stub_length == stub_length

@@ -247,12 +247,11 @@ spec fn is_suspect(marks: [Mark], legs: [Leg], branch: Int, reach: Length) -> Bo
 
 // Some of the branch is unmatched, and that's either half of it, or has a stretch of a reach.
 spec fn is_suspect_alone(marks: [Mark], branch: Int, reach: Length) -> Bool {
+  cables = cables_of(marks, branch, marks.size)
   (any mark in marks { mark.branch == branch and not mark.is_matched })
-    and (cables_of(marks, branch, marks.size).unmatched
-        >= cables_of(marks, branch, marks.size).all / 2.0 * 0.999_999_9
-      or any count in 0..marks.size + 1 {
-        cables_of(marks, branch, count).stretch >= reach * 0.999_999_9
-      })
+    and (not is_under(cables.unmatched, cables.all / 2.0) or any count in 0..marks.size + 1 {
+      not is_under(cables_of(marks, branch, count).stretch, reach)
+    })
 }
 
 // The report has the whole branch, and `look_at` is one of its nodes whose edge is unmatched.

@@ -16,7 +16,7 @@ pub fn all_scores(queries: [Shape], targets: [Shape]) -> List<Scored> {
 // Returns each chooser's rank for each candidate.
 pub fn all_ranks(choosers: [Scored], candidates: [Scored], least_share: F64) -> List<List<F64>> {
   List.filled_by(choosers.size, i => List.filled_by(candidates.size, j => {
-    is_debris = candidates[j].cable < least_share * choosers[i].cable
+    is_debris = candidates[j].cable < least_share * choosers[i].cable * (1.0 - 1e-7)
     max(choosers[i].scores[j], if is_debris { 0.0 } else { candidates[j].scores[i] })
   }))
 }
