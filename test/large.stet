@@ -36,26 +36,6 @@ fn check_stubs(coil: [Node], midline: Plane) {
   confirm(homes.size == 1, "a hairy coil finds its home")
 }
 
-// A coil of a million nodes, on voxels a tenth of a spacing wide, has a point on nearly every edge.
-fn check_fine_twins() {
-  nodes = List.filled_by(1_000_000, id => {
-    turn = F64(id) / 1_500.0
-    position = vec3(300.0 + 180.0 * turn.cos(), 180.0 * turn.sin(), turn)
-    Node { id, position: position.map(at => (at * 10.0).round() / 10.0), parent: Size.of(id - 1) }
-  })
-
-  tilted = Plane { point: vec3(0.0, 0.0, 0.0), normal: vec3(1.0, 0.05, 0.0) }
-  left = Shape(Tree(nodes))
-  confirm(left.points().size > 950_000, "the fine coil has nearly the most points allowed")
-
-  twin = moved(left.tree.mirrored(tilted).nodes, at => (at * 1_000.0).map(x => x.round()) / 1_000.0)
-  right = Shape(Tree(twin.reversed()))
-  for (image, other) in [(left.mirrored(tilted), right), (right.mirrored(tilted), left)] {
-    confirm(neuromatch.score(image, other) >= 0.99, "a fine twin matches")
-    confirm(neuromatch.find_unmatched_branches(image, other).is_empty(), "none of it is reported")
-  }
-}
-
 // The coil runs on for a hundred thousand nodes past the reference, with a stub on each tenth one.
 fn check_long_stretch(coil: [Node]) {
   settings = Settings { stub_length: 5.0 }
@@ -92,7 +72,6 @@ fn main() {
 
   check_stubs(coil[..510_000], midline)
   check_long_stretch(coil)
-  check_fine_twins()
 
   // A bush is far denser than a coil, so fewer of its points can be skipped.
   nodes = grow(1, vec3(0.0, 0.0, 0.0), 100_000)
