@@ -1,10 +1,5 @@
 # Notes
 
-## Open questions
-1. **Is a neuron that's traced with other nodes an exact twin?** It's taken not to be. So a comb whose teeth are 1 long in two edges still scores 0.97 against one whose teeth are one edge each, and its teeth are reported, as in REVIEWS.md. The point at a tooth's middle cuts the corner. Leaving such points out would make a point's verdict depend on the forks near it, and then a stub could hide a stretch.
-2. **Should `max_points` be higher?** Every edge now gets a point, so a fine tracing of over a million nodes is refused at the default, where thinning used to let it through. The limit is left as it was.
-3. **Should a stray twig's own end count in a stretch, if a hair makes a stub of it?** It doesn't, since the ticket ends a stretch at a fork where every onward branch is a stub. So a tracing that runs on 12 past the real tip, with a hair at 9, isn't reported at a stub length of 5.
-
 ## Rules that must always hold
 1. A score is within 0.001 of what the plain version gives, which compares every pair of points.
 2. A reported branch is a whole branch of my tracing, named by my own node identifiers.
@@ -24,6 +19,8 @@
 16. A stub never hides an unmatched stretch that's as long as the reach.
 
 ## Other rules
+- A neuron that's traced with other nodes isn't an exact twin.
+- A twig's end that's a stub is no part of a stretch.
 - A point's nearest counterpart is nearest by position and direction together. By position alone, a twig that a fragment lacks could cross its path, take the place of the parallel twig beside it, and lower the fragment's score.
 - Close ranks don't become ties. A piece that's cut between nodes can score just under 1, so at a margin of 0 it loses to a whole twin.
 - The margin and the scales are options, with the defaults that README.md gives. The tolerance is fixed.
