@@ -1,27 +1,18 @@
 import random { Rng }
 import vectors { vec3 }
+import ./support/handmade { midline, rail, shape }
 import ./support/plain_groups
 import ./support/plain_ranks { all_scores }
-import ./support/synthetic { cable_of, cut_out, grow, moved, twig, vary }
+import ./support/synthetic { across, cable_of, cut_out, grow, vary }
 
-// "50 at 4" in the ticket's cases is `cell(4.0, 50.0)`.
-fn cell(height: F64, length: F64 = 100.0) -> Shape {
-  Shape(Tree(twig(vec3(0.0, height, 0.0), vec3(length, height, 0.0))))
-}
-
-fn cells(heights: [F64]) -> List<Shape> { heights.map(height => cell(height)) }
-
-const midline = Plane { point: vec3(0.0, 0.0, 0.0) }
-
-fn across(shape: Shape) -> Shape {
-  Shape(Tree(moved(shape.tree.nodes, at => vec3(-at.x, at.y, at.z))))
-}
+fn rails(heights: [F64]) -> List<Shape> { heights.map(height => rail(height)) }
 
 // Starting from the left side's mirror image has to give the same, and swapping the sides the same
 // groups. Those with one neuron on each side have to be the partners.
 fn grouping_of(left: [Shape], right: [Shape], rule: PartnerRule = PartnerRule {}) -> Grouping {
   found = find_groups(left, right, rule)
-  expect find_mirror_groups(left.map(across), right, midline, rule) == found
+  images = left.map(given => shape(across(given.tree.nodes)))
+  expect find_mirror_groups(images, right, midline, rule) == found
 
   swapped = find_groups(right, left, rule).groups
     .map(group => Group { left: group.right, right: group.left })
@@ -44,7 +35,7 @@ fn Standing.ranks(self) -> List<Text> {
 }
 
 test "sisters that block each other as partners are a group" {
-  found = grouping_of(cells([0.0, 1.0, 50.0]), cells([50.0, 2.0, 0.0]))
+  found = grouping_of(rails([0.0, 1.0, 50.0]), rails([50.0, 2.0, 0.0]))
   expect found.members() == ["[0, 1] [1, 2]", "[2] [0]"]
   expect found.verdicts()
     == [:member(0), :member(0), :member(1), :member(1), :member(0), :member(0)]
@@ -53,7 +44,7 @@ test "sisters that block each other as partners are a group" {
 }
 
 test "a whole twin and an exact half are one group, whose scores say which is incomplete" {
-  (left, right) = ([cell(0.0), cell(0.0, 50.0)], [cell(0.0)])
+  (left, right) = ([rail(0.0), rail(0.0, 50.0)], [rail(0.0)])
   found = grouping_of(left, right, PartnerRule { margin: each(0.1, 0.0) })
   expect found.members() == ["[0, 1] [0]"]
   expect found.right[0].ranks() == ["0: 1.00", "1: 1.00"]
@@ -66,7 +57,7 @@ test "a whole twin and an exact half are one group, whose scores say which is in
 }
 
 test "a worse match and debris lean toward a group, and a wide margin lets only the match in" {
-  (left, right) = ([cell(0.0), cell(4.0), cell(0.0, 5.0)], [cell(0.0)])
+  (left, right) = ([rail(0.0), rail(4.0), rail(0.0, 5.0)], [rail(0.0)])
   found = grouping_of(left, right)
   expect found.members() == ["[0] [0]"]
   expect found.verdicts() == [:member(0), :leans(0), :leans(0), :member(0)]
@@ -77,26 +68,26 @@ test "a worse match and debris lean toward a group, and a wide margin lets only 
 }
 
 test "a neuron between two groups doesn't join them" {
-  found = grouping_of(cells([0.0, 10.0, 5.0]), cells([0.0, 10.0]))
+  found = grouping_of(rails([0.0, 10.0, 5.0]), rails([0.0, 10.0]))
   expect found.members() == ["[0] [0]", "[1] [1]"]
   expect found.left[2].verdict == :unsettled and found.left[2].ranks() == ["0: 0.56", "1: 0.56"]
 }
 
 test "a chain of shortlists is one group" {
-  found = grouping_of(cells([0.0, 4.0, 8.0]), cells([2.0, 6.0]))
+  found = grouping_of(rails([0.0, 4.0, 8.0]), rails([2.0, 6.0]))
   expect found.members() == ["[0, 1, 2] [0, 1]"]
   expect found.left[0].ranks() == ["0: 0.92"] and found.left[2].ranks() == ["1: 0.92"]
 }
 
 test "two that list each other aren't a group if one also lists a member of another" {
-  found = grouping_of(cells([0.0, 3.0]), cells([-3.0, 3.0]))
+  found = grouping_of(rails([0.0, 3.0]), rails([-3.0, 3.0]))
   expect found.members() == ["[1] [1]"]
   expect found.verdicts() == [:unsettled, :member(0), :unsettled, :member(0)]
   expect found.left[0].ranks() == ["0: 0.83", "1: 0.83"] and found.right[0].ranks() == ["0: 0.83"]
 }
 
 test "there's no group if one of those gathered has no match" {
-  (left, right) = (cells([0.0]), cells([6.5, -7.0]))
+  (left, right) = (rails([0.0]), rails([6.5, -7.0]))
   found = grouping_of(left, right)
   expect found.groups.is_empty() and found.verdicts() == [:unsettled, :unsettled, :no_match]
   expect found.left[0].ranks() == ["0: 0.33", "1: 0.26"] and found.right[1].shortlist.is_empty()
@@ -104,7 +95,7 @@ test "there's no group if one of those gathered has no match" {
 }
 
 test "a piece with under the least share is in a group only if the whole neuron lists it" {
-  (left, right) = ([cell(0.0, 4.0)], [cell(0.0)])
+  (left, right) = ([rail(0.0, 4.0)], [rail(0.0)])
   found = grouping_of(left, right)
   expect found.groups.is_empty() and found.verdicts() == [:unsettled, :no_match]
   expect found.left[0].ranks() == ["0: 1.00"]
@@ -114,34 +105,34 @@ test "a piece with under the least share is in a group only if the whole neuron 
 }
 
 test "nobody has a match on an empty side" {
-  found = grouping_of([cell(0.0, 4.0)], [])
+  found = grouping_of([rail(0.0, 4.0)], [])
   expect found.groups.is_empty() and found.verdicts() == [:no_match]
   expect grouping_of([], []) == Grouping { groups: [], left: [], right: [] }
 }
 
 test "groups are refused for mixed settings" {
-  other = Shape(cell(0.0).tree, Settings { reach: 5.0 })
-  expect find_groups([cell(0.0)], [cell(0.0), other]) fails MixedSettings {}
+  other = Shape(rail(0.0).tree, Settings { reach: 5.0 })
+  expect find_groups([rail(0.0)], [rail(0.0), other]) fails MixedSettings {}
 }
 
 test "mirror groups are refused for mixed settings, or an image that overflows" {
-  other = Shape(cell(0.0).tree, Settings { spacing: 2.0 })
-  expect find_mirror_groups([other], [cell(0.0)], midline) fails MixedSettings {}
+  other = Shape(rail(0.0).tree, Settings { spacing: 2.0 })
+  expect find_mirror_groups([other], [rail(0.0)], midline) fails MixedSettings {}
 
   far = Plane { point: vec3(1e308, 0.0, 0.0) }
-  expect find_mirror_groups([cell(0.0)], [cell(0.0)], far) fails TreeError.not_finite(1)
+  expect find_mirror_groups([rail(0.0)], [rail(0.0)], far) fails TreeError.not_finite(1)
 }
 
 const off_grid = Plane { point: vec3(200.25, 0.0, 0.0) }
 
 // This gets a point, but its mirror image in `off_grid` doesn't.
-fn speck() -> Shape { Shape(Tree(synthetic.speck())) }
+fn speck() -> Shape { shape(synthetic.speck()) }
 
 test "a speck whose mirror image gets no point has no match, and the others keep their indexes" {
   expect speck().mirrored(off_grid) fails ShapeError.too_short
 
-  left = [speck(), cell(0.0), speck(), cell(1.0), cell(4.0), speck()]
-  right = [cell(0.0).mirrored(off_grid)]
+  left = [speck(), rail(0.0), speck(), rail(1.0), rail(4.0), speck()]
+  right = [rail(0.0).mirrored(off_grid)]
   found = find_mirror_groups(left, right, off_grid, PartnerRule { least_share: 0.0 })
   expect found.members() == ["[1, 3] [0]"]
   expect found.verdicts()
@@ -151,17 +142,17 @@ test "a speck whose mirror image gets no point has no match, and the others keep
 }
 
 test "swapping the sides mirrors the other neurons, so a speck can then be a member" {
-  (left, right) = ([speck()], [cell(0.0).mirrored(off_grid)])
+  (left, right) = ([speck()], [rail(0.0).mirrored(off_grid)])
   rule = PartnerRule { least_share: 0.0 }
   expect find_mirror_groups(left, right, off_grid, rule).groups.is_empty()
   expect find_mirror_groups(right, left, off_grid, rule).members() == ["[0] [0]"]
 }
 
 // Few heights and lengths are used, so that there are many ties.
-fn any_cells(edit rng: Rng) -> List<Shape> {
+fn any_rails(edit rng: Rng) -> List<Shape> {
   List.filled_by(
     rng.below(8),
-    _ => cell(F64(rng.below(24)), [2.0, 3.0, 7.0, 8.0, 9.0][rng.below(5)]),
+    _ => rail(F64(rng.below(24)), [2.0, 3.0, 7.0, 8.0, 9.0][rng.below(5)]),
   )
 }
 
@@ -177,7 +168,7 @@ fn any_rule(edit rng: Rng) -> PartnerRule {
 test "groups, verdicts and shortlists are those of scoring every pair in full" (seed: u32) {
   var rng = random.new(seed)
   for _ in 0..5 {
-    (left, right, rule) = (any_cells(edit rng), any_cells(edit rng), any_rule(edit rng))
+    (left, right, rule) = (any_rails(edit rng), any_rails(edit rng), any_rule(edit rng))
     expect grouping_of(left, right, rule)
       == plain_groups.find(all_scores(left, right), all_scores(right, left), rule)
   }
@@ -191,7 +182,7 @@ fn any_order(count: Size, edit rng: Rng) -> List<Size> {
 
 test "reordering the lists never changes who's grouped with whom" (seed: u32) {
   var rng = random.new(seed)
-  (left, right, rule) = (any_cells(edit rng), any_cells(edit rng), any_rule(edit rng))
+  (left, right, rule) = (any_rails(edit rng), any_rails(edit rng), any_rule(edit rng))
   (ours, theirs) = (any_order(left.size, edit rng), any_order(right.size, edit rng))
 
   reordered = find_groups(ours.map(at => left[at]), theirs.map(at => right[at]), rule)
@@ -211,7 +202,7 @@ test "a neuron is never grouped without a large piece of it that's on the other 
 
   others = [piece] + List.filled_by(rng.between(1, 3), at => vary(whole, at, 4.0 * rng.float()))
   rule = PartnerRule { ..any_rule(edit rng), least_share: 0.1 }
-  found = find_groups([Shape(Tree(whole))], others.map(nodes => Shape(Tree(nodes))), rule)
+  found = find_groups([shape(whole)], others.map(nodes => shape(nodes)), rule)
   expect found.groups.all(group => group.right.has(0))
   expect found.left[0].shortlist[0].index == 0
 }

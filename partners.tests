@@ -1,17 +1,9 @@
 import random
 import vectors { vec3 }
-import ./support/synthetic { any_direction, cable_of, cut_out, grow, moved, twig, vary }
+import ./support/handmade { chain, midline, rail, shape, short_rail }
+import ./support/synthetic { across, any_direction, cable_of, cut_out, grow, twig, vary }
 
-const midline = Plane { point: vec3(200.0, 0.0, 0.0) }
-
-fn across(nodes: [Node]) -> Shape {
-  Shape(Tree(moved(nodes, at => vec3(400.0 - at.x, at.y, at.z))))
-}
-
-// Two of these that are 1, 2, 3 or 5 apart score 0.98, 0.92, 0.83 or 0.56.
-fn rail(height: F64, length: F64 = 4.0) -> Shape {
-  Shape(Tree(twig(vec3(0.0, height, 0.0), vec3(length, height, 0.0))))
-}
+const at_200 = Plane { point: vec3(200.0, 0.0, 0.0) }
 
 fn indexes(found: [Partners]) -> List<(Int, Int)> {
   found.map(pair => (Int(pair.left), Int(pair.right)))
@@ -31,8 +23,8 @@ fn pairs_of(left: [Shape], right: [Shape], rule: PartnerRule = PartnerRule {}) -
 
   expect swapped.sorted_by(pair => pair.left) == found
 
-  images = left.map(shape => Shape(Tree(moved(shape.tree.nodes, at => vec3(-at.x, at.y, at.z)))))
-  expect find_mirror_partners(images, right, Plane { point: vec3(0.0, 0.0, 0.0) }, rule) == found
+  images = left.map(given => shape(across(given.tree.nodes)))
+  expect find_mirror_partners(images, right, midline, rule) == found
 
   found.map(pair => {
     "{pair.left} with {pair.right}: {pair.left_score.to_fixed(2)} {pair.right_score.to_fixed(2)}"
@@ -51,36 +43,39 @@ test clear_favorite {
 
 test "mirror partners are found among neurons that overlap, and an odd one is left out" {
   types = List.filled_by(5, seed => grow(seed, vec3(100.0, F64(seed) * 4.0, 0.0), 200))
-  left = types[..4].map(nodes => Shape(Tree(nodes)))
-  right = [3, 4, 0, 1].map(at => across(vary(types[at], at, 1.5)))
-  expect indexes(find_mirror_partners(left, right, midline)) == [(0, 2), (1, 3), (3, 0)]
+  left = types[..4].map(nodes => shape(nodes))
+  right = [3, 4, 0, 1].map(at => shape(across(vary(types[at], at, 1.5), 200.0)))
+  expect indexes(find_mirror_partners(left, right, at_200)) == [(0, 2), (1, 3), (3, 0)]
 }
 
 test "a close rival on either side prevents a pair, unless the margin is smaller" {
-  (one, two) = ([rail(0.0)], [rail(2.0), rail(-1.0)])
+  (one, two) = ([short_rail(0.0)], [short_rail(2.0), short_rail(-1.0)])
   expect find_partners(one, two).is_empty() and find_partners(two, one).is_empty()
   expect indexes(find_partners(one, two, PartnerRule { margin: 0.05 })) == [(0, 1)]
   expect indexes(find_partners(two, one, PartnerRule { margin: 0.05 })) == [(1, 0)]
 }
 
 test "a preference that isn't returned makes no pair" {
-  expect indexes(find_partners([rail(5.0), rail(1.0)], [rail(0.0)])) == [(1, 0)]
+  expect indexes(find_partners([short_rail(5.0), short_rail(1.0)], [short_rail(0.0)])) == [(1, 0)]
 }
 
 test "identical rivals are never told apart" {
-  expect find_partners([rail(0.0)], [rail(0.0), rail(0.0)], PartnerRule { margin: 0.0 }).is_empty()
+  expect find_partners([short_rail(0.0)], [short_rail(0.0), short_rail(0.0)], PartnerRule {
+    margin: 0.0,
+  }).is_empty()
 }
 
 test "neurons that are barely alike aren't partners just for lack of rivals" {
-  expect find_partners([rail(0.0)], [rail(7.0)]).is_empty()
-  expect find_partners([rail(0.0)], [rail(7.0)], PartnerRule { min_score: 0.25 }).size == 1
+  expect find_partners([short_rail(0.0)], [short_rail(7.0)]).is_empty()
+  expect find_partners([short_rail(0.0)], [short_rail(7.0)], PartnerRule { min_score: 0.25 }).size
+    == 1
 }
 
 test "an incomplete neuron isn't held to the score of the parts it lacks" {
-  (stub, whole) = (rail(0.0, 10.0), rail(0.0, 100.0))
-  [pair] = find_partners([stub], [whole]) else panic("expected one pair")
+  (short, whole) = (rail(0.0, 10.0), rail(0.0, 100.0))
+  [pair] = find_partners([short], [whole]) else panic("expected one pair")
   expect pair.left_score == 1.0 and pair.right_score < 0.2
-  expect find_partners([whole], [stub]).size == 1
+  expect find_partners([whole], [short]).size == 1
 }
 
 test "an exact half of a neuron is its partner, and not a whole neuron that runs nearby" {
@@ -105,14 +100,15 @@ test "a neuron is never paired with a lookalike if a large piece of it is on the
   place = rng.below(others.size + 1)
   others.insert(place, piece)
 
-  (mine, theirs) = ([Shape(Tree(whole))], others.map(nodes => Shape(Tree(nodes))))
+  (mine, theirs) = ([shape(whole)], others.map(nodes => shape(nodes)))
   rule = PartnerRule { margin: F64(rng.below(4)) / 20.0, min_score: rng.float() }
   expect find_partners(mine, theirs, rule).all(pair => pair.right == place)
   expect find_partners(theirs, mine, rule).all(pair => pair.left == place)
-  expect find_mirror_partners([across(whole)], theirs, midline, rule)
+  expect find_mirror_partners([shape(across(whole, 200.0))], theirs, at_200, rule)
     .all(pair => pair.right == place)
-  expect find_mirror_partners(others.map(across), mine, midline, rule)
-    .all(pair => pair.left == place)
+
+  images = others.map(nodes => shape(across(nodes, 200.0)))
+  expect find_mirror_partners(images, mine, at_200, rule).all(pair => pair.left == place)
 }
 
 test "debris that lies on a neuron doesn't block its partner, unless the least share is 0" {
@@ -147,7 +143,7 @@ test "the least share is of the traced length, less any piece that gets no point
   whole = grow(seed, vec3(0.0, 0.0, 0.0), 400, step: [0.1, 0.3, 0.6, 2.5][step % 4])
   piece = whole[..50 + step / 4]
   speck = twig(vec3(0.0, 9.0, 0.0), vec3(0.9, 9.0, 0.0))
-  (left, right) = ([Shape(Tree(piece + speck))], [Shape(Tree(whole + speck))])
+  (left, right) = ([shape(piece + speck)], [shape(whole + speck)])
 
   // At this margin, only a rank of 1 will do.
   // A piece that's within a ten-millionth of the least share counts as having it.
@@ -171,33 +167,34 @@ test "a piece that's cut between nodes scores just under 1, so it takes a margin
 }
 
 test "an empty side has no partners, and mixed settings are refused" {
-  expect find_partners([], [rail(0.0)]).is_empty() and find_partners([rail(0.0)], []).is_empty()
+  expect find_partners([], [short_rail(0.0)]).is_empty()
+    and find_partners([short_rail(0.0)], []).is_empty()
 
-  other = Shape(rail(0.0).tree, Settings { reach: 5.0 })
-  expect find_partners([rail(0.0)], [rail(0.0), other]) fails MixedSettings {}
+  other = Shape(short_rail(0.0).tree, Settings { reach: 5.0 })
+  expect find_partners([short_rail(0.0)], [short_rail(0.0), other]) fails MixedSettings {}
 }
 
 test "mirror partners are refused for mixed settings, or an image that overflows" {
-  other = Shape(rail(0.0).tree, Settings { spacing: 2.0 })
-  expect find_mirror_partners([other], [rail(0.0)], midline) fails MixedSettings {}
+  other = Shape(short_rail(0.0).tree, Settings { spacing: 2.0 })
+  expect find_mirror_partners([other], [short_rail(0.0)], at_200) fails MixedSettings {}
 
   far = Plane { point: vec3(1e308, 0.0, 0.0) }
-  expect find_mirror_partners([rail(0.0)], [rail(0.0)], far) fails TreeError.not_finite(1)
+  expect find_mirror_partners([short_rail(0.0)], [short_rail(0.0)], far) fails TreeError.not_finite(
+    1
+  )
 }
 
 // Returns a straight twig with a node every tenth of a spacing.
 fn fine_twig(start: Position, direction: Position, edge_count: Size) -> List<Node> {
-  List.filled_by(edge_count + 1, id => {
-    Node { id, position: start + direction * (F64(id) / 10.0), parent: Size.of(id - 1) }
-  })
+  chain(List.filled_by(edge_count + 1, at => start + direction * (F64(at) / 10.0)))
 }
 
 test "a speck whose mirror image gets no point doesn't keep the others from their partners" {
-  speck = Shape(Tree(synthetic.speck()))
+  speck = shape(synthetic.speck())
   plane = Plane { point: vec3(200.25, 0.0, 0.0) }
   expect speck.mirrored(plane) fails ShapeError.too_short
 
-  found = find_mirror_partners([speck, rail(50.0)], [rail(50.0).mirrored(plane)], plane)
+  found = find_mirror_partners([speck, short_rail(50.0)], [short_rail(50.0).mirrored(plane)], plane)
   expect indexes(found) == [(1, 0)]
 }
 

@@ -74,6 +74,11 @@ pub fn moved(nodes: [Node], place: fn(Position) -> Position) -> List<Node> {
   nodes.map(node => Node { ..node, position: place(node.position) })
 }
 
+// Returns the mirror image in a plane that's square to the x axis, without using `mirrored`.
+pub fn across(nodes: [Node], plane_x: F64 = 0.0) -> List<Node> {
+  moved(nodes, at => vec3(2.0 * plane_x - at.x, at.y, at.z))
+}
+
 // Returns the traced length.
 pub fn cable_of(nodes: [Node]) -> F64 {
   positions = Map.of(nodes, node => (node.id, node.position))
