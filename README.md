@@ -228,7 +228,7 @@ These hold for every call that returns, and a length that's within a ten-million
 `stet add` warns of those 2 panics, and also of 1 guard and 8 loops, since its check doesn't use all of the claims. `stet prove deps` proves the guard and the loops.
 
 ## What's only tested
-- That exact twins match, and that neither the order of the lines nor the origin changes the answers. tests/sameness.tests draws tracings on voxels and off them, and tries twigs of every size.
+- That exact twins match, and that neither the order of the lines nor the origin changes the answers. test/sameness.tests draws tracings on voxels and off them, and tries twigs of every size.
 - That the search skips safely, with cutoffs on both sides of a score, and whatever it searched before. test/brain.stet also compares partners and homes with scoring every pair in full, and does partners again with three tracings in ten cut short. test/sisters.stet does so for groups, verdicts and shortlists, with stubs and without.
 - Reordering the lists, or swapping the sides of `find_groups`, doesn't change who's grouped with whom.
 - Whole scores, and each point's share in them, are within 0.001 of the plain version in support/plain.stet, which compares every pair of the same resampled points in F64s. For neurons of ordinary width the tests ask for 0.00001.

@@ -1,12 +1,9 @@
 import random
 import sim
 import vectors { vec3 }
+import ./support/handmade { chain, origin, shape, trunk }
 import ./support/plain
-import ./support/synthetic { cable_of, cut_out, grow, moved, twig, vary }
-
-const origin = vec3(0.0, 0.0, 0.0)
-
-fn shape(take nodes: List<Node>) -> Shape { Shape(Tree(nodes)) }
+import ./support/synthetic { across, cable_of, cut_out, grow, moved, twig, vary }
 
 fn plain_score(query: Shape, target: Shape) -> F64 {
   plain.score(query.points(), target.points(), query.settings.reach)
@@ -32,8 +29,7 @@ test "an identifier that has an exponent is reported as the whole number that it
     ("9.007199254740993e+15", 9_007_199_254_740_993),
   )
 
-  trunk = shape(twig(origin, vec3(100.0, 0.0, 0.0)))
-  found = find_unmatched_branches(Shape(read_swc(with_child(written))), trunk)
+  found = find_unmatched_branches(Shape(read_swc(with_child(written))), shape(trunk()))
   expect found.map(branch => branch.nodes) == [[1, id]]
 }
 
@@ -57,25 +53,19 @@ test "a crossing twig scores less as it turns, and nothing at a right angle" {
 }
 
 test "a score is the share of the query's cable, however finely it's traced" {
-  fine = List.filled_by(301, id => {
-    Node { id, position: vec3(F64(id) / 10.0, 0.0, 0.0), parent: Size.of(id - 1) }
-  })
-
+  fine = chain(List.filled_by(301, at => vec3(F64(at) / 10.0, 0.0, 0.0)))
   elsewhere = twig(vec3(0.0, 50.0, 0.0), vec3(10.0, 50.0, 0.0), 1_000)
   expect score(shape(fine + elsewhere), shape(fine)).is_near(0.75, 1e-6)
 }
 
-test "a trunk counts for all its cable, however many tiny hairs divide it into branches" {
-  trunk = List.filled_by(301, id => {
-    Node { id, position: vec3(F64(id) / 10.0, 0.5, 0.5), parent: Size.of(id - 1) }
-  })
-
-  hairs = trunk.map(node => {
+test "a stem counts for all its cable, however many tiny hairs divide it into branches" {
+  stem = chain(List.filled_by(301, at => vec3(F64(at) / 10.0, 0.5, 0.5)))
+  hairs = stem.map(node => {
     Node { id: 500 + node.id, position: node.position + 1e-9, parent: node.id }
   })
 
   elsewhere = twig(vec3(0.0, 50.0, 0.0), vec3(10.0, 50.0, 0.0), 1_000)
-  expect score(shape(trunk + hairs + elsewhere), shape(trunk)).is_near(0.75, 1e-6)
+  expect score(shape(stem + hairs + elsewhere), shape(stem)).is_near(0.75, 1e-6)
 }
 
 test "a score is the share of the traced cable that matches, however it branches" (
@@ -121,13 +111,7 @@ test "a neuron scores 1 against itself, even where it doubles back all but exact
 
 test "a piece that's traced from its other end scores nearly 1" (seed: u16, step: u8) {
   whole = grow(seed, origin, 400, step: 0.6 + F64(step % 10) / 5.0)
-  trunk = whole[5..50].reversed()
-  piece = List.filled_by(trunk.size, id => Node {
-    id,
-    position: trunk[id].position,
-    parent: Size.of(id - 1),
-  })
-
+  piece = chain(whole[5..50].reversed().map(node => node.position))
   expect score(shape(piece), shape(whole)) > 0.95
 }
 
@@ -167,7 +151,7 @@ test "a tracing that can't be scored is refused" {
 
 test "a neuron's mirror image matches its twin on the other side" {
   nodes = grow(5, vec3(40.0, 0.0, 0.0), 200)
-  twin = shape(moved(nodes, at => vec3(500.0 - at.x, at.y, at.z)))
+  twin = shape(across(nodes, 250.0))
   expect score(shape(nodes), twin) == 0.0
   expect score(shape(nodes).mirrored(Plane { point: vec3(250.0, 0.0, 0.0) }), twin) == 1.0
 }

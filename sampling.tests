@@ -1,10 +1,9 @@
 import random
 import vectors { vec3 }
+import ./support/handmade { chain, origin }
 import ./support/plain_sampling
 import ./support/synthetic { cut_out, grow, moved, twig }
 import ./tree { Node }
-
-const origin = vec3(0.0, 0.0, 0.0)
 
 fn points_of(nodes: [Node]) -> List<Point> { resample(Tree(nodes), 1.0, 10_000) }
 
@@ -18,14 +17,6 @@ fn resampled(nodes: [Node], spacing: Length, max_points: Size) -> Outcome {
 fn plainly_resampled(nodes: [Node], spacing: Length, max_points: Size) -> Outcome {
   tree = Tree(nodes)
   :points(plain_sampling.resample(tree, spacing, max_points) catch e { return :refused(e) })
-}
-
-fn chain(positions: [Position]) -> List<Node> {
-  List.filled_by(positions.size, id => Node {
-    id,
-    position: positions[id],
-    parent: Size.of(id - 1),
-  })
 }
 
 // A point spans a little less than a spacing, so it's this far ahead of that spacing's middle.
@@ -84,7 +75,7 @@ test "no cable is made up between the pieces of a tracing" {
 }
 
 test "the cable of a branch with no point is shared among the points of its own piece" {
-  trunk = chain(List.filled_by(5, at => vec3(F64(at), 0.0, 0.0)))
+  stem = chain(List.filled_by(5, at => vec3(F64(at), 0.0, 0.0)))
   hairs = [(10, 0.125), (11, 0.25)].map(((id, y)) => Node {
     id: id,
     position: vec3(0.0, y, 0.0),
@@ -93,7 +84,7 @@ test "the cable of a branch with no point is shared among the points of its own 
 
   speck = twig(vec3(0.0, 0.0, 0.5), vec3(0.25, 0.0, 0.5), 20)
   other = twig(vec3(0.0, 0.0, 0.25), vec3(1.0, 0.0, 0.25), 30)
-  expect points_of(trunk + hairs + speck + other).map(point => point.adopted_cable)
+  expect points_of(stem + hairs + speck + other).map(point => point.adopted_cable)
     == List.filled(4, 0.375 / 4.0) + [0.0]
 }
 

@@ -161,9 +161,9 @@ test "no counterpart is skipped when a great many groups are in reach" {
 test "a far counterpart is found behind a dense crowd that runs the wrong way" {
   set_time_limit(120s)
 
-  (along, across) = (vec3(0.0, 1.0, 0.0), vec3(0.0, 0.0, 1.0))
+  (along, crosswise) = (vec3(0.0, 1.0, 0.0), vec3(0.0, 0.0, 1.0))
   crowd = scatter(1, each(20, max_groups + 4) * 256, 0.5)
-    .map(point => Point { ..point, direction: across })
+    .map(point => Point { ..point, direction: crosswise })
   parallel = scatter(2, 256, 0.1).map(point => Point {
     ..point,
     position: point.position + vec3(9.5, 0.0, 0.0),
@@ -185,9 +185,9 @@ test "a heap isn't kept on a list for each patch of the query at once" {
   set_time_limit(120s)
 
   // No point has a counterpart, so no group can be ruled out.
-  (along, across) = (vec3(0.0, 1.0, 0.0), vec3(0.0, 0.0, 1.0))
+  (along, crosswise) = (vec3(0.0, 1.0, 0.0), vec3(0.0, 0.0, 1.0))
   query = packed(scatter(1, 16 * patch_size, 3.0).map(point => Point { ..point, direction: along }))
-  heap = packed(scatter(2, 400 * 256, 3.0).map(point => Point { ..point, direction: across }))
+  heap = packed(scatter(2, 400 * 256, 3.0).map(point => Point { ..point, direction: crosswise }))
 
   var searcher = Searcher()
   expect searcher.score(query, heap, 0.0) == 0.0

@@ -1,26 +1,17 @@
 import random
 import vectors { vec3 }
 import ./neuromatch { Example, Group, MixedSettings, PartnerRule, Plane, Settings, Shape, score }
+import ./support/handmade { chain, comb, midline, node, origin, shape }
 import ./support/plain
 import ./support/plain_sampling
 import ./support/plain_stubs
 import ./support/plain_unmatched { Report }
-import ./support/synthetic { any_direction, bristling, cut_out, grow, moved, twig, vary }
-import ./tree { Node, Position }
+import ./support/synthetic { across, any_direction, bristling, cut_out, grow, moved, twig, vary }
+import ./tree { Node }
 
-const origin = vec3(0.0, 0.0, 0.0)
-
-fn node(id: Int, x: F64, y: F64, z: F64, parent: Int?) -> Node {
-  Node { id, position: vec3(x, y, z), parent }
-}
-
-fn trunk() -> List<Node> {
-  [
-    node(1, 0.0, 0.0, 0.0, none),
-    node(2, 30.0, 0.0, 0.0, 1),
-    node(3, 60.0, 0.0, 0.0, 2),
-    node(4, 100.0, 0.0, 0.0, 3),
-  ]
+// The trunk, with the nodes 2 and 3 on the way for side branches to start at.
+fn jointed_trunk() -> List<Node> {
+  chain([0.0, 30.0, 60.0, 100.0].map(x => vec3(x, 0.0, 0.0)), root_id: 1)
 }
 
 fn stubs_of(nodes: [Node], stub_length: StubLength) -> List<List<Int>> {
@@ -33,14 +24,14 @@ fn stubs_of(nodes: [Node], stub_length: StubLength) -> List<List<Int>> {
 }
 
 test "a stub has less cable than the stub length, however near its tip is to its fork" {
-  bent = trunk() + [node(5, 30.0, 3.0, 0.0, 2), node(6, 30.0, 3.0, 3.0, 5)]
+  bent = jointed_trunk() + [node(5, 30.0, 3.0, 0.0, 2), node(6, 30.0, 3.0, 3.0, 5)]
   expect stubs_of(bent, each(0.0, 5.0, 6.0)).is_empty()
   expect stubs_of(bent, 6.5) == [[2, 5, 6]]
 }
 
 test "a branch doesn't become a stub because those beyond it are" {
   tuft = [node(5, 30.0, 3.0, 0.0, 2), node(6, 30.0, 3.0, 2.0, 5), node(7, 30.0, 3.0, -2.0, 5)]
-  expect stubs_of(trunk() + tuft, 5.0) == [[5, 6], [5, 7]]
+  expect stubs_of(jointed_trunk() + tuft, 5.0) == [[5, 6], [5, 7]]
 }
 
 test "a root is a fork only if it has two children" {
@@ -50,7 +41,7 @@ test "a root is a fork only if it has two children" {
 }
 
 test "a branch with no cable is a stub at any stub length but 0" {
-  repeated = trunk() + [node(5, 30.0, 0.0, 0.0, 2)]
+  repeated = jointed_trunk() + [node(5, 30.0, 0.0, 0.0, 2)]
   expect stubs_of(repeated, 0.0).is_empty() and stubs_of(repeated, 5e-324) == [[2, 5]]
 }
 
@@ -69,33 +60,29 @@ test "a stub length is finite, and isn't negative" {
   expect StubLength.of(0.0) == 0.0
 }
 
-fn shape(nodes: [Node], stub_length: StubLength) -> Shape {
-  Shape(Tree(nodes), Settings { stub_length })
-}
-
 fn rounded_score(nodes: [Node], reference: [Node], stub_length: StubLength) -> Text {
   score(shape(nodes, stub_length), shape(reference, stub_length)).to_fixed(2)
 }
 
 test "a stub counts neither against its neuron's score nor for it" {
-  nodes = trunk() + [node(5, 30.0, 4.0, 0.0, 2)]
-  expect rounded_score(nodes, trunk(), each(0.0, 4.0)) == "0.96"
-  expect rounded_score(nodes, trunk(), 5.0) == "1.00"
+  nodes = jointed_trunk() + [node(5, 30.0, 4.0, 0.0, 2)]
+  expect rounded_score(nodes, jointed_trunk(), each(0.0, 4.0)) == "0.96"
+  expect rounded_score(nodes, jointed_trunk(), 5.0) == "1.00"
 
   edge = twig(vec3(30.0, 0.0, 0.0), vec3(30.0, 40.0, 0.0))
   expect rounded_score(nodes, edge, 0.0) == "0.04" and rounded_score(nodes, edge, 5.0) == "0.00"
 }
 
 test "a longer branch still counts" {
-  nodes = trunk() + [node(5, 30.0, 4.0, 0.0, 2), node(6, 60.0, 20.0, 0.0, 3)]
-  expect rounded_score(nodes, trunk(), 0.0) == "0.81"
-  expect rounded_score(nodes, trunk(), 5.0) == "0.83"
+  nodes = jointed_trunk() + [node(5, 30.0, 4.0, 0.0, 2), node(6, 60.0, 20.0, 0.0, 3)]
+  expect rounded_score(nodes, jointed_trunk(), 0.0) == "0.81"
+  expect rounded_score(nodes, jointed_trunk(), 5.0) == "0.83"
 }
 
 test "a tracing that's all stubs has none" {
   vee = [node(1, 50.0, 0.0, 0.0, none), node(2, 53.0, 0.0, 0.0, 1), node(3, 50.0, 3.0, 0.0, 1)]
   stub_length = each(0.0, 5.0)
-  expect rounded_score(vee, trunk(), stub_length) == "0.50"
+  expect rounded_score(vee, jointed_trunk(), stub_length) == "0.50"
   expect unmatched(vee, stub_length) == [[1, 3]]
 }
 
@@ -107,7 +94,7 @@ test "nor has one whose other cable is too short to get a firm point" {
 
 test "a piece that's all stubs is ignored if another piece can be scored" {
   vee = [node(5, 0.0, 50.0, 0.0, none), node(6, 3.0, 50.0, 0.0, 5), node(7, 0.0, 53.0, 0.0, 5)]
-  expect score(shape(trunk() + vee, 5.0), shape(trunk(), 5.0)) == 1.0
+  expect score(shape(jointed_trunk() + vee, 5.0), shape(jointed_trunk(), 5.0)) == 1.0
 }
 
 // Returns a neuron with many hairs, traced finely or coarsely, with its nodes in any order.
@@ -133,12 +120,12 @@ test "a score is the plain version's, of the tracing without its stubs" (seed: u
 test "a mirror image keeps the setting, and its stubs however their lengths round" (seed: u16) {
   var rng = random.new(seed)
   plane = Plane { point: any_direction(edit rng) * 50.0, normal: any_direction(edit rng) }
-  nodes = trunk() + [node(5, 30.0, 4.0, 0.0, 2)]
+  nodes = jointed_trunk() + [node(5, 30.0, 4.0, 0.0, 2)]
   edge = 4.0 / (1.0 - 1e-7)  // At this stub length, rounding decides.
   (stub_length, expected) = each((4.0, "0.96"), (edge - 2e-15, "0.96"), (edge + 2e-15, "1.00"))
   image = shape(nodes, stub_length).mirrored(plane)
   expect image.settings.stub_length == stub_length
-  expect score(image, shape(trunk(), stub_length).mirrored(plane)).to_fixed(2) == expected
+  expect score(image, shape(jointed_trunk(), stub_length).mirrored(plane)).to_fixed(2) == expected
 }
 
 test "a mirror image whose only points are on stubs has none" {
@@ -153,8 +140,7 @@ test "a mirror image whose only points are on stubs has none" {
 }
 
 test "shapes with different stub lengths can't be compared" {
-  (one, other) = (shape(trunk(), 5.0), shape(trunk(), 0.0))
-  midline = Plane { point: origin }
+  (one, other) = (shape(jointed_trunk(), 5.0), shape(jointed_trunk(), 0.0))
   expect score(one, other) fails MixedSettings {}
   expect neuromatch.find_partners([one], [other]) fails MixedSettings {}
   expect neuromatch.find_mirror_partners([one], [other], midline) fails MixedSettings {}
@@ -168,12 +154,12 @@ test "shapes with different stub lengths can't be compared" {
 }
 
 fn unmatched(nodes: [Node], stub_length: StubLength) -> List<List<Int>> {
-  neuromatch.find_unmatched_branches(shape(nodes, stub_length), shape(trunk(), stub_length))
+  neuromatch.find_unmatched_branches(shape(nodes, stub_length), shape(jointed_trunk(), stub_length))
     .map(branch => branch.nodes)
 }
 
 test "a stub isn't reported as unmatched, and a longer branch is" {
-  nodes = trunk() + [node(5, 30.0, 4.0, 0.0, 2)]
+  nodes = jointed_trunk() + [node(5, 30.0, 4.0, 0.0, 2)]
   expect unmatched(nodes, each(0.0, 4.0)) == [[2, 5]] and unmatched(nodes, 5.0).is_empty()
 
   more = nodes + [node(6, 60.0, 20.0, 0.0, 3)]
@@ -181,15 +167,15 @@ test "a stub isn't reported as unmatched, and a longer branch is" {
 }
 
 test "a bent branch is scored and reported until all its cable is under the stub length" {
-  bent = trunk() + [node(5, 30.0, 3.0, 0.0, 2), node(6, 30.0, 3.0, 3.0, 5)]
-  expect rounded_score(bent, trunk(), 5.0) == "0.94" and unmatched(bent, 5.0) == [[2, 5, 6]]
-  expect rounded_score(bent, trunk(), 7.0) == "1.00" and unmatched(bent, 7.0).is_empty()
+  bent = jointed_trunk() + [node(5, 30.0, 3.0, 0.0, 2), node(6, 30.0, 3.0, 3.0, 5)]
+  expect rounded_score(bent, jointed_trunk(), 5.0) == "0.94" and unmatched(bent, 5.0) == [[2, 5, 6]]
+  expect rounded_score(bent, jointed_trunk(), 7.0) == "1.00" and unmatched(bent, 7.0).is_empty()
 }
 
 test "the stem of a tuft of stubs is scored and reported" {
   tuft = [node(5, 30.0, 3.0, 0.0, 2), node(6, 30.0, 3.0, 2.0, 5), node(7, 30.0, 3.0, -2.0, 5)]
-  expect rounded_score(trunk() + tuft, trunk(), 5.0) == "0.97"
-  expect unmatched(trunk() + tuft, 5.0) == [[2, 5]]
+  expect rounded_score(jointed_trunk() + tuft, jointed_trunk(), 5.0) == "0.97"
+  expect unmatched(jointed_trunk() + tuft, 5.0) == [[2, 5]]
 }
 
 // The reference has two pieces, and the neuron joins them with a false stretch that has a stub.
@@ -246,7 +232,7 @@ test "a branch that's reported for its part of a long stretch has its node to lo
     node(6, 100.0, 3.0, 1.0, 4),
   ]
 
-  found = neuromatch.find_unmatched_branches(shape(nodes, 5.0), shape(trunk(), 5.0))
+  found = neuromatch.find_unmatched_branches(shape(nodes, 5.0), shape(jointed_trunk(), 5.0))
   expect found.map(branch => (branch.nodes[0], branch.look_at)) == [(1, 4), (4, 5)]
 }
 
@@ -333,18 +319,13 @@ test "a branch that's reported at 0 is reported just the same, unless it's a stu
     == all.filter(branch => not on_stubs.has(branch.nodes[1]))
 }
 
-fn comb(tooth: Position = vec3(0.0, 4.0, 0.0)) -> List<Node> {
-  back = List.filled_by(11, id => node(id, F64(id) * 10.0, 0.0, 0.0, Size.of(id - 1)))
-  back
-    + back[1..10].map(at => Node { id: 100 + at.id, position: at.position + tooth, parent: at.id })
-}
-
 test "combs whose teeth point different ways are partners once the teeth are stubs" {
   stub_length = each(0.0, 5.0)
-  left = [shape(comb(), stub_length)]
-  right = [comb(vec3(0.0, 0.0, 4.0)), moved(trunk(), at => at - vec3(0.0, 0.0, 3.0))].map(
-    nodes => shape(nodes, stub_length)
-  )
+  left = [shape(comb(4.0), stub_length)]
+  right = [
+    comb(4.0, toward: vec3(0.0, 0.0, 1.0)),
+    moved(jointed_trunk(), at => at - vec3(0.0, 0.0, 3.0)),
+  ].map(nodes => shape(nodes, stub_length))
 
   (pairs, found) = (neuromatch.find_partners(left, right), neuromatch.find_groups(left, right))
   if stub_length == 0.0 {
@@ -356,14 +337,14 @@ test "combs whose teeth point different ways are partners once the teeth are stu
     expect found.right[1].shortlist.map(entry => entry.rank.to_fixed(2)) == ["0.83"]
   }
 
-  across = [shape(moved(comb(), at => vec3(-at.x, at.y, at.z)), stub_length)]
-  expect neuromatch.find_mirror_partners(across, right, Plane { point: origin }) == pairs
-  expect neuromatch.find_mirror_groups(across, right, Plane { point: origin }) == found
+  images = [shape(across(comb(4.0)), stub_length)]
+  expect neuromatch.find_mirror_partners(images, right, midline) == pairs
+  expect neuromatch.find_mirror_groups(images, right, midline) == found
 }
 
 fn homes_of_comb(stub_length: StubLength) -> List<F64> {
-  examples = [Example { cell_type: "trunk", shape: shape(trunk(), stub_length) }]
-  neuromatch.find_homes(shape(comb(), stub_length), examples, 0.8).map(home => F64(home.score))
+  examples = [Example { cell_type: "trunk", shape: shape(jointed_trunk(), stub_length) }]
+  neuromatch.find_homes(shape(comb(4.0), stub_length), examples, 0.8).map(home => F64(home.score))
 }
 
 test "a comb finds its home once its teeth are stubs" {
@@ -372,19 +353,19 @@ test "a comb finds its home once its teeth are stubs" {
 
 test "the least share goes by a neuron's cable with its stubs" {
   // The comb has 136 of cable, or 100 without its teeth, and its piece has 20.
-  (whole, piece) = (shape(comb(), 5.0), shape(comb()[..3], 5.0))
+  (whole, piece) = (shape(comb(4.0), 5.0), shape(comb(4.0)[..3], 5.0))
   (least_share, pair_count) = each((0.14, 0), (0.15, 1))
   rule = PartnerRule { least_share }
   expect neuromatch.find_partners([whole], [whole, piece], rule).size == pair_count
 
   // A candidate's own stubs count too. This piece has 24 with its tooth.
-  toothed = shape(comb()[..3] + [comb()[11]], 5.0)
+  toothed = shape(comb(4.0)[..3] + [comb(4.0)[11]], 5.0)
   expect neuromatch.find_partners([whole], [whole, toothed], rule).is_empty()
 }
 
 test "a piece that ends in one of its neuron's stubs still scores 1 against it" {
   piece = [node(1, 10.0, 0.0, 0.0, none), node(101, 10.0, 4.0, 0.0, 1)]
-  expect rounded_score(piece, comb(), 5.0) == "1.00"
+  expect rounded_score(piece, comb(4.0), 5.0) == "1.00"
 }
 
 test "a cut piece scores 1 at any stub length, and none of it is blamed" (seed: u16, length: u8) {

@@ -1,24 +1,25 @@
-fn node(id: Int, parent: Int?) -> Node { Node { id, position: vec3(F64(id), 0.0, 0.0), parent } }
+// A node whose place doesn't matter, since only its identifier and its parent are tested.
+fn link(id: Int, parent: Int?) -> Node { Node { id, position: vec3(F64(id), 0.0, 0.0), parent } }
 
 fn all_branch_ids(tree: Tree) -> List<List<Int>> {
   List.filled_by(tree.branches.size, branch => tree.branch_ids(branch))
 }
 
 test "branches run between roots, forks and tips, whatever order the nodes come in" {
-  tree = Tree([node(50, 7), node(7, 30), node(900, none), node(30, 900), node(4, 30)])
+  tree = Tree([link(50, 7), link(7, 30), link(900, none), link(30, 900), link(4, 30)])
   expect all_branch_ids(tree) == [[30, 7, 50], [900, 30], [30, 4]]
 }
 
 test "a tracing may be in several pieces, and a lone node has no branch" {
-  tree = Tree([node(1, none), node(2, 1), node(3, none), node(4, none), node(5, 4), node(6, 4)])
+  tree = Tree([link(1, none), link(2, 1), link(3, none), link(4, none), link(5, 4), link(6, 4)])
   expect all_branch_ids(tree) == [[1, 2], [4, 5], [4, 6]]
 }
 
 test "a broken tracing is refused, with the node at fault" {
-  expect Tree([node(1, none), node(1, none)]) fails :duplicate_id(1)
-  expect Tree([node(1, none), node(2, 9)]) fails :missing_parent(2)
-  expect Tree([node(1, 1)]) fails :no_root(1)
-  expect Tree([node(1, none), node(5, 2), node(2, 3), node(3, 2)]) fails :no_root(2)
+  expect Tree([link(1, none), link(1, none)]) fails :duplicate_id(1)
+  expect Tree([link(1, none), link(2, 9)]) fails :missing_parent(2)
+  expect Tree([link(1, 1)]) fails :no_root(1)
+  expect Tree([link(1, none), link(5, 2), link(2, 3), link(3, 2)]) fails :no_root(2)
 
   bad = each(F64.nan(), F64.infinity())
   expect Tree([Node { id: 8, position: vec3(0.0, bad, 0.0) }]) fails :not_finite(8)
@@ -38,7 +39,7 @@ fn reaches_root(parents: [SmallId?], start: Int) -> Bool {
 }
 
 test "a tracing is accepted just when every node reaches a root" (parents: List<SmallId?>) {
-  nodes = List.filled_by(parents.size, id => node(id, parents[id]))
+  nodes = List.filled_by(parents.size, id => link(id, parents[id]))
   is_sound = nodes.all(given => reaches_root(parents, given.id))
   tree = Tree(nodes) catch _ {
     expect not is_sound
@@ -57,7 +58,7 @@ test "a tracing is accepted just when every node reaches a root" (parents: List<
 }
 
 test "a mirror image keeps its identifiers, in a plane at any angle" {
-  tree = Tree([Node { id: 9, position: vec3(1.0, 2.0, 3.0) }, node(4, 9)])
+  tree = Tree([Node { id: 9, position: vec3(1.0, 2.0, 3.0) }, link(4, 9)])
   image = tree.mirrored(Plane { point: vec3(10.0, 7.0, 7.0) })
   expect image.nodes[0] == Node { id: 9, position: vec3(19.0, 2.0, 3.0) }
   expect image.branch_ids(0) == [9, 4]
@@ -68,12 +69,12 @@ test "a mirror image keeps its identifiers, in a plane at any angle" {
 
 test "the length of a plane's normal doesn't matter" {
   normal = vec3(3.0, -3.0, 0.0) * each(1e-162, 1e-300, 1e300)
-  image = Tree([node(1, none)]).mirrored(Plane { point: vec3(0.0, 0.0, 0.0), normal })
+  image = Tree([link(1, none)]).mirrored(Plane { point: vec3(0.0, 0.0, 0.0), normal })
   expect (image.nodes[0].position - vec3(0.0, 1.0, 0.0)).length() < 1e-12
 }
 
 test "a mirror image that overflows is refused" {
-  expect Tree([node(1, none)]).mirrored(Plane { point: vec3(1e308, 0.0, 0.0) }) fails :not_finite(1)
+  expect Tree([link(1, none)]).mirrored(Plane { point: vec3(1e308, 0.0, 0.0) }) fails :not_finite(1)
 }
 
 fn outcome(take nodes: List<Node>, id_step: Int) -> Text {
@@ -89,14 +90,14 @@ fn outcome(take nodes: List<Node>, id_step: Int) -> Text {
 }
 
 test "nodes that are numbered in order give the same tree as any others" (parents: List<SmallId?>) {
-  in_order = List.filled_by(parents.size, at => node(at + 1, parents[at]))
-  spread_out = List.filled_by(parents.size, at => node(7 * (at + 1), parents[at].map(id => 7 * id)))
+  in_order = List.filled_by(parents.size, at => link(at + 1, parents[at]))
+  spread_out = List.filled_by(parents.size, at => link(7 * (at + 1), parents[at].map(id => 7 * id)))
   expect outcome(in_order, 1) == outcome(spread_out, 7)
 }
 
 test "identifiers at the limits of an Int don't overflow" {
   (least, most) = (Int.min_value(), Int.max_value())
-  expect Tree([node(most, none), node(least, most)]).branch_ids(0) == [most, least]
-  expect Tree([node(least, none), node(least + 1, most)]) fails TreeError.missing_parent(_)
-  expect Tree([node(most - 1, most), node(most, none)]).branch_ids(0) == [most, most - 1]
+  expect Tree([link(most, none), link(least, most)]).branch_ids(0) == [most, least]
+  expect Tree([link(least, none), link(least + 1, most)]) fails TreeError.missing_parent(_)
+  expect Tree([link(most - 1, most), link(most, none)]).branch_ids(0) == [most, most - 1]
 }

@@ -1,69 +1,58 @@
 import random
 import vectors { vec3 }
+import ./support/handmade { chain, node, origin, shape, trunk }
 import ./support/plain
 import ./support/plain_unmatched { Report }
-import ./support/synthetic { cut_out, grow, twig, vary }
-
-const origin = vec3(0.0, 0.0, 0.0)
-
-fn shape(take nodes: List<Node>) -> Shape { Shape(Tree(nodes)) }
-
-fn node(id: Int, x: F64, y: F64, parent: Int?) -> Node {
-  Node { id, position: vec3(x, y, 0.0), parent }
-}
-
-fn trunk() -> Shape { shape(twig(origin, vec3(100.0, 0.0, 0.0))) }
+import ./support/synthetic { cut_out, grow, vary }
 
 test "stray branches are named by their own identifiers, with the worst first" {
   traced = shape([
-    node(61, 70.0, -4.0, 8),
-    node(5, 40.0, 20.0, 77),
-    node(900, 0.0, 0.0, none),
-    node(77, 40.0, 10.0, 12),
-    node(12, 40.0, 0.0, 900),
-    node(8, 70.0, 0.0, 12),
-    node(3, 100.0, 0.0, 8),
+    node(61, 70.0, -4.0, 0.0, 8),
+    node(5, 40.0, 20.0, 0.0, 77),
+    node(900, 0.0, 0.0, 0.0, none),
+    node(77, 40.0, 10.0, 0.0, 12),
+    node(12, 40.0, 0.0, 0.0, 900),
+    node(8, 70.0, 0.0, 0.0, 12),
+    node(3, 100.0, 0.0, 0.0, 8),
   ])
 
-  expect find_unmatched_branches(traced, trunk()) == [
+  expect find_unmatched_branches(traced, shape(trunk())) == [
     UnmatchedBranch { nodes: [12, 77, 5], look_at: 77, cable: 20.0, unmatched_cable: 20.0 },
     UnmatchedBranch { nodes: [8, 61], look_at: 61, cable: 4.0, unmatched_cable: 4.0 },
   ]
 
-  expect find_unmatched_branches(trunk(), traced).is_empty()
-  expect find_unmatched_branches(traced, trunk(), 0.0).is_empty()
+  expect find_unmatched_branches(shape(trunk()), traced).is_empty()
+  expect find_unmatched_branches(traced, shape(trunk()), 0.0).is_empty()
 }
 
 test "a tracing that runs on past the real tip is reported, though most of its branch matches" {
   overrun = each(9.0, 10.0)
   traced = shape([
-    node(1, 0.0, 0.0, none),
-    node(2, 100.0, 0.0, 1),
-    node(3, 100.0, 2.0, 2),
-    node(4, 100.0, overrun, 3),
+    node(1, 0.0, 0.0, 0.0, none),
+    node(2, 100.0, 0.0, 0.0, 1),
+    node(3, 100.0, 2.0, 0.0, 2),
+    node(4, 100.0, overrun, 0.0, 3),
   ])
-  found = find_unmatched_branches(traced, trunk())
+  found = find_unmatched_branches(traced, shape(trunk()))
   expect found.map(branch => branch.look_at) == if overrun < 10.0 { [] } else { [3] }
 }
 
 test "short kinks in a long branch don't add up to a report" {
-  var nodes: List<Node> = [node(0, 0.0, 0.0, none)]
-  for id in 1..20 {
-    nodes.push(node(id, F64((id + 1) / 2) * 10.0, F64(id / 2 % 2) * 3.0, id - 1))
-  }
-
-  expect find_unmatched_branches(shape(nodes), trunk()).is_empty()
+  nodes =
+    chain(List.filled_by(20, at => vec3(F64((at + 1) / 2) * 10.0, F64(at / 2 % 2) * 3.0, 0.0)))
+  expect find_unmatched_branches(shape(nodes), shape(trunk())).is_empty()
 }
 
 test "a short branch is reported once half of it is unmatched" {
   turn = each(3.0, 4.0)
-  traced = shape([node(1, 0.0, 0.0, none), node(2, 4.0, 0.0, 1), node(3, 4.0, turn, 2)])
-  expect find_unmatched_branches(traced, trunk()).size == if turn < 4.0 { 0 } else { 1 }
+  traced =
+    shape([node(1, 0.0, 0.0, 0.0, none), node(2, 4.0, 0.0, 0.0, 1), node(3, 4.0, turn, 0.0, 2)])
+  expect find_unmatched_branches(traced, shape(trunk())).size == if turn < 4.0 { 0 } else { 1 }
 }
 
 test "mixed settings are refused" {
-  other = Shape(trunk().tree, Settings { reach: 5.0 })
-  expect find_unmatched_branches(trunk(), other) fails MixedSettings {}
+  other = Shape(Tree(trunk()), Settings { reach: 5.0 })
+  expect find_unmatched_branches(shape(trunk()), other) fails MixedSettings {}
 }
 
 test "no branch of a piece that's cut from a neuron is blamed" (seed: u16, start: u8) {
@@ -88,13 +77,13 @@ test "a reported branch is a path in the tracing, whatever order its nodes came 
 
 test "of two stretches that are equally long, look_at is in the first" {
   traced = shape([
-    node(1, 0.0, 0.0, none),
-    node(2, 0.0, 3.0, 1),
-    node(3, 2.0, 3.0, 2),
-    node(4, 2.0, 6.0 + each(0.0, 1.0), 3),
+    node(1, 0.0, 0.0, 0.0, none),
+    node(2, 0.0, 3.0, 0.0, 1),
+    node(3, 2.0, 3.0, 0.0, 2),
+    node(4, 2.0, 6.0 + each(0.0, 1.0), 0.0, 3),
   ])
 
-  [branch] = find_unmatched_branches(traced, trunk()) else panic("expected one branch")
+  [branch] = find_unmatched_branches(traced, shape(trunk())) else panic("expected one branch")
   expect branch.look_at == if branch.unmatched_cable == 6.0 { 2 } else { 4 }
 }
 

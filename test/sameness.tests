@@ -3,33 +3,8 @@
 import neuromatch { Example, Node, Plane, Position, Settings, Shape, Tree, score }
 import random { Rng }
 import vectors { vec3 }
+import ../support/handmade { chain, comb, node, origin, shape, trunk }
 import ../support/synthetic { any_direction, moved, twig }
-
-const origin = vec3(0.0, 0.0, 0.0)
-
-fn node(id: Int, x: F64, y: F64, z: F64, parent: Int?) -> Node {
-  Node { id, position: vec3(x, y, z), parent }
-}
-
-fn trunk() -> List<Node> { twig(origin, vec3(100.0, 0.0, 0.0)) }
-
-// Runs along the trunk, with a tooth on each inner node. Each tooth is listed after its node, and
-// the back's identifiers are those under 1,000.
-fn comb(gap: F64, tooth: F64, edges_per_tooth: Int = 1) -> List<Node> {
-  count = (100.0 / gap).to_int() else panic("expected a gap that divides the trunk")
-  var nodes = List<Node>()
-  for at in 0..=count {
-    x = F64(at) * gap
-    nodes.push(node(at, x, 0.0, 0.0, Size.of(at - 1)))
-    if at == 0 or at == count { continue }
-    for k in 1..=edges_per_tooth {
-      y = tooth * F64(k) / F64(edges_per_tooth)
-      nodes.push(node(1_000 * k + at, x, y, 0.0, 1_000 * (k - 1) + at))
-    }
-  }
-
-  nodes
-}
 
 // Returns a small, bushy tracing in one piece or a few. Half of them are on voxels, where lengths
 // tie with each other and with the settings, and where the cable often doubles back exactly.
@@ -117,8 +92,9 @@ test "a root with three children gets the same answers in all 24 orders of its l
 }
 
 test "a comb gets the same answers whether its back is listed first or each tooth follows its node" {
-  nodes = comb(0.25, 1.0)
-  expect_the_same(answers(nodes.sorted_by(given => given.id), trunk()), answers(nodes, trunk()))
+  nodes = comb(1.0, gap: 0.25)
+  interleaved = nodes.sorted_by(given => given.position.x)
+  expect_the_same(answers(nodes, trunk()), answers(interleaved, trunk()))
 }
 
 test "any tracing gets the same answers with its lines in any order" (seed: u16) {
@@ -143,7 +119,8 @@ fn answers_at(offset: Position, nodes: [Node], reference: [Node], settings: Sett
 }
 
 test "a comb gets the same answers wherever it's moved with the trunk" {
-  (nodes, spacing) = each((comb(1.0, 0.9, 3), 1.0), (comb(1.0, 4.0, 2), 5.0))
+  (tooth_length, edges_per_tooth, spacing) = each((0.9, 3, 1.0), (4.0, 2, 5.0))
+  nodes = comb(tooth_length, gap: 1.0, edges_per_tooth: edges_per_tooth)
   offset = each(vec3(0.0, 0.5, 0.5), vec3(0.0, 2.0, 2.0), origin + 1_000.3)
   settings = Settings { spacing }
   given = answers_at(origin, nodes, trunk(), settings)
@@ -159,7 +136,7 @@ test "a comb gets the same answers wherever it's moved with the trunk" {
 
 test "a length that's right on a limit reaches it, wherever it's moved" {
   offset = vec3(25.37, 25.37, 25.37) * F64(each(0..40))
-  teeth = answers_at(offset, comb(10.0, 5.0), trunk(), Settings { stub_length: 5.0 })
+  teeth = answers_at(offset, comb(5.0), trunk(), Settings { stub_length: 5.0 })
   expect teeth.unmatched.size == 9
 
   overrun = trunk() + [node(3, 100.0, 10.0, 0.0, 2)]
@@ -175,7 +152,7 @@ test "a length that's right on a limit reaches it, wherever it's moved" {
 test "a piece that has exactly the least share blocks a partner, wherever they're moved" {
   offset = vec3(25.37, 25.37, 25.37) * F64(each(0..40))
   [whole, piece] = [trunk(), twig(origin, vec3(10.0, 0.0, 0.0))].map(nodes => {
-    Shape(Tree(moved(nodes, at => at + offset)))
+    shape(moved(nodes, at => at + offset))
   }) else panic("expected two shapes")
 
   expect neuromatch.find_partners([whole], [whole, piece]).is_empty()
@@ -226,10 +203,8 @@ test "twins match though a twig is a spacing long" {
 }
 
 test "a staircase matches its twin across a tilted midline" {
-  stairs = List.filled_by(61, id => {
-    node(id, F64(100 + (id + 2) / 3), F64((id + 1) / 3), F64(id / 3), Size.of(id - 1))
-  })
-
+  stairs =
+    chain(List.filled_by(61, at => vec3(F64(100 + (at + 2) / 3), F64((at + 1) / 3), F64(at / 3))))
   midline = Plane { point: vec3(200.0, 0.0, 0.0), normal: vec3(1.0, 0.05, 0.0) }
   expect_twins(stairs, rounded_twin(stairs, midline), midline)
 }
@@ -237,10 +212,7 @@ test "a staircase matches its twin across a tilted midline" {
 test "combs match though one's teeth are a thousandth of a spacing longer" {
   (spacing, longer) = each((1.0, 1.001), (5.0, 5.005))
   settings = Settings { spacing }
-  expect_a_match(
-    Shape(Tree(comb(10.0, spacing)), settings),
-    Shape(Tree(comb(10.0, longer)), settings),
-  )
+  expect_a_match(Shape(Tree(comb(spacing)), settings), Shape(Tree(comb(longer)), settings))
 }
 
 test "any tracing matches its rounded twin across any midline" (seed: u16) {
@@ -258,16 +230,14 @@ type Twig = on_the_root | on_the_stem | turning_back | hairpin
 // Returns a short stem with a twig whose size varies.
 fn stem_with(kind: Twig, size: F64) -> Shape {
   stem = [node(1, 0.0, 0.0, 0.0, none), node(2, 2.0, 0.0, 0.0, 1), node(3, 4.0, 0.0, 0.0, 2)]
-  Shape(
-    Tree(
-      stem + match kind {
-        :on_the_root => [node(4, 0.0, size, 0.0, 1)]
-        :on_the_stem => [node(4, 2.0, size, 0.0, 2)]
-        :turning_back => [node(4, 2.0, 1.0, 0.0, 2), node(5, 2.0, 1.0 - size, 0.0, 4)]
-        :hairpin => [node(4, 2.0, 1.0, 0.0, 2), node(5, 2.0, 0.51, size, 4)]
-      }
-    )
-  )
+  twig_nodes: List<Node> = match kind {
+    :on_the_root => [node(4, 0.0, size, 0.0, 1)]
+    :on_the_stem => [node(4, 2.0, size, 0.0, 2)]
+    :turning_back => [node(4, 2.0, 1.0, 0.0, 2), node(5, 2.0, 1.0 - size, 0.0, 4)]
+    :hairpin => [node(4, 2.0, 1.0, 0.0, 2), node(5, 2.0, 0.51, size, 4)]
+  }
+
+  shape(stem + twig_nodes)
 }
 
 // A limit that was only moved off the round numbers would pass the other tests, but not this one.
