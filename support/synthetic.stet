@@ -34,6 +34,14 @@ pub fn twig(start: Position, end: Position, id: Int = 1) -> List<Node> {
   [Node { id, position: start }, Node { id: id + 1, position: end, parent: id }]
 }
 
+// Returns places along a coil with a radius of 180, so that a million of them aren't too wide.
+pub fn coil(count: Size, places_per_radian: F64) -> List<Position> {
+  List.filled_by(count, at => {
+    turn = F64(at) / places_per_radian
+    vec3(300.0 + 180.0 * turn.cos(), 180.0 * turn.sin(), turn)
+  })
+}
+
 // Returns a fragment: the node at an index and what grows from it, less some subtrees.
 pub fn cut_out(nodes: [Node], seed: Int, start: Size, loss_per_node: F64) -> List<Node> {
   var rng = random.new(seed), kept = Set.of([nodes[start].id])

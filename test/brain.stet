@@ -1,20 +1,16 @@
 // Checks the searches that skip scores against scoring every pair, on a crowded brain whose neurons
 // are of a real size.
-import neuromatch { Example, Home, PartnerRule, Partners, Plane, Shape, Tree, score }
+import neuromatch { Example, Home, PartnerRule, Partners, Shape, Tree, score }
 import parallel
-import vectors { vec3 }
 import ../support/brain
+import ../support/handmade { midline }
 import ../support/plain
 import ../support/plain_ranks { Scored, all_ranks, all_scores }
 import ../support/plain_sampling
 import ../support/plain_swc
+import ../support/scripts { confirm }
 
 const per_side = 60
-const midline = Plane { point: vec3(0.0, 0.0, 0.0) }
-
-fn confirm(holds: Bool, what: Str) {
-  if not holds { panic("expected that {what}") }
-}
 
 fn load(text: Str) -> Shape {
   shape = Shape(neuromatch.read_swc(text))

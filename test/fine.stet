@@ -1,21 +1,14 @@
 // Matches the largest fine tracing that the default settings allow with its rounded twin. It's a
 // coil of a million nodes, on voxels a tenth of a spacing wide.
-import neuromatch { Node, Plane, Shape, Tree }
+import neuromatch { Plane, Shape, Tree }
 import vectors { vec3 }
-import ../support/synthetic { moved }
-
-fn confirm(holds: Bool, what: Str) {
-  if not holds { panic("expected that {what}") }
-}
+import ../support/handmade { chain, origin }
+import ../support/scripts { confirm }
+import ../support/synthetic { coil, moved }
 
 fn main() {
-  nodes = List.filled_by(1_000_000, id => {
-    turn = F64(id) / 1_500.0
-    position = vec3(300.0 + 180.0 * turn.cos(), 180.0 * turn.sin(), turn)
-    Node { id, position: position.map(at => (at * 10.0).round() / 10.0), parent: Size.of(id - 1) }
-  })
-
-  tilted = Plane { point: vec3(0.0, 0.0, 0.0), normal: vec3(1.0, 0.05, 0.0) }
+  nodes = chain(coil(1_000_000, 1_500.0).map(place => place.map(at => (at * 10.0).round() / 10.0)))
+  tilted = Plane { point: origin, normal: vec3(1.0, 0.05, 0.0) }
   left = Shape(Tree(nodes))
   confirm(left.points().size > 950_000, "the fine coil has nearly the most points allowed")
 

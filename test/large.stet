@@ -1,12 +1,10 @@
 // Runs the largest neurons that the default settings allow through each call.
-import neuromatch { Example, Node, Plane, Settings, Shape, ShapeError, Tree }
+import neuromatch { Example, Node, Settings, Shape, ShapeError, Tree }
 import vectors { vec3 }
+import ../support/handmade { chain, midline, origin }
 import ../support/plain
-import ../support/synthetic { bristling, cut_out, grow, moved, twig, vary }
-
-fn confirm(holds: Bool, what: Str) {
-  if not holds { panic("expected that {what}") }
-}
+import ../support/scripts { confirm }
+import ../support/synthetic { across, bristling, cut_out, grow, twig, vary }
 
 // Returns the SWC text of a million nodes that go back and forth between two places.
 fn zigzag(from: F64, to: F64) -> Text {
@@ -19,12 +17,12 @@ fn is_too_tangled(text: Str) -> Bool {
 }
 
 // The coil gets 400,000 hairs, which have nearly half of its points.
-fn check_stubs(coil: [Node], midline: Plane) {
+fn check_stubs(coil: [Node]) {
   settings = Settings { stub_length: 5.0 }
   left = Shape(Tree(bristling(coil, 1, 0.8, 1.2)), settings)
   confirm(left.points().size > 950_000, "the hairy coil has nearly the most points allowed")
 
-  twin = moved(bristling(coil, 2, 0.8, 1.2), at => vec3(-at.x, at.y, at.z))
+  twin = across(bristling(coil, 2, 0.8, 1.2))
   right = Shape(Tree(twin), settings)
   [pair] = neuromatch.find_mirror_partners([left], [right], midline) else panic("expected a pair")
   confirm(pair.left_score == 1.0 and pair.right_score == 1.0, "the hairs cost nothing")
@@ -48,33 +46,24 @@ fn check_long_stretch(coil: [Node]) {
 fn main() {
   start = Clock.monotonic()
 
-  // This is one branch of a million points, coiled so that it isn't too wide.
-  coil = List.filled_by(1_000_002, id => {
-    turn = F64(id) / 200.0
-    Node {
-      id,
-      position: vec3(300.0 + 180.0 * turn.cos(), 180.0 * turn.sin(), turn),
-      parent: Size.of(id - 1),
-    }
-  })
-
+  // This is one branch of a million points.
+  coil = chain(synthetic.coil(1_000_002, 200.0))
   left = Shape(Tree(coil))
   confirm(left.points().size == 1_000_000, "the coil has the most points allowed")
 
   stray = [Node { id: 2_000_000, position: vec3(300.0, 0.0, 2_500.0), parent: 500_000 }]
-  right = Shape(Tree(moved(vary(coil[..999_000] + stray, 1, 1.0), at => vec3(-at.x, at.y, at.z))))
-  midline = Plane { point: vec3(0.0, 0.0, 0.0) }
+  right = Shape(Tree(across(vary(coil[..999_000] + stray, 1, 1.0))))
   confirm(neuromatch.find_mirror_partners([left], [right], midline).size == 1, "the coils pair up")
   confirm(neuromatch.find_mirror_groups([left], [right], midline).groups.size == 1, "they group")
 
   unmatched = neuromatch.find_unmatched_branches(right.mirrored(midline), left)
   confirm(unmatched.map(branch => branch.nodes) == [[500_000, 2_000_000]], "the stray is found")
 
-  check_stubs(coil[..510_000], midline)
+  check_stubs(coil[..510_000])
   check_long_stretch(coil)
 
   // A bush is far denser than a coil, so fewer of its points can be skipped.
-  nodes = grow(1, vec3(0.0, 0.0, 0.0), 100_000)
+  nodes = grow(1, origin, 100_000)
   bush = Shape(Tree(nodes))
   piece = Shape(Tree(cut_out(nodes, 1, 100, 0.03)))
   examples = [
@@ -98,9 +87,9 @@ fn main() {
     Node { id, position: vec3(0.0, 0.15 * F64(Int(id == 999_998)), 0.0), parent: id / 2 * 2 - 1 }
   })
 
-  stem = twig(vec3(0.0, 0.0, 0.0), vec3(2.25, 0.0, 0.0), -3)
-  comb = Shape(Tree(stem + [Node { id: -1, position: vec3(0.0, 0.0, 0.0), parent: -3 }] + stalk))
-  adopted = comb.points().sum(point => point.adopted_cable)
+  stem = twig(origin, vec3(2.25, 0.0, 0.0), -3)
+  stalked = Shape(Tree(stem + [Node { id: -1, position: origin, parent: -3 }] + stalk))
+  adopted = stalked.points().sum(point => point.adopted_cable)
   confirm(adopted.is_near(0.15, 1e-6), "the hair's cable is adopted")
 
   Console.print("passed in {Clock.monotonic() - start}")

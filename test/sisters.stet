@@ -1,17 +1,12 @@
 // Checks groups against scoring every pair, on sister cells of a real size, and then finds groups
 // that have many members.
-import neuromatch { PartnerRule, Plane, Settings, Shape, Tree }
-import vectors { vec3 }
+import neuromatch { PartnerRule, Settings, Shape, Tree }
 import ../support/brain { Side }
+import ../support/handmade { midline, short_rail }
 import ../support/plain_groups
 import ../support/plain_ranks { all_scores }
-import ../support/synthetic { bristling, twig }
-
-const midline = Plane { point: vec3(0.0, 0.0, 0.0) }
-
-fn confirm(holds: Bool, what: Str) {
-  if not holds { panic("expected that {what}") }
-}
+import ../support/scripts { confirm }
+import ../support/synthetic { bristling }
 
 // Returns the cells of five types, of which three share a tract. Some are cut short.
 fn cells_of(side: Side, first_type: Size) -> List<Shape> {
@@ -42,10 +37,6 @@ fn check_groups(left: [Shape], right: [Shape]) {
   }
 }
 
-fn stub(height: F64) -> Shape {
-  Shape(Tree(twig(vec3(0.0, height, 0.0), vec3(4.0, height, 0.0))))
-}
-
 fn are_one_group(left: [Shape], right: [Shape]) -> Bool {
   [group] = neuromatch.find_groups(left, right).groups else return false
   group.left.size == left.size and group.right.size == right.size
@@ -57,10 +48,10 @@ fn main() {
   check_groups(left, right)
   check_groups(with_stubs(left, :left), with_stubs(right, :right))
 
-  sisters = List.filled_by(300, at => stub(F64(at) / 300.0))
+  sisters = List.filled_by(300, at => short_rail(F64(at) / 300.0))
   confirm(are_one_group(sisters, sisters), "hundreds of cells that all list each other are a group")
 
-  evens = List.filled_by(1_000, at => stub(4.0 * F64(at)))
-  odds = List.filled_by(1_000, at => stub(4.0 * F64(at) + 2.0))
+  evens = List.filled_by(1_000, at => short_rail(4.0 * F64(at)))
+  odds = List.filled_by(1_000, at => short_rail(4.0 * F64(at) + 2.0))
   confirm(are_one_group(evens, odds), "a long chain is a group")
 }
