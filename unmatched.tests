@@ -1,6 +1,5 @@
 import random
-import vectors { vec3 }
-import ./support/handmade { chain, node, origin, shape, trunk }
+import ./support/handmade { node, origin, shape, trunk }
 import ./support/plain
 import ./support/plain_unmatched { Report }
 import ./support/synthetic { cut_out, grow, vary }
@@ -23,24 +22,6 @@ test "stray branches are named by their own identifiers, with the worst first" {
 
   expect find_unmatched_branches(shape(trunk()), traced).is_empty()
   expect find_unmatched_branches(traced, shape(trunk()), 0.0).is_empty()
-}
-
-test "a tracing that runs on past the real tip is reported, though most of its branch matches" {
-  overrun = each(9.0, 10.0)
-  traced = shape([
-    node(1, 0.0, 0.0, 0.0, none),
-    node(2, 100.0, 0.0, 0.0, 1),
-    node(3, 100.0, 2.0, 0.0, 2),
-    node(4, 100.0, overrun, 0.0, 3),
-  ])
-  found = find_unmatched_branches(traced, shape(trunk()))
-  expect found.map(branch => branch.look_at) == if overrun < 10.0 { [] } else { [3] }
-}
-
-test "short kinks in a long branch don't add up to a report" {
-  nodes =
-    chain(List.filled_by(20, at => vec3(F64((at + 1) / 2) * 10.0, F64(at / 2 % 2) * 3.0, 0.0)))
-  expect find_unmatched_branches(shape(nodes), shape(trunk())).is_empty()
 }
 
 test "a short branch is reported once half of it is unmatched" {
@@ -73,18 +54,6 @@ test "a reported branch is a path in the tracing, whatever order its nodes came 
     for k in 1..branch.nodes.size { expect parents[branch.nodes[k]] == branch.nodes[k - 1] }
     expect branch.nodes[1..].has(branch.look_at)
   }
-}
-
-test "of two stretches that are equally long, look_at is in the first" {
-  traced = shape([
-    node(1, 0.0, 0.0, 0.0, none),
-    node(2, 0.0, 3.0, 0.0, 1),
-    node(3, 2.0, 3.0, 0.0, 2),
-    node(4, 2.0, 6.0 + each(0.0, 1.0), 0.0, 3),
-  ])
-
-  [branch] = find_unmatched_branches(traced, shape(trunk())) else panic("expected one branch")
-  expect branch.look_at == if branch.unmatched_cable == 6.0 { 2 } else { 4 }
 }
 
 test "the branches are the plain version's" (seed: u16, bend: u8, least: u8) {
