@@ -1,9 +1,9 @@
 import random { Rng }
 import vectors { vec3 }
-import ./support/handmade { midline, rail, shape }
+import ./support/handmade { midline, origin, rail, shape, trunk }
 import ./support/plain_groups
 import ./support/plain_ranks { all_scores }
-import ./support/synthetic { across, cable_of, cut_out, grow, vary }
+import ./support/synthetic { across, cable_of, cut_out, grow, twig, vary }
 
 fn rails(heights: [F64]) -> List<Shape> { heights.map(height => rail(height)) }
 
@@ -121,6 +121,14 @@ test "mirror groups are refused for mixed settings, or an image that overflows" 
 
   far = Plane { point: vec3(1e308, 0.0, 0.0) }
   expect find_mirror_groups([rail(0.0)], [rail(0.0)], far) fails TreeError.not_finite(1)
+}
+
+test "one mirror image that's too wide fails mirror partners and mirror groups for everyone" {
+  diagonal = shape(twig(origin, vec3(15_000.0, 15_000.0, 0.0)))
+  (left, right) = ([shape(trunk()), diagonal], [shape(trunk())])
+  tilted = Plane { point: origin, normal: vec3(0.924, 0.383, 0.0) }
+  expect find_mirror_partners(left, right, tilted) fails ShapeError.too_wide
+  expect find_mirror_groups(left, right, tilted) fails ShapeError.too_wide
 }
 
 const off_grid = Plane { point: vec3(200.25, 0.0, 0.0) }

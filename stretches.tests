@@ -1,6 +1,6 @@
 import random
 import vectors { vec3 }
-import ./support/handmade { chain, node, origin, shape, trunk }
+import ./support/handmade { chain, node, origin, rounded_score, shape, trunk, unmatched_ids }
 import ./support/plain
 import ./support/plain_sampling
 import ./support/plain_stubs
@@ -81,6 +81,35 @@ test "a branch that's reported for its part of a long stretch has its node to lo
 
   found = find_unmatched_branches(shape(nodes, 5.0), shape(trunk(), 5.0))
   expect found.map(branch => (branch.nodes[0], branch.look_at)) == [(1, 4), (4, 5)]
+}
+
+// The trunk runs on for 12 at a right angle, with node 3 part of the way along.
+fn overrun_through(y: F64) -> List<Node> {
+  trunk() + [node(3, 100.0, y, 0.0, 2), node(4, 100.0, 12.0, 0.0, 3)]
+}
+
+test "a twig's end that a hair makes a stub of is no part of a stretch" {
+  bare = overrun_through(9.0)
+  expect rounded_score(bare, trunk(), 5.0) == "0.89"
+  expect unmatched_ids(bare, trunk(), 5.0) == [[1, 2, 3, 4]]
+
+  near_the_tip = bare + [node(5, 100.0, 9.0, 1.0, 3)]
+  expect rounded_score(near_the_tip, trunk(), 5.0) == "0.92"
+  expect unmatched_ids(near_the_tip, trunk(), 5.0).is_empty()
+
+  halfway = overrun_through(6.0) + [node(5, 100.0, 6.0, 1.0, 3)]
+  expect rounded_score(halfway, trunk(), 5.0) == "0.89"
+  expect unmatched_ids(halfway, trunk(), 5.0) == [[1, 2, 3], [3, 4]]
+}
+
+// The edge to node 4 doubles back, and gets no point. Its cable goes to the unmatched point before
+// it, but without the stub it would go to the matched one after it.
+test "a stretch is reported even if it would be under the reach without the stub at its end" {
+  bare = trunk()
+    + [node(3, 100.0, 9.6, 0.0, 2), node(4, 100.0, 9.11, 0.0, 3), node(5, 200.0, 9.11, 0.0, 4)]
+  reference = trunk() + twig(vec3(100.0, 9.11, 0.0), vec3(200.0, 9.11, 0.0), 3)
+  expect unmatched_ids(bare, reference, 5.0).is_empty()
+  expect unmatched_ids(bare + [node(6, 100.0, 9.11, 1.0, 4)], reference, 5.0) == [[1, 2, 3, 4]]
 }
 
 // Returns a winding tracing with a few forks, and a reference that lacks parts of it.

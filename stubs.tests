@@ -1,7 +1,9 @@
 import random
 import vectors { vec3 }
 import ./neuromatch { Example, Group, MixedSettings, PartnerRule, Plane, Settings, Shape, score }
-import ./support/handmade { chain, comb, midline, node, origin, shape }
+import ./support/handmade {
+  chain, comb, midline, nine_teeth, node, origin, rounded_score, shape, trunk, unmatched_ids,
+}
 import ./support/plain
 import ./support/plain_sampling
 import ./support/plain_stubs
@@ -57,10 +59,6 @@ test "the stubs are the plain version's, whatever order the nodes come in" (seed
 test "a stub length is finite, and isn't negative" {
   expect StubLength.of(each(-1.0, -5e-324, F64.infinity(), F64.nan())) is none
   expect StubLength.of(0.0) == 0.0
-}
-
-fn rounded_score(nodes: [Node], reference: [Node], stub_length: StubLength) -> Text {
-  score(shape(nodes, stub_length), shape(reference, stub_length)).to_fixed(2)
 }
 
 test "a stub counts neither against its neuron's score nor for it" {
@@ -153,8 +151,7 @@ test "shapes with different stub lengths can't be compared" {
 }
 
 fn unmatched(nodes: [Node], stub_length: StubLength) -> List<List<Int>> {
-  neuromatch.find_unmatched_branches(shape(nodes, stub_length), shape(jointed_trunk(), stub_length))
-    .map(branch => branch.nodes)
+  unmatched_ids(nodes, jointed_trunk(), stub_length)
 }
 
 test "a stub isn't reported as unmatched, and a longer branch is" {
@@ -265,4 +262,40 @@ test "hairs along a fine tracing don't move its score, wherever they are" (seed:
   // No hair is near the tip, where it would make a stub of what's beyond it.
   hairy = bristling(bare[..75], seed, 0.3, 2.0) + bare[75..]
   expect score(shape(hairy, 2.0), reference).is_near(score(shape(bare, 2.0), reference), 1e-5)
+}
+
+test "a target's stubs can account for twigs that are a little too long to be stubs" {
+  expect rounded_score(comb(6.0), trunk(), 5.0) == "0.65"
+  expect unmatched_ids(comb(6.0), trunk(), 5.0) == nine_teeth()
+  expect rounded_score(comb(6.0), comb(4.0), 5.0) == "0.99"
+  expect unmatched_ids(comb(6.0), comb(4.0), 5.0).is_empty()
+}
+
+test "a stub counts again in a piece where it no longer starts at a fork" {
+  whole = comb(4.0)
+  piece = whole[..2] + [whole[11]]  // the first edge and the first tooth
+  expect rounded_score(whole, trunk(), 5.0) == "1.00"
+  expect rounded_score(piece, trunk(), 5.0) == "0.71"
+  expect rounded_score(piece, whole, 5.0) == "1.00"
+}
+
+// Returns a T whose root is at the foot of its stem, and whose two arms lie on the trunk.
+fn tee(stem: F64, arm: F64) -> List<Node> {
+  [
+    node(1, 50.0, stem, 0.0, none),
+    node(2, 50.0, 0.0, 0.0, 1),
+    node(3, 50.0 + arm, 0.0, 0.0, 2),
+    node(4, 50.0 - arm, 0.0, 0.0, 2),
+  ]
+}
+
+test "a hair that holds the root is no stub" {
+  expect rounded_score(tee(4.0, 50.0), trunk(), 5.0) == "0.96"
+  expect unmatched_ids(tee(4.0, 50.0), trunk(), 5.0) == [[1, 2]]
+}
+
+test "stubs can leave only a short stem to score" {
+  (stub_length, expected) = each((0.0, "0.90"), (5.0, "0.00"))
+  expect rounded_score(tee(1.0, 4.5), trunk(), stub_length) == expected
+  expect unmatched_ids(tee(1.0, 4.5), trunk(), stub_length) == [[1, 2]]
 }

@@ -34,6 +34,11 @@ test "a bad line is refused by its number" {
   expect parse("# neuron\n1 0 0 0 0 1 -1\n{bad}\n") fails SwcError { line: 3 }
 }
 
+test "a file that's cut short inside its last number is read with the digits that are left" {
+  whole = "250 0 0 0 0 1 -1\n2504 0 5 0 0 1 250\n2505 0 9 0 0 1 2504\n"
+  expect parse(whole)[2].parent == 2504 and parse(whole.trim_suffix("4\n"))[2].parent == 250
+}
+
 fn outcome(read: fn() -> List<Node> fails SwcError) -> Text {
   nodes = read() catch e { return "{e}" }
   described = nodes.map(node => {

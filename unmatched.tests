@@ -1,5 +1,7 @@
 import random
-import ./support/handmade { node, origin, shape, trunk }
+import ./support/handmade {
+  comb, nine_teeth, node, origin, rounded_score, shape, trunk, unmatched_ids,
+}
 import ./support/plain
 import ./support/plain_unmatched { Report }
 import ./support/synthetic { cut_out, grow, vary }
@@ -77,4 +79,18 @@ test "the branches are the plain version's" (seed: u16, bend: u8, least: u8) {
 
   is_matched = similarities.map(similarity => similarity >= min_score)
   expect found == plain_unmatched.reports(nodes, points, is_matched, 10.0, Set())
+}
+
+test "a short twig that's traced with more nodes isn't an exact twin" {
+  (fine, coarse) = (comb(1.0, edges_per_tooth: 2), comb(1.0))
+  expect rounded_score(fine, coarse) == "0.97" and unmatched_ids(fine, coarse) == nine_teeth(2)
+  expect rounded_score(coarse, fine) == "1.00" and unmatched_ids(coarse, fine).is_empty()
+}
+
+test "a soma that's written as three nodes is two twigs, unless they're stubs" {
+  nodes = read_swc("1 1 0 0 0 4 -1\n2 1 0 -4 0 4 1\n3 1 0 4 0 4 1\n4 3 100 0 0 1 1\n").nodes
+  expect rounded_score(nodes, trunk()) == "0.93"
+  expect unmatched_ids(nodes, trunk()) == [[1, 2], [1, 3]]
+  expect rounded_score(nodes, trunk(), 5.0) == "1.00"
+  expect unmatched_ids(nodes, trunk(), 5.0).is_empty()
 }

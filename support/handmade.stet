@@ -1,7 +1,7 @@
 // Small tracings for the tests, whose answers can be worked out by hand.
 import vectors { vec3 }
 import ./synthetic { twig }
-import ../neuromatch { Node, Plane, Position, Settings, Shape, StubLength, Tree }
+import ../neuromatch { Node, Plane, Position, Settings, Shape, StubLength, Tree, score }
 
 pub const origin = vec3(0.0, 0.0, 0.0)
 
@@ -23,6 +23,21 @@ pub fn chain(positions: [Position], root_id: Int = 0) -> List<Node> {
 
 pub fn shape(nodes: [Node], stub_length: StubLength = 0.0) -> Shape {
   Shape(Tree(nodes), Settings { stub_length })
+}
+
+// Gives a tracing's score against a reference, to two places.
+pub fn rounded_score(nodes: [Node], reference: [Node], stub_length: StubLength = 0.0) -> Text {
+  score(shape(nodes, stub_length), shape(reference, stub_length)).to_fixed(2)
+}
+
+// Gives the identifiers of each branch that's reported against a reference.
+pub fn unmatched_ids(
+  nodes: [Node],
+  reference: [Node],
+  stub_length: StubLength = 0.0,
+) -> List<List<Int>> {
+  neuromatch.find_unmatched_branches(shape(nodes, stub_length), shape(reference, stub_length))
+    .map(branch => branch.nodes)
 }
 
 // One edge along the x axis, 100 long, from node 1 to node 2.
@@ -47,6 +62,11 @@ pub fn comb(
   }
 
   nodes
+}
+
+// Gives the identifiers of the teeth of `comb` with its usual gap, as they'd be reported.
+pub fn nine_teeth(edges_per_tooth: Size = 1) -> List<List<Int>> {
+  List.filled_by(9, at => List.filled_by(edges_per_tooth + 1, k => 1_000 * k + at + 1))
 }
 
 // A straight neuron that's parallel to the trunk. Two of one length that are 1, 2, 3, 4 or 5 apart
