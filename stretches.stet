@@ -36,11 +36,10 @@ fn legs_of(neuron: Shape, marks: [Mark]) -> List<Leg> {
   rest = stubs.points_without(neuron.tree, neuron.is_stub, spacing, max_points) catch _ { never }
 
   var legs = rest.map(point => Leg { course: point.branch, cable: point.cable })
-  var next_on_edge = stubs.first_on_each_edge(rest, neuron.tree.nodes.size)
+  var pairing = stubs.Pairing(rest, neuron.tree.nodes.size)
   for mark in marks {
-    edit leg = legs.get(next_on_edge[mark.node]) else continue
-    if not mark.is_matched { leg.unmatched = mark }
-    next_on_edge[mark.node] += 1
+    same = pairing.next_on(mark.node) else continue
+    if not mark.is_matched { legs[same].unmatched = mark }
   }
 
   legs

@@ -67,18 +67,23 @@ pub fn ignore(
 
   // This is some of the work that gave the points, under the same limits, so it isn't refused.
   rest = points_without(traced, is_stub, spacing, max_points)
-  var next_on_edge = first_on_each_edge(rest, traced.nodes.size)
+  var pairing = Pairing(rest, traced.nodes.size)
+  spec firsts = pairing.next_on_edge
   for edit point in points {
-    point.scored_cable = 0.0
-    if rest.get(next_on_edge[point.node]) is some(same) {
-      point.scored_cable = same.scored_cable
-      next_on_edge[point.node] += 1
+    invariant pairing.count == rest.size and pairing.next_on_edge.size == firsts.size
+    invariant every node, first in firsts {
+      if first == rest.size { pairing.next_on_edge[node] == first }
+    }
+
+    point.scored_cable = if pairing.next_on(point.node) is some(same) {
+      rest[same].scored_cable
+    } else {
+      0.0
     }
   }
 }
 
-// An edge has the same points here as in the whole tracing, in the same order, unless it's a stub's
-// and has none.
+// Resamples the tracing as it would be if its stubs had never been traced.
 pub fn points_without(
   traced: Tree,
   is_stub: [Bool],
@@ -102,18 +107,36 @@ pub fn points_without(
   sampling.resample(tree.cut_off(traced, is_stub), spacing, max_points)
 }
 
-// Returns the index of each edge's first point, or the number of points if it has none.
-pub fn first_on_each_edge(points: [Point], node_count: Size) -> List<Int> {
-  proved require every point in points { point.node < node_count }
+// Finds the points of a whole tracing among those of the tracing without its stubs. An edge has the
+// same points in both, in the same order, unless it's a stub's and has none in the second.
+pub type Pairing {
+  pub readonly count: Size,  // how many points there are without the stubs
+  // the next of those on each edge, or `count` if it has none
+  pub readonly next_on_edge: List<Size>,
+}
 
-  claim result.size == node_count
-  claim every node, first in result {
-    first == points.size or (0 <= first < points.size and points[first].node == node)
+pub fn Pairing.new(rest: [Point], node_count: Size) -> Pairing {
+  proved require every point in rest { point.node < node_count }
+
+  claim result.count == rest.size and result.next_on_edge.size == node_count
+  claim every node, first in result.next_on_edge {
+    first == rest.size or (first < rest.size and rest[first].node == node)
   }
 
-  var firsts = List.filled(node_count, points.size)
-  for at, point in reverse points { firsts[point.node] = at }
-  firsts
+  var next_on_edge = List<Size>.filled(node_count, rest.size)
+  for at, point in reverse rest { next_on_edge[point.node] = at }
+  Pairing { count: rest.size, next_on_edge }
+}
+
+// Takes the node of each point of the whole tracing in turn. Returns the index of the same point
+// without the stubs, or none if it's on one.
+pub inline fn Pairing.next_on(edit self, node: Size) -> Size? {
+  require node < @next_on_edge.size
+
+  same = @next_on_edge[node]
+  if same >= @count { return none }
+  @next_on_edge[node] += 1
+  same
 }
 
 pub spec fn differ_only_in_scored_cable(points: [Point], others: [Point]) -> Bool {
