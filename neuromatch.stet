@@ -13,7 +13,7 @@ part unmatched
 part proofs/favorites
 part proofs/leads
 part proofs/members
-part proofs/tallies
+part proofs/runs
 
 import ./circles
 import ./cloud { Cloud }
@@ -163,6 +163,7 @@ pub fn Shape.points(self) -> List<Point> {
     directions.is_unit(point.direction) and sampling.is_on(@tree, point)
   }
 
+  claim sampling.go_branch_by_branch(result)
   claim stubs.count_for_nothing(@is_stub, result)
   claim if sampling.resample(@tree, @settings.spacing, @settings.max_points) returns whole {
     stubs.differ_only_in_scored_cable(result, whole)

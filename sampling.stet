@@ -78,6 +78,7 @@ pub simd fn resample(tree: Tree, spacing: Length, max_points: Size) -> List<Poin
     every point in result { is_unit(point.direction) and is_on(tree, point) }
   }
 
+  claim if succeeds { go_branch_by_branch(result) }
   claim if succeeds { are_finished(result, samples_of(tree, spacing)) }
   claim never panics
   claim terminates
@@ -92,6 +93,7 @@ pub simd fn resample(tree: Tree, spacing: Length, max_points: Size) -> List<Poin
     invariant identical(as_samples(points), earlier)
     invariant points.size <= max_points
     invariant every point in points { is_well_scaled(point.direction) and is_on(tree, point) }
+    invariant go_branch_by_branch(points) and every point in points { point.branch <= branch }
 
     first_point = points.size
     var cable = 0.0  // what no point stands for yet
@@ -102,6 +104,7 @@ pub simd fn resample(tree: Tree, spacing: Length, max_points: Size) -> List<Poin
       invariant identical(as_samples(points), so_far)
       invariant first_point <= points.size <= max_points and cable >= 0.0
       invariant every point in points { is_well_scaled(point.direction) and is_on(tree, point) }
+      invariant go_branch_by_branch(points) and every point in points { point.branch <= branch }
 
       prove tree.has_edge(branch, node)
       Edge { start, end, length, .. } = edges[node]
@@ -131,6 +134,7 @@ pub simd fn resample(tree: Tree, spacing: Length, max_points: Size) -> List<Poin
           )
           invariant first_point <= points.size and cable >= 0.0
           invariant every point in points { is_well_scaled(point.direction) and is_on(tree, point) }
+          invariant go_branch_by_branch(points) and every point in points { point.branch <= branch }
 
           // Only the last step is short. So an edge that grows past a whole number of spacings
           // gains a point with almost no cable, on top of one that it had, and its other points
@@ -182,6 +186,10 @@ pub simd fn resample(tree: Tree, spacing: Length, max_points: Size) -> List<Poin
 // Returns its part of the neuron's cable, which is what it counts for if there are no stubs.
 pub inline fn Point.counted_cable(self) -> F64 {
   if @is_firm { @cable + @adopted_cable } else { 0.0 }
+}
+
+pub spec fn go_branch_by_branch(points: [Point]) -> Bool {
+  every at in 1..points.size { points[at - 1].branch <= points[at].branch }
 }
 
 // The point stands for some cable, on an edge of one of the tree's branches.

@@ -1,29 +1,132 @@
-// Follows an unmatched stretch on past stubs.
+// Measures a neuron's unmatched stretches.
 //
-// A stretch runs through a fork where all but one of the onward branches are stubs. Those are the
-// forks that go when the stubs are cut off, so stretches are measured on the tracing without them.
+// A *stretch* is an unbroken run of unmatched points along one *course*, and a course is a branch
+// of the tracing that's being measured. So that no stub breaks a stretch, a neuron that has stubs
+// is measured again without them. A course then runs on through each fork that goes with them.
 
 part of neuromatch
 
-// One of the points that a tracing would have without its stubs.
-type Leg {
-  course: Size,             // its branch in that tracing, which may join several of the whole one's
-  cable: F64,               // what it stands for there
-  unmatched: Mark? = none,  // the same point of the whole tracing, unless that's matched
+// One of a neuron's points. A list of them goes course by course.
+type Mark {
+  branch: Size,  // in the whole tracing
+  node: Size,
+  course: Size,        // its branch in the tracing that's being measured
+  cable: F64,          // what it stands for in that one
+  is_unmatched: Bool,  // it needs a good counterpart, and has none
 }
 
-// Returns an empty list if there are no stubs, since then every stretch is within one branch.
-fn legs_of(neuron: Shape, marks: [Mark]) -> List<Leg> {
+type Stretch { first_node: Size, cable: F64 }
+
+// What one branch has of the stretches.
+type Parts {
+  longest: Stretch? = none,
+  // The first node in the branch of its first stretch that's as long as the reach.
+  first_long: Size? = none,
+}
+
+// Returns each branch's parts of the stretches.
+fn follow_stretches(traced: Tree, marks: [Mark], reach: Length) -> List<Parts> {
+  proved require can_be_followed(marks, traced.branches.size)
+
+  claim result.size == traced.branches.size
+  claim every branch, parts in result {
+    (parts.first_long is not none) == has_long_part(marks, branch, reach)
+      and is_longest_among(parts.longest, marks, branch, marks.size)
+      and if parts.first_long is some(node) { is_unmatched_at(marks, branch, node) }
+  }
+
+  var parts = List.filled(traced.branches.size, Parts {}), start = 0
+  while start < marks.size {
+    invariant 0 <= start <= marks.size and not runs_on(marks, start)
+    invariant parts.size == traced.branches.size and every branch, found in parts {
+      is_longest_among(found.longest, marks, branch, start)
+        and is_first_long_among(found.first_long, marks, branch, start, reach)
+    }
+
+    decreases marks.size - start
+
+    start = if marks[start].is_unmatched {
+      add_stretch(marks, start, reach, edit parts)
+    } else {
+      start + 1
+    }
+  }
+
+  parts
+}
+
+// Adds the stretch that begins at `start` to the parts of its branches, and returns where it ends.
+inline fn add_stretch(marks: [Mark], start: Size, reach: Length, edit parts: [Parts]) -> Size {
+  proved require start < marks.size and marks[start].is_unmatched and not runs_on(marks, start)
+  proved require can_be_followed(marks, parts.size)
+  proved require every branch, found in parts {
+    is_longest_among(found.longest, marks, branch, start)
+      and is_first_long_among(found.first_long, marks, branch, start, reach)
+  }
+
+  claim start < result <= marks.size and not runs_on(marks, result)
+  claim every branch, found in parts {
+    is_longest_among(found.longest, marks, branch, result)
+      and is_first_long_among(found.first_long, marks, branch, result, reach)
+  }
+
+  course = marks[start].course
+  var stretch = Stretch { first_node: marks[start].node, cable: 0.0 }, end = start
+  while marks.get(end) is some(mark) and mark.is_unmatched and mark.course == course {
+    invariant start <= end <= marks.size
+    invariant every k in start..end { marks[k].is_unmatched and marks[k].course == course }
+    invariant stretch.first_node == marks[start].node and stretch.cable >= 0.0
+    invariant identical(stretch.cable, if end == start { 0.0 } else { stretch_to(marks, end - 1) })
+    invariant every k in start..end { stretch_to(marks, k) <= stretch.cable }
+    invariant every branch, found in parts {
+      is_longest_among(found.longest, marks, branch, end)
+        and is_first_long_among(found.first_long, marks, branch, start, reach)
+    }
+
+    decreases marks.size - end
+
+    stretch.cable += mark.cable
+    parts[mark.branch].longest = longer(parts[mark.branch].longest, stretch)
+    end += 1
+  }
+
+  proof whole_stretch_decides(marks, start, end, reach)
+  if falls_short(stretch.cable, reach) { return end }
+
+  for at in start..end {
+    invariant every branch, found in parts {
+      is_longest_among(found.longest, marks, branch, end)
+        and is_first_long_among(found.first_long, marks, branch, at, reach)
+    }
+
+    edit first_long = parts[marks[at].branch].first_long
+    if first_long is none { first_long = marks[at].node }
+  }
+
+  end
+}
+
+// Of two that tie, the earlier is the one to look at.
+inline fn longer(earlier: Stretch?, later: Stretch) -> Stretch {
+  kept = earlier else return later
+  if falls_short(kept.cable, later.cable) { return later }
+  Stretch { ..kept, cable: max(kept.cable, later.cable) }
+}
+
+// Returns the marks that the neuron would have without its stubs, or none at all if it has no
+// stubs.
+fn marks_without_stubs(neuron: Shape, marks: [Mark]) -> List<Mark> {
   proved require are_on(neuron.tree, marks)
 
   claim are_among(marks, result)
+  claim can_be_followed(result, neuron.tree.branches.size)
   claim if not neuron.is_stub.has(true) { result.is_empty() }
   claim if neuron.is_stub.has(true)
       and stubs.points_without(
         neuron.tree, neuron.is_stub, neuron.settings.spacing, neuron.settings.max_points,
       ) returns points {
-    result.size == points.size and every at, leg in result {
-      leg.course == points[at].branch and identical(leg.cable, points[at].cable)
+    result.size == points.size and every at, mark in result {
+      mark.course == points[at].branch and identical(mark.cable, points[at].cable)
     }
   }
 
@@ -35,102 +138,63 @@ fn legs_of(neuron: Shape, marks: [Mark]) -> List<Leg> {
   Settings { spacing, max_points, .. } = neuron.settings
   rest = stubs.points_without(neuron.tree, neuron.is_stub, spacing, max_points) catch _ { never }
 
-  var legs = rest.map(point => Leg { course: point.branch, cable: point.cable })
+  // Each takes its branch and its verdict from the same point of the whole tracing.
+  var found = rest.map(point => Mark {
+    branch: 0,
+    node: point.node,
+    course: point.branch,
+    cable: point.cable,
+    is_unmatched: false,
+  })
+
   var pairing = stubs.Pairing(rest, neuron.tree.nodes.size)
   for mark in marks {
     same = pairing.next_on(mark.node) else continue
-    if not mark.is_matched { legs[same].unmatched = mark }
+    found[same] = Mark { ..mark, course: found[same].course, cable: found[same].cable }
   }
 
-  legs
+  found
 }
 
-// For each branch that has part of a stretch as long as the reach, returns the first node after
-// that part's start.
-fn find_long_parts(traced: Tree, legs: [Leg], reach: Length) -> List<Size?> {
-  proved require every leg in legs {
-    if leg.unmatched is some(mark) { mark.branch < traced.branches.size }
-  }
-
-  claim result.size == traced.branches.size
-  claim every branch, first in result { (first is not none) == has_long_part(legs, branch, reach) }
-  claim every branch, first in result {
-    if first is some(node) {
-      any leg in legs {
-        leg.unmatched is some(mark) and mark.branch == branch and mark.node == node
-      }
-    }
-  }
-
-  // Each is the cable of a leg's stretch, as far as that leg.
-  var lengths = List<F64>()
-  for at, leg in legs {
-    invariant lengths.size == at and every k in 0..at { identical(lengths[k], stretch_to(legs, k)) }
-
-    before = if at > 0 and legs[at - 1].course == leg.course { lengths[at - 1] } else { 0.0 }
-    lengths.push(if leg.unmatched is none { 0.0 } else { before + leg.cable })
-  }
-
-  var firsts = List<Size?>.filled(traced.branches.size, none), is_long = false
-  for at, leg in reverse legs {
-    invariant is_long == is_in_long_stretch(legs, at, reach)
-    invariant firsts.size == traced.branches.size and every branch, first in firsts {
-      match first {
-        some(node) => any k in at..legs.size {
-          is_long_at(legs, k, branch, reach) and legs[k].unmatched?.node == node
-        }
-        none => every k in at..legs.size { not is_long_at(legs, k, branch, reach) }
-      }
-    }
-
-    proof long_stretch_runs_back(legs, at, reach)
-    runs_on = is_long and legs[at + 1].course == leg.course
-    is_long = leg.unmatched is not none and (runs_on or not falls_short(lengths[at], reach))
-    if is_long and leg.unmatched is some(mark) { firsts[mark.branch] = mark.node }
-  }
-
-  firsts
-}
-
-spec fn are_among(marks: [Mark], legs: [Leg]) -> Bool {
-  every leg in legs {
-    if leg.unmatched is some(mark) { is_unmatched_at(marks, mark.branch, mark.node) }
+spec fn can_be_followed(marks: [Mark], branch_count: Int) -> Bool {
+  every mark in marks {
+    mark.cable > 0.0 and if mark.is_unmatched { mark.branch < branch_count }
   }
 }
 
-spec fn has_long_part(legs: [Leg], branch: Int, reach: Length) -> Bool {
-  any at in 0..legs.size { is_long_at(legs, at, branch, reach) }
+// Each of the others that's unmatched is on an edge where one of the marks is.
+spec fn are_among(marks: [Mark], others: [Mark]) -> Bool {
+  every other in others {
+    if other.is_unmatched { is_unmatched_at(marks, other.branch, other.node) }
+  }
 }
 
-spec fn is_long_at(legs: [Leg], at: Int, branch: Int, reach: Length) -> Bool {
-  0 <= at < legs.size
-    and legs[at].unmatched?.branch == branch
-    and is_in_long_stretch(legs, at, reach)
+spec fn is_unmatched_at(marks: [Mark], branch: Int, node: Int) -> Bool {
+  any mark in marks {
+    mark.branch == branch and mark.node == node and mark.is_unmatched
+  }
 }
 
-// The leg's stretch goes on unbroken to a leg where it's as long as the reach.
-spec fn is_in_long_stretch(legs: [Leg], at: Int, reach: Length) -> Bool {
+spec fn has_long_part(marks: [Mark], branch: Int, reach: Length) -> Bool {
+  any at in 0..marks.size {
+    marks[at].branch == branch and is_in_long_stretch(marks, at, reach)
+  }
+}
+
+// The mark's stretch goes on unbroken to a mark where it's as long as the reach.
+spec fn is_in_long_stretch(marks: [Mark], at: Int, reach: Length) -> Bool {
   opaque
-  0 <= at and any last in at..legs.size {
-    not is_under(stretch_to(legs, last), reach) and every k in at..last + 1 {
-      legs[k].unmatched is not none and legs[k].course == legs[at].course
+  0 <= at and any last in at..marks.size {
+    not is_under(stretch_to(marks, last), reach) and every k in at..last + 1 {
+      marks[k].is_unmatched and marks[k].course == marks[at].course
     }
   }
 }
 
-// Adds up the unmatched cable since the last leg that matched, or since the start of the course.
-spec fn stretch_to(legs: [Leg], at: Int) -> F64 {
-  if not 0 <= at < legs.size or legs[at].unmatched is none { return 0.0 }
+// Adds up the cable since the last mark that wasn't unmatched, or since the start of the course.
+spec fn stretch_to(marks: [Mark], at: Int) -> F64 {
+  if not 0 <= at < marks.size or not marks[at].is_unmatched { return 0.0 }
 
-  is_first = at == 0 or legs[at - 1].course != legs[at].course
-  (if is_first { 0.0 } else { stretch_to(legs, at - 1) }) + legs[at].cable
-}
-
-proof fn long_stretch_runs_back(legs: [Leg], at: Int, reach: Length) {
-  require 0 <= at < legs.size
-
-  claim is_in_long_stretch(legs, at, reach)
-    == (legs[at].unmatched is not none
-      and (not falls_short(stretch_to(legs, at), reach)
-        or (is_in_long_stretch(legs, at + 1, reach) and legs[at + 1].course == legs[at].course)))
+  is_first = at == 0 or marks[at - 1].course != marks[at].course
+  (if is_first { 0.0 } else { stretch_to(marks, at - 1) }) + marks[at].cable
 }

@@ -93,7 +93,7 @@ pub fn points_without(
   proved require is_stub.size == traced.branches.size
 
   claim if succeeds {
-    every point in result { point.node < traced.nodes.size }
+    every point in result { point.node < traced.nodes.size and point.cable > 0.0 }
   }
 
   claim if succeeds {

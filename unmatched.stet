@@ -28,7 +28,13 @@ pub fn find_unmatched_branches(
   }
 
   claim if succeeds {
-    are_the_suspects(result, neuron.tree, marks, legs_of(neuron, marks), neuron.settings.reach)
+    are_the_suspects(
+      result,
+      neuron.tree,
+      marks,
+      marks_without_stubs(neuron, marks),
+      neuron.settings.reach,
+    )
   }
 
   // What's reported is no stub.
@@ -47,12 +53,13 @@ pub fn find_unmatched_branches(
 
   similarities = search.similarities(neuron.cloud, reference.cloud)
   if similarities.all(similarity => similarity >= min_score) {
-    prove every mark in marks { mark.is_matched }
+    prove every mark in marks { not mark.is_unmatched }
     return []
   }
 
   marked = mark_points(neuron, similarities, min_score)
-  var found = suspects(neuron.tree, marked, legs_of(neuron, marked), neuron.settings.reach)
+  stubless = marks_without_stubs(neuron, marked)
+  var found = suspects(neuron.tree, marked, stubless, neuron.settings.reach)
 
   // Ties go by their identifiers, and not by the order of the tracing's lines.
   found.sort_by(branch => branch.nodes[branch.nodes.size - 1])
@@ -60,11 +67,8 @@ pub fn find_unmatched_branches(
   found
 }
 
-// One of a neuron's points, and whether it has a good counterpart. One that's on a stub, or isn't
-// firm, needs none.
-type Mark { branch: Size, node: Size, cable: F64, is_matched: Bool }
-
-// The similarities are in the order in which the points were packed.
+// The similarities are in the order in which the points were packed. A point that's on a stub, or
+// isn't firm, needs no counterpart.
 fn mark_points(neuron: Shape, similarities: [F32], min_score: Score) -> List<Mark> {
   proved require similarities.size == neuron.cloud.blocks.size * rows.lanes
 
@@ -78,10 +82,10 @@ fn mark_points(neuron: Shape, similarities: [F32], min_score: Score) -> List<Mar
       and identical(mark.cable, given[at].cable)
       and any place in 0..packed.size {
         packed[place] == at
-          and mark.is_matched
-            == (neuron.is_stub[mark.branch]
-              or not given[at].is_firm
-              or similarities[place] >= min_score)
+          and mark.is_unmatched
+            == (given[at].is_firm
+              and not neuron.is_stub[mark.branch]
+              and not similarities[place] >= min_score)
       }
   }
 
@@ -101,39 +105,35 @@ fn mark_points(neuron: Shape, similarities: [F32], min_score: Score) -> List<Mar
 
   List.filled_by(points.size, at => {
     Point { branch, node, cable, is_firm, .. } = points[at]
-    Mark {
-      branch,
-      node,
-      cable,
-      is_matched: is_matched[at] or neuron.is_stub[branch] or not is_firm,
-    }
+    is_unmatched = not is_matched[at] and is_firm and not neuron.is_stub[branch]
+    Mark { branch, node, course: branch, cable, is_unmatched }
   })
 }
 
 // Returns the branches to report, in the tree's order.
-fn suspects(traced: Tree, marks: [Mark], legs: [Leg], reach: Length) -> List<UnmatchedBranch> {
-  proved require are_on(traced, marks) and are_among(marks, legs)
+fn suspects(traced: Tree, marks: [Mark], stubless: [Mark], reach: Length) -> List<UnmatchedBranch> {
+  proved require are_on(traced, marks) and are_among(marks, stubless)
+  proved require can_be_followed(stubless, traced.branches.size)
 
-  claim are_the_suspects(result, traced, marks, legs, reach)
+  claim are_the_suspects(result, traced, marks, stubless, reach)
   claim every branch in result {
     tree.is_traced_path(traced.nodes, branch.nodes) and branch.unmatched_cable > 0.0
   }
 
-  tallies = tally_branches(traced, marks)
-  long_parts = find_long_parts(traced, legs, reach)
+  // Measuring without the stubs isn't enough. A branch's end can have cable that got no point,
+  // which only counts in that branch's stretch if the fork is there.
+  within = follow_stretches(traced, marks, reach)
+  past_stubs = follow_stretches(traced, stubless, reach)
+
   var found = List<UnmatchedBranch>()
-  for branch, tally in tallies {
-    invariant found.size == range_list(0, branch).count(k => is_suspect(marks, legs, k, reach))
+  for branch, tally in tally_branches(traced, marks) {
+    invariant found.size == range_list(0, branch).count(k => is_suspect(marks, stubless, k, reach))
 
-    proof tally_decides(tally, marks, branch, reach)
-    longest = tally.longest else continue
-    first_node = if falls_short(tally.unmatched_cable, tally.cable / 2.0)
-        and falls_short(longest.cable, reach) {
-      long_parts[branch] else continue
-    } else {
-      longest.first_node
-    }
+    prove is_reported(tally, within[branch], past_stubs[branch])
+      == is_suspect(marks, stubless, branch, reach)
+    if not is_reported(tally, within[branch], past_stubs[branch]) { continue }
 
+    first_node = where_to_look(tally, within[branch], past_stubs[branch]) else never
     prove traced.has_edge(branch, first_node)
     report = UnmatchedBranch {
       nodes: traced.branch_ids(branch),
@@ -149,6 +149,29 @@ fn suspects(traced: Tree, marks: [Mark], legs: [Leg], reach: Length) -> List<Unm
   found
 }
 
+// This is the rule. A branch is reported if half of it is unmatched, or if it has part of a stretch
+// that's as long as the reach, with the stubs or without them.
+fn is_reported(tally: Tally, within: Parts, past_stubs: Parts) -> Bool {
+  tally.is_half_unmatched() or within.first_long is not none or past_stubs.first_long is not none
+}
+
+// That's the start of the branch's longest stretch, unless it's only reported for its part of one
+// that runs on past stubs.
+fn where_to_look(tally: Tally, within: Parts, past_stubs: Parts) -> Size? {
+  if is_reported(tally, within, Parts {}) {
+    within.longest?.first_node
+  } else {
+    past_stubs.first_long
+  }
+}
+
+// The cable that one branch's points stand for.
+type Tally { cable: F64 = 0.0, unmatched_cable: F64 = 0.0 }
+
+fn Tally.is_half_unmatched(self) -> Bool {
+  @unmatched_cable > 0.0 and not falls_short(@unmatched_cable, @cable / 2.0)
+}
+
 fn tally_branches(traced: Tree, marks: [Mark]) -> List<Tally> {
   proved require are_on(traced, marks)
 
@@ -159,50 +182,12 @@ fn tally_branches(traced: Tree, marks: [Mark]) -> List<Tally> {
   for at, mark in marks {
     invariant every branch, tally in tallies { is_tally_of(tally, marks, branch, at) }
 
-    prove every branch, tally in tallies {
-      is_tally_of(
-        if branch == mark.branch { tally.plus(mark) } else { tally },
-        marks,
-        branch,
-        at + 1,
-      )
-    } by {
-      tally_keeps_up(tally, marks, branch, at)
-    }
-
-    tallies[mark.branch] = tallies[mark.branch].plus(mark)
+    edit tally = tallies[mark.branch]
+    tally.cable += mark.cable
+    if mark.is_unmatched { tally.unmatched_cable += mark.cable }
   }
 
   tallies
-}
-
-// A run of unmatched points.
-type Stretch { first_node: Size, cable: F64 }
-
-// What has been seen of one branch's points so far.
-type Tally {
-  cable: F64 = 0.0,
-  unmatched_cable: F64 = 0.0,
-  current: Stretch? = none,
-  longest: Stretch? = none,
-}
-
-inline fn Tally.plus(self, mark: Mark) -> Tally {
-  cable = @cable + mark.cable
-  if mark.is_matched { return Tally { ..self, cable, current: none } }
-
-  var current = @current else Stretch { first_node: mark.node, cable: 0.0 }
-  current.cable += mark.cable
-  longest = if @longest is some(earlier) and earlier.cable >= current.cable {
-    earlier
-  } else if @longest is some(earlier) and not falls_short(earlier.cable, current.cable) {
-    // Of two that tie, the first is the one to look at.
-    Stretch { ..earlier, cable: current.cable }
-  } else {
-    current
-  }
-
-  Tally { cable, unmatched_cable: @unmatched_cable + mark.cable, current, longest }
 }
 
 // What find_unmatched_branches judges by, for claims to refer to.
@@ -216,7 +201,12 @@ fn try_marks(neuron: Shape, reference: Shape, min_score: Score) -> List<Mark>? {
 }
 
 spec fn are_on(traced: Tree, marks: [Mark]) -> Bool {
-  every mark in marks { mark.cable > 0.0 and traced.has_edge(mark.branch, mark.node) }
+  has_branches_as_courses(marks)
+    and every mark in marks { mark.cable > 0.0 and traced.has_edge(mark.branch, mark.node) }
+}
+
+spec fn has_branches_as_courses(marks: [Mark]) -> Bool {
+  every mark in marks { mark.course == mark.branch }
 }
 
 // Every report is of a suspect branch, and every suspect branch has one report.
@@ -224,34 +214,29 @@ spec fn are_the_suspects(
   reports: [UnmatchedBranch],
   traced: Tree,
   marks: [Mark],
-  legs: [Leg],
+  stubless: [Mark],
   reach: Length,
 ) -> Bool {
-  reports.size
-      == range_list(0, traced.branches.size).count(branch => is_suspect(marks, legs, branch, reach))
+  reports.size == range_list(0, traced.branches.size)
+      .count(branch => is_suspect(marks, stubless, branch, reach))
     and (every report in reports {
       any branch in 0..traced.branches.size {
-        is_suspect(marks, legs, branch, reach) and describes(report, traced, marks, branch)
+        is_suspect(marks, stubless, branch, reach) and describes(report, traced, marks, branch)
       }
     })
     and every branch in 0..traced.branches.size {
-      if is_suspect(marks, legs, branch, reach) {
+      if is_suspect(marks, stubless, branch, reach) {
         any report in reports { describes(report, traced, marks, branch) }
       }
     }
 }
 
-spec fn is_suspect(marks: [Mark], legs: [Leg], branch: Int, reach: Length) -> Bool {
-  is_suspect_alone(marks, branch, reach) or has_long_part(legs, branch, reach)
-}
-
-// Some of the branch is unmatched, and that's either half of it, or has a stretch of a reach.
-spec fn is_suspect_alone(marks: [Mark], branch: Int, reach: Length) -> Bool {
+spec fn is_suspect(marks: [Mark], stubless: [Mark], branch: Int, reach: Length) -> Bool {
   cables = cables_of(marks, branch, marks.size)
-  (any mark in marks { mark.branch == branch and not mark.is_matched })
-    and (not is_under(cables.unmatched, cables.all / 2.0) or any count in 0..marks.size + 1 {
-      not is_under(cables_of(marks, branch, count).stretch, reach)
-    })
+  ((any mark in marks { mark.branch == branch and mark.is_unmatched })
+      and not is_under(cables.unmatched, cables.all / 2.0))
+    or has_long_part(marks, branch, reach)
+    or has_long_part(stubless, branch, reach)
 }
 
 // The report has the whole branch, and `look_at` is one of its nodes whose edge is unmatched.
@@ -268,26 +253,29 @@ spec fn describes(report: UnmatchedBranch, traced: Tree, marks: [Mark], branch: 
     and identical(report.unmatched_cable, cables_of(marks, branch, marks.size).unmatched)
 }
 
-spec fn is_unmatched_at(marks: [Mark], branch: Int, node: Int) -> Bool {
-  any mark in marks {
-    mark.branch == branch and mark.node == node and not mark.is_matched
-  }
-}
-
-// A stretch is what's unmatched since the last point that matched.
-spec data Cables { all: F64, unmatched: F64, stretch: F64 }
+spec data Cables { all: F64, unmatched: F64 }
 
 // Adds up a branch's cable among the first `count` points.
 spec fn cables_of(marks: [Mark], branch: Int, count: Int) -> Cables {
-  if not 0 < count <= marks.size { return Cables { all: 0.0, unmatched: 0.0, stretch: 0.0 } }
+  if not 0 < count <= marks.size { return Cables { all: 0.0, unmatched: 0.0 } }
 
   (mark, before) = (marks[count - 1], cables_of(marks, branch, count - 1))
   if mark.branch != branch { return before }
   Cables {
     all: before.all + mark.cable,
-    unmatched: if mark.is_matched { before.unmatched } else { before.unmatched + mark.cable },
-    stretch: if mark.is_matched { 0.0 } else { before.stretch + mark.cable },
+    unmatched: if mark.is_unmatched { before.unmatched + mark.cable } else { before.unmatched },
   }
+}
+
+// The tally is of the branch's points among the first `count`.
+spec fn is_tally_of(tally: Tally, marks: [Mark], branch: Int, count: Int) -> Bool {
+  cables = cables_of(marks, branch, count)
+  0 <= count <= marks.size
+    and identical(tally.cable, cables.all)
+    and identical(tally.unmatched_cable, cables.unmatched)
+    and tally.unmatched_cable >= 0.0
+    and (tally.unmatched_cable > 0.0)
+      == any k in 0..count { marks[k].branch == branch and marks[k].is_unmatched }
 }
 
 spec fn is_worst_first(reports: [UnmatchedBranch]) -> Bool {
