@@ -18,9 +18,10 @@ part proofs/runs
 import ./circles
 import ./cloud { Cloud }
 import ./directions
+import ./lengths { falls_short, is_under }
 import ./neighbors
 import ./rows
-import ./sampling { falls_short, is_under }
+import ./sampling
 import ./search { full_score }
 import ./stubs
 import ./swc

@@ -21,17 +21,6 @@ import ./tree { Position, Tree }
 // A distance, in the same unit as the tracing.
 pub type Length = F64 where it.is_finite() and it > 0.0
 
-// A tracing on voxels has lengths that are right on a limit, and moving it rounds them either way.
-// So a length that's within a ten-millionth of a limit counts as reaching it.
-pub inline fn falls_short(length: F64, limit: F64) -> Bool { length < limit - limit.abs() * 1e-7 }
-
-// The same rule, for claims to refer to.
-pub spec fn is_under(length: F64, limit: F64) -> Bool {
-  claim if result { length < limit }
-
-  length < limit - limit.abs() * 1e-7
-}
-
 pub data Point {
   position: Position,
   direction: Vec3<F64>,      // a unit vector, whose sign doesn't matter

@@ -3,7 +3,8 @@
 // A stub counts for nothing in its own neuron's score. But it keeps its points, as counterparts for
 // other neurons. In a piece that's cut from the neuron, the same twig may be no stub, and the piece
 // still has to score 1.
-import ./sampling { Length, Point, ShapeError, falls_short, is_under }
+import ./lengths { falls_short, is_under }
+import ./sampling { Length, Point, ShapeError }
 import ./tree { Tree }
 
 // A distance, in the same unit as the tracing. At 0 there are no stubs.
