@@ -224,18 +224,21 @@ spec fn sample_at_step(tree: Tree, spacing: Length, node: Int, step: Int) -> [Sa
   require 0 <= node < tree.nodes.size, 0 < step <= 1 << 60
 
   edge = edge_to(tree, node)
-  reached = min(F64(step) * spacing, edge.length)
-  (part, distance) = if 0.0 < edge.length / spacing <= 1.0 {
-    (1.0, span * spacing)
-  } else if reached - F64(step - 1) * spacing > 0.0 {
-    (reached / edge.length, edge.length - reached + span * spacing)
-  } else {
-    return []
-  }
+  if 0.0 < edge.length / spacing <= 1.0 { return sample_behind(tree, spacing, node, 1.0, 0.0) }
 
+  reached = min(F64(step) * spacing, edge.length)
+  if not reached - F64(step - 1) * spacing > 0.0 { return [] }
+  sample_behind(tree, spacing, node, reached / edge.length, edge.length - reached)
+}
+
+// The head is some part of the way along the node's edge, with a length of that edge beyond it.
+spec fn sample_behind(tree: Tree, spacing: Length, node: Int, part: F64, beyond: F64) -> [Sample] {
+  require 0 <= node < tree.nodes.size
+
+  edge = edge_to(tree, node)
   sample_between(
     edge.start.mix(edge.end, part),
-    place_behind(tree, node, distance, 1 << 64),
+    place_behind(tree, node, beyond + span * spacing, 1 << 64),
     spacing,
   )
 }
