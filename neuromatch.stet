@@ -7,6 +7,7 @@ must terminate
 part groups
 part homes
 part partners
+part ranks
 part shortlists
 part stretches
 part unmatched
@@ -212,4 +213,20 @@ fn Shape.is_comparable(self, other: Shape) -> Bool {
   @settings.spacing == other.settings.spacing
     and @settings.reach == other.settings.reach
     and @settings.stub_length == other.settings.stub_length
+}
+
+fn check_settings(left: [Shape], right: [Shape]) fails MixedSettings {
+  claim fails == have_mixed_settings(left, right)
+
+  if left.any(shape => right.any(other => not shape.is_comparable(other))) { fail MixedSettings {} }
+}
+
+spec fn have_mixed_settings(left: [Shape], right: [Shape]) -> Bool {
+  any one in left {
+    any other in right {
+      one.settings.spacing != other.settings.spacing
+        or one.settings.reach != other.settings.reach
+        or one.settings.stub_length != other.settings.stub_length
+    }
+  }
 }

@@ -4,22 +4,6 @@ part of neuromatch
 
 import parallel
 
-// A part of a neuron's cable, from none to all of it.
-pub type Share = F64 where 0.0 <= it <= 1.0
-
-// A neuron *ranks* each candidate on the other side by the higher of the pair's two scores, so that
-// neither is penalized for the parts it lacks.
-pub data PartnerRule {
-  // How far each partner has to rank the other above any rival, and above 0.
-  margin: Score = 0.1,
-  // The least that the higher of the pair's two scores may be. The lower one isn't held to this,
-  // since it's low whenever one of the two is incomplete.
-  min_score: Score = 0.3,
-  // A candidate with less than this share of the chooser's cable is ranked by the chooser's own
-  // score for it. Otherwise any debris that lies on a neuron would block its true partner.
-  least_share: Share = 0.1,
-}
-
 pub data Partners {
   left: Size,          // an index into the left side's list
   right: Size,         // an index into the right side's list
@@ -117,20 +101,6 @@ pub fn find_partners(
   found = pair_up(clouds_of(left), clouds_of(right), rule)
   proof pieces_are_not_passed_over(found, ours, theirs, rule)
   found
-}
-
-fn check_settings(left: [Shape], right: [Shape]) fails MixedSettings {
-  claim fails == have_mixed_settings(left, right)
-
-  if left.any(shape => right.any(other => not shape.is_comparable(other))) { fail MixedSettings {} }
-}
-
-fn clouds_of(shapes: [Shape]) -> List<read Cloud> {
-  claim identical(result, shapes.map(shape => shape.cloud))
-
-  var clouds = List<read Cloud>()
-  for shape in shapes { clouds.push(shape.cloud) }
-  clouds
 }
 
 // Returns the index of each image that there is, and its cloud.
@@ -272,70 +242,11 @@ fn deciding_ranks(chooser: Cloud, candidates: [read Cloud], rule: PartnerRule) -
   ranks
 }
 
-// Returns the candidates' indexes. The sooner the best is found, the less is needed of the others.
-fn likeliest_first(chooser: Cloud, candidates: [read Cloud]) -> List<Size> {
-  proved require every other in candidates { other.reach == chooser.reach }
-
-  claim every at in result { at < candidates.size }
-  claim every at in 0..candidates.size { result.has(at) }
-  claim every j in 0..result.size {
-    every i in 0..j { result[i] != result[j] }
-  }
-
-  var order = List.filled_by(candidates.size, at => (chooser.unlikeness(candidates[at]), Size(at)))
-  order.sort_by_int(entry => entry.0)
-  order.map(entry => entry.1)
-}
-
-// Returns the chooser's rank for the candidate, or none if that's below the floor.
-fn rank_down_to(
-  floor: F64,
-  chooser: Cloud,
-  candidate: Cloud,
-  rule: PartnerRule,
-  edit searcher: search.Searcher,
-) -> Score? {
-  proved require chooser.reach == candidate.reach and -2.0 <= floor <= 2.0
-
-  claim if skips_safely_both_ways(chooser, candidate) {
-    search.is_answer(result, rank(chooser, candidate, rule), floor)
-  }
-
-  own = score_down_to(floor, chooser, candidate, edit searcher)
-  if has_under_least_share(candidate, chooser, rule) { return own }
-
-  // The candidate's score only matters if it's the higher one.
-  score_down_to(own else floor, candidate, chooser, edit searcher) else own
-}
-
-fn has_under_least_share(candidate: Cloud, chooser: Cloud, rule: PartnerRule) -> Bool {
-  falls_short(candidate.cable, rule.least_share * chooser.cable)
-}
-
-fn score_down_to(
-  floor: F64,
-  query: Cloud,
-  target: Cloud,
-  edit searcher: search.Searcher,
-) -> Score? {
-  proved require query.reach == target.reach and -2.0 <= floor <= 2.0
-
-  claim if search.skips_safely(query, target) {
-    search.is_answer(result, full_score(query, target), floor)
-  }
-
-  if search.rough_ceiling(query, target) < floor { return none }
-  searcher.score(query, target, floor)
-}
-
 spec fn decides_alike(kept: [Score], exact: [Score], margin: Score) -> Bool {
   kept.size == exact.size and every choice in 0..kept.size {
     stands_out(kept, choice, margin) == stands_out(exact, choice, margin)
   }
 }
-
-// The favorite leads any score that's below this, however the subtractions round.
-fn lowest_close_rival(favorite: Score, margin: Score) -> F64 { favorite - margin - 1e-9 }
 
 // Returns the position of the score that leads all the others by the margin, if one does.
 fn clear_favorite(scores: [Score], margin: Score) -> Size? {
@@ -360,11 +271,6 @@ fn clear_favorite(scores: [Score], margin: Score) -> Size? {
   best
 }
 
-// A tie isn't a lead, even if the margin is 0.
-fn leads(favorite: Score, rival: Score, margin: Score) -> Bool {
-  favorite > rival and favorite - rival >= margin
-}
-
 spec fn stands_out(scores: [Score], choice: Int, margin: Score) -> Bool {
   0 <= choice < scores.size
     and scores[choice] > 0.0
@@ -379,16 +285,6 @@ spec fn prefers(chooser: Cloud, candidates: [Cloud], choice: Int, rule: PartnerR
   stands_out(all_ranks(chooser, candidates, rule), choice, rule.margin)
 }
 
-spec fn all_ranks(chooser: Cloud, candidates: [Cloud], rule: PartnerRule) -> [Score] {
-  candidates.map(other => rank(chooser, other, rule))
-}
-
-spec fn rank(chooser: Cloud, candidate: Cloud, rule: PartnerRule) -> Score {
-  (own, theirs) = (full_score(chooser, candidate), full_score(candidate, chooser))
-  is_small = is_under(candidate.cable, rule.least_share * chooser.cable)
-  if is_small or own > theirs { own } else { theirs }
-}
-
 spec fn are_partners(left: [Cloud], right: [Cloud], i: Int, j: Int, rule: PartnerRule) -> Bool {
   0 <= i < left.size
     and 0 <= j < right.size
@@ -396,22 +292,6 @@ spec fn are_partners(left: [Cloud], right: [Cloud], i: Int, j: Int, rule: Partne
     and prefers(right[j], left, i, rule)
     and (full_score(left[i], right[j]) >= rule.min_score
       or full_score(right[j], left[i]) >= rule.min_score)
-}
-
-spec fn have_one_reach(left: [Cloud], right: [Cloud]) -> Bool {
-  every one in left {
-    every other in right { one.reach == other.reach }
-  }
-}
-
-spec fn skips_safely_between(left: [Cloud], right: [Cloud]) -> Bool {
-  every one in left {
-    every other in right { skips_safely_both_ways(one, other) }
-  }
-}
-
-spec fn skips_safely_both_ways(one: Cloud, other: Cloud) -> Bool {
-  search.skips_safely(one, other) and search.skips_safely(other, one)
 }
 
 // Each pair meets the rule, and has its true scores.
@@ -452,24 +332,9 @@ spec fn has_no_other_piece(neuron: Cloud, others: [Cloud], partner: Int, share: 
   every at, other in others { at == partner or not is_piece(other, neuron, share) }
 }
 
-// The neuron accounts for all of the piece, which has more than a share of its cable.
-spec fn is_piece(piece: Cloud, neuron: Cloud, share: Share) -> Bool {
-  full_score(piece, neuron) == 1.0 and piece.cable > share * neuron.cable
-}
-
 spec fn give_nobody_two_partners(pairs: [Partners]) -> Bool {
   every a in pairs {
     every b in pairs { (a.left == b.left) == (a.right == b.right) }
-  }
-}
-
-spec fn have_mixed_settings(left: [Shape], right: [Shape]) -> Bool {
-  any one in left {
-    any other in right {
-      one.settings.spacing != other.settings.spacing
-        or one.settings.reach != other.settings.reach
-        or one.settings.stub_length != other.settings.stub_length
-    }
   }
 }
 
