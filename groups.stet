@@ -24,7 +24,7 @@ pub data Grouping {
 }
 
 // Mirrors the left side in the midline, and then finds the groups. A speck whose mirror image is
-// too short to get a point has no match, and is on nobody's shortlist.
+// too short to get a firm point has no match, and is on nobody's shortlist.
 pub fn find_mirror_groups(
   left: [Shape],
   right: [Shape],
@@ -32,7 +32,7 @@ pub fn find_mirror_groups(
   rule: PartnerRule = PartnerRule {},
 ) -> Grouping fails TreeError | ShapeError | MixedSettings {
   spec kept = places_with_images(left, midline)
-  spec ours = kept.map(at => (try_mirror(left[at], midline) else left[at]).cloud)
+  spec ours = images_of(left, midline)
   spec theirs = right.map(shape => shape.cloud)
 
   claim if succeeds {
@@ -42,45 +42,25 @@ pub fn find_mirror_groups(
         and (if skips_safely_between(ours, theirs) {
           keeps_the_group_rules(found, ours, theirs, rule)
         })
-        and is_renumbered(result, found, kept, left.size)
+        and is_grouping_by_place(result, found, kept, left.size)
     }
   }
 
-  // It fails just when find_mirror_partners does.
-  claim if succeeds {
-    not have_mixed_settings(left, right)
-      and every shape in left { image_of(shape, midline) returns _ }
-  }
+  claim succeeds == can_mirror_left(left, right, midline)
 
-  claim if not have_mixed_settings(left, right)
-      and every shape in left { image_of(shape, midline) returns _ } {
-    succeeds
-  }
-
-  images = parallel.map(left, shape => image_of(shape, midline))
-  check_settings(left, right)
-
-  (places, clouds) = those_present(images)
-  prove every at, image in images { (image is none) == (try_mirror(left[at], midline) is none) }
-  prove places == kept
-  prove every k, image in clouds { identical(image, ours[k]) }
-  prove identical(clouds, ours)
-  found = group_up(clouds, clouds_of(right), rule)
-  named = found.with_left_at(places, left.size)
-  prove is_renumbered(named, found, kept, left.size)
+  mirrored = mirror_left(left, right, midline)
+  found = group_up(mirrored.clouds(), clouds_of(right), rule)
+  named = found.with_left_at(mirrored.places, left.size)
+  prove is_grouping_by_place(named, found, kept, left.size)
   named
 }
 
 // Names each left neuron by its place in a list of `count`. Those in other places have no match.
 fn Grouping.with_left_at(self, places: [Size], count: Size) -> Grouping {
-  proved require places.size == @left.size and every at in places { at < count }
-  proved require every j in 0..places.size {
-    every i in 0..j { places[i] < places[j] }
-  }
-
+  proved require places.size == @left.size and are_rising_below(places, count)
   proved require has_right_members(self) and has_right_verdicts(@right, @left)
 
-  claim is_renumbered(result, self, places, count)
+  claim is_grouping_by_place(result, self, places, count)
 
   var left = List.filled(count, Standing { verdict: :no_match, shortlist: [] })
   for at, standing in @left {
@@ -358,11 +338,11 @@ spec fn are_below(shortlists: [List<Candidate>], count: Int) -> Bool {
 }
 
 // The groupings are the same, but for each left neuron being named by its place in the whole list.
-spec fn is_renumbered(named: Grouping, found: Grouping, places: [Int], count: Int) -> Bool {
+spec fn is_grouping_by_place(named: Grouping, found: Grouping, places: [Int], count: Int) -> Bool {
   named.groups.size == found.groups.size
     and (every number, group in found.groups {
       identical(named.groups[number].right, group.right)
-        and are_placed(named.groups[number].left, group.left, places)
+        and are_members_by_place(named.groups[number].left, group.left, places)
     })
     and named.left.size == count
     and places.size == found.left.size
@@ -371,16 +351,18 @@ spec fn is_renumbered(named: Grouping, found: Grouping, places: [Int], count: In
     and named.right.size == found.right.size
     and every at, standing in found.right {
       named.right[at].verdict == standing.verdict
-        and are_renamed(named.right[at].shortlist, standing.shortlist, places)
+        and is_shortlist_by_place(named.right[at].shortlist, standing.shortlist, places)
     }
 }
 
-spec fn are_placed(named: [Size], members: [Size], places: [Int]) -> Bool {
+// The same for a group's left members.
+spec fn are_members_by_place(named: [Size], members: [Size], places: [Int]) -> Bool {
   named.size == members.size
     and every k, at in members { at < places.size and named[k] == places[at] }
 }
 
-spec fn are_renamed(named: [Candidate], entries: [Candidate], places: [Int]) -> Bool {
+// The same for a right neuron's shortlist.
+spec fn is_shortlist_by_place(named: [Candidate], entries: [Candidate], places: [Int]) -> Bool {
   named.size == entries.size and every k, entry in entries {
     entry.index < places.size
       and named[k].index == places[entry.index]

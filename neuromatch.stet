@@ -6,6 +6,7 @@ must terminate
 
 part groups
 part homes
+part mirroring
 part partners
 part ranks
 part shortlists

@@ -12,7 +12,8 @@ pub data Partners {
 }
 
 // Mirrors the left side in the midline, and then finds its partners on the right. A speck whose
-// mirror image is too short to get a point has nothing to match, so it's nobody's partner or rival.
+// mirror image is too short to get a firm point has nothing to match, so it's nobody's partner or
+// rival.
 pub fn find_mirror_partners(
   left: [Shape],
   right: [Shape],
@@ -20,7 +21,7 @@ pub fn find_mirror_partners(
   rule: PartnerRule = PartnerRule {},
 ) -> List<Partners> fails TreeError | ShapeError | MixedSettings {
   spec kept = places_with_images(left, midline)
-  spec ours = kept.map(at => (try_mirror(left[at], midline) else left[at]).cloud)
+  spec ours = images_of(left, midline)
   spec theirs = right.map(shape => shape.cloud)
 
   claim if succeeds and skips_safely_between(ours, theirs) {
@@ -28,52 +29,19 @@ pub fn find_mirror_partners(
       meet_the_rule(pairs, ours, theirs, rule)
         and leave_no_pair_out(pairs, ours, theirs, rule)
         and pass_over_no_piece(pairs, ours, theirs, rule.least_share)
-        and are_renumbered(result, pairs, kept)
+        and are_pairs_by_place(result, pairs, kept)
     }
   }
 
   claim if succeeds { give_nobody_two_partners(result) }
+  claim succeeds == can_mirror_left(left, right, midline)
 
-  // It fails just for mixed settings, or a mirror image that can't be made.
-  claim if succeeds {
-    not have_mixed_settings(left, right)
-      and every shape in left { image_of(shape, midline) returns _ }
-  }
-
-  claim if not have_mixed_settings(left, right)
-      and every shape in left { image_of(shape, midline) returns _ } {
-    succeeds
-  }
-
-  images = parallel.map(left, shape => image_of(shape, midline))
-  check_settings(left, right)
-
-  // The claims are about whole mirror images, whose clouds these are.
-  (places, clouds) = those_present(images)
-  prove every at, image in images { (image is none) == (try_mirror(left[at], midline) is none) }
-  prove places == kept
-  prove every k, image in clouds { identical(image, ours[k]) }
-  prove identical(clouds, ours)
-  found = pair_up(clouds, clouds_of(right), rule)
+  mirrored = mirror_left(left, right, midline)
+  found = pair_up(mirrored.clouds(), clouds_of(right), rule)
   proof pieces_are_not_passed_over(found, ours, theirs, rule)
-  named = found.map(pair => Partners { ..pair, left: places[pair.left] })
-  prove are_renumbered(named, found, kept)
+  named = found.map(pair => Partners { ..pair, left: mirrored.places[pair.left] })
+  prove are_pairs_by_place(named, found, kept)
   named
-}
-
-// Returns the cloud of the mirror image, or none if that has no point. Scoring doesn't read a
-// shape's tree, which is most of its memory.
-fn image_of(shape: Shape, midline: Plane) -> Cloud? fails TreeError | ShapeError {
-  claim succeeds
-    == (shape.mirrored(midline) returns _ or shape.mirrored(midline) fails ShapeError.too_short)
-  claim if succeeds {
-    identical(result, try_mirror(shape, midline).map(image => image.cloud))
-  }
-
-  claim if succeeds and result is some(image) { image.reach == shape.settings.reach }
-
-  image = shape.mirrored(midline) catch ShapeError.too_short { return none }
-  take image.cloud
 }
 
 // Finds the partners between two lists that are already in one space, as after a registration that
@@ -101,29 +69,6 @@ pub fn find_partners(
   found = pair_up(clouds_of(left), clouds_of(right), rule)
   proof pieces_are_not_passed_over(found, ours, theirs, rule)
   found
-}
-
-// Returns the index of each image that there is, and its cloud.
-fn those_present(images: [Cloud?]) -> (List<Size>, List<read Cloud>) {
-  claim result.0 == range_list(0, images.size).filter(at => images[at] is not none)
-  claim result.1.size == result.0.size
-  claim every k, at in result.0 {
-    at < images.size and identical(images[at], some(result.1[k]))
-  }
-
-  claim every j in 0..result.0.size {
-    every i in 0..j { result.0[i] < result.0[j] }
-  }
-
-  var places = List<Size>(), clouds = List<read Cloud>()
-  for at, image in images {
-    if image is some(present) {
-      places.push(at)
-      clouds.push(present)
-    }
-  }
-
-  (places, clouds)
 }
 
 fn pair_up(left: [read Cloud], right: [read Cloud], rule: PartnerRule) -> List<Partners> {
@@ -338,17 +283,8 @@ spec fn give_nobody_two_partners(pairs: [Partners]) -> Bool {
   }
 }
 
-// What `mirrored` returns, for claims to refer to.
-fn try_mirror(shape: Shape, midline: Plane) -> Shape? {
-  shape.mirrored(midline) catch _ { none }
-}
-
-spec fn places_with_images(left: [Shape], midline: Plane) -> [Int] {
-  range_list(0, left.size).filter(at => try_mirror(left[at], midline) is not none)
-}
-
 // The pairs are the same, but for each left neuron being named by its place in the whole list.
-spec fn are_renumbered(named: [Partners], pairs: [Partners], places: [Int]) -> Bool {
+spec fn are_pairs_by_place(named: [Partners], pairs: [Partners], places: [Int]) -> Bool {
   named.size == pairs.size and every k, pair in pairs {
     pair.left < places.size
       and named[k].left == places[pair.left]
