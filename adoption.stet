@@ -1,14 +1,14 @@
 // A branch that's within a spacing of its root may get no point, and nor may one that only doubles
-// back. So that their cable still counts, the firm points of the same piece of the tracing adopt
-// it, along with that of the points that aren't firm.
+// back. So that their cable still counts, the firm points of the same component adopt it,
+// along with that of the points that aren't firm.
 
 part of sampling
 
 // A branch that has no point, by its first node.
 type BareBranch { start: Size, cable: F64 }
 
-// The cable in one piece of a tracing.
-type Piece { firm: F64 = 0.0, to_adopt: F64 = 0.0 }
+// The cable in one component of a tracing.
+type Component { firm: F64 = 0.0, to_adopt: F64 = 0.0 }
 
 // Each point adopts in proportion to its own cable. To pick one point nearby would take a choice
 // among a root's children, and nothing but the order of their lines can always tell those apart.
@@ -25,17 +25,17 @@ fn adopt(bare: [BareBranch], edges: [Edge], edit points: List<Point>) {
   if bare.is_empty() and points.all(point => point.is_firm) { return }
 
   roots = roots_of(edges)
-  var pieces = List.filled(edges.size, Piece {})
-  for branch in bare { pieces[roots[branch.start]].to_adopt += branch.cable }
+  var components = List.filled(edges.size, Component {})
+  for branch in bare { components[roots[branch.start]].to_adopt += branch.cable }
   for point in points {
-    edit piece = pieces[roots[point.node]]
-    if point.is_firm { piece.firm += point.cable } else { piece.to_adopt += point.cable }
+    edit component = components[roots[point.node]]
+    if point.is_firm { component.firm += point.cable } else { component.to_adopt += point.cable }
   }
 
   for edit point in points {
     if not point.is_firm { continue }
-    piece = pieces[roots[point.node]]
-    point.adopted_cable = piece.to_adopt * (point.cable / piece.firm)
+    component = components[roots[point.node]]
+    point.adopted_cable = component.to_adopt * (point.cable / component.firm)
   }
 }
 

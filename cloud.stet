@@ -96,7 +96,7 @@ pub simd fn Cloud.of(points: [Point], reach: Length) -> Cloud? {
       directions: wide.directions,
     })
 
-    point_shares.push(row_of(k => F32(wide.cables[k] / scored_cable)))
+    point_shares.push(row_of(k => F32(wide.scored_cables[k] / scored_cable)))
     weight = add_weights(weight, total_weight(point_shares[at]))
   }
 
@@ -139,7 +139,7 @@ type WideBlock {
   x: [F64; lanes],
   y: [F64; lanes],
   z: [F64; lanes],
-  cables: [F64; lanes],
+  scored_cables: [F64; lanes],
   directions: Vectors,
 }
 
@@ -147,17 +147,17 @@ inline fn WideBlock.of(points: [Point], members: [u64]) -> WideBlock {
   require 0 < members.size <= lanes
   proved require every at in members { at < points.size }
 
-  var x = [0.0; lanes], y = [0.0; lanes], z = [0.0; lanes], cables = [0.0; lanes]
+  var x = [0.0; lanes], y = [0.0; lanes], z = [0.0; lanes], scored_cables = [0.0; lanes]
   var directions = Vectors { x: [0.0; lanes], y: [0.0; lanes], z: [0.0; lanes] }
   for k in 0..lanes {
     point = points[Int(members[min(k, members.size - 1)])]
     direction = point.direction.to_f32()
     (x[k], y[k], z[k]) = (point.position.x, point.position.y, point.position.z)
     (directions.x[k], directions.y[k], directions.z[k]) = (direction.x, direction.y, direction.z)
-    cables[k] = if k < members.size { point.scored_cable } else { 0.0 }
+    scored_cables[k] = if k < members.size { point.scored_cable } else { 0.0 }
   }
 
-  WideBlock { x, y, z, cables, directions }
+  WideBlock { x, y, z, scored_cables, directions }
 }
 
 // Returns a box around the contents of each item.

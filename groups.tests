@@ -131,17 +131,17 @@ test "one mirror image that's too wide fails mirror partners and mirror groups f
   expect find_mirror_groups(left, right, tilted) fails ShapeError.too_wide
 }
 
-const off_grid = Plane { point: vec3(200.25, 0.0, 0.0) }
+const rounding_plane = Plane { point: vec3(200.25, 0.0, 0.0) }
 
-// This gets a point, but its mirror image in `off_grid` doesn't.
+// This gets a firm point, but its mirror image in `rounding_plane` doesn't.
 fn speck() -> Shape { shape(synthetic.speck()) }
 
-test "a speck whose mirror image gets no point has no match, and the others keep their indexes" {
-  expect speck().mirrored(off_grid) fails ShapeError.too_short
+test "a speck whose mirror image gets no firm point has no match, and the others keep their indexes" {
+  expect speck().mirrored(rounding_plane) fails ShapeError.too_short
 
   left = [speck(), rail(0.0), speck(), rail(1.0), rail(4.0), speck()]
-  right = [rail(0.0).mirrored(off_grid)]
-  found = find_mirror_groups(left, right, off_grid, PartnerRule { least_share: 0.0 })
+  right = [rail(0.0).mirrored(rounding_plane)]
+  found = find_mirror_groups(left, right, rounding_plane, PartnerRule { least_share: 0.0 })
   expect found.members() == ["[1, 3] [0]"]
   expect found.verdicts()
     == [:no_match, :member(0), :no_match, :member(0), :leans(0), :no_match, :member(0)]
@@ -150,10 +150,10 @@ test "a speck whose mirror image gets no point has no match, and the others keep
 }
 
 test "swapping the sides mirrors the other neurons, so a speck can then be a member" {
-  (left, right) = ([speck()], [rail(0.0).mirrored(off_grid)])
+  (left, right) = ([speck()], [rail(0.0).mirrored(rounding_plane)])
   rule = PartnerRule { least_share: 0.0 }
-  expect find_mirror_groups(left, right, off_grid, rule).groups.is_empty()
-  expect find_mirror_groups(right, left, off_grid, rule).members() == ["[0] [0]"]
+  expect find_mirror_groups(left, right, rounding_plane, rule).groups.is_empty()
+  expect find_mirror_groups(right, left, rounding_plane, rule).members() == ["[0] [0]"]
 }
 
 // Few heights and lengths are used, so that there are many ties.

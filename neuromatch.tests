@@ -164,7 +164,8 @@ test "a refusal says what's wrong, and where" {
   expect "{ShapeError.too_wide}".contains("2000 reaches")
 }
 
-// These are at the edges of a cell, of the greatest width, and of what an F64 can square or hold.
+// These give lengths near a spacing, near the greatest width, and at the limits of what an F64 can
+// square or hold.
 const odd_coordinates: List<Text> = [
   "0", "0", "0", "0.5", "1", "-1", "2.5", "7", "1e-9", "-1e-9", "3e-162", "-2e-162", "5e-324",
   "19999", "4e15", "4000000000000002", "1e154", "1e308", "-1e308",

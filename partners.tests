@@ -136,7 +136,7 @@ test "a piece beats a whole rival with just over a tenth of the cable, and not w
   expect pairs_of([rail(0.0, 9.0), rival], right) == ["1 with 0: 0.71 0.71"]
 }
 
-test "the least share is of the traced length, less any piece that gets no point" (
+test "the least share is of the traced length, less any component that gets no firm point" (
   seed: u16,
   step: u8,
 ) {
@@ -189,7 +189,7 @@ fn fine_twig(start: Position, direction: Position, edge_count: Size) -> List<Nod
   chain(List.filled_by(edge_count + 1, at => start + direction * (F64(at) / 10.0)))
 }
 
-test "a speck whose mirror image gets no point doesn't keep the others from their partners" {
+test "a speck whose mirror image gets no firm point doesn't keep the others from their partners" {
   speck = shape(synthetic.speck())
   plane = Plane { point: vec3(200.25, 0.0, 0.0) }
   expect speck.mirrored(plane) fails ShapeError.too_short

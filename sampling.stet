@@ -22,12 +22,14 @@ import ./tree { Position, Tree }
 pub type Length = F64 where it.is_finite() and it > 0.0
 
 // The traced cable is shared out among the points in three stages.
-// 1. A point's `cable` is the step along its edge that it ends. Steps that get no point go to the
-//    branch's next firm point, or else to its last point. Unmatched branches are measured in this.
-// 2. The firm points adopt the cable of the others, and of any branch that has no point. With that
-//    `adopted_cable`, a point's cable is its `counted_cable()`, which adds up to the neuron's.
-// 3. Its `scored_cable` is the `counted_cable()` that it has in the tracing without the stubs, or 0
-//    if it's on one. `resample` knows of no stubs, so `stubs.ignore` corrects this afterward.
+// 1. Each point gets the step along its edge that it ends, as its `cable`. A step that has no point
+//    goes to the branch's next firm point, or else to its last. Unmatched branches go by this.
+// 2. The firm points share the cable of the others in their component, and of any branch there that
+//    has no point, as their `adopted_cable`. The two make a firm point's `counted_cable()`, and
+//    those add up to the neuron's cable, which the least share goes by.
+// 3. A point's `scored_cable` is the `counted_cable()` that it would have without the stubs, or 0
+//    if it's on one. Scores go by this. `resample` knows of no stubs, so `stubs.ignore` corrects
+//    it.
 pub data Point {
   position: Position,
   direction: Vec3<F64>,      // a unit vector, whose sign doesn't matter
@@ -35,7 +37,7 @@ pub data Point {
   branch: Size,              // an index into the tree's branches
   node: Size,                // the index of the node that this point's edge leads to
   is_firm: Bool = true,      // if not, it's only a counterpart for other neurons' points
-  adopted_cable: F64 = 0.0,  // its share of the cable in its piece that has no firm point
+  adopted_cable: F64 = 0.0,  // its share of the cable in its component that has no firm point
   scored_cable: F64 = 0.0,   // what it counts for in its own neuron's score
 }
 

@@ -66,7 +66,7 @@ test "a point that isn't firm leaves the cable behind it for the next" {
     == [(false, "0.240000000"), (true, "1.010000000")]
 }
 
-test "no cable is made up between the pieces of a tracing" {
+test "no cable is made up between the components of a tracing" {
   points = points_of(
     twig(origin, vec3(2.0, 0.0, 0.0)) + twig(vec3(9.0, 0.0, 0.0), vec3(11.0, 0.0, 0.0), 5)
   )
@@ -74,7 +74,7 @@ test "no cable is made up between the pieces of a tracing" {
   expect points.map(point => (point.branch, point.node)) == [(0, 1), (0, 1), (1, 3), (1, 3)]
 }
 
-test "the cable of a branch with no point is shared among the points of its own piece" {
+test "the cable of a branch with no point is shared among the points of its own component" {
   stem = chain(List.filled_by(5, at => vec3(F64(at), 0.0, 0.0)))
   hairs = [(10, 0.125), (11, 0.25)].map(((id, y)) => Node {
     id: id,

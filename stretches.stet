@@ -8,8 +8,8 @@ part of neuromatch
 
 // One of a neuron's points. A list of them goes course by course.
 type Mark {
-  branch: Size,  // in the whole tracing
-  node: Size,
+  branch: Size,        // in the whole tracing
+  node: Size,          // the one that its edge leads to
   course: Size,        // its branch in the tracing that's being measured
   cable: F64,          // what it stands for in that one
   is_unmatched: Bool,  // it needs a good counterpart, and has none

@@ -89,7 +89,7 @@ test "nor has one whose other cable is too short to get a firm point" {
   expect shape(nodes, 5.0).points() == shape(nodes, 0.0).points()
 }
 
-test "a piece that's all stubs is ignored if another piece can be scored" {
+test "a component that's all stubs is ignored if another one can be scored" {
   vee = [node(5, 0.0, 50.0, 0.0, none), node(6, 3.0, 50.0, 0.0, 5), node(7, 0.0, 53.0, 0.0, 5)]
   expect score(shape(jointed_trunk() + vee, 5.0), shape(jointed_trunk(), 5.0)) == 1.0
 }

@@ -21,7 +21,8 @@ TreeError is Shown {
   }
 }
 
-// A tracing may have several roots, as when it's in pieces that haven't been joined yet.
+// A tracing may have several roots, as when its parts haven't been joined yet. A root and all that
+// grows from it are a *component*.
 pub type Tree {
   // The nodes as they were given. The other fields hold indexes into this list.
   pub readonly nodes: List<Node>,

@@ -10,7 +10,7 @@ test "branches run between roots, forks and tips, whatever order the nodes come 
   expect all_branch_ids(tree) == [[30, 7, 50], [900, 30], [30, 4]]
 }
 
-test "a tracing may be in several pieces, and a lone node has no branch" {
+test "a tracing may have several components, and a lone node has no branch" {
   tree = Tree([link(1, none), link(2, 1), link(3, none), link(4, none), link(5, 4), link(6, 4)])
   expect all_branch_ids(tree) == [[1, 2], [4, 5], [4, 6]]
 }

@@ -49,7 +49,7 @@ pub fn resample(tree: Tree, spacing: Length, max_points: Size) -> List<Point> fa
     }
   }
 
-  var to_adopt = Map<Size, F64>(), firm = Map<Size, F64>()  // by each piece's root
+  var to_adopt = Map<Size, F64>(), firm = Map<Size, F64>()  // by each component's root
   for (start, cable) in bare { to_adopt.get_or_insert(root_of(tree, start), 0.0) += cable }
   for point in points {
     edit totals = if point.is_firm { firm } else { to_adopt }

@@ -6,8 +6,9 @@ import vectors { vec3 }
 import ../support/handmade { chain, comb, node, origin, shape, trunk }
 import ../support/synthetic { any_direction, moved, twig }
 
-// Returns a small, bushy tracing in one piece or a few. Half of them are on voxels, where lengths
-// tie with each other and with the settings, and where the cable often doubles back exactly.
+// Returns a small, bushy tracing of one component or a few. Half of them are on voxels, where
+// lengths tie with each other and with the settings, and where the cable often doubles back
+// exactly.
 fn any_tracing(edit rng: Rng, spacing: F64) -> List<Node> {
   step = [0.1, 0.25, 0.5, 0.5, 1.0, 1.0, 2.0, 5.0][rng.below(8)] * spacing
   is_on_voxels = rng.chance(0.5)
