@@ -27,9 +27,8 @@ pub type Length = F64 where it.is_finite() and it > 0.0
 // 2. The firm points share the cable of the others in their component, and of any branch there that
 //    has no point, as their `adopted_cable`. The two make a firm point's `counted_cable()`, and
 //    those add up to the neuron's cable, which the least share goes by.
-// 3. A point's `scored_cable` is the `counted_cable()` that it would have without the stubs, or 0
-//    if it's on one. Scores go by this. `resample` knows of no stubs, so `stubs.ignore` corrects
-//    it.
+// 3. Scores go by `scored_cable`. That's the `counted_cable()` that a point would have without the
+//    stubs, or 0 if it's on one. `resample` knows of no stubs, so `stubs.ignore` corrects it.
 pub data Point {
   position: Position,
   direction: Vec3<F64>,      // a unit vector, whose sign doesn't matter
@@ -93,6 +92,7 @@ pub simd fn resample(tree: Tree, spacing: Length, max_points: Size) -> List<Poin
   }
 
   adopt(bare, stepper.edges, edit points)
+  prove identical(as_samples(points), samples_of(tree, spacing))
   finish(edit points)
   points
 }
@@ -102,6 +102,7 @@ inline fn finish(edit points: List<Point>) {
   proved require every point in points { is_well_scaled(point.direction) }
 
   claim every point in points { is_unit(point.direction) }
+  claim are_finished(points, as_samples(old points))
 
   for edit point in points {
     point.direction = unit(point.direction)
