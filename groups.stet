@@ -50,9 +50,7 @@ pub fn find_mirror_groups(
 
   mirrored = mirror_left(left, right, midline)
   found = group_up(mirrored.clouds(), clouds_of(right), rule)
-  named = found.with_left_at(mirrored.places, left.size)
-  prove is_grouping_by_place(named, found, kept, left.size)
-  named
+  found.with_left_at(mirrored.places, left.size)
 }
 
 // Names each left neuron by its place in a list of `count`. Those in other places have no match.

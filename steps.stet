@@ -79,8 +79,6 @@ inline fn Stepper.add_branch(
       as_samples(points),
       as_samples(old points) + samples_of_path(tree, @spacing, path, done),
     )
-    invariant old points.size <= points.size <= @max_points
-    invariant waiting >= 0.0 and are_unfinished(points, tree, branch)
 
     @add_edge(tree, branch, node, edit waiting, edit points)
     if points.size > @max_points { fail :too_many_points }

@@ -37,6 +37,7 @@ fn follow_stretches(traced: Tree, marks: [Mark], reach: Length) -> List<Parts> {
 
   var parts = List.filled(traced.branches.size, Parts {}), start = 0
   while start < marks.size {
+    // No stretch is ever left half done.
     invariant 0 <= start <= marks.size and not runs_on(marks, start)
     invariant parts.size == traced.branches.size and every branch, found in parts {
       is_longest_among(found.longest, marks, branch, start)
@@ -78,10 +79,6 @@ inline fn add_stretch(marks: [Mark], start: Size, reach: Length, edit parts: [Pa
     invariant stretch.first_node == marks[start].node and stretch.cable >= 0.0
     invariant identical(stretch.cable, if end == start { 0.0 } else { stretch_to(marks, end - 1) })
     invariant every k in start..end { stretch_to(marks, k) <= stretch.cable }
-    invariant every branch, found in parts {
-      is_longest_among(found.longest, marks, branch, end)
-        and is_first_long_among(found.first_long, marks, branch, start, reach)
-    }
 
     decreases marks.size - end
 

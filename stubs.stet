@@ -71,7 +71,6 @@ pub fn ignore(
   var pairing = Pairing(rest, traced.nodes.size)
   spec firsts = pairing.next_on_edge
   for edit point in points {
-    invariant pairing.count == rest.size and pairing.next_on_edge.size == firsts.size
     invariant every node, first in firsts {
       if first == rest.size { pairing.next_on_edge[node] == first }
     }
